@@ -1,0 +1,176 @@
+// Rewrites a path from a build machine so that it's the same in every build.
+//
+// Cutting too much from a path would merge two source files, and hide an error. Cutting too little
+// only lists an error twice. So a directory is dropped only if it's recognized.
+import glob
+
+// A build directory that the user names, in which `*` stands for any part of one name.
+pub type BuildDir = Text where is_absolute(it), "must be an absolute path"
+
+// A directory is a build's own if it's one of these words and an ID, as in `build-12` or `runs/12`.
+const build_words: List<Text> = [
+  "build", "builds", "job", "jobs", "run", "runs", "pipeline", "pipelines", "pr", "ci", "pytest",
+  "work", "workspace",
+]
+
+// Below one of these, a name such as `run-1` is part of the sources.
+const source_folders: List<Text> = ["src", "test", "tests", "testdata", "examples"]
+
+const source_extensions: List<Text> = [
+  "c", "h", "cc", "hh", "cpp", "hpp", "cxx", "hxx", "inc", "inl", "ipp", "tcc", "cu", "m", "mm",
+  "cs", "go", "rs", "java", "kt", "scala", "groovy", "swift", "py", "pyx", "js", "jsx", "mjs", "ts",
+  "tsx", "proto",
+]
+
+const separators = ascii_set("/\\")
+const word_separators = ascii_set("-_.")
+const id_bytes = ascii_set("0123456789abcdef-_.")
+
+pub fn is_absolute(path: Str) -> Bool {
+  (first, rest) = path.cut_in(separators)
+  rest is not none and (first.is_empty() or is_drive(first))
+}
+
+fn is_drive(name: Str) -> Bool { name.size == 2 and name[0].is_letter() and name[1] == ':' }
+
+pub fn is_source_file(path: Str) -> Bool {
+  (_, some(extension)) = path.cut_last('.') else return false
+  source_extensions.any(known => known.bytes.equals_no_case_ascii(extension))
+}
+
+// Splits a path into names, and resolves `.` and `..`. An absolute path's first name is its drive,
+// or is empty.
+fn names_of(path: Str) -> List<Str> {
+  root_size = if is_absolute(path) { 1 } else { 0 }
+  var names = List<Str>()
+  for index, name in path.split_in(separators) {
+    if index < root_size {
+      names.push(name)
+    } else if name == ".." and names.size > root_size and names[names.size - 1] != ".." {
+      _ = names.pop()
+    } else if name != "" and name != "." {
+      names.push(name)
+    }
+  }
+
+  names
+}
+
+// Whether this is a number, a date or a hash.
+fn is_id(name: Str) -> Bool {
+  name.bytes.all(b => id_bytes.has(b))
+    and name.bytes.any(b => b.is_digit())
+    and (name.size >= 7 or name.bytes.all(b => b.is_digit()))
+}
+
+fn is_build_word(word: Str) -> Bool {
+  build_words.any(known => known.bytes.equals_no_case_ascii(word))
+}
+
+// Whether this is like `build-12`, `build12` or `linux-job-3f2a1bc`.
+fn is_numbered_build(name: Str) -> Bool {
+  words = name.split_in(word_separators)
+  last_word = words.find_last_where(word => not is_id(word)) else return false
+  stem = words[last_word].trim_end_chars(digits)
+  is_build_word(stem) and (stem.size < words[last_word].size or last_word < words.size - 1)
+}
+
+const digits = ascii_set("0123456789")
+
+// Whether a name in a temporary directory looks as if a program made it up.
+fn is_made_up(name: Str) -> Bool {
+  name.bytes.any(b => b is '0'..='9' | 'A'..='Z') or has_temp_prefix(name)
+}
+
+fn has_temp_prefix(name: Str) -> Bool {
+  name.starts_with("tmp") or name.starts_with(".tmp") or name.starts_with("pip-")
+}
+
+// Returns how many of an absolute path's names are the system's temporary directory.
+fn temp_dir_size(names: [Str]) -> Size? {
+  match names {
+    ["", "tmp", ..] | [_, "Temp", ..] => 2
+    ["", "var" | "private", "tmp", ..] | [_, "Windows", "Temp", ..] => 3
+    ["", "var", "folders", _, _, "T", ..] | [_, "Users", _, "AppData", "Local", "Temp", ..] => 6
+    ["", "private", "var", "folders", _, _, "T", ..] => 7
+    else => none
+  }
+}
+
+// If these names begin with a directory that belongs to one build, returns how many it takes up.
+fn checkout_size(names: [Str], is_under_jenkins: Bool) -> Size? {
+  match names {
+    ["jobs", _, "workspace", ..] if is_under_jenkins => 3
+    ["workspace", _, ..] if is_under_jenkins => 2
+    ["_work", _, _, ..] => 3           // Azure Pipelines, and GitHub's self-hosted runners
+    ["runner", "work", _, _, ..] => 4  // GitHub's own runners
+    [word, id, ..] if is_build_word(word) and is_id(id) => 2
+    [name, ..] if is_numbered_build(name) => 1
+    else => none
+  }
+}
+
+// Returns how many of an absolute path's names are a build directory that has a usual layout.
+fn usual_build_dir_size(names: [Str]) -> Size? {
+  var is_under_jenkins = false, workspace_size: Size? = none
+  temp_size = temp_dir_size(names)
+  for at, name in names {
+    if checkout_size(names[at..], is_under_jenkins) is some(size) { return at + size }
+    if at == temp_size and at + 1 < names.size and is_made_up(name) {
+      return at + 1 + (checkout_size(names[at + 1..], false) else 0)
+    }
+
+    if source_folders.any(folder => folder == name) and names[..at] != ["", "usr"] { break }
+    if name.lower_ascii().contains("jenkins") { is_under_jenkins = true }
+    if name == "workspace" and workspace_size is none { workspace_size = at + 1 }
+  }
+
+  workspace_size
+}
+
+fn named_build_dir_size(names: [Str], build_dirs: [BuildDir]) -> Size? {
+  for build_dir in build_dirs {
+    patterns = names_of(build_dir)
+    if patterns.size <= names.size
+        and every at, pattern in patterns { glob.matches_wildcard(pattern, names[at]) } {
+      return patterns.size
+    }
+  }
+
+  none
+}
+
+// Replaces a name that a program made up, such as `ccOzSyOW.o`, and keeps its extension. A source
+// file such as `test1.c` keeps its name, so that it stays apart from `test2.c`.
+fn temp_name(name: Str) -> Text {
+  is_replaced = if is_source_file(name) { has_temp_prefix(name) } else { is_made_up(name) }
+  if not is_replaced { return name }
+  match name.cut_last('.') {
+    (stem, some(extension)) if not stem.is_empty() and stem != "tmp" => "*.{extension}"
+    else => "*"
+  }
+}
+
+// Returns what follows the build directory, or a path that begins with `<tmp>`. Returns none if the
+// path is in neither kind of directory.
+pub fn relocated(path: Str, build_dirs: [BuildDir]) -> Text? {
+  if not is_absolute(path) { return none }
+  names = names_of(path)
+  if (named_build_dir_size(names, build_dirs) else usual_build_dir_size(names)) is some(size) {
+    if size < names.size { return names[size..].join("/") }
+
+    // The last name may be a file that only looks like a build directory.
+    return if is_source_file(path) { names[size - 1] } else { "." }
+  }
+
+  match names[try temp_dir_size(names)..] {
+    [] => none
+    [name] => "<tmp>/{temp_name(name)}"
+    rest => "<tmp>/{rest.join("/")}"
+  }
+}
+
+// Returns the path with forward slashes, and without its build directory.
+pub fn normalize(path: Str, build_dirs: [BuildDir]) -> Text {
+  relocated(path, build_dirs) else names_of(path).join("/")
+}
