@@ -22,6 +22,7 @@ const source_extensions: List<Text> = [
   "tsx", "proto",
 ]
 
+const digits = ascii_set("0123456789")
 const separators = ascii_set("/\\")
 const word_separators = ascii_set("-_.")
 const id_bytes = ascii_set("0123456789abcdef-_.")
@@ -74,8 +75,6 @@ fn is_numbered_build(name: Str) -> Bool {
   stem = words[last_word].trim_end_chars(digits)
   is_build_word(stem) and (stem.size < words[last_word].size or last_word < words.size - 1)
 }
-
-const digits = ascii_set("0123456789")
 
 // Whether a name in a temporary directory looks as if a program made it up.
 fn is_made_up(name: Str) -> Bool {
@@ -151,26 +150,41 @@ fn temp_name(name: Str) -> Text {
   }
 }
 
-// Returns what follows the build directory, or a path that begins with `<tmp>`. Returns none if the
-// path is in neither kind of directory.
-pub fn relocated(path: Str, build_dirs: [BuildDir]) -> Text? {
+// A path that differs from build to build, and what's left of it.
+type Relocated = in_build(Text) | in_temp(Text)
+
+fn relocate(path: Str, build_dirs: [BuildDir]) -> Relocated? {
   if not is_absolute(path) { return none }
   names = names_of(path)
   if (named_build_dir_size(names, build_dirs) else usual_build_dir_size(names)) is some(size) {
-    if size < names.size { return names[size..].join("/") }
+    if size < names.size { return :in_build(names[size..].join("/")) }
 
     // The last name may be a file that only looks like a build directory.
-    return if is_source_file(path) { names[size - 1] } else { "." }
+    return :in_build(if is_source_file(path) { names[size - 1] } else { "." })
   }
 
   match names[try temp_dir_size(names)..] {
     [] => none
-    [name] => "<tmp>/{temp_name(name)}"
-    rest => "<tmp>/{rest.join("/")}"
+    [name] => :in_temp(temp_name(name))
+    rest => :in_temp(rest.join("/"))
   }
 }
 
-// Returns the path with forward slashes, and without its build directory.
+// Returns a source file's path with forward slashes, and without its build directory.
 pub fn normalize(path: Str, build_dirs: [BuildDir]) -> Text {
-  relocated(path, build_dirs) else names_of(path).join("/")
+  match relocate(path, build_dirs) {
+    some(:in_build(rest)) => rest
+    some(:in_temp(rest)) => "<tmp>/{rest}"
+    none => names_of(path).join("/")
+  }
+}
+
+// Rewrites a word of a message, if it's a path in a build directory or a temporary one. It may be
+// something else that looks like one, so `<build>` shows where anything but a source file was cut.
+pub fn normalize_in_message(word: Str, build_dirs: [BuildDir]) -> Text? {
+  if word.starts_with("//") { return none }  // This is a comment, or the rest of a URL.
+  match try relocate(word, build_dirs) {
+    :in_build(rest) => if is_source_file(rest) { rest } else { "<build>/{rest}" }
+    :in_temp(rest) => "<tmp>/{rest}"
+  }
 }

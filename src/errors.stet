@@ -1,0 +1,127 @@
+// An error block, and how it's normalized.
+import ./source_paths { BuildDir }
+
+// `file` is none for an error that names no source file, such as a missing library.
+pub data Block { file: Text?, lines: List<Text> }
+
+const digits = ascii_set("0123456789")
+const digits_and_commas = ascii_set("0123456789,")
+const hex_digits = ascii_set("0123456789abcdefABCDEF")
+const underline_bytes = ascii_set(" \t^~|_-")
+const word_bytes_end = ascii_set(" \t\"'`()[]\{},;:=")
+
+// Returns the text after a margin such as `12 |`, with which compilers quote the source.
+pub fn after_margin(line: Str) -> Str? {
+  line.trim_start().trim_start_chars(digits).trim_start().strip_prefix("|")
+}
+
+// Returns the size of a position at the start of `text`: `:12:5`, `:[12,5]`, or `(12,5)` before a
+// colon.
+fn position_size(text: [u8]) -> Size {
+  if text.starts_with(":[") {
+    end = text.skip(2, digits_and_commas)
+    return if end > 2 and text.get(end) == ']' { end + 1 } else { 0 }
+  }
+
+  if text.starts_with("(") {
+    end = text.skip(1, digits_and_commas)
+    return if end > 1 and text[end..].starts_with("):") { end + 1 } else { 0 }
+  }
+
+  var end = 0
+  while text[end..] is [':', '0'..='9', ..] { end = text.skip(end + 1, digits) }
+  end
+}
+
+// Returns the word at the start of `text`. The colon of a Windows drive doesn't end it.
+fn first_word(text: Str) -> Str {
+  drive_size = if text.bytes is ['A'..='Z' | 'a'..='z', ':', '/' | '\\', ..] { 2 } else { 0 }
+  text[..drive_size + text[drive_size..].bytes.find_in_or_end(word_bytes_end)]
+}
+
+// Text to put in place of the next `size` bytes of a line.
+data Replacement { size: Size, text: Text }
+
+// Returns a replacement if `rest`, whose first word is `word`, begins with something that varies.
+fn replacement_for_word(word: Str, rest: Str, build_dirs: [BuildDir]) -> Replacement? {
+  if rest.bytes is ['l', 'i', 'n', 'e', ' ', '0'..='9', ..] {
+    return Replacement { size: rest.bytes.skip(5, digits), text: "line N" }
+  }
+
+  // An object's address, as in Python's `<Job object at 0x7fef4fda4870>`.
+  if rest.starts_with("at 0x") and rest.bytes.skip(5, hex_digits) >= 5 + 8 {
+    return Replacement { size: rest.bytes.skip(5, hex_digits), text: "at <address>" }
+  }
+
+  size = word.size + position_size(rest[word.size..])
+  if size > word.size and source_paths.is_source_file(word) {
+    return Replacement { size, text: source_paths.normalize(word, build_dirs) }
+  }
+
+  option = if word.starts_with("-I") or word.starts_with("-L") { word[..2] } else { "" }
+  path = try source_paths.normalize_in_message(word[option.size..], build_dirs)
+  Replacement { size, text: "{option}{path}" }
+}
+
+// Returns a replacement if `rest` begins with a path in quotes, which may have spaces in it.
+fn replacement_for_quote(rest: Str, build_dirs: [BuildDir]) -> Replacement? {
+  quote = if rest.starts_with("\"") {
+    "\""
+  } else if rest.starts_with("'") {
+    "'"
+  } else {
+    return none
+  }
+
+  (quoted, some(_)) = rest[1..].cut_text(quote) else return none
+  if not source_paths.is_source_file(quoted) { return none }
+  path = try source_paths.normalize_in_message(quoted, build_dirs)
+  Replacement { size: quoted.size + 2, text: "{quote}{path}{quote}" }
+}
+
+fn rewrite_message(line: Str, build_dirs: [BuildDir]) -> Text {
+  var rewritten = "", rest = line
+  while not rest.is_empty() {
+    word = first_word(rest)
+    replacement = if word.is_empty() {
+      replacement_for_quote(rest, build_dirs)
+    } else {
+      replacement_for_word(word, rest, build_dirs)
+    }
+
+    size = replacement?.size else max(word.size, 1)
+    rewritten.add(replacement?.text else rest[..size])
+    rest = rest[size..]
+  }
+
+  rewritten
+}
+
+// Returns none for a line that's blank or only underlines another, since that just gives a column.
+fn rewrite_line(line: Str, build_dirs: [BuildDir]) -> Text? {
+  if line.trim().trim_chars(underline_bytes).is_empty() { return none }
+  if after_margin(line) is some(source) { return "| {source.trim()}" }
+
+  // GCC's quotes depend on the machine's locale.
+  rewrite_message(line.trim().replace("‘", "'").replace("’", "'"), build_dirs)
+}
+
+fn rewrite(block: Block, build_dirs: [BuildDir]) -> Block {
+  Block {
+    file: block.file.map(file => source_paths.normalize(file, build_dirs)),
+    lines: block.lines.filter_map(line => rewrite_line(line, build_dirs)),
+  }
+}
+
+// Rewrites whatever differs between two builds that hit the same mistake.
+//
+// One rewrite can uncover another, so they're repeated until none applies. That ends, since each
+// one takes away a digit, a backslash, a leading slash or some of the text's size.
+pub fn normalize(block: Block, build_dirs: [BuildDir]) -> Block {
+  var current = copy block
+  loop {
+    next = rewrite(current, build_dirs)
+    if next == current { return current }
+    current = next
+  }
+}

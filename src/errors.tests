@@ -1,0 +1,73 @@
+fn normalized(line: Str) -> Text {
+  normalize(Block { file: none, lines: [line] }, []).lines.join("\n")
+}
+
+test "a block loses its build directory, line numbers and underlines" {
+  block = Block {
+    file: "/ci/builds/12/src/a.c",
+    lines: ["error: ‘x’ undeclared", "    6 |   return x", "      |          ^", ""],
+  }
+
+  expect normalize(block, [])
+    == Block { file: "src/a.c", lines: ["error: 'x' undeclared", "| return x"] }
+}
+
+expect normalized("first defined at /ci/build-1/src/a.c:12:5, here")
+  == "first defined at src/a.c, here"
+
+expect normalized(`see C:\ci\build-1\src\a.cs(12,5): here`) == "see src/a.cs: here"
+expect normalized("see ./A.java:[12,5] too") == "see A.java too"
+expect normalized("\tat app.Main.run(Main.java:31)") == "at app.Main.run(Main.java)"
+expect normalized(`File "/ci/My Job/build-3/a b.py", line 7, in f`) == `File "a b.py", line N, in f`
+expect normalized("can't open '/tmp/tmpk2j4.json'") == "can't open '<tmp>/*.json'"
+expect normalized("cc -L/ci/build-3/lib /ci/build-3/a.o") == "cc -L<build>/lib <build>/a.o"
+expect normalized("<Job object at 0x7fef4fda4870>") == "<Job object at <address>>"
+
+test "what tells two mistakes apart is kept" {
+  line = each(
+    "expected 12, got 13",
+    "dial example.com:8080 failed",
+    "GET https://example.com/jobs/12/log",
+    "counter.inc(2)",
+    `print("a\n") // a / b`,
+    "bad opcode at 0x1f",
+    "pipeline 12 failed",
+    `| open("/tmp/x1")`,
+  )
+  expect normalized(line) == line
+}
+
+// Pieces of paths and positions, which random text would seldom have.
+table Piece | text: Str {
+  slash     | "/"
+  backslash | `\`
+  drive     | "C:"
+  temp      | "/tmp/"
+  build     | "build-1"
+  parent    | ".."
+  source    | "a.c"
+  made_up   | "tmpX1"
+  colon     | ":"
+  number    | "12"
+  columns   | "(1,2)"
+  line      | "line "
+  address   | "at 0x12345678"
+  option    | "-I"
+  bar       | "|"
+  space     | " "
+  quote     | "'"
+  curly     | "‘"
+}
+
+fn joined(pieces: [Piece]) -> Text { pieces.map(piece => piece.text).join("") }
+
+test "normalizing twice changes nothing" (file: List<Piece>, lines: List<List<Piece>>) {
+  once = normalize(Block { file: joined(file), lines: lines.map(line => joined(line)) }, [])
+  expect normalize(once, []) == once
+}
+
+test "any text can be normalized" (block: Block, build_dirs: List<Text>) {
+  valid_dirs = build_dirs.filter_map(dir => BuildDir.of("/{dir}"))
+  once = normalize(block, valid_dirs)
+  expect normalize(once, valid_dirs) == once
+}
