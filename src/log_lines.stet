@@ -1,0 +1,74 @@
+// Takes off what terminals and build systems add to a tool's output.
+
+const digits = ascii_set("0123456789")
+const time_suffix_bytes = ascii_set("0123456789.,:+-Z")
+const escape_parameters = ascii_set("0123456789;?")
+const escape_byte: u8 = 27
+
+// Removes escapes such as those that set a color.
+fn without_colors(line: Str) -> Text {
+  var plain = ""
+  for index, piece in line.split(escape_byte) {
+    if index > 0 and piece.strip_prefix("[") is some(sequence) {
+      rest = sequence.trim_start_chars(escape_parameters)
+      plain.add(if rest.get(0) is some(command) and command.is_letter() { rest[1..] } else { rest })
+    } else {
+      plain.add(piece)
+    }
+  }
+
+  plain
+}
+
+// Returns what follows `shape` at the start of `text`, where a 0 in it stands for any digit.
+fn after_shape(text: Str, shape: Str) -> Str? {
+  if text.size < shape.size { return none }
+  for at, wanted in shape.bytes {
+    if not (text[at] == wanted or (wanted == '0' and text[at].is_digit())) { return none }
+  }
+
+  text[shape.size..]
+}
+
+// Returns what follows a timestamp such as `09:00:01`, or `[2027-01-04T09:00:01.250Z]`.
+fn after_timestamp(line: Str) -> Str? {
+  if after_shape(line, "00:00:00  ") is some(rest) { return rest }  // Jenkins adds two spaces.
+
+  stamp = line.trim_prefix("[")
+  time = after_shape(stamp, "0000-00-00T") else after_shape(stamp, "0000-00-00 ") else stamp
+  rest = (try after_shape(time, "00:00:00")).trim_start_chars(time_suffix_bytes).trim_prefix("]")
+  if rest.is_empty() { rest } else { rest.strip_prefix(" ") }
+}
+
+// Returns what follows Docker's `#12 0.52 `, MSBuild's `3>` or Ant's `[javac] `.
+fn after_step(line: Str) -> Str? {
+  if after_shape(line, "#0") is some(step) {
+    seconds = try after_shape(step.trim_start_chars(digits), " 0")
+    rest = try seconds.trim_start_chars(digits).strip_prefix(".")
+    return rest.trim_start_chars(digits).trim_prefix(" ")
+  }
+
+  text = line.trim_start()
+  if after_shape(text, "0") is some(project) {
+    return project.trim_start_chars(digits).strip_prefix(">")
+  }
+
+  text.strip_prefix("[javac] ")
+}
+
+// Returns the log as its tools printed it, with LF after each line.
+pub fn clean(log: Str) -> Text {
+  var cleaned = ""
+  for raw_line in log.split('\n') {
+    // A progress line that was overwritten after a CR is a line of its own here.
+    for line in without_colors(raw_line).trim_end().split('\r') {
+      unstamped = after_timestamp(line) else line
+      cleaned.add(after_step(unstamped) else unstamped)
+      cleaned.push('\n')
+    }
+  }
+
+  cleaned
+}
+
+pub fn is_indented(line: Str) -> Bool { line.starts_with(" ") or line.starts_with("\t") }

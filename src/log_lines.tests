@@ -1,0 +1,24 @@
+test "timestamps and step numbers are taken off, and indentation stays" {
+  prefix = each(
+    "",
+    "09:00:01  ",
+    "[09:00:01] ",
+    "2027-01-04T09:00:01.2500000Z ",
+    "[2027-01-04 09:00:01,250+01:00] ",
+    "#12 10.52 ",
+    "[09:00:01] 3>",
+    "    [javac] ",
+  )
+  expect clean("{prefix}  a.c:1: error: x") == "  a.c:1: error: x\n"
+}
+
+test "a tool's own numbers stay" {
+  line = each("12 | x", "10:20: error", "#1 0x4005d0 in main", "12:30:45abc", "é0:00:00 x")
+  expect clean(line) == "{line}\n"
+}
+
+expect clean("\u{1b}[01m\u{1b}[Ka.c:1:\u{1b}[m \u{1b}[01;31merror:\u{1b}[m x")
+  == "a.c:1: error: x\n"
+
+expect clean("50%\r99%\r\nb") == "50%\n99%\nb\n"
+expect clean("[09:00:01]") == "\n"
