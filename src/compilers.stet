@@ -1,0 +1,97 @@
+// Parsers for compilers' errors.
+import ./errors
+import ./log_lines { is_indented }
+import ./parsing { Found, before_number, file_at, found, run_end }
+import ./source_paths
+
+// These only repeat that there were errors above.
+const summaries: List<Text> = [
+  "error: ld returned", "error: linker command failed", "error: aborting due to",
+  "error: could not compile", "error: test failed, to rerun", "error: build failed",
+  "fatal error: too many errors",
+]
+
+const java_details: List<Text> = ["symbol:", "location:", "required:", "found:", "reason:"]
+const caret_bytes = ascii_set(" \t^~")
+
+fn is_summary(message: Str) -> Bool { summaries.any(summary => message.starts_with(summary)) }
+
+fn has_margin(line: Str) -> Bool { errors.after_margin(line) is not none }
+
+fn is_carets(line: Str) -> Bool { line.has('^') and line.trim_chars(caret_bytes).is_empty() }
+
+fn is_java_detail(line: Str) -> Bool {
+  is_indented(line) and java_details.any(label => line.trim_start().starts_with(label))
+}
+
+// Whether this begins as `error: `, `fatal error: ` or `error C2065: ` does.
+fn is_error_message(message: Str) -> Bool {
+  (code, some(_)) = (message.trim_prefix("fatal ").strip_prefix("error") else return false).cut(':')
+    else return false
+  code.is_empty() or (code.starts_with(" ") and not code[1..].has(' '))
+}
+
+// Splits `a.c:1:2: error: …` into its location and its message.
+fn split_error_line(line: Str) -> (Str, Str)? {
+  for (marker, gap) in [(": fatal error", 2), (": error", 2), (" - error TS", 3)] {
+    at = line.bytes.find_bytes(marker) else continue
+    if is_error_message(line[at + gap..]) { return (line[..at].trim(), line[at + gap..]) }
+  }
+
+  none
+}
+
+// GCC, Clang, javac, MSVC, C#, TypeScript, mypy and others that begin with `LOCATION: error`. The
+// notes after an error are left out, since they vary with the compiler and its headers.
+pub fn located_error(lines: [Str]) -> Found? {
+  (location, message) = try split_error_line(lines[0])
+  if is_summary(message) or location.contains(": warning") or location.contains(": note") {
+    return none
+  }
+
+  file = file_at(location) else {
+    // With no line number, it's a whole file or a program such as `cc1`.
+    if location.is_empty() or location.has(' ') { return none }
+    if source_paths.is_source_file(location) { return found(location, [message], 1) }
+    return found(none, lines[..1], 1)
+  }
+
+  var source_end = run_end(lines, 1, has_margin)
+  if source_end == 1 and lines.size > 2 and is_carets(lines[2]) { source_end = 3 }
+  end = run_end(lines, source_end, is_java_detail)
+  found(file, [message] + lines[1..end], end)
+}
+
+// rustc and Cargo, whose location is on the second line.
+pub fn rust_error(lines: [Str]) -> Found? {
+  message = lines[0].trim()
+  if not (message.starts_with("error: ") or message.starts_with("error[E")) { return none }
+  if is_summary(message) { return none }
+
+  location = (lines.get(1) else "").trim().strip_prefix("--> ") else return found(none, [message], 1)
+  end = run_end(lines, 2, line => {
+    has_margin(line) or ["= ", "...", "::: "].any(start => line.trim_start().starts_with(start))
+  })
+
+  found(file_at(location) else location, [message] + lines[2..end], end)
+}
+
+// Go's compiler and vet, which don't say "error". The column tells them from a program's own log.
+pub fn go_error(lines: [Str]) -> Found? {
+  (name, some(rest)) = lines[0].cut_text(".go:") else return none
+  (position, some(message)) = rest.cut_text(": ") else return none
+  if before_number(position)?.to_u64() is none or message == "too many errors" { return none }
+
+  end = run_end(lines, 1, line => line.starts_with("\t"))
+  found(try file_at("{name}.go:{position}"), [message] + lines[1..end], end)
+}
+
+// javac's errors as Maven prints them: `[ERROR] /src/A.java:[12,5] cannot find symbol`.
+pub fn maven_error(lines: [Str]) -> Found? {
+  (file, some(rest)) = (try lines[0].strip_prefix("[ERROR] ")).cut_text(":[") else return none
+  (_, some(message)) = rest.cut_text("] ") else return none
+
+  // Maven prints each error twice, and only the second time is there a prefix on its details.
+  end = run_end(lines, 1, line => is_java_detail(line.trim_prefix("[ERROR]")))
+  found(file, [message] + lines[1..end].map(line => line.trim_prefix("[ERROR]")), end)
+}

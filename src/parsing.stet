@@ -1,0 +1,50 @@
+// What the parsers of each tool's output have in common.
+//
+// A parser is given a log's lines, from one that has its marker to the end. It returns none if they
+// don't begin with its kind of error.
+import ./errors { Block }
+import ./source_paths
+
+// Error blocks, and the number of lines that they took up.
+pub data Found { blocks: List<Block>, size: Size }
+
+const digits = ascii_set("0123456789")
+const digits_and_commas = ascii_set("0123456789,")
+
+pub fn found(file: Str?, lines: [Str], size: Size) -> Found {
+  Found { blocks: [Block { file, lines: lines.map(line => Text(line)) }], size }
+}
+
+// Returns the position of the first line from `start` on that doesn't belong.
+pub fn run_end(lines: [Str], start: Size, belongs: fn(Str) -> Bool) -> Size {
+  var end = start
+  while end < lines.size and belongs(lines[end]) { end += 1 }
+  end
+}
+
+// Returns what comes before a final `:12`.
+pub fn before_number(text: Str) -> Str? {
+  rest = text.trim_end_chars(digits)
+  if rest.size < text.size { rest.strip_suffix(":") } else { none }
+}
+
+// Returns what comes before a final `:12`, `:12:5` or `(12,5)`.
+fn before_position(location: Str) -> Str? {
+  if before_number(location) is some(rest) { return before_number(rest) else rest }
+  numbers = try location.strip_suffix(")")
+  rest = numbers.trim_end_chars(digits_and_commas)
+  if rest.size < numbers.size { rest.strip_suffix("(") } else { none }
+}
+
+// Returns the file of a location that has a line number. A file's name may have spaces, so what
+// comes before it is only dropped if it plainly ends, as `vet: ` or `[3/80] ` does.
+pub fn file_at(location: Str) -> Str? {
+  var file = try before_position(location.trim())
+  for prefix_end in [": ", "] ", "> "] {
+    if not source_paths.is_absolute(file) and file.cut_text(prefix_end) is (_, some(rest)) {
+      file = rest.trim_start()
+    }
+  }
+
+  if file.is_empty() { none } else { file }
+}
