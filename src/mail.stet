@@ -1,0 +1,71 @@
+// Turns one email of the archive into a report.
+import zone
+import extra/mbox
+import extra/mime
+import ./extract { Extractor }
+import ./reports { BuildId, Label, Report }
+
+const word_separators = ascii_set(" \t[](),:")
+
+// A number after one of these words names a change, which may be built many times.
+const change_words: List<Text> = [
+  "pr", "mr", "request", "issue", "bug", "change", "fix", "fixes", "closes",
+]
+
+fn has_build_number(subject: Str) -> Bool {
+  // In a commit's title, `(#12)` is its pull request.
+  spaced = subject.lower_ascii().replace("(#", " pr #").replace("#", " # ")
+  words = spaced.split_in(word_separators).filter(word => not word.is_empty())
+  for at in 1..words.size {
+    is_change = at >= 2 and words[at - 1] == "#" and change_words.has(Text(words[at - 2]))
+    is_number = words[at].trim_suffix(".").to_u64() is not none
+    if is_number and words[at - 1] is "#" | "build" and not is_change { return true }
+  }
+
+  false
+}
+
+fn without_reply_marks(subject: Str) -> Str {
+  var rest = subject
+  while rest.cut(':') is (mark, some(after)) and mark.lower_ascii()[..] is "re" | "fw" | "fwd" {
+    rest = after.trim_start()
+  }
+
+  rest
+}
+
+// Returns a header's value with single spaces, however it was folded, or none if it's blank.
+fn header(headers: mime.Headers, name: Str) -> Text? {
+  value = (try headers.get_text(name)).words().list().join(" ")
+  if value.is_empty() { none } else { value }
+}
+
+fn build_id(headers: mime.Headers, label: Label) -> BuildId {
+  if header(headers, "x-build-id") is some(id) { return :declared(id) }
+
+  // Numbers repeat from job to job, and from bot to bot, so the number alone isn't enough.
+  if has_build_number(label.subject) {
+    senders = mime.parse_mailboxes_lossy(headers.get("from") else [])
+    sender = senders.map(mailbox => mailbox.address.lower_ascii()).join(",")
+    return :numbered(sender, without_reply_marks(label.subject))
+  }
+
+  if header(headers, "message-id") is some(id) { :message(id) } else { :position(label.number) }
+}
+
+fn sent_at(headers: mime.Headers) -> Moment? {
+  (try zone.parse_email_date(try header(headers, "date"))).moment()
+}
+
+// `number` is the message's position among all those that were read, counting from 1.
+pub fn read_report(message: mbox.Message, number: Int, extractor: Extractor) -> Report {
+  (root, _) = mime.parse(message.bytes, mime.Limits {})
+  label = Label {
+    number,
+    subject: header(root.headers, "subject") else "",
+    sent_at: sent_at(root.headers) else message.received_at,
+  }
+
+  blocks = root.body_parts("text/plain").flat_map(part => extractor.blocks(part.text_lossy()))
+  Report { build: build_id(root.headers, label), label, blocks }
+}
