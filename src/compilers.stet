@@ -6,8 +6,12 @@ import ./source_paths
 
 // These only repeat that there were errors above.
 const summaries: List<Text> = [
-  "error: ld returned", "error: linker command failed", "error: aborting due to",
-  "error: could not compile", "error: test failed, to rerun", "error: build failed",
+  "error: ld returned",
+  "error: linker command failed",
+  "error: aborting due to",
+  "error: could not compile",
+  "error: test failed, to rerun",
+  "error: build failed",
   "fatal error: too many errors",
 ]
 
@@ -68,7 +72,8 @@ pub fn rust_error(lines: [Str]) -> Found? {
   if not (message.starts_with("error: ") or message.starts_with("error[E")) { return none }
   if is_summary(message) { return none }
 
-  location = (lines.get(1) else "").trim().strip_prefix("--> ") else return found(none, [message], 1)
+  location =
+    (lines.get(1) else "").trim().strip_prefix("--> ") else return found(none, [message], 1)
   end = run_end(lines, 2, line => {
     has_margin(line) or ["= ", "...", "::: "].any(start => line.trim_start().starts_with(start))
   })

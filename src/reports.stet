@@ -3,10 +3,10 @@ import ./errors { Block }
 
 // Two reports are about the same build if these are equal.
 pub type BuildId =
-  | declared(Text)                           // the X-Build-Id header
-  | numbered(sender: Text, subject: Text)    // a subject that has a build number
-  | message(Text)                            // the Message-ID header
-  | position(Int)                            // there's nothing else, so it's a build of its own
+  | declared(Text)                         // the X-Build-Id header
+  | numbered(sender: Text, subject: Text)  // a subject that has a build number
+  | message(Text)                          // the Message-ID header
+  | position(Int)                          // there's nothing else, so it's a build of its own
 
 // How a report is shown. `number` counts from 1, in the order that the reports were read.
 pub data Label { number: Int, subject: Text, sent_at: Moment? }
