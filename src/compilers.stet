@@ -57,7 +57,10 @@ pub fn located_error(lines: [Str]) -> Found? {
     // With no line number, it's a whole file or a program such as `cc1`.
     if location.is_empty() or location.has(' ') { return none }
     if source_paths.is_source_file(location) { return found(location, [message], 1) }
-    return found(none, lines[..1], 1)
+
+    // LLD says where a symbol was used on the lines below.
+    references_end = run_end(lines, 1, line => line.starts_with(">>> "))
+    return found(none, lines[..references_end], references_end)
   }
 
   var source_end = run_end(lines, 1, has_margin)

@@ -2,11 +2,12 @@
 import extra/multi_search
 import ./compilers
 import ./errors { Block }
+import ./linkers
 import ./log_lines
 import ./parsing { Found }
 
 // A parser is only tried on a line that has one of its markers.
-type Format = located_error | rust_error | go_error | maven_error
+type Format = located_error | rust_error | go_error | maven_error | linker_errors
 
 const markers: List<(Text, Format)> = [
   (": error", :located_error),
@@ -16,6 +17,10 @@ const markers: List<(Text, Format)> = [
   ("error[E", :rust_error),
   (".go:", :go_error),
   (".java:[", :maven_error),
+  ("n function `", :linker_errors),
+  (": undefined reference to ", :linker_errors),
+  (": multiple definition of ", :linker_errors),
+  (": cannot find ", :linker_errors),
 ]
 
 pub type Extractor { searcher: multi_search.Searcher }
@@ -51,6 +56,7 @@ fn parse(format: Format, lines: [Str]) -> Found? {
     :rust_error => compilers.rust_error(lines)
     :go_error => compilers.go_error(lines)
     :maven_error => compilers.maven_error(lines)
+    :linker_errors => linkers.linker_errors(lines)
   }
 }
 

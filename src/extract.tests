@@ -103,3 +103,26 @@ test "text that only mentions an error isn't one" {
     "a.c:1:2: note: b.c:3: error: x",
   ]).is_empty()
 }
+
+test "the linker's errors" {
+  expect errors_in([
+    "/usr/bin/ld: obj/net/util.c.o: in function `main':",
+    "util.c:(.text+0x5): undefined reference to `g'",
+    "/usr/bin/ld: util.c:(.text+0x1f): undefined reference to `h'",
+    "/usr/bin/ld: /tmp/ccXwmKvJ.o: in function `main':",
+    "/ci/build-1/src/l.c:1: undefined reference to `g'",
+    "/usr/bin/ld: b.o:b.c:(.data+0x0): multiple definition of `n'; a.o:a.c:(.data+0x8): first here",
+    "/usr/bin/ld: cannot find -lnope",
+    "collect2: error: ld returned 1 exit status",
+    "ld.lld: error: undefined symbol: g",
+    ">>> referenced by l.c:14",
+  ])
+    == [
+      "util.c => obj/net/util.c.o: in function `main': / util.c: undefined reference to `g'",
+      "util.c => obj/net/util.c.o: in function `main': / util.c: undefined reference to `h'",
+      "src/l.c => <tmp>/*.o: in function `main': / src/l.c: undefined reference to `g'",
+      "b.c => b.o:b.c: multiple definition of `n'; a.o:a.c: first here",
+      "- => ld: cannot find -lnope",
+      "- => ld.lld: error: undefined symbol: g / >>> referenced by l.c",
+    ]
+}
