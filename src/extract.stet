@@ -4,10 +4,11 @@ import ./compilers
 import ./errors { Block }
 import ./linkers
 import ./log_lines
+import ./make_dirs { MakeDirs }
 import ./parsing { Found }
 
 // A parser is only tried on a line that has one of its markers.
-type Format = located_error | rust_error | go_error | maven_error | linker_errors
+type Format = located_error | rust_error | go_error | maven_error | linker_errors | make_directory
 
 const markers: List<(Text, Format)> = [
   (": error", :located_error),
@@ -21,6 +22,8 @@ const markers: List<(Text, Format)> = [
   (": undefined reference to ", :linker_errors),
   (": multiple definition of ", :linker_errors),
   (": cannot find ", :linker_errors),
+  (": Entering directory ", :make_directory),
+  (": Leaving directory ", :make_directory),
 ]
 
 pub type Extractor { searcher: multi_search.Searcher }
@@ -50,25 +53,40 @@ fn Extractor.marked_lines(self, log: Str, lines: [Str]) -> List<MarkedLine> {
   marked
 }
 
-fn parse(format: Format, lines: [Str]) -> Found? {
+// What the lines so far have said about those that follow.
+type Context { make_dirs: MakeDirs = MakeDirs.new() }
+
+fn Context.parse(edit self, format: Format, lines: [Str]) -> Found? {
   match format {
-    :located_error => compilers.located_error(lines)
-    :rust_error => compilers.rust_error(lines)
-    :go_error => compilers.go_error(lines)
-    :maven_error => compilers.maven_error(lines)
-    :linker_errors => linkers.linker_errors(lines)
+    :located_error => @in_make_dir(try compilers.located_error(lines))
+    :rust_error => @in_make_dir(try compilers.rust_error(lines))
+    :go_error => @in_make_dir(try compilers.go_error(lines))
+    :maven_error => @in_make_dir(try compilers.maven_error(lines))
+    :linker_errors => @in_make_dir(try linkers.linker_errors(lines))
+    :make_directory => {
+      @make_dirs.follow(lines[0])
+      none
+    }
   }
 }
 
-// Returns the log's error blocks, in order. No line is in two of them.
+fn Context.in_make_dir(self, take found: Found) -> Found {
+  for edit block in found.blocks {
+    block.file = block.file.map(file => @make_dirs.resolve(file))
+  }
+
+  found
+}
+
+// Returns the log's error blocks, in order.
 pub fn Extractor.blocks(self, raw_log: Str) -> List<Block> {
   log = log_lines.clean(raw_log)
   lines = log.split('\n').list()
-  var blocks = List<Block>(), unread = 0
+  var blocks = List<Block>(), context = Context {}, unread = 0
   for line in @marked_lines(log, lines) {
     for format in line.formats {
-      if line.index < unread { break }
-      found = parse(format, lines[line.index..]) else continue
+      if line.index < unread { break }  // It's part of a block that was found already.
+      found = context.parse(format, lines[line.index..]) else continue
       blocks.append(found.blocks)
       unread = line.index + found.size
     }

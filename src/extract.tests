@@ -126,3 +126,25 @@ test "the linker's errors" {
       "- => ld.lld: error: undefined symbol: g / >>> referenced by l.c",
     ]
 }
+
+test "files of one name in two of make's directories stay apart" {
+  expect errors_in([
+    "make: Entering directory '/ci/build-1'",
+    "make[1]: Entering directory '/ci/build-1/net'",
+    "util.c:1:1: error: x",
+    "make[1]: Leaving directory '/ci/build-1/net'",
+    "make[1]: Entering directory `/ci/build-1/db'",
+    "util.c:1:1: error: x",
+    "../util.h:1:1: error: x",
+    "/usr/include/a.h:1:1: error: x",
+    "make[1]: Leaving directory `/ci/build-1/db'",
+    "util.c:1:1: error: x",
+  ])
+    == [
+      "net/util.c => error: x",
+      "db/util.c => error: x",
+      "util.h => error: x",
+      "/usr/include/a.h => error: x",
+      "util.c => error: x",
+    ]
+}
