@@ -6,9 +6,21 @@ import ./linkers
 import ./log_lines
 import ./make_dirs { MakeDirs }
 import ./parsing { Found }
+import ./traces
 
 // A parser is only tried on a line that has one of its markers.
-type Format = located_error | rust_error | go_error | maven_error | linker_errors | make_directory
+type Format =
+  | located_error
+  | rust_error
+  | go_error
+  | maven_error
+  | linker_errors
+  | python_traceback
+  | python_syntax_error
+  | exception_trace
+  | go_panic
+  | rust_panic
+  | make_directory
 
 const markers: List<(Text, Format)> = [
   (": error", :located_error),
@@ -22,6 +34,13 @@ const markers: List<(Text, Format)> = [
   (": undefined reference to ", :linker_errors),
   (": multiple definition of ", :linker_errors),
   (": cannot find ", :linker_errors),
+  ("Traceback (most recent call last):", :python_traceback),
+  ("\", line ", :python_syntax_error),
+  ("Exception", :exception_trace),
+  ("Error", :exception_trace),
+  ("Failure", :exception_trace),
+  ("panic: ", :go_panic),
+  (" panicked at ", :rust_panic),
   (": Entering directory ", :make_directory),
   (": Leaving directory ", :make_directory),
 ]
@@ -63,6 +82,11 @@ fn Context.parse(edit self, format: Format, lines: [Str]) -> Found? {
     :go_error => @in_make_dir(try compilers.go_error(lines))
     :maven_error => @in_make_dir(try compilers.maven_error(lines))
     :linker_errors => @in_make_dir(try linkers.linker_errors(lines))
+    :python_traceback => @in_make_dir(try traces.python_traceback(lines))
+    :python_syntax_error => @in_make_dir(try traces.python_syntax_error(lines))
+    :exception_trace => traces.exception_trace(lines)  // Its file comes from a package's name.
+    :go_panic => traces.go_panic(lines)
+    :rust_panic => @in_make_dir(try traces.rust_panic(lines))
     :make_directory => {
       @make_dirs.follow(lines[0])
       none

@@ -148,3 +148,105 @@ test "files of one name in two of make's directories stay apart" {
       "util.c => error: x",
     ]
 }
+
+test "a chain of Python tracebacks is one error, in the project's innermost file" {
+  expect errors_in([
+    "Traceback (most recent call last):",
+    `  File "/ci/build-1/app/load.py", line 5, in load`,
+    "    json.loads(text)",
+    "    ^^^^^^^^^^^^^^^^",
+    `  File "/usr/lib/python3.11/json/__init__.py", line 346, in loads`,
+    "    return _default_decoder.decode(s)",
+    "ValueError: no value",
+    "",
+    "During handling of the above exception, another exception occurred:",
+    "",
+    "Traceback (most recent call last):",
+    `  File "/ci/build-1/app/main.py", line 6, in main`,
+    "KeyError: 'a'",
+    "Ran 2 tests in 0.002s",
+  ])
+    == [
+      [
+        "app/main.py => Traceback (most recent call last):",
+        `File "app/load.py", line N, in load`,
+        "json.loads(text)",
+        "ValueError: no value",
+        "During handling of the above exception, another exception occurred:",
+        `File "app/main.py", line N, in main`,
+        "KeyError: 'a'",
+      ].join(" / "),
+    ]
+}
+
+test "Python's syntax errors, and a traceback that was cut off" {
+  expect errors_in([
+    `  File "s.py", line 1`,
+    "    def f(:",
+    "          ^",
+    "SyntaxError: invalid syntax",
+    "Traceback (most recent call last):",
+    `  File "t.py", line 2, in f`,
+  ])
+    == [
+      `s.py => File "s.py", line N / def f(: / SyntaxError: invalid syntax`,
+      `t.py => Traceback (most recent call last): / File "t.py", line N, in f`,
+    ]
+}
+
+test "exceptions in Java and Node" {
+  expect errors_in([
+    `Exception in thread "pool-3" java.lang.RuntimeException: bad`,
+    "\tat org.junit.Assert.fail(Assert.java:89)",
+    "\tat app//com.net.Util.f(Util.java:1)",
+    "Caused by: java.io.IOException",
+    "\tat java.base/java.io.File.f(File.java:67)",
+    "\t... 1 more",
+    "TypeError: x is not a function",
+    "    at run (/ci/build-1/web/a.js:3:9)",
+    "    at node:internal/main/run_main_module:28:49",
+  ])
+    == [
+      "com/net/Util.java => java.lang.RuntimeException: bad / at app//com.net.Util.f(Util.java)"
+        + " / Caused by: java.io.IOException",
+      "web/a.js => TypeError: x is not a function / at run (web/a.js)",
+    ]
+}
+
+test "panics in Go and Rust" {
+  expect errors_in([
+    "panic: runtime error: index out of range [3] with length 0",
+    "",
+    "goroutine 17 [running]:",
+    "testing.tRunner.func1()",
+    "\t/usr/local/go/src/testing/testing.go:1977 +0x349",
+    "example.com/g/r.TestP(0x3b9a5c6b4248?)",
+    "\t/ci/build-1/r/r_test.go:3 +0x9",
+    "thread 't' (2250) panicked at src/n.rs:1:18:",
+    "assertion failed",
+    "  left: 1",
+    "stack backtrace:",
+    "thread 'u' panicked at 'no', src/o.rs:4:5",
+    "thread 'v' panicked at 'assertion failed",
+    " right: 2', src/p.rs:4:5",
+  ])
+    == [
+      "r/r_test.go => panic: runtime error: index out of range [3] with length 0"
+        + " / example.com/g/r.TestP / r/r_test.go",
+      "src/n.rs => thread 't' panicked: / assertion failed / left: 1",
+      "src/o.rs => thread 'u' panicked: / no",
+      "src/p.rs => thread 'v' panicked: / assertion failed / right: 2', src/p.rs",
+    ]
+}
+
+test "a traceback that another tool has indented ends at its exception" {
+  expect errors_in([
+    "    Traceback (most recent call last):",
+    `      File "setup.py", line 2, in f`,
+    "    OSError: no",
+    "    [end of output]",
+  ])
+    == [
+      `setup.py => Traceback (most recent call last): / File "setup.py", line N, in f / OSError: no`,
+    ]
+}

@@ -71,4 +71,6 @@ pub fn clean(log: Str) -> Text {
   cleaned
 }
 
-pub fn is_indented(line: Str) -> Bool { line.starts_with(" ") or line.starts_with("\t") }
+pub fn indent(line: Str) -> Size { line.size - line.trim_start().size }
+
+pub fn is_indented(line: Str) -> Bool { indent(line) > 0 }
