@@ -6,6 +6,7 @@ import ./linkers
 import ./log_lines
 import ./make_dirs { MakeDirs }
 import ./parsing { Found }
+import ./test_runners { GoTests }
 import ./traces
 
 // A parser is only tried on a line that has one of its markers.
@@ -20,6 +21,10 @@ type Format =
   | exception_trace
   | go_panic
   | rust_panic
+  | pytest_failure
+  | google_test_failure
+  | go_test_failure
+  | go_test_running
   | make_directory
 
 const markers: List<(Text, Format)> = [
@@ -41,6 +46,15 @@ const markers: List<(Text, Format)> = [
   ("Failure", :exception_trace),
   ("panic: ", :go_panic),
   (" panicked at ", :rust_panic),
+  ("_ test", :pytest_failure),
+  ("_ Test", :pytest_failure),
+  ("_ ERROR ", :pytest_failure),
+  ("__ ", :pytest_failure),
+  (": Failure", :google_test_failure),
+  ("--- FAIL: ", :go_test_failure),
+  ("=== RUN ", :go_test_running),
+  ("=== CONT ", :go_test_running),
+  ("=== NAME ", :go_test_running),
   (": Entering directory ", :make_directory),
   (": Leaving directory ", :make_directory),
 ]
@@ -73,7 +87,7 @@ fn Extractor.marked_lines(self, log: Str, lines: [Str]) -> List<MarkedLine> {
 }
 
 // What the lines so far have said about those that follow.
-type Context { make_dirs: MakeDirs = MakeDirs.new() }
+type Context { make_dirs: MakeDirs = MakeDirs.new(), go_tests: GoTests = GoTests.new() }
 
 fn Context.parse(edit self, format: Format, lines: [Str]) -> Found? {
   match format {
@@ -87,6 +101,13 @@ fn Context.parse(edit self, format: Format, lines: [Str]) -> Found? {
     :exception_trace => traces.exception_trace(lines)  // Its file comes from a package's name.
     :go_panic => traces.go_panic(lines)
     :rust_panic => @in_make_dir(try traces.rust_panic(lines))
+    :pytest_failure => @in_make_dir(try test_runners.pytest_failure(lines))
+    :google_test_failure => @in_make_dir(try test_runners.google_test_failure(lines))
+    :go_test_failure => @go_tests.failure(lines)
+    :go_test_running => {
+      @go_tests.follow(lines)
+      none
+    }
     :make_directory => {
       @make_dirs.follow(lines[0])
       none

@@ -250,3 +250,75 @@ test "a traceback that another tool has indented ends at its exception" {
       `setup.py => Traceback (most recent call last): / File "setup.py", line N, in f / OSError: no`,
     ]
 }
+
+test "pytest's failures, in the long style and the short one" {
+  expect errors_in([
+    "=========== FAILURES ===========",
+    "___________ test_sum ___________",
+    "",
+    "    def test_sum():",
+    ">       assert total() == 2",
+    "",
+    "tests/test_a.py:4: ",
+    "_ _ _ _ _ _ _ _ _ _ _ _ _ _ _ _ ",
+    ">       return n",
+    "E       NameError: n",
+    "",
+    "app/sums.py:9: NameError",
+    "------ Captured stdout call ------",
+    "E is for noise",
+    "_ TestB.test_long_name _",
+    "tests/test_b.py:7: in test_long_name",
+    "    load()",
+    "venv/lib/python3.11/site-packages/x.py:1: in load",
+    "E   OSError",
+    "=========== 2 failed in 0.1s ===========",
+  ])
+    == [
+      "app/sums.py => test_sum / >       assert total() == 2 / >       return n / E       NameError: n",
+      "tests/test_b.py => TestB.test_long_name / E   OSError",
+    ]
+}
+
+test "GoogleTest's failures" {
+  expect errors_in([
+    "[ RUN      ] Sums.Add",
+    "/ci/build-1/a_test.cc:12: Failure",
+    "Expected equality of these values:",
+    "  add(1, 1)",
+    "/ci/build-1/a_test.cc:13: Failure",
+    "Failed",
+    "[  FAILED  ] Sums.Add (0 ms)",
+  ])
+    == [
+      "a_test.cc => Failure / Expected equality of these values: / add(1, 1)",
+      "a_test.cc => Failure / Failed",
+    ]
+}
+
+test "go test's failures are the same with -v, and have their package" {
+  plain: List<Str> = [
+    "--- FAIL: TestA (0.00s)",
+    "    --- FAIL: TestA/sub (0.00s)",
+    "        q_test.go:3: got 1",
+    "            want 2",
+    "--- FAIL: TestB (0.01s)",
+  ]
+  verbose: List<Str> = [
+    "=== RUN   TestA",
+    "=== RUN   TestA/sub",
+    "    q_test.go:3: got 1",
+    "        want 2",
+    "--- FAIL: TestA (0.20s)",
+    "    --- FAIL: TestA/sub (0.20s)",
+    "=== RUN   TestB",
+    "--- FAIL: TestB (0.00s)",
+  ]
+  expect errors_in(plain + ["FAIL", "FAIL\tg/net\t0.002s"] + verbose + ["FAIL\tg/db\t0.3s"]) == [
+    "g/net/q_test.go => FAIL: TestA/sub / q_test.go: got 1 / want 2",
+    "g/net => FAIL: TestB",
+    "g/db/q_test.go => FAIL: TestA/sub / q_test.go: got 1 / want 2",
+    "g/db => FAIL: TestB",
+  ]
+  expect errors_in(plain[..3]) == ["q_test.go => FAIL: TestA/sub / q_test.go: got 1"]
+}

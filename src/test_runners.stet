@@ -1,0 +1,112 @@
+// Parsers for the test runners that print failures in a way of their own.
+import ./log_lines { indent, is_indented }
+import ./parsing { Found, before_number, file_at, found, run_end }
+import ./traces
+
+const underscores = ascii_set("_")
+
+// Returns the test's name in `____ test_name ____`.
+fn pytest_heading(line: Str) -> Str? {
+  name = try (try line.trim_chars(underscores).strip_prefix(" ")).strip_suffix(" ")
+  if line.starts_with("_") and line.ends_with("_") and not name.starts_with("_ ") {
+    name
+  } else {
+    none
+  }
+}
+
+// One failure in pytest's report. Its lines of context are left out, since nearby edits change
+// them.
+pub fn pytest_failure(lines: [Str]) -> Found? {
+  name = try pytest_heading(lines[0])
+  end = run_end(lines, 1, line => {
+    pytest_heading(line) is none and not line.starts_with("=") and not line.contains("- Captured ")
+  })
+
+  if not lines[1..end].any(line => line.starts_with("E ")) { return none }
+
+  var kept: List<Str> = [name], file: Str? = none
+  for line in lines[1..end] {
+    if line.starts_with(">") or line.starts_with("E ") {
+      kept.push(line)
+    } else if before_number(line.cut_text(": ").0.trim_suffix(":")) is some(path)
+        and path.ends_with(".py")
+        and not is_indented(line)
+        and not traces.is_library_file(path) {
+      file = path
+    }
+  }
+
+  found(file, kept, end)
+}
+
+// GoogleTest's `a_test.cc:12: Failure`, and the message below it.
+pub fn google_test_failure(lines: [Str]) -> Found? {
+  file = try file_at(try lines[0].strip_suffix(": Failure"))
+  end = run_end(lines, 1, line => {
+    not (line.is_empty() or line.starts_with("[") or line.ends_with(": Failure"))
+  })
+
+  found(file, ["Failure"] + lines[1..end], end)
+}
+
+// `go test` prints a failure in up to three places, so this keeps track of them.
+pub type GoTests {
+  // With -v, a test's messages come while it runs, before it's known to have failed.
+  messages: Map<Text, List<Text>> = Map(),
+
+  // A package is named after all its failures. This counts the lines from there to the log's end,
+  // so that the search is made once for each package.
+  lines_from_package: Size? = none,
+}
+
+pub fn GoTests.new() -> GoTests { GoTests {} }
+
+fn go_messages_end(lines: [Str]) -> Size {
+  run_end(lines, 1, line => {
+    indent(line) > indent(lines[0]) and not line.trim_start().starts_with("--- ")
+  })
+}
+
+// Reads `=== RUN   TestName` or `=== NAME  TestName`, and the messages below it.
+pub fn GoTests.follow(edit self, lines: [Str]) {
+  ["===", action, name] = lines[0].words().list()[..] else return
+  edit messages = @messages.get_or_insert(name, [])
+  if action == "RUN" { messages.clear() }
+  for line in lines[1..go_messages_end(lines)] { messages.push(line) }
+}
+
+// Returns the package in the next `FAIL	example.com/net	0.002s`.
+fn GoTests.package(edit self, lines: [Str]) -> Text? {
+  if not (@lines_from_package is some(count) and count < lines.size) {
+    @lines_from_package = lines.size - run_end(lines, 0, line => not line.starts_with("FAIL\t"))
+  }
+
+  summary = try lines.last_items(try @lines_from_package).first()
+  Text(try summary.words().get(1))
+}
+
+// Reads `--- FAIL: TestName (0.00s)`. Go gives a file's name alone, so its package is added.
+pub fn GoTests.failure(edit self, lines: [Str]) -> Found? {
+  name = (try lines[0].trim().strip_prefix("--- FAIL: ")).cut(' ').0
+  end = go_messages_end(lines)
+  messages = (@messages.swap_remove(name) else []) + lines[1..end].map(line => Text(line))
+
+  // If it failed through a subtest or a panic, that's the error.
+  next = (lines.get(end) else "").trim()
+  if messages.is_empty() and (next.contains(": {name}/") or next.starts_with("panic: ")) {
+    return none
+  }
+
+  files = messages.filter_map(line => before_number(line.trim().cut_text(": ").0.trim_suffix(":")))
+  file = files.last_where(path => path.ends_with(".go"))
+  location = match (@package(lines), file) {
+    (some(package), some(path)) => some("{package}/{path}")
+    (some(package), none) => some(package)
+    (none, some(path)) => some(Text(path))
+    (none, none) => none
+  }
+
+  heading = "FAIL: {name}"
+  found(location, [heading[..]] + messages.map(line => line[..]), end)
+}
