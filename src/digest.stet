@@ -14,6 +14,7 @@ pub type Digest {
   hits: Map<Block, Set<Int>> = Map(),
 
   pub readonly without_errors: List<Label> = [],
+  pub readonly partly_read: List<(Label, List<Text>)> = [],
   pub readonly report_count: Size = 0,
 }
 
@@ -24,6 +25,7 @@ pub fn Digest.build_count(self) -> Size { @builds.size }
 pub fn Digest.add(edit self, report: Report, build_dirs: [BuildDir]) {
   @report_count += 1
   if report.blocks.is_empty() { @without_errors.push(report.label) }
+  if not report.problems.is_empty() { @partly_read.push((report.label, report.problems)) }
 
   build = @builds.position_or_insert(report.build, report.label)
   if report.label.is_before(@builds.value_at(build)) { @builds[report.build] = report.label }

@@ -2,7 +2,9 @@
 import zone
 import extra/mbox
 import extra/mime
+import ./errors { Block }
 import ./extract { Extractor }
+import ./html_text
 import ./reports { BuildId, Label, Report }
 
 const word_separators = ascii_set(" \t[](),:")
@@ -57,15 +59,67 @@ fn sent_at(headers: mime.Headers) -> Moment? {
   (try zone.parse_email_date(try header(headers, "date"))).moment()
 }
 
+// The error blocks of a message's parts, and the reasons why some may have been missed.
+data Contents { blocks: List<Block> = [], problems: List<Text> = [] }
+
+fn Contents.add_log(edit self, part: mime.Part, extractor: Extractor) {
+  _ = part.decoded_body_strict() catch e { _ = @problems.push_unique("{e.message}") }
+  text = part.text_lossy()
+  content_type = part.headers.content_type()
+  if content_type == "text/html" {
+    @blocks.append(extractor.blocks(html_text.plain_text(text)))
+  } else if content_type.starts_with("text/") or not text.has(0) {
+    @blocks.append(extractor.blocks(text))
+  } else {
+    name = part.headers.file_name() else content_type
+    _ = @problems.push_unique("the attachment {name} isn't text")
+  }
+}
+
+// Logos and signatures come with many emails, and never hold a log.
+fn may_be_log(attachment: mime.Part) -> Bool {
+  content_type = attachment.headers.content_type()
+  not content_type.starts_with("image/") and not content_type.ends_with("-signature")
+}
+
+// The recursion is as deep as attached messages nest, which `mime.Limits` bounds.
+fn Contents.add_message(edit self, message: mime.Part, extractor: Extractor) {
+  earlier_count = @blocks.size
+  plain_parts = message.body_parts("text/plain")
+  for part in plain_parts { @add_log(part, extractor) }
+  var read_starts = Set.of(plain_parts.map(part => part.start))
+
+  // Some bots' plain version only says to look at the HTML one.
+  if @blocks.size == earlier_count {
+    for part in message.body_parts("text/html") {
+      if read_starts.add(part.start) { @add_log(part, extractor) }
+    }
+  }
+
+  for attachment in message.attachments() {
+    if attachment.parts is [attached_message] {
+      @add_message(attached_message, extractor)
+    } else if may_be_log(attachment) {
+      @add_log(attachment, extractor)
+    }
+  }
+}
+
 // `number` is the message's position among all those that were read, counting from 1.
 pub fn read_report(message: mbox.Message, number: Int, extractor: Extractor) -> Report {
-  (root, _) = mime.parse(message.bytes, mime.Limits {})
+  (root, problems) = mime.parse(message.bytes, mime.Limits {})
   label = Label {
     number,
     subject: header(root.headers, "subject") else "",
     sent_at: sent_at(root.headers) else message.received_at,
   }
 
-  blocks = root.body_parts("text/plain").flat_map(part => extractor.blocks(part.text_lossy()))
-  Report { build: build_id(root.headers, label), label, blocks }
+  var contents = Contents { problems: problems.map(problem => "{problem}") }
+  contents.add_message(root, extractor)
+  Report {
+    build: build_id(root.headers, label),
+    label,
+    blocks: contents.blocks,
+    problems: contents.problems,
+  }
 }

@@ -1,3 +1,4 @@
+import codec
 import time
 
 fn report_of(lines: [Str], number: Int = 1) -> Report {
@@ -60,4 +61,46 @@ test "a quoted-printable body and an encoded subject are decoded" {
   ])
   expect report.label.subject == "café #1"
   expect files_of(report) == ["café.c"] and report.blocks[0].lines == ["error: a = b"]
+}
+
+fn multipart(kind: Str, parts: [Str]) -> Text {
+  body = parts.map(part => "--{kind}\n{part}\n").join("")
+  "Content-Type: multipart/{kind}; boundary={kind}\n\n{body}--{kind}--\n"
+}
+
+fn attachment(content_type: Str, name: Str, base64: Str) -> Text {
+  "Content-Type: {content_type}; name={name}\nContent-Transfer-Encoding: base64\n\n{base64}"
+}
+
+test "errors are found in the body, in attached logs and in attached messages" {
+  report = report_of([
+    multipart("mixed", [
+      multipart("alternative", [
+        "\na.c:1: error: x",
+        "Content-Type: text/html\n\n<p>a.c:1: error: x",
+      ]),
+      attachment("application/octet-stream", "build.log", codec.base64("b.c:1: error: x")),
+      attachment("image/png", "logo.png", "AAAA"),
+      "Content-Type: message/rfc822\n\nSubject: inner\n\nc.c:1: error: x",
+    ]),
+  ])
+  expect files_of(report) == ["a.c", "b.c", "c.c"] and report.problems.is_empty()
+}
+
+test "the HTML version is read if there's no other, or the plain one has no error" {
+  page = "Content-Type: text/html\n\n<pre>a.c:1: <b>error</b>: &lt;x&gt;</pre>"
+  report = report_of([each(page, multipart("alternative", ["\nSee the HTML version.", page]))])
+  expect report.blocks == [Block { file: "a.c", lines: ["error: <x>"] }]
+}
+
+test "what can't be read is noted, and the rest is still read" {
+  log = "\na.c:1: error: x"
+  report = report_of([
+    each(
+      multipart("mixed", [log, attachment("application/zip", "log.zip", "UEsDBAAA")]),
+      multipart("mixed", [log, attachment("text/plain", "log.txt", "Y*?")]),
+      multipart("mixed", [log]).trim_suffix("--mixed--\n"),
+    ),
+  ])
+  expect files_of(report) == ["a.c"] and report.problems.size == 1
 }

@@ -9,6 +9,7 @@ import ./mail
 import ./render
 import ./source_paths { BuildDir }
 
+const exit_partly_read: u8 = 1
 const exit_unreadable: u8 = 2
 const exit_output_lost: u8 = 3
 
@@ -65,5 +66,7 @@ fn main() -> u8 {
     return io.report(exit_output_lost, "mail-digest: the output is incomplete: {e}")
   }
 
-  0
+  if summary.partly_read.is_empty() { return 0 }
+  count = summary.partly_read.size.with_noun("report was", "reports were")
+  io.report(exit_partly_read, "mail-digest: {system.unquoted_line(count)} only partly read")
 }

@@ -105,3 +105,25 @@ test "a reader that goes away ends the tool with 141" with scenarios {
     expect process.wait_for_exit(1m) == 141
   })
 }
+
+test "a report that's only partly read is listed, and the exit code says so" with scenarios {
+  input =
+    "From a@b Fri Jan  8 00:00:00 2027\nContent-Type: application/zip; name=log.zip\n\nPK\u{0}"
+  with_tool(() => {
+    expect run_command("", input: input) == CommandResult {
+      exit_code: 1,
+      stdout: """
+        0 distinct errors in 1 build, from 1 report
+
+        Reports with no recognizable error: 1
+          2027-01-08 00:00 UTC  (no subject)  (report 1)
+
+        Reports that were only partly read: 1
+          2027-01-08 00:00 UTC  (no subject)  (report 1)
+            the attachment log.zip isn't text
+
+        """,
+      stderr: "mail-digest: 1 report was only partly read\n",
+    }
+  })
+}

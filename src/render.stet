@@ -39,5 +39,13 @@ pub fn render(summary: Digest) -> Text {
     for label in summary.without_errors { text.add("  {label_text(label)}\n") }
   }
 
+  if not summary.partly_read.is_empty() {
+    text.add("\nReports that were only partly read: {summary.partly_read.size}\n")
+    for (label, problems) in summary.partly_read {
+      text.add("  {label_text(label)}\n")
+      for problem in problems { text.add("    {shown(problem)}\n") }
+    }
+  }
+
   text
 }

@@ -11,7 +11,8 @@ pub type BuildId =
 // How a report is shown. `number` counts from 1, in the order that the reports were read.
 pub data Label { number: Int, subject: Text, sent_at: Moment? }
 
-pub data Report { build: BuildId, label: Label, blocks: List<Block> }
+// `problems` says why some of the report couldn't be read, and so why `blocks` may lack an error.
+pub data Report { build: BuildId, label: Label, blocks: List<Block>, problems: List<Text> = [] }
 
 // Reports are in order of their dates, and those without one come last. The archive's order
 // breaks ties.
