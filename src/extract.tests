@@ -322,3 +322,52 @@ test "go test's failures are the same with -v, and have their package" {
   ]
   expect errors_in(plain[..3]) == ["q_test.go => FAIL: TestA/sub / q_test.go: got 1"]
 }
+
+// A line or two of every format, to be cut and shuffled as a truncated or parallel build's log is.
+const sample_lines: List<Text> = [
+  "/ci/build-1/é.c:5:3: error: ‘f’",
+  "  5 | f(1);",
+  "   ^",
+  "  symbol: x",
+  "a.ts(3,7): error TS2: x",
+  "error[E0308]: x",
+  " --> m.rs:2:26",
+  "./p.go:3:16: x",
+  "[ERROR] B.java:[12,5] x",
+  "",
+  "/usr/bin/ld: a.o: in function `main':",
+  "a.c:(.text+0x5): undefined reference to `g'",
+  "make[1]: Entering directory '/a'",
+  "make[1]: Leaving directory '/a'",
+  "Traceback (most recent call last):",
+  `  File "a.py", line 5, in f`,
+  "SyntaxError: x",
+  "During handling of the above exception",
+  "\tat a.B.f(B.java:1)",
+  "panic: x",
+  "\t/a.go:3 +0x9",
+  "thread 't' panicked at n.rs:1:18:",
+  "thread 'u' panicked at 'no', o.rs:4:5",
+  "__ test_a __",
+  "E   x",
+  "a.cc:12: Failure",
+  "=== RUN   TestA",
+  "--- FAIL: TestA (0.00s)",
+  "FAIL\tg\t0s",
+]
+
+test "an error is still found before any mix of whole and cut lines" (picks: List<(u8, u8?)>) {
+  noise = picks.map(((pick, cut)) => {
+    line = sample_lines[Int(pick) % sample_lines.size]
+    if cut is some(size) { line.first_bytes(Int(size) % 48) } else { line[..] }
+  })
+
+  log: List<Str> = ["first.c:1:1: error: x", "", ""]
+  expect errors_in(log + noise).first() == "first.c => error: x"
+}
+
+test "any two lines can end a log" {
+  for first in sample_lines {
+    for second in sample_lines { expect errors_in([first, second]).size <= 2 }
+  }
+}

@@ -127,3 +127,11 @@ test "a report that's only partly read is listed, and the exit code says so" wit
     }
   })
 }
+
+test "dates at the ends of the calendar can be shown" with scenarios {
+  date = each("31 Dec 9999 23:59:59 -1200", "1 Jan 0000 00:00:00 +1200", "1 Jan 99999 00:00 +0000")
+  input = "From a@b Fri Jan  8 00:00:00 2027\nDate: {date}\n\na.c:1: error: x"
+  with_tool(() => {
+    expect run_command("", input: input).stdout.contains("\na.c: 1 build\n")
+  })
+}
