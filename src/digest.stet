@@ -17,12 +17,47 @@ pub type Digest {
   pub readonly partly_read: List<(Label, List<Text>)> = [],
   pub readonly report_count: Size = 0,
 }
+  claim every _, builds in @hits { builds.size > 0 }
+  claim every _, builds in @hits {
+    every build in builds { 0 <= build < @builds.size }
+  }
 
-pub fn Digest.new() -> Digest { Digest {} }
+// Whether this build is counted for this normalized error.
+spec fn Digest.has_hit(self, error: Block, id: BuildId) -> Bool {
+  @builds.position(id) is some(build) and @hits.get(error) is some(builds) and builds.has(build)
+}
+
+pub fn Digest.new() -> Digest {
+  claim result.hits.is_empty() and result.builds.is_empty() and result.without_errors.is_empty()
+
+  Digest {}
+}
 
 pub fn Digest.build_count(self) -> Size { @builds.size }
 
 pub fn Digest.add(edit self, report: Report, build_dirs: [BuildDir]) {
+  // The report's build is counted for each of its errors, and nothing else changes.
+  claim every error: Block {
+    every id: BuildId {
+      @has_hit(error, id)
+        == ((old self).has_hit(error, id)
+          or (id == report.build
+            and any block in report.blocks { errors.normalize(block, build_dirs) == error }))
+    }
+  }
+
+  // A build is known by the earliest of its reports.
+  claim every id: BuildId {
+    earlier = (old @builds).get(id)
+    is_earliest = id == report.build
+      and (earlier is none or earlier is some(label) and report.label.is_before(label))
+    if is_earliest { @builds.get(id) == report.label } else { @builds.get(id) == earlier }
+  }
+
+  // A report with no error block is listed, and stays listed.
+  claim @without_errors
+    == old @without_errors + if report.blocks.is_empty() { [report.label] } else { [] }
+
   @report_count += 1
   if report.blocks.is_empty() { @without_errors.push(report.label) }
   if not report.problems.is_empty() { @partly_read.push((report.label, report.problems)) }
@@ -35,7 +70,23 @@ pub fn Digest.add(edit self, report: Report, build_dirs: [BuildDir]) {
   }
 }
 
+// Whether the group counts exactly these builds, and names the earliest and the latest of them.
+spec fn Digest.describes(self, group: Group, builds: Set<Int>) -> Bool {
+  labels = @builds.values()
+  group.build_count == builds.size
+    and (any build in builds { labels.get(build) == group.first })
+    and (any build in builds { labels.get(build) == group.last })
+    and every build in builds {
+      labels.get(build) is some(label)
+        and not label.is_before(group.first)
+        and not group.last.is_before(label)
+    }
+}
+
 fn Digest.group(self, error: Block, builds: Set<Int>) -> Group {
+  proved require builds.size > 0 and every build in builds { 0 <= build < @builds.size }
+  claim result.error == error and @describes(result, builds)
+
   var first = builds.key_at(0), last = builds.key_at(0)
   for build in builds {
     label = @builds.value_at(build)
@@ -53,6 +104,12 @@ fn Digest.group(self, error: Block, builds: Set<Int>) -> Group {
 
 // Returns the errors that hit the most builds first, and otherwise in the order they were read.
 pub fn Digest.groups(self) -> List<Group> {
+  // Each error has one group, and there are no others.
+  claim is_permutation(result.map(group => group.error), @hits.keys())
+  claim every group in result {
+    @hits.get(group.error) is some(builds) and @describes(group, builds)
+  }
+
   var groups = @hits.map((error, builds) => @group(error, builds))
   groups.sort_by(group => -group.build_count)
   groups

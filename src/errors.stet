@@ -118,10 +118,21 @@ fn rewrite(block: Block, build_dirs: [BuildDir]) -> Block {
 // One rewrite can uncover another, so they're repeated until none applies. That ends, since each
 // one takes away a digit, a backslash, a leading slash or some of the text's size.
 pub fn normalize(block: Block, build_dirs: [BuildDir]) -> Block {
+  claim rewrite(result, build_dirs) == result
+  claim if rewrite(block, build_dirs) == block { result == block }
+
   var current = copy block
   loop {
+    invariant if rewrite(block, build_dirs) == block { current == block }
+
     next = rewrite(current, build_dirs)
     if next == current { return current }
     current = next
+  }
+}
+
+pub proof fn normalizing_again_changes_nothing(block: Block, build_dirs: [BuildDir]) {
+  claim if normalize(block, build_dirs) returns once {
+    if normalize(once, build_dirs) returns twice { twice == once }
   }
 }

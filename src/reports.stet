@@ -17,6 +17,10 @@ pub data Report { build: BuildId, label: Label, blocks: List<Block>, problems: L
 // Reports are in order of their dates, and those without one come last. The archive's order
 // breaks ties.
 pub fn Label.is_before(self, other: Label) -> Bool {
+  claim if @sent_at is some(mine) and other.sent_at is some(theirs) {
+    (mine >= theirs or result) and (mine <= theirs or not result)
+  }
+
   match (@sent_at, other.sent_at) {
     (some(mine), some(theirs)) if mine != theirs => mine < theirs
     (some(_), none) => true
