@@ -53,13 +53,14 @@ fn replacement_for_word(word: Str, rest: Str, build_dirs: [BuildDir]) -> Replace
     return Replacement { size: rest.bytes.skip(5, hex_digits), text: "at <address>" }
   }
 
-  size = word.size + position_size(rest[word.size..])
-  if size > word.size and source_paths.is_source_file(word) {
+  if source_paths.is_source_file(word) and position_size(rest[word.size..]) > 0 {
+    size = word.size + position_size(rest[word.size..])
     return Replacement { size, text: source_paths.normalize(word, build_dirs) }
   }
 
   option = if word.starts_with("-I") or word.starts_with("-L") { word[..2] } else { "" }
   path = try source_paths.normalize_in_message(word[option.size..], build_dirs)
+  size = word.size + position_size(rest[word.size..])
   Replacement { size, text: "{option}{path}" }
 }
 

@@ -57,6 +57,13 @@ fn names_of(path: Str) -> List<Str> {
   names
 }
 
+// Joins a relative path's names. A folder that's named like a drive mustn't make it absolute, or
+// normalizing it again would cut it again.
+fn relative_path(names: [Str]) -> Text {
+  path = names.join("/")
+  if is_absolute(path) { "./{path}" } else { path }
+}
+
 // Whether this is a number, a date or a hash.
 fn is_id(name: Str) -> Bool {
   name.bytes.all(b => id_bytes.has(b))
@@ -157,7 +164,7 @@ fn relocate(path: Str, build_dirs: [BuildDir]) -> Relocated? {
   if not is_absolute(path) { return none }
   names = names_of(path)
   if (named_build_dir_size(names, build_dirs) else usual_build_dir_size(names)) is some(size) {
-    if size < names.size { return :in_build(names[size..].join("/")) }
+    if size < names.size { return :in_build(relative_path(names[size..])) }
 
     // The last name may be a file that only looks like a build directory.
     return :in_build(if is_source_file(path) { names[size - 1] } else { "." })
@@ -175,7 +182,7 @@ pub fn normalize(path: Str, build_dirs: [BuildDir]) -> Text {
   match relocate(path, build_dirs) {
     some(:in_build(rest)) => rest
     some(:in_temp(rest)) => "<tmp>/{rest}"
-    none => names_of(path).join("/")
+    none => if is_absolute(path) { names_of(path).join("/") } else { relative_path(names_of(path)) }
   }
 }
 

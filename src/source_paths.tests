@@ -42,6 +42,7 @@ expect plain("/ci/build-1/tests/run-2/a.c") == "tests/run-2/a.c"
 expect plain("/workspace/client/main.c") == "client/main.c"
 expect plain("/var/lib/jenkins/workspace/a.c") == "a.c"
 expect plain("/ci/build-1") == "."
+expect plain(plain("/ci/build-1/C:/build-2/a.c")) == "./C:/build-2/a.c"
 
 expect plain("./src//net/../util.c") == "src/util.c"
 expect plain(`src\net\util.c`) == "src/net/util.c"

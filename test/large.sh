@@ -1,0 +1,38 @@
+#!/bin/sh
+# Runs the built program on a very bad week, and on logs whose shapes could make a parser slow.
+set -eu
+
+# 10,000 reports of 200 lines. Each has an error that all share, and one of 50 others.
+awk 'BEGIN {
+  for (build = 1; build <= 10000; build++) {
+    printf "From bot@example.com Mon Jan  4 09:00:00 2027\nSubject: core #%d failed\n\n", build
+    for (step = 1; step <= 200; step++) printf "[09:00:01] cc -Werror -c src/part%d.c\n", step
+    printf "/ci/builds/%d/src/a.c:%d:1: error: oops\n", build, build
+    printf "/tmp/tmp.%d/dir%d/a.c:%d:1: error: oops\n\n", build, build % 50, build
+  }
+}' > week
+timeout 60 "$PROGRAM" week > out
+test "$(head -n 1 out)" = '51 distinct errors in 10,000 builds, from 10,000 reports'
+grep -qx 'src/a.c: 10,000 builds' out
+test "$(grep -cx 'dir[0-9]*/a.c: 200 builds' out)" = 50
+
+# Checks that a report of a start, 200,000 copies of a piece and an end has so many errors.
+expect_errors() {
+  awk -v start="$2" -v piece="$3" -v end="$4" 'BEGIN {
+    printf "From bot@example.com Mon Jan  4 09:00:00 2027\n\n%s", start
+    for (i = 0; i < 200000; i++) printf "%s", piece
+    print end
+  }' > report
+  timeout 20 "$PROGRAM" report > out || { echo "failed or too slow: $3"; exit 1; }
+  head -n 1 out | grep -q "^$1 distinct" || { echo "$3: $(head -n 1 out)"; exit 1; }
+}
+
+expect_errors 1 'a.c:1: error: ' '12:' ''
+expect_errors 1 'a.c:1: error: ' '"/ci/build-1/a.c:1 ' ''
+expect_errors 1 '' '/dir' '/a.c:1: error: x'
+expect_errors 1 '' '/build-1/C:' '/a.c:1: error: x'
+expect_errors 0 '' 'x y: error: Error .go: ' ''
+expect_errors 1 '' '--- FAIL: TestA (0s)\n' 'FAIL\tg\t0s'
+expect_errors 0 '' '  Traceback (most recent call last):\n' ''
+expect_errors 0 '' '  File "a.py", line 1\n' ''
+expect_errors 0 '' '__ test_a __\n' ''
