@@ -20,3 +20,23 @@
 5. A group's count is the number of distinct builds that it appeared in, and its first and last
    builds are the earliest and the latest of those.
 6. A report with no recognizable error block is listed, and never dropped.
+
+## Other rules that a user would notice
+- Without an `X-Build-Id` header or a build number in the subject, only reports with the same
+  Message-ID are one build. `Re:` and `Fwd:` don't count as part of a subject, and neither `PR #12`
+  nor `(#12)` is a build number.
+- A build's date is that of its earliest report: the Date header if it has a time zone, or else the
+  archive's separator line. Builds with no date come last, and the archive's order breaks ties.
+- `report N` is a message's position among all those that were read, counting from 1.
+- Errors that hit as many builds are in the order in which they were first read.
+- Warnings, notes, and summaries such as `ld returned 1 exit status` aren't error blocks.
+- Normalizing also drops indentation, underlines, colors, timestamps and objects' addresses.
+- A stack trace's source file is that of its innermost frame outside a library, and libraries' frames
+  are left out. Java's files and Go's test files are shown under their packages.
+- Only an absolute path loses a build directory. A relative one is taken from the directory that
+  make last said it entered. The first `--build-dir` that matches comes before the usual layouts.
+- In a message, `<build>` and `<tmp>` stand for the directories that were dropped, and `*` for a
+  temporary file's made-up name.
+- An email's HTML version is read only if its plain one has no error. Attached images and signatures
+  are ignored.
+- If any archive can't be read, no digest is printed.
