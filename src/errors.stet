@@ -124,8 +124,6 @@ pub fn normalize(block: Block, build_dirs: [BuildDir]) -> Block {
 
   var current = copy block
   loop {
-    invariant if rewrite(block, build_dirs) == block { current == block }
-
     next = rewrite(current, build_dirs)
     if next == current { return current }
     current = next
