@@ -1,15 +1,7 @@
 # Notes
 
 ## Open questions about the spec
-- **What makes two reports one build?** The spec doesn't say how a report names its build. We go by
-  the `X-Build-Id` header, or else by the sender and a subject that has a build number. A bot that
-  mails one build under two different subjects, with no such header, is counted twice.
-- **Is an archive about one source tree?** We assume so. A path says nothing about its repository
-  once its build directory is gone, so `src/main.c` of two projects is one file. Give each project's
-  archive its own run.
-- **How alike must two errors be?** The whole normalized block has to match, including the source
-  line that it quotes. So two mistakes in one file stay apart even if their messages are the same,
-  and one mistake appears twice if two compilers word it differently.
+None.
 
 ## Rules that must always hold
 1. Errors in different source files never merge.
@@ -22,6 +14,11 @@
 6. A report with no recognizable error block is listed, and never dropped.
 
 ## Other rules that a user would notice
+- Reports are one build if they have the same `X-Build-Id` header, or else the same sender and the
+  same subject with a build number. One run is about one source tree. README.md explains both.
+- Two errors merge only if their whole normalized blocks match, including the source line that they
+  quote. So two mistakes in one file stay apart even if their messages are the same, and one mistake
+  appears twice if two compilers word it differently.
 - Without an `X-Build-Id` header or a build number in the subject, only reports with the same
   Message-ID are one build. `Re:` and `Fwd:` don't count as part of a subject, and neither `PR #12`
   nor `(#12)` is a build number.
