@@ -135,3 +135,22 @@ test "dates at the ends of the calendar can be shown" with scenarios {
     expect run_command("", input: input).stdout.contains("\na.c: 1 build\n")
   })
 }
+
+const golden = embed "golden/"
+
+fn golden_text(name: Str) -> Text {
+  (golden.first_where(file => file.0 == name) else panic("no such file in golden/")).1.utf8_lossy()
+}
+
+// Expects the digest of golden/NAME.mbox to be golden/NAME.txt.
+fn expect_golden(name: Str) {
+  with_tool(() => {
+    expect run_command("", input: golden_text("{name}.mbox"))
+      == CommandResult { stdout: golden_text("{name}.txt") }
+  })
+}
+
+test "each failure of node --test is listed under its own file" with scenarios {
+  expect_golden("node_tests")
+  expect_golden("node_subtests")
+}
