@@ -1,4 +1,5 @@
 import ./errors
+import ./sample_logs { Build, Chatter, Mistake, Tool }
 
 // Returns each normalized block on a line, as `file => first line / second line`.
 fn errors_in(log: [Str]) -> List<Text> {
@@ -370,4 +371,42 @@ test "any two lines can end a log" {
   for first in sample_lines {
     for second in sample_lines { expect errors_in([first, second]).size <= 2 }
   }
+}
+
+// Expects that each mistake in a log is one error, in its own file and with its message, and is the
+// same error as it would be alone in another build.
+fn expect_each_is_found(steps: [(Chatter, Mistake, Build)]) {
+  var log = List<Text>(), expected = List<Text>()
+  for (chatter, mistake, build) in steps {
+    elsewhere = mistake.sample(Build { number: 7, line: 7 })
+    alone = errors_in([elsewhere.log.join("\n")])
+    expect alone.map(error => Text(error.cut_text(" => ").0)) == [elsewhere.file]
+    expect alone[0].contains(mistake.word.name)
+
+    for line in chatter.log.lines() { log.push(line) }
+    log.append(mistake.sample(build).log)
+    expected.append(alone)
+  }
+
+  expect errors_in([log.join("\n")]) == expected
+}
+
+test "each mistake in a log is one error, in its own file" (
+  steps: List<(Chatter, Mistake, Build)>,
+) {
+  expect_each_is_found(steps)
+}
+
+test "any tool's error can follow any other's" {
+  first = Mistake { tool: each(Tool.all), folder: :net, word: :alpha }
+  build = Build { number: 1, line: 1 }
+  var steps = List<(Chatter, Mistake, Build)>()
+  for tool in Tool.all {
+    for chatter in Chatter.all {
+      steps.push((:retry, first, build))
+      steps.push((chatter, Mistake { tool, folder: :db, word: :beta }, build))
+    }
+  }
+
+  expect_each_is_found(steps)
 }

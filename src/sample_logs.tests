@@ -1,0 +1,146 @@
+// Prints a mistake as each tool would report it, so that tests can draw whole logs and know what's
+// in them. A tool that's added here is tried with all the others.
+
+pub type Tool =
+  | gcc
+  | msvc
+  | javac
+  | rustc
+  | go_build
+  | gnu_ld
+  | python
+  | pytest
+  | google_test
+  | go_test
+  | go_panic
+  | rust_panic
+  | java
+  | node
+  | node_test
+  | node_subtest
+
+// There are few of each, so that two mistakes often differ in only one thing.
+pub type Folder = net | db
+pub type Word = alpha | beta
+
+pub data Mistake { tool: Tool, folder: Folder, word: Word }
+
+// What differs between two builds that hit the same mistake.
+pub data Build { number: u8, line: u8 }
+
+// `file` is the source file that the digest should show.
+pub data Sample { file: Text, log: List<Text> }
+
+// What a log may have between two errors. None of it is an error, or part of one.
+pub table Chatter | log: Str {
+  nothing         | ""
+  command         | "cc -Werror -c error.c"
+  make_failed     | "make: *** [Makefile:3: all] Error 1"
+  retry           | "Error: mirror 1 is slow, trying again"
+  running         | "Running app.ErrorPageTest"
+  test_passed     | "ok 1 - x\n  ---\n  duration_ms: 0.1\n  ..."
+  test_to_do      | "not ok 1 - x # TODO\n  ---\n  location: '/a.js:1:1'\n  error: 'no'\n  ..."
+}
+
+// Each sample's message has the mistake's word in it.
+pub fn Mistake.sample(self, build: Build) -> Sample {
+  folder = @folder.name
+  word = @word.name
+  dir = "/builds/{build.number}/{folder}"
+  line = Int(build.line) + 1
+  match @tool {
+    :gcc => Sample {
+      file: "{folder}/a.c",
+      log: ["{dir}/a.c:{line}:3: error: no {word}", "  {line} |   f();", "    |   ^"],
+    }
+    :msvc => Sample { file: "{folder}/a.cpp", log: ["D:{dir}/a.cpp({line},5): error C20: {word}"] }
+    :javac => Sample {
+      file: "{folder}/A.java",
+      log: ["{dir}/A.java:{line}: error: no symbol", "  f();", "  ^", "  symbol: {word}"],
+    }
+    :rustc => Sample {
+      file: "{folder}/a.rs",
+      log: ["error[E0425]: no {word}", " --> {folder}/a.rs:{line}:2", "{line} | f();", ""],
+    }
+    :go_build => Sample { file: "{folder}/a.go", log: ["{folder}/a.go:{line}:2: no {word}"] }
+    :gnu_ld => Sample {
+      file: "{folder}/a.c",
+      log: [
+        "/usr/bin/ld: a.o: in function `main':",
+        "{dir}/a.c:{line}: undefined reference to `{word}'",
+      ],
+    }
+    :python => Sample {
+      file: "{folder}/a.py",
+      log: [
+        "Traceback (most recent call last):",
+        "  File \"{dir}/a.py\", line {line}, in f",
+        "ValueError: {word}",
+      ],
+    }
+    :pytest => Sample {
+      file: "{folder}/test_a.py",
+      log: ["___ test_a ___", "E   {word}", "{folder}/test_a.py:{line}: OSError", "== 1 failed =="],
+    }
+    :google_test => Sample {
+      file: "{folder}/a_test.cc",
+      log: ["{dir}/a_test.cc:{line}: Failure", "Expected {word}", "[  FAILED  ] A.B (0 ms)"],
+    }
+    :go_test => Sample {
+      file: "{folder}/a_test.go",
+      log: ["--- FAIL: TestA (0.00s)", "    a_test.go:{line}: {word}", "FAIL\t{folder}\t0.1s"],
+    }
+    :go_panic => Sample {
+      file: "{folder}/a.go",
+      log: ["panic: {word}", "", "goroutine 1 [running]:", "main.f()", "\t{dir}/a.go:{line} +0x9"],
+    }
+    :rust_panic => Sample {
+      file: "{folder}/a.rs",
+      log: [
+        "thread 't' panicked at {folder}/a.rs:{line}:1:",
+        word,
+        "stack backtrace:",
+        "   0: a::f",
+        "             at ./{folder}/a.rs:{line}:1",
+      ],
+    }
+    :java => Sample {
+      file: "{folder}/A.java",
+      log: ["java.io.IOException: {word}", "\tat {folder}.A.f(A.java:{line})"],
+    }
+    :node => Sample {
+      file: "{folder}/a.js",
+      log: ["TypeError: {word}", "    at f ({dir}/a.js:{line}:1)"],
+    }
+    :node_test => Sample {
+      file: "{folder}/a.test.js",
+      log: [
+        "not ok {line} - adds",
+        "  ---",
+        "  location: '{dir}/a.test.js:{line}:1'",
+        "  error: |-",
+        "    Expected:",
+        "",
+        "    {word}",
+        "  code: 'ERR_ASSERTION'",
+        "  ...",
+      ],
+    }
+    :node_subtest => Sample {
+      file: "{folder}/a.test.js",
+      log: [
+        "    not ok {line} - opens",
+        "      ---",
+        "      location: 'file://{dir}/a.test.js:{line}:3'",
+        "      error: '{word}'",
+        "      ...",
+        "not ok 1 - suite",
+        "  ---",
+        "  location: '{dir}/a.test.js:1:1'",
+        "  failureType: 'subtestsFailed'",
+        "  error: '1 subtest failed'",
+        "  ...",
+      ],
+    }
+  }
+}
