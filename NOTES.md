@@ -30,6 +30,9 @@ None.
 - Normalizing also drops indentation, underlines, colors, timestamps and objects' addresses.
 - A stack trace's source file is that of its innermost frame outside a library, and libraries' frames
   are left out. Java's files and Go's test files are shown under their packages.
+- Each `not ok` test of `node --test` is one block, in the file of its `location`, or else of its
+  stack. Its text is `not ok - NAME` and the lines of its `error`. A test marked `# TODO`, a suite
+  that fails only through its subtests, and a `not ok` with no `location` or `error` aren't errors.
 - Only an absolute path loses a build directory. A relative one is taken from the directory that
   make last said it entered. The first `--build-dir` that matches comes before the usual layouts.
 - In a message, `<build>` and `<tmp>` stand for the directories that were dropped, and `*` for a

@@ -23,6 +23,7 @@ type Format =
   | rust_panic
   | pytest_failure
   | google_test_failure
+  | node_test_failure
   | go_test_failure
   | go_test_running
   | make_directory
@@ -51,6 +52,7 @@ const markers: List<(Text, Format)> = [
   ("_ ERROR ", :pytest_failure),
   ("__ ", :pytest_failure),
   (": Failure", :google_test_failure),
+  ("not ok ", :node_test_failure),
   ("--- FAIL: ", :go_test_failure),
   ("=== RUN ", :go_test_running),
   ("=== CONT ", :go_test_running),
@@ -103,6 +105,7 @@ fn Context.parse(edit self, format: Format, lines: [Str]) -> Found? {
     :rust_panic => @in_make_dir(try traces.rust_panic(lines))
     :pytest_failure => @in_make_dir(try test_runners.pytest_failure(lines))
     :google_test_failure => @in_make_dir(try test_runners.google_test_failure(lines))
+    :node_test_failure => @in_make_dir(try test_runners.node_test_failure(lines))
     :go_test_failure => @go_tests.failure(lines)
     :go_test_running => {
       @go_tests.follow(lines)

@@ -324,6 +324,63 @@ test "go test's failures are the same with -v, and have their package" {
   expect errors_in(plain[..3]) == ["q_test.go => FAIL: TestA/sub / q_test.go: got 1"]
 }
 
+test "the failures of node --test" {
+  expect errors_in([
+    `not ok 1 - it's \# TODO`,
+    "  ---",
+    "  location: 'file:///ci/build-1/a%20b.test.mjs:3:1'",
+    `  error: "can't read 'x'"`,
+    "  ...",
+    "not ok 2 - yaml",
+    "  ---",
+    `  location: 'C:\\ci\\build-1\\b.test.js:9:1'`,
+    "  error: |-",
+    "    ...",
+    "    not ok 3 - y",
+    "    failureType: 'subtestsFailed'",
+    "  actual:",
+    "    error: 1",
+    "  ...",
+    `  File "s.py", line 1`,
+    "SyntaxError: right after it",
+    "not ok 3 - suite",
+    "  ---",
+    "  type: 'suite'",
+    "  failureType: 'hookFailed'",
+    "  error: `a'b\"c`",
+    "  stack: |-",
+    "    Test.run (node:internal/test_runner/test:1047:25)",
+    "    SuiteContext.<anonymous> (/ci/build-1/c.test.js:13:37)",
+    "  ...",
+    "not ok 4 - cut off",
+    "  ---",
+    "  location: '/ci/build-1/d.test.js:1:1'",
+    "a.c:1:1: error: x",
+  ])
+    == [
+      `a b.test.mjs => not ok - it's \# TODO / can't read 'x'`,
+      "b.test.js => not ok - yaml / ... / not ok 3 - y / failureType: 'subtestsFailed'",
+      `s.py => File "s.py", line N / SyntaxError: right after it`,
+      "c.test.js => not ok - suite / a'b\"c",
+      "d.test.js => not ok - cut off",
+      "a.c => error: x",
+    ]
+}
+
+test "another runner's `not ok` isn't taken for Node's" {
+  expect errors_in([
+    "not ok 1 adds",
+    "# (in test file a.bats, line 3)",
+    "not ok 2 should be equal",
+    "  ---",
+    "    operator: equal",
+    "    stack: |-",
+    "      Error: should be equal",
+    "          at Test.<anonymous> (/ci/build-1/a.js:4:5)",
+    "  ...",
+  ]) == ["a.js => Error: should be equal / at Test.<anonymous> (a.js)"]
+}
+
 // A line or two of every format, to be cut and shuffled as a truncated or parallel build's log is.
 const sample_lines: List<Text> = [
   "/ci/build-1/é.c:5:3: error: ‘f’",
@@ -352,6 +409,9 @@ const sample_lines: List<Text> = [
   "__ test_a __",
   "E   x",
   "a.cc:12: Failure",
+  "not ok 1 - a",
+  "  ---",
+  "  error: |-",
   "=== RUN   TestA",
   "--- FAIL: TestA (0.00s)",
   "FAIL\tg\t0s",

@@ -4,6 +4,7 @@ import ./parsing { Found, before_number, file_at, found, run_end }
 import ./traces
 
 const underscores = ascii_set("_")
+const digits = ascii_set("0123456789")
 
 // Returns the test's name in `____ test_name ____`.
 fn pytest_heading(line: Str) -> Str? {
@@ -48,6 +49,57 @@ pub fn google_test_failure(lines: [Str]) -> Found? {
   })
 
   found(file, ["Failure"] + lines[1..end], end)
+}
+
+fn without_quotes(value: Str) -> Str {
+  for quote in ["'", "\"", "`"] {
+    if value.strip_prefix(quote)?.strip_suffix(quote) is some(inside) { return inside }
+  }
+
+  value
+}
+
+// Returns the end of the lines that are nested in the first one.
+fn nested_end(lines: [Str]) -> Size {
+  depth = indent(lines[0])
+  run_end(lines, 1, line => line.is_empty() or indent(line) > depth)
+}
+
+// Returns the lines of a field's value, in YAML that begins with `---`, or none of them if it has
+// no such field.
+fn yaml_field(yaml: [Str], name: Str) -> List<Str> {
+  label = "{yaml[0].trim_suffix("---")}{name}: "
+  at = yaml.find_where(line => line.starts_with(label)) else return []
+  value = yaml[at][label.size..]
+  if value == "|-" {
+    copy yaml[at + 1..at + nested_end(yaml[at..])]
+  } else {
+    [without_quotes(value)]
+  }
+}
+
+// A failure of `node --test`: `not ok 1 - name`, and its details in YAML. Other runners that print
+// `not ok` give their files in other ways, so they're left alone, or their failures would merge.
+pub fn node_test_failure(lines: [Str]) -> Found? {
+  name = (try lines[0].trim().strip_prefix("not ok ")).trim_start_chars(digits).trim_start()
+  nested = lines[1..nested_end(lines)]
+  if (try nested.first()).trim() != "---" { return none }
+  yaml = nested[..nested.find(nested[0].replace("---", "...")) else nested.size]
+  location = yaml_field(yaml, "location")
+  message = yaml_field(yaml, "error")
+  if location.is_empty() and message.is_empty() { return none }
+
+  // A `#` in the name itself is printed as `\#`.
+  size = 1 + yaml.size
+  if name.contains(" # TODO") or yaml_field(yaml, "failureType") == ["subtestsFailed"] {
+    return Found { blocks: [], size }
+  }
+
+  // Older versions of Node give only a stack.
+  files = location.filter_map(place => traces.script_at(place))
+    + yaml_field(yaml, "stack").filter_map(call => traces.own_call_file(call))
+  heading = "not ok {name}"
+  found(files.first(), [heading[..]] + message, size)
 }
 
 // `go test` prints a failure in up to three places, so this keeps track of them.

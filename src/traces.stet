@@ -83,7 +83,7 @@ fn is_call(line: Str) -> Bool { is_indented(line) and line.trim_start().starts_w
 
 // Returns the file of Java's `at app.Main.run(Main.java:3)`, which is app/Main.java, or of Node's
 // `at run (/app/main.js:3:1)`. Returns none for a frame in a library.
-fn own_call_file(line: Str) -> Text? {
+pub fn own_call_file(line: Str) -> Text? {
   call = line.trim().trim_prefix("at ").trim_prefix("async ")
   if call.cut_text(" (") is (_, some(location)) { return own_script(location.trim_suffix(")")) }
   (qualified, some(rest)) = call.cut('(') else return own_script(call)
@@ -95,8 +95,15 @@ fn own_call_file(line: Str) -> Text? {
   if class is none { Text(file) } else { "{package.replace(".", "/")}/{file}" }
 }
 
+// Returns the file of a location as Node prints it, which may be a `file://` address.
+pub fn script_at(location: Str) -> Text? {
+  address = location.strip_prefix("file://") else return Text(try file_at(location))
+  path = try file_at(address)
+  path.percent_decode() else Text(path)
+}
+
 fn own_script(location: Str) -> Text? {
-  file = try file_at(location.trim_prefix("file://"))
+  file = try script_at(location)
   if is_library_file(file) { none } else { file }
 }
 

@@ -36,3 +36,5 @@ expect_errors 1 '' '--- FAIL: TestA (0s)\n' 'FAIL\tg\t0s'
 expect_errors 0 '' '  Traceback (most recent call last):\n' ''
 expect_errors 0 '' '  File "a.py", line 1\n' ''
 expect_errors 0 '' '__ test_a __\n' ''
+expect_errors 0 '' 'not ok 1 - a\n  ---\n' ''
+expect_errors 1 'not ok 1 - a\n  ---\n  error: |-\n' '    not ok 1 - a\n' ''
