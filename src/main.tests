@@ -154,3 +154,7 @@ test "each failure of node --test is listed under its own file" with scenarios {
   expect_golden("node_tests")
   expect_golden("node_subtests")
 }
+
+test "Node's syntax errors are listed under the file that it names" with scenarios {
+  expect_golden("node_syntax")
+}
