@@ -16,6 +16,10 @@ pub type Tool =
   | rust_panic
   | java
   | node
+  | node_syntax
+  | node_import
+  | node_require
+  | node_properties
   | node_test
   | node_subtest
 
@@ -111,6 +115,43 @@ pub fn Mistake.sample(self, build: Build) -> Sample {
     :node => Sample {
       file: "{folder}/a.js",
       log: ["TypeError: {word}", "    at f ({dir}/a.js:{line}:1)"],
+    }
+    :node_syntax => Sample {
+      file: "{folder}/a.js",
+      log: [
+        "{dir}/a.js:{line}",
+        "  error: {word} x,",
+        "         ^",
+        "",
+        "SyntaxError: Unexpected identifier 'x'",
+        "    at wrapSafe (node:internal/modules/cjs/loader:1713:18)",
+      ],
+    }
+    :node_import => Sample {
+      file: "{folder}/a b.mjs",
+      log: [
+        "file://{dir}/a%20b.mjs:{line}",
+        "import \{ {word} } from 'fs'",
+        "         ^^",
+        "SyntaxError: The requested module 'fs' does not provide it",
+        "    at async ModuleJob.run (node:internal/modules/esm/module_job:335:5)",
+      ],
+    }
+    :node_require => Sample {
+      file: "{folder}/a.js",
+      log: [
+        "{dir}/a.js:{line}",
+        "let {word} = ;",
+        "         ^",
+        "",
+        "SyntaxError: Unexpected token ';'",
+        "    at wrapSafe (node:internal/modules/cjs/loader:1713:18)",
+        "    at Object.<anonymous> (/builds/{build.number}/main.js:1:1)",
+      ],
+    }
+    :node_properties => Sample {
+      file: "{folder}/a.js",
+      log: ["Error: {word}", "    at f ({dir}/a.js:{line}:1) \{", "  code: 'ENOENT'", "}"],
     }
     :node_test => Sample {
       file: "{folder}/a.test.js",
