@@ -1,7 +1,10 @@
 # Notes
 
 ## Open questions about the spec
-None.
+- **Which file has a syntax error that Node met through `require`?** The ticket gives the file that
+  Node names only for a trace with no frame of the project's own. But here the frames are those of
+  the file that did the requiring, so going by them would merge two broken files, against rule 1. We
+  use the named file for such a `SyntaxError` too, and keep the frames in its block.
 
 ## Rules that must always hold
 1. Errors in different source files never merge.
@@ -30,6 +33,8 @@ None.
 - Normalizing also drops indentation, underlines, colors, timestamps and objects' addresses.
 - A stack trace's source file is that of its innermost frame outside a library, and libraries' frames
   are left out. Java's files and Go's test files are shown under their packages.
+- If a trace has no frame of the project's own, its source file is the project file that Node names
+  above it, also as a `file://` address. The block is the quoted source line and then the message.
 - Each `not ok` test of `node --test` is one block, in the file of its `location`, or else of its
   stack. Its text is `not ok - NAME` and the lines of its `error`. A test marked `# TODO`, a suite
   that fails only through its subtests, and a `not ok` with no `location` or `error` aren't errors.

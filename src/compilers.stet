@@ -1,7 +1,7 @@
 // Parsers for compilers' errors.
 import ./errors
 import ./log_lines { is_indented }
-import ./parsing { Found, before_number, file_at, found, run_end }
+import ./parsing { Found, before_number, file_at, found, is_carets, run_end }
 import ./source_paths
 
 // These only repeat that there were errors above.
@@ -16,13 +16,10 @@ const summaries: List<Text> = [
 ]
 
 const java_details: List<Text> = ["symbol:", "location:", "required:", "found:", "reason:"]
-const caret_bytes = ascii_set(" \t^~")
 
 fn is_summary(message: Str) -> Bool { summaries.any(summary => message.starts_with(summary)) }
 
 fn has_margin(line: Str) -> Bool { errors.after_margin(line) is not none }
-
-fn is_carets(line: Str) -> Bool { line.has('^') and line.trim_chars(caret_bytes).is_empty() }
 
 fn is_java_detail(line: Str) -> Bool {
   is_indented(line) and java_details.any(label => line.trim_start().starts_with(label))

@@ -19,6 +19,7 @@ type Format =
   | python_traceback
   | python_syntax_error
   | exception_trace
+  | node_crash
   | go_panic
   | rust_panic
   | pytest_failure
@@ -59,7 +60,12 @@ const markers: List<(Text, Format)> = [
   ("=== NAME ", :go_test_running),
   (": Entering directory ", :make_directory),
   (": Leaving directory ", :make_directory),
-]
+] + line_number_markers()
+
+// Node names a script with nothing but a line number after it, and the script may have any name.
+fn line_number_markers() -> List<(Text, Format)> {
+  List.filled_by(9, index => (":{index + 1}", Format.node_crash))
+}
 
 pub type Extractor { searcher: multi_search.Searcher }
 
@@ -101,6 +107,7 @@ fn Context.parse(edit self, format: Format, lines: [Str]) -> Found? {
     :python_traceback => @in_make_dir(try traces.python_traceback(lines))
     :python_syntax_error => @in_make_dir(try traces.python_syntax_error(lines))
     :exception_trace => traces.exception_trace(lines)  // Its file comes from a package's name.
+    :node_crash => traces.node_crash(lines)
     :go_panic => traces.go_panic(lines)
     :rust_panic => @in_make_dir(try traces.rust_panic(lines))
     :pytest_failure => @in_make_dir(try test_runners.pytest_failure(lines))

@@ -214,6 +214,28 @@ test "exceptions in Java and Node" {
     ]
 }
 
+test "the file that Node names is used if the frames don't have the broken one" {
+  loader = "    at wrapSafe (node:internal/modules/cjs/loader:1713:18)"
+  own = "    at f (/ci/build-1/main.js:1:1)"
+  expect errors_in(["/ci/build-1/bin/cli:2", "", "", "", "SyntaxError: early end", loader])
+    == ["bin/cli => SyntaxError: early end"]
+  expect errors_in(["/ci/build-1/a.cjs:1", "/* abc", "", "SyntaxError: x", loader])
+    == ["a.cjs => /* abc / SyntaxError: x"]
+  expect errors_in(["/ci/build-1/a.js:1", "f(;", "  ^", "", "SyntaxError: x", loader, own])
+    == ["a.js => f(; / SyntaxError: x / at f (main.js)"]
+  expect errors_in(["/ci/build-1/a.js:1", "throw e", "^", "", "TypeError: x", own])
+    == ["main.js => TypeError: x / at f (main.js)"]
+  expect errors_in(["/ci/build-1/main.js:1", "throw e", "^", "", "SyntaxError: x", own])
+    == ["main.js => SyntaxError: x / at f (main.js)"]
+
+  typescript = "SyntaxError [ERR_INVALID_TYPESCRIPT_SYNTAX]: x"
+  expect errors_in(["/ci/build-1/a.ts:3", "a()", "f(;", "  ^", "b()", "", typescript, loader])
+    == ["a.ts => f(; / {typescript}"]
+
+  place = each("node:fs:3", "/ci/build-1/node_modules/a.js:1", "[eval]:1", "Loading a.js:1")
+  expect errors_in([place, "f(;", "  ^", "", "SyntaxError: x", loader]) == ["- => SyntaxError: x"]
+}
+
 test "panics in Go and Rust" {
   expect errors_in([
     "panic: runtime error: index out of range [3] with length 0",
@@ -402,6 +424,7 @@ const sample_lines: List<Text> = [
   "SyntaxError: x",
   "During handling of the above exception",
   "\tat a.B.f(B.java:1)",
+  "/ci/build-1/a.js:1",
   "panic: x",
   "\t/a.go:3 +0x9",
   "thread 't' panicked at n.rs:1:18:",

@@ -10,6 +10,7 @@ pub data Found { blocks: List<Block>, size: Size }
 
 const digits = ascii_set("0123456789")
 const digits_and_commas = ascii_set("0123456789,")
+const caret_bytes = ascii_set(" \t^~")
 
 pub fn found(file: Str?, lines: [Str], size: Size) -> Found {
   Found { blocks: [Block { file, lines: lines.map(line => Text(line)) }], size }
@@ -21,6 +22,8 @@ pub fn run_end(lines: [Str], start: Size, belongs: fn(Str) -> Bool) -> Size {
   while end < lines.size and belongs(lines[end]) { end += 1 }
   end
 }
+
+pub fn is_carets(line: Str) -> Bool { line.has('^') and line.trim_chars(caret_bytes).is_empty() }
 
 // Returns what comes before a final `:12`.
 pub fn before_number(text: Str) -> Str? {

@@ -1,7 +1,8 @@
 // Parsers for stack traces. An error's file is that of the innermost frame in the project's own
 // code. Libraries' frames are left out, since they vary with what's installed on the bot.
 import ./log_lines { indent, is_indented }
-import ./parsing { Found, file_at, found, run_end }
+import ./parsing { Found, before_number, file_at, found, is_carets, run_end }
+import ./source_paths
 
 const library_paths: List<Text> = [
   "/site-packages/",
@@ -107,26 +108,85 @@ fn own_script(location: Str) -> Text? {
   if is_library_file(file) { none } else { file }
 }
 
+// What follows an exception's message. `kept` is its causes and the project's own frames, and
+// `files` has those frames' files, innermost first.
+data Frames { kept: List<Str> = [], files: List<Text> = [], size: Size = 0 }
+
+fn read_frames(lines: [Str]) -> Frames {
+  var frames = Frames {}
+  for line in lines {
+    if line.starts_with("Caused by: ") {
+      frames.kept.push(line)
+    } else if is_call(line) {
+      // Node goes on to the error's properties, or to the next error of a list, on the last frame.
+      call = line.trim_suffix(" \{").trim_suffix(",")
+      if own_call_file(call) is some(file) {
+        frames.kept.push(call)
+        frames.files.push(file)
+      }
+    } else if not line.trim_start().starts_with("... ") {
+      break
+    }
+
+    frames.size += 1
+  }
+
+  frames
+}
+
 // An exception in Java or Node, as JUnit and most JavaScript test runners print too.
 pub fn exception_trace(lines: [Str]) -> Found? {
   if is_call(lines[0]) or not is_call(try lines.get(1)) { return none }
 
   // A thread's name often has a number that varies.
   message = lines[0].strip_prefix("Exception in thread \"")?.cut_text("\" ").1 else lines[0]
-  end = run_end(lines, 1, line => {
-    is_call(line) or line.starts_with("Caused by: ") or line.trim_start().starts_with("... ")
-  })
+  frames = read_frames(lines[1..])
+  found(frames.files.first(), [message] + frames.kept, 1 + frames.size)
+}
 
-  var kept: List<Str> = [message], file: Text? = none
-  for line in lines[1..end] {
-    if line.starts_with("Caused by: ") { kept.push(line) }
-    if is_call(line) and own_call_file(line) is some(own) {
-      kept.push(line)
-      if file is none { file = own }
-    }
+// Whether this is like `/app/main.js:3` or `node:assert:150`, which Node prints above an error.
+fn is_node_place(line: Str) -> Bool {
+  path = before_number(line.trim()) else return false
+  before_number(path) is none
+    and (source_paths.is_absolute(path)
+      or path.starts_with("file://")
+      or path.starts_with("node:")
+      or (source_paths.is_source_file(path) and not path.has(' ')))
+}
+
+// Reads Node's place and the source below it. Returns the line that it points at, and the position
+// of the error's message.
+fn node_excerpt(lines: [Str]) -> (Str, Size)? {
+  if not is_node_place(lines[0]) { return none }
+  (source, end) = match lines {
+    [_, source, carets, ..] if is_carets(carets) or carets.is_empty() => (source, 3)
+    [_, _, source, carets, ..] if is_carets(carets) => (source, 4)
+    else => return none
   }
 
-  found(file, kept, end)
+  // TypeScript's parser also quotes the lines before and after.
+  is_more_quoted = is_carets(lines[end - 1])
+    and lines[end..] is [_, "", message, ..]
+    and message.contains("_TYPESCRIPT_SYNTAX]")
+  (source, run_end(lines, if is_more_quoted { end + 1 } else { end }, line => line.is_empty()))
+}
+
+// An exception that ended Node, which first names a file and quotes a line of it.
+pub fn node_crash(lines: [Str]) -> Found? {
+  (source, start) = try node_excerpt(lines)
+  [message, call, ..] = lines[start..] else return none
+  if not message.contains("Error") or not is_call(call) { return none }
+  frames = read_frames(lines[start + 1..])
+  size = start + 1 + frames.size
+
+  // A file with a syntax error never ran, so any frames are those of the files that loaded it.
+  if own_script(lines[0].trim()) is some(file)
+      and (frames.files.is_empty()
+        or (message.trim_start().starts_with("SyntaxError") and not frames.files.has(file))) {
+    return found(file, [source, message] + frames.kept, size)
+  }
+
+  found(frames.files.first(), [message] + frames.kept, size)
 }
 
 // A Go panic. Its frames are a line for the call, whose arguments vary, and one for the file.

@@ -38,3 +38,4 @@ expect_errors 0 '' '  File "a.py", line 1\n' ''
 expect_errors 0 '' '__ test_a __\n' ''
 expect_errors 0 '' 'not ok 1 - a\n  ---\n' ''
 expect_errors 1 'not ok 1 - a\n  ---\n  error: |-\n' '    not ok 1 - a\n' ''
+expect_errors 0 '' '/a.js:1\nf(;\n^\n\n' ''
