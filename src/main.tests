@@ -158,3 +158,8 @@ test "each failure of node --test is listed under its own file" with scenarios {
 test "Node's syntax errors are listed under the file that it names" with scenarios {
   expect_golden("node_syntax")
 }
+
+test "a template's error in a system header is listed under the file that used it" with scenarios {
+  expect_golden("templates")
+  expect_golden("template_chains")
+}
