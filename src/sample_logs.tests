@@ -3,6 +3,9 @@
 
 pub type Tool =
   | gcc
+  | gcc_template
+  | gcc_own_template
+  | gcc_system_header
   | msvc
   | javac
   | rustc
@@ -56,6 +59,29 @@ pub fn Mistake.sample(self, build: Build) -> Sample {
     :gcc => Sample {
       file: "{folder}/a.c",
       log: ["{dir}/a.c:{line}:3: error: no {word}", "  {line} |   f();", "    |   ^"],
+    }
+    :gcc_template => Sample {
+      file: "{folder}/a.cc",
+      log: [
+        "In file included from {dir}/a.cc:1:",
+        "/usr/include/{word}.h: In instantiation of 'void f(T) [with T = A]':",
+        "/usr/lib/gcc/g.h:9:1:   required from 'void g(T) [with T = A]'",
+        "{dir}/a.cc:{line}:2:   required from here",
+        "/usr/include/{word}.h:5:3: error: no {word}",
+        "{dir}/a.cc:2:1: note: candidate: 'A::A(int)'",
+      ],
+    }
+    :gcc_own_template => Sample {
+      file: "{folder}/a.h",
+      log: [
+        "{dir}/a.h: In instantiation of 'void f(T) [with T = A]':",
+        "main.cc:{line}:2:   required from here",
+        "{dir}/a.h:{line}:3: error: no {word}",
+      ],
+    }
+    :gcc_system_header => Sample {
+      file: "/usr/include/{word}.h",
+      log: ["In file included from {dir}/b.cc:{line}:", "/usr/include/{word}.h:1:1: error: {word}"],
     }
     :msvc => Sample { file: "{folder}/a.cpp", log: ["D:{dir}/a.cpp({line},5): error C20: {word}"] }
     :javac => Sample {
