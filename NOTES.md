@@ -33,6 +33,10 @@
 - Normalizing also drops indentation, underlines, colors, timestamps and objects' addresses.
 - A stack trace's source file is that of its innermost frame outside a library, and libraries' frames
   are left out. Java's files and Go's test files are shown under their packages.
+- GCC's error in a system header has the source file of the first `required from` line of its
+  instantiation that's outside system headers. With no such line, it stays in the header.
+- An instantiation ends at GCC's next `In …` or `At …` heading, at make's `***`, or at an error or a
+  warning that's about other code, such as one whose chain of includes leads to another file.
 - If a trace has no frame of the project's own, its source file is the project file that Node names
   above it, also as a `file://` address. The block is the quoted source line and then the message.
 - Each `not ok` test of `node --test` is one block, in the file of its `location`, or else of its

@@ -2,6 +2,7 @@
 import extra/multi_search
 import ./compilers
 import ./errors { Block }
+import ./instantiations { Instantiation }
 import ./linkers
 import ./log_lines
 import ./make_dirs { MakeDirs }
@@ -27,6 +28,7 @@ type Format =
   | node_test_failure
   | go_test_failure
   | go_test_running
+  | instantiation
   | make_directory
 
 const markers: List<(Text, Format)> = [
@@ -58,6 +60,8 @@ const markers: List<(Text, Format)> = [
   ("=== RUN ", :go_test_running),
   ("=== CONT ", :go_test_running),
   ("=== NAME ", :go_test_running),
+  (": In instantiation of ", :instantiation),
+  (": In substitution of ", :instantiation),
   (": Entering directory ", :make_directory),
   (": Leaving directory ", :make_directory),
 ] + line_number_markers()
@@ -95,11 +99,15 @@ fn Extractor.marked_lines(self, log: Str, lines: [Str]) -> List<MarkedLine> {
 }
 
 // What the lines so far have said about those that follow.
-type Context { make_dirs: MakeDirs = MakeDirs.new(), go_tests: GoTests = GoTests.new() }
+type Context {
+  make_dirs: MakeDirs = MakeDirs.new(),
+  go_tests: GoTests = GoTests.new(),
+  instantiation: Instantiation? = none,
+}
 
 fn Context.parse(edit self, format: Format, lines: [Str]) -> Found? {
   match format {
-    :located_error => @in_make_dir(try compilers.located_error(lines))
+    :located_error => @in_make_dir(@in_instantiation(try compilers.located_error(lines), lines))
     :rust_error => @in_make_dir(try compilers.rust_error(lines))
     :go_error => @in_make_dir(try compilers.go_error(lines))
     :maven_error => @in_make_dir(try compilers.maven_error(lines))
@@ -118,11 +126,24 @@ fn Context.parse(edit self, format: Format, lines: [Str]) -> Found? {
       @go_tests.follow(lines)
       none
     }
+    :instantiation => {
+      @instantiation = instantiations.read_instantiation(lines)
+      none
+    }
     :make_directory => {
       @make_dirs.follow(lines[0])
       none
     }
   }
+}
+
+fn Context.in_instantiation(self, take found: Found, lines: [Str]) -> Found {
+  instantiation = @instantiation else return found
+  for edit block in found.blocks {
+    block.file = block.file.map(file => instantiation.source_file(file, lines))
+  }
+
+  found
 }
 
 fn Context.in_make_dir(self, take found: Found) -> Found {

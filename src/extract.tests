@@ -29,6 +29,63 @@ test "GCC's errors, without its notes and warnings" {
     ]
 }
 
+const instantiation: List<Str> = [
+  "/usr/include/t.h: In instantiation of 'void f(T) [with T = A]':",
+  "net/a.cc:5:8:   required from here",
+  "/usr/include/t.h:1:1: error: first",
+]
+
+test "an instantiation goes on past its notes, and past other jobs' lines" {
+  (between, header) = each(
+    ("", "u.h"),
+    ("net/b.h:1:1: note: x\n    1 | f(x);\n      | ^", "u.h"),
+    (
+      "In file included from /usr/include/m:6,\n     from net/a.cc:1:\n/usr/include/n.h:1:1: note: x",
+      "u.h",
+    ),
+    ("In file included from /usr/include/m:6:", "u.h"),
+    ("In file included from net/a.cc:1:", "t.h"),
+    ("/usr/include/u.h:1:1: warning: x", "u.h"),
+    ("[ 50%] Building CXX object b.o", "t.h"),
+  )
+  expect errors_in(instantiation + [between, "/usr/include/{header}:2:1: error: second"])
+    == ["net/a.cc => error: first", "net/a.cc => error: second"]
+}
+
+test "an error after an instantiation stays in its header" {
+  (between, header) = each(
+    ("/usr/include/t.h: In function 'int g()':", "t.h"),
+    ("/usr/include/t.h: At global scope:", "t.h"),
+    ("/usr/include/t.h: In instantiation of 'B':\n/usr/lib/u.h:1:1:   required from here", "t.h"),
+    ("In file included from /usr/include/m:6,\n     from db/b.cc:1:", "t.h"),
+    ("In file included from db/b.cc:1:\n/usr/include/t.h:1:1: warning: x", "t.h"),
+    ("In file included from net/a.cc:9:", "u.h"),
+    ("db/b.cc:1:1: warning: x", "u.h"),
+    ("g++ -c db/b.cc", "u.h"),
+    ("make: *** [Makefile:3: a.o] Error 1", "t.h"),
+  )
+  expect errors_in(instantiation + [between, "/usr/include/{header}:2:1: error: second"])
+    == ["net/a.cc => error: first", "/usr/include/{header} => error: second"]
+}
+
+test "a template's user is found in make's directory, and only for a system header" {
+  (header, file) = each(
+    ("/usr/local/include/t.h", "net/a.cc"),
+    ("/usr/bin/../lib/gcc/12/../../../include/t.h", "net/a.cc"),
+    ("/usr/library/t.h", "/usr/library/t.h"),
+    ("/opt/include/t.h", "/opt/include/t.h"),
+    ("usr/include/t.h", "net/usr/include/t.h"),
+  )
+  expect errors_in([
+    "make[1]: Entering directory '/ci/build-1/net'",
+    "{header}: In substitution of 'template<class T> void f(T)':",
+    "/usr/include/u.h:1:1:   [ skipping 2 instantiation contexts ]",
+    "a.cc:4:1:   recursively required from 'void g(T)'",
+    "b.cc:5:8:   required from here",
+    "{header}:1:1: error: x",
+  ]) == ["{file} => error: x"]
+}
+
 test "javac's errors, alone and under Maven" {
   expect errors_in([
     "src/A.java:1: error: cannot find symbol",
@@ -406,6 +463,9 @@ test "another runner's `not ok` isn't taken for Node's" {
 // A line or two of every format, to be cut and shuffled as a truncated or parallel build's log is.
 const sample_lines: List<Text> = [
   "/ci/build-1/é.c:5:3: error: ‘f’",
+  "/usr/lib/t.h: In instantiation of 'f':",
+  "In file included from a.cc:1:",
+  "a.cc:5:8:   required from here",
   "  5 | f(1);",
   "   ^",
   "  symbol: x",

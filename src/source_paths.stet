@@ -57,6 +57,11 @@ fn names_of(path: Str) -> List<Str> {
   names
 }
 
+pub fn is_system_header(path: Str) -> Bool {
+  names_of(path)[..] is ["", "usr", "include" | "lib", _, ..]
+    | ["", "usr", "local", "include", _, ..]
+}
+
 // Joins a relative path's names. A folder that's named like a drive mustn't make it absolute, or
 // normalizing it again would cut it again.
 fn relative_path(names: [Str]) -> Text {

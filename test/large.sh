@@ -39,3 +39,5 @@ expect_errors 0 '' '__ test_a __\n' ''
 expect_errors 0 '' 'not ok 1 - a\n  ---\n' ''
 expect_errors 1 'not ok 1 - a\n  ---\n  error: |-\n' '    not ok 1 - a\n' ''
 expect_errors 0 '' '/a.js:1\nf(;\n^\n\n' ''
+expect_errors 0 '' '/usr/lib/t.h: In instantiation of f:\n' ''
+expect_errors 1 '/usr/lib/t.h: In instantiation of f:\n' '/usr/lib/t.h:1:1: error: x\n' ''
