@@ -163,3 +163,8 @@ test "a template's error in a system header is listed under the file that used i
   expect_golden("templates")
   expect_golden("template_chains")
 }
+
+test "an exception whose message has several lines is found" with scenarios {
+  expect_golden("node_messages")
+  expect_golden("java_messages")
+}
