@@ -18,7 +18,12 @@ pub type Tool =
   | go_panic
   | rust_panic
   | java
+  | java_lines
+  | java_cause
+  | java_logged
   | node
+  | node_lines
+  | node_assert
   | node_syntax
   | node_import
   | node_require
@@ -137,6 +142,57 @@ pub fn Mistake.sample(self, build: Build) -> Sample {
     :java => Sample {
       file: "{folder}/A.java",
       log: ["java.io.IOException: {word}", "\tat {folder}.A.f(A.java:{line})"],
+    }
+    :java_lines => Sample {
+      file: "{folder}/A.java",
+      log: [
+        "java.lang.AssertionError: {word}",
+        "Expected: no Error",
+        "     but: threw java.io.IOException: x",
+        "\tat org.hamcrest.MatcherAssert.assertThat(MatcherAssert.java:20)",
+        "\tat {folder}.A.f(A.java:{line})",
+      ],
+    }
+    :java_cause => Sample {
+      file: "{folder}/A.java",
+      log: [
+        "java.util.concurrent.ExecutionException: failed",
+        "\tat java.base/java.util.concurrent.FutureTask.get(FutureTask.java:191)",
+        "Caused by: app.Boom: first",
+        word,
+        "\tat {folder}.A.f(A.java:{line})",
+        "\t... 1 more",
+      ],
+    }
+    :java_logged => Sample {
+      file: "{folder}/A.java",
+      log: ["WARN gave up on java.io.IOException: {word}", "\tat {folder}.A.f(A.java:{line})"],
+    }
+    :node_lines => Sample {
+      file: "{folder}/a.js",
+      log: [
+        "Error: Cannot find module '{word}'",
+        "Require stack:",
+        "- {dir}/ErrorPage.js",
+        "    at require (node:internal/modules/helpers:147:16)",
+        "    at f ({dir}/a.js:{line}:1)",
+      ],
+    }
+    :node_assert => Sample {
+      file: "{folder}/a.js",
+      log: [
+        "node:assert:150",
+        "  throw new AssertionError(obj);",
+        "  ^",
+        "",
+        "AssertionError [ERR_ASSERTION]: Expected {word} to be deep-equal:",
+        "  \{",
+        "    error: 'x',",
+        "+   a: 1",
+        "  }",
+        "",
+        "    at f ({dir}/a.js:{line}:1)",
+      ],
     }
     :node => Sample {
       file: "{folder}/a.js",
