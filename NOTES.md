@@ -7,7 +7,7 @@
   use the named file for such a `SyntaxError` too, and keep the frames in its block.
 
 ## Rules that must always hold
-1. Errors in different source files never merge.
+1. Errors that the log places in different source files never merge, whichever tool printed them.
 2. The same mistake looks the same in every build, whatever its build directory, temporary paths
    and line numbers.
 3. Normalizing an already normalized error changes nothing.
@@ -15,6 +15,7 @@
 5. A group's count is the number of distinct builds that it appeared in, and its first and last
    builds are the earliest and the latest of those.
 6. A report with no recognizable error block is listed, and never dropped.
+7. Finding one error never swallows another.
 
 ## Other rules that a user would notice
 - Reports are one build if they have the same `X-Build-Id` header, or else the same sender and the
@@ -37,6 +38,12 @@
   instantiation that's outside system headers. With no such line, it stays in the header.
 - An instantiation ends at GCC's next `In …` or `At …` heading, at make's `***`, or at an error or a
   warning that's about other code, such as one whose chain of includes leads to another file.
+- An exception's block in Java or Node is its whole message, its causes' messages and the project's
+  own frames. README.md says where a message begins. Another tool's error that a message quotes is
+  also a block of its own, unless it's indented and has no source file.
+- Java's messages never begin at a bare `Error:`. If the line right above the frames has an
+  exception after other words, as in `WARN gave up on IOException: x`, it's the whole message, unless
+  it's indented below an earlier exception's name.
 - If a trace has no frame of the project's own, its source file is the project file that Node names
   above it, also as a `file://` address. The block is the quoted source line and then the message.
 - Each `not ok` test of `node --test` is one block, in the file of its `location`, or else of its

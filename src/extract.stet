@@ -2,6 +2,7 @@
 import extra/multi_search
 import ./compilers
 import ./errors { Block }
+import ./exception_messages { Messages }
 import ./instantiations { Instantiation }
 import ./linkers
 import ./log_lines
@@ -103,6 +104,7 @@ type Context {
   make_dirs: MakeDirs = MakeDirs.new(),
   go_tests: GoTests = GoTests.new(),
   instantiation: Instantiation? = none,
+  messages: Messages = Messages.new(),
 }
 
 fn Context.parse(edit self, format: Format, lines: [Str]) -> Found? {
@@ -114,8 +116,9 @@ fn Context.parse(edit self, format: Format, lines: [Str]) -> Found? {
     :linker_errors => @in_make_dir(try linkers.linker_errors(lines))
     :python_traceback => @in_make_dir(try traces.python_traceback(lines))
     :python_syntax_error => @in_make_dir(try traces.python_syntax_error(lines))
-    :exception_trace => traces.exception_trace(lines)  // Its file comes from a package's name.
-    :node_crash => traces.node_crash(lines)
+    // Its file comes from a package's name.
+    :exception_trace => traces.exception_trace(lines, edit @messages)
+    :node_crash => traces.node_crash(lines, edit @messages)
     :go_panic => traces.go_panic(lines)
     :rust_panic => @in_make_dir(try traces.rust_panic(lines))
     :pytest_failure => @in_make_dir(try test_runners.pytest_failure(lines))
@@ -158,13 +161,20 @@ fn Context.in_make_dir(self, take found: Found) -> Found {
 pub fn Extractor.blocks(self, raw_log: Str) -> List<Block> {
   log = log_lines.clean(raw_log)
   lines = log.split('\n').list()
-  var blocks = List<Block>(), context = Context {}, unread = 0
+  var blocks = List<Block>(), context = Context {}, unread = 0, trace_end = 0
   for line in @marked_lines(log, lines) {
     for format in line.formats {
       if line.index < unread { break }  // It's part of a block that was found already.
+      is_in_trace = line.index < trace_end
+      if is_in_trace and format is :exception_trace | :node_crash { continue }
       found = context.parse(format, lines[line.index..]) else continue
+
+      // In a message, an indented `error: 'x',` is a field of a value that's being compared.
+      has_file = found.blocks.any(block => block.file is not none)
+      if is_in_trace and log_lines.is_indented(lines[line.index]) and not has_file { continue }
       blocks.append(found.blocks)
       unread = line.index + found.size
+      if found.shared_size > 0 { trace_end = unread + found.shared_size }
     }
   }
 

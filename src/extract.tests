@@ -271,6 +271,66 @@ test "exceptions in Java and Node" {
     ]
 }
 
+test "a message begins at the nearest exception's name that's indented less than its frames" {
+  frame = "\tat app.A.f(A.java:1)"
+  first = each(
+    "org.junit.ComparisonFailure: a",
+    "java.lang.AssertionError:",
+    "[ERROR] app.Outer$BadException: a",
+    "Suppressed: app.Boom: an Error",
+  )
+  rest: List<Str> = [
+    "Expected: an instance of java.lang.IllegalStateException",
+    "Error: b",
+    "  at least one",
+    "\torg.opentest4j.AssertionFailedError: c",
+  ]
+  expect errors_in(["java.io.IOException: retrying", "Error: slow", first] + rest + [frame])
+    == ["app/A.java => {first} / {rest.map(line => line.trim()).join(" / ")} / at app.A.f(A.java)"]
+  expect errors_in([`Exception in thread "t-3" app.Boom: a`, "b", frame])
+    == ["app/A.java => app.Boom: a / b / at app.A.f(A.java)"]
+  expect errors_in(["Error: slow", "app.Boom: a", frame]).is_empty()
+}
+
+test "Node's quoted line settles where a message begins" {
+  above: List<Str> = ["/ci/build-1/a.js:1", "throw e", "^", ""]
+  message: List<Str> = ["Boom [Error]: a", "TypeError: b", "c"]
+  own: List<Str> = ["    at f (/ci/build-1/a.js:1:1)"]
+  expect errors_in(above + message + own)
+    == ["a.js => Boom [Error]: a / TypeError: b / c / at f (a.js)"]
+  expect errors_in(message + own) == ["a.js => TypeError: b / c / at f (a.js)"]
+  expect errors_in(above + message + ["    at f (node:fs:1:1)"])
+    == ["a.js => throw e / Boom [Error]: a / TypeError: b / c"]
+
+  // Without its frames, it has nothing to do with the next trace.
+  expect errors_in(above + ["Error: a", "Node.js v22.1.0", "Error: b", "    at f (node:fs:1:1)"])
+    == ["- => Error: b"]
+  expect errors_in(above + ["Error: a", "app.BadException: b", "\tat app.A.f(A.java:1)"])
+    == ["app/A.java => app.BadException: b / at app.A.f(A.java)"]
+}
+
+test "an error that a message quotes is also a block of its own" {
+  expect errors_in([
+    "Error: Command failed: make",
+    "make: Entering directory '/ci/build-1/net'",
+    "a.c:1:1: error: x",
+    "/usr/bin/ld: cannot find -lz",
+    "make: *** [all] Error 1",
+    "    at f (/ci/build-1/a.js:1:1)",
+  ])
+    == [
+      "a.js => Error: Command failed: make / make: Entering directory '<build>/net' / a.c: error: x"
+        + " / /usr/bin/ld: cannot find -lz / make: *** [all] Error 1 / at f (a.js)",
+      "net/a.c => error: x",
+      "- => ld: cannot find -lz",
+    ]
+}
+
+test "the source that a message quotes loses its line numbers" {
+  expect errors_in(["    TypeError: x", "      3 | a()", "    > 4 | b()", "      at f (a.js:4:1)"])
+    == ["a.js => TypeError: x / | a() / | b() / at f (a.js)"]
+}
+
 test "the file that Node names is used if the frames don't have the broken one" {
   loader = "    at wrapSafe (node:internal/modules/cjs/loader:1713:18)"
   own = "    at f (/ci/build-1/main.js:1:1)"
@@ -484,6 +544,7 @@ const sample_lines: List<Text> = [
   "SyntaxError: x",
   "During handling of the above exception",
   "\tat a.B.f(B.java:1)",
+  "Caused by: a.BException: x",
   "/ci/build-1/a.js:1",
   "panic: x",
   "\t/a.go:3 +0x9",

@@ -1,5 +1,7 @@
 // Parsers for stack traces. An error's file is that of the innermost frame in the project's own
 // code. Libraries' frames are left out, since they vary with what's installed on the bot.
+import ./errors
+import ./exception_messages { Messages, begins_exception, is_call, is_frame }
 import ./log_lines { indent, is_indented }
 import ./parsing { Found, before_number, file_at, found, is_carets, run_end }
 import ./source_paths
@@ -80,8 +82,6 @@ pub fn python_syntax_error(lines: [Str]) -> Found? {
   found(file, lines[..end + 1], end + 1)
 }
 
-fn is_call(line: Str) -> Bool { is_indented(line) and line.trim_start().starts_with("at ") }
-
 // Returns the file of Java's `at app.Main.run(Main.java:3)`, which is app/Main.java, or of Node's
 // `at run (/app/main.js:3:1)`. Returns none for a frame in a library.
 pub fn own_call_file(line: Str) -> Text? {
@@ -108,40 +108,60 @@ fn own_script(location: Str) -> Text? {
   if is_library_file(file) { none } else { file }
 }
 
-// What follows an exception's message. `kept` is its causes and the project's own frames, and
-// `files` has those frames' files, innermost first.
-data Frames { kept: List<Str> = [], files: List<Text> = [], size: Size = 0 }
+// Jest and Babel quote the source in a message, and put a `>` before one line's number.
+fn without_pointer(line: Str) -> Str {
+  rest = line.trim_start().trim_prefix(">")
+  if errors.after_margin(rest) is none { line } else { rest }
+}
 
-fn read_frames(lines: [Str]) -> Frames {
-  var frames = Frames {}
-  for line in lines {
+// `kept` is an exception's messages and the project's own frames, and `files` has those frames'
+// files, innermost first. `continued_at` is the first line on which a message goes on.
+data Trace { kept: List<Str>, files: List<Text>, size: Size, continued_at: Size? }
+
+// Reads the exception whose message is `lines[start..end]`, with its frames and its causes.
+fn read_trace(lines: [Str], start: Size, end: Size, edit messages: Messages) -> Trace {
+  // A thread's name often has a number that varies.
+  first = lines[start].strip_prefix("Exception in thread \"")?.cut_text("\" ").1 else lines[start]
+  var kept = [first] + lines[start + 1..end].map(line => without_pointer(line))
+  var files = List<Text>(), at = end
+  var continued_at: Size? = if end > start + 1 { start + 1 } else { none }
+  while lines.get(at) is some(line) {
     if line.starts_with("Caused by: ") {
-      frames.kept.push(line)
-    } else if is_call(line) {
+      size = messages.size_at(lines[at..]) else 1
+      kept.extend(lines[at..at + size])
+      if size > 1 and continued_at is none { continued_at = at + 1 }
+      at += size
+      continue
+    }
+
+    if is_call(line) {
       // Node goes on to the error's properties, or to the next error of a list, on the last frame.
       call = line.trim_suffix(" \{").trim_suffix(",")
       if own_call_file(call) is some(file) {
-        frames.kept.push(call)
-        frames.files.push(file)
+        kept.push(call)
+        files.push(file)
       }
     } else if not line.trim_start().starts_with("... ") {
       break
     }
 
-    frames.size += 1
+    at += 1
   }
 
-  frames
+  Trace { kept, files, size: at, continued_at }
+}
+
+fn Trace.found_in(self, file: Str?, excerpt: [Str]) -> Found {
+  size = @continued_at else @size
+  Found { ..found(file, excerpt + @kept, size), shared_size: @size - size }
 }
 
 // An exception in Java or Node, as JUnit and most JavaScript test runners print too.
-pub fn exception_trace(lines: [Str]) -> Found? {
-  if is_call(lines[0]) or not is_call(try lines.get(1)) { return none }
-
-  // A thread's name often has a number that varies.
-  message = lines[0].strip_prefix("Exception in thread \"")?.cut_text("\" ").1 else lines[0]
-  frames = read_frames(lines[1..])
-  found(frames.files.first(), [message] + frames.kept, 1 + frames.size)
+pub fn exception_trace(lines: [Str], edit messages: Messages) -> Found? {
+  if is_call(lines[0]) { return none }
+  end = try messages.size_at(lines)
+  trace = read_trace(lines, 0, end, edit messages)
+  trace.found_in(trace.files.first(), [])
 }
 
 // Whether this is like `/app/main.js:3` or `node:assert:150`, which Node prints above an error.
@@ -171,22 +191,29 @@ fn node_excerpt(lines: [Str]) -> (Str, Size)? {
   (source, run_end(lines, if is_more_quoted { end + 1 } else { end }, line => line.is_empty()))
 }
 
-// An exception that ended Node, which first names a file and quotes a line of it.
-pub fn node_crash(lines: [Str]) -> Found? {
+// An exception that ended Node, which first names a file and quotes a line of it. That settles
+// where the message begins, whatever its later lines look like.
+pub fn node_crash(lines: [Str], edit messages: Messages) -> Found? {
   (source, start) = try node_excerpt(lines)
-  [message, call, ..] = lines[start..] else return none
-  if not message.contains("Error") or not is_call(call) { return none }
-  frames = read_frames(lines[start + 1..])
-  size = start + 1 + frames.size
+  message = try lines.get(start)
+  if not begins_exception(message) { return none }
+  end = run_end(lines, start + 1, line => {
+    not (is_frame(line) or line.starts_with("Node.js v") or is_node_place(line))
+  })
+
+  // If its frames were cut off, the next ones may be Java's.
+  frame = try lines.get(end)
+  if not is_frame(frame) or frame.has('\t') { return none }
+  trace = read_trace(lines, start, end, edit messages)
 
   // A file with a syntax error never ran, so any frames are those of the files that loaded it.
   if own_script(lines[0].trim()) is some(file)
-      and (frames.files.is_empty()
-        or (message.trim_start().starts_with("SyntaxError") and not frames.files.has(file))) {
-    return found(file, [source, message] + frames.kept, size)
+      and (trace.files.is_empty()
+        or (message.trim_start().starts_with("SyntaxError") and not trace.files.has(file))) {
+    return trace.found_in(file, [source])
   }
 
-  found(frames.files.first(), [message] + frames.kept, size)
+  trace.found_in(trace.files.first(), [])
 }
 
 // A Go panic. Its frames are a line for the call, whose arguments vary, and one for the file.

@@ -41,3 +41,7 @@ expect_errors 1 'not ok 1 - a\n  ---\n  error: |-\n' '    not ok 1 - a\n' ''
 expect_errors 0 '' '/a.js:1\nf(;\n^\n\n' ''
 expect_errors 0 '' '/usr/lib/t.h: In instantiation of f:\n' ''
 expect_errors 1 '/usr/lib/t.h: In instantiation of f:\n' '/usr/lib/t.h:1:1: error: x\n' ''
+expect_errors 0 '' '/a.js:1\nf(;\n^\n\nSyntaxError: x\n' ''
+expect_errors 1 '' 'TypeError: x\n' '    at f (a.js:1:1)'
+expect_errors 1 'TypeError: x\n' 'an Error\n' '    at f (a.js:1:1)'
+expect_errors 1 'a.BException\n\tat a.B.f(B.java:1)\n' 'Caused by: x\n' 'y\n\tat a.B.f(B.java:1)'
