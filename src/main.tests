@@ -168,3 +168,7 @@ test "an exception whose message has several lines is found" with scenarios {
   expect_golden("node_messages")
   expect_golden("java_messages")
 }
+
+test "one Java failure is listed once, whatever its objects' addresses" with scenarios {
+  expect_golden("java_addresses")
+}
