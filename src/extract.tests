@@ -582,7 +582,7 @@ test "any two lines can end a log" {
 fn expect_each_is_found(steps: [(Chatter, Mistake, Build)]) {
   var log = List<Text>(), expected = List<Text>()
   for (chatter, mistake, build) in steps {
-    elsewhere = mistake.sample(Build { number: 7, line: 7 })
+    elsewhere = mistake.sample(Build { number: 7, line: 7, address: 0x251a69d7 })
     alone = errors_in([elsewhere.log.join("\n")])
     expect alone.map(error => Text(error.cut_text(" => ").0)) == [elsewhere.file]
     expect alone[0].contains(mistake.word.name)
@@ -603,7 +603,7 @@ test "each mistake in a log is one error, in its own file" (
 
 test "any tool's error can follow any other's" {
   first = Mistake { tool: each(Tool.all), folder: :net, word: :alpha }
-  build = Build { number: 1, line: 1 }
+  build = Build { number: 1, line: 1, address: 0xabc }
   var steps = List<(Chatter, Mistake, Build)>()
   for tool in Tool.all {
     for chatter in Chatter.all {

@@ -21,6 +21,7 @@ pub type Tool =
   | java_lines
   | java_cause
   | java_logged
+  | java_objects
   | node
   | node_lines
   | node_assert
@@ -28,6 +29,7 @@ pub type Tool =
   | node_import
   | node_require
   | node_properties
+  | node_url
   | node_test
   | node_subtest
 
@@ -38,7 +40,7 @@ pub type Word = alpha | beta
 pub data Mistake { tool: Tool, folder: Folder, word: Word }
 
 // What differs between two builds that hit the same mistake.
-pub data Build { number: u8, line: u8 }
+pub data Build { number: u8, line: u8, address: u32 }
 
 // `file` is the source file that the digest should show.
 pub data Sample { file: Text, log: List<Text> }
@@ -60,6 +62,7 @@ pub fn Mistake.sample(self, build: Build) -> Sample {
   word = @word.name
   dir = "/builds/{build.number}/{folder}"
   line = Int(build.line) + 1
+  address = build.address.hex(1)
   match @tool {
     :gcc => Sample {
       file: "{folder}/a.c",
@@ -110,7 +113,7 @@ pub fn Mistake.sample(self, build: Build) -> Sample {
       log: [
         "Traceback (most recent call last):",
         "  File \"{dir}/a.py\", line {line}, in f",
-        "ValueError: {word}",
+        "ValueError: {word} <Job object at 0x7f{build.address.hex(10)}>",
       ],
     }
     :pytest => Sample {
@@ -167,6 +170,21 @@ pub fn Mistake.sample(self, build: Build) -> Sample {
     :java_logged => Sample {
       file: "{folder}/A.java",
       log: ["WARN gave up on java.io.IOException: {word}", "\tat {folder}.A.f(A.java:{line})"],
+    }
+    :java_objects => Sample {
+      file: "{folder}/A.java",
+      log: [
+        "java.lang.AssertionError: {word} expected:<app.Job@{address}> but was:<[I@{address}>",
+        "in [Ljava.lang.String;@{address}, [app.Job$1@{address}] and Job@{address}.",
+        "\tat {folder}.A.f(A.java:{line})",
+      ],
+    }
+    :node_url => Sample {
+      file: "{folder}/a.mjs",
+      log: [
+        "TypeError: Module \"file://{dir}/{word}.json\" needs an import attribute",
+        "    at file://{dir}/a.mjs:{line}:1",
+      ],
     }
     :node_lines => Sample {
       file: "{folder}/a.js",
