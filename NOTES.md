@@ -8,8 +8,8 @@
 
 ## Rules that must always hold
 1. Errors that the log places in different source files never merge, whichever tool printed them.
-2. The same mistake looks the same in every build, whatever its build directory, temporary paths
-   and line numbers.
+2. The same mistake looks the same in every build, whatever its build directory, temporary paths,
+   line numbers and objects' addresses.
 3. Normalizing an already normalized error changes nothing.
 4. Every error block belongs to exactly one group.
 5. A group's count is the number of distinct builds that it appeared in, and its first and last
@@ -32,6 +32,8 @@
 - Errors that hit as many builds are in the order in which they were first read.
 - Warnings, notes, and summaries such as `ld returned 1 exit status` aren't error blocks.
 - Normalizing also drops indentation, underlines, colors, timestamps and objects' addresses.
+- After a capitalized class name, or an array's `[Lapp.Job;`, `@` and up to eight hex digits that end
+  the word become `@<address>`. A word goes on past a `.`, `-` or `/` that a letter or a digit follows.
 - A stack trace's source file is that of its innermost frame outside a library, and libraries' frames
   are left out. Java's files and Go's test files are shown under their packages.
 - GCC's error in a system header has the source file of the first `required from` line of its

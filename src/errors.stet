@@ -1,4 +1,5 @@
 // An error block, and how it's normalized.
+import unicode
 import ./source_paths { BuildDir }
 
 // `file` is none for an error that names no source file, such as a missing library.
@@ -98,13 +99,52 @@ fn rewrite_message(line: Str, build_dirs: [BuildDir]) -> Text {
   rewritten
 }
 
+fn is_name_char(c: Char) -> Bool { unicode.is_letter(c) or c.is_digit() or c is '_' | '$' }
+
+// Whether this ends as `app.Job`, `Job$1` or an array's `[Lapp.Job;` does.
+fn ends_with_class_name(text: Str) -> Bool {
+  var rest = text.trim_suffix(";"), is_capitalized = false
+  while rest.next_back() is some(c) and is_name_char(c) {
+    if c != '$' { is_capitalized = unicode.is_upper(c) }
+  }
+
+  is_capitalized
+}
+
+// Returns what follows up to eight hex digits, if they end a word. The `decade` of an email's
+// `@decade.example` doesn't, and nor does the `18` of `@18.2.0`.
+fn after_address(text: Str) -> Str? {
+  rest = text.trim_start_chars(hex_digits)
+  var next = if rest.bytes is ['.' | '-' | '/', ..] { rest[1..] } else { rest }
+  is_word_continued = next.next_char() is some(c) and is_name_char(c)
+  if 1 <= text.size - rest.size <= 8 and not is_word_continued { rest } else { none }
+}
+
+// Rewrites each object that's printed as Java's `app.Job@251a69d7`.
+fn without_java_addresses(line: Str) -> Text {
+  var rewritten = "", rest = line
+  while rest.cut('@') is (before, some(after)) {
+    rewritten.add("{before}@")
+    rest = after
+    if ends_with_class_name(before) and after_address(after) is some(remainder) {
+      rewritten.add("<address>")
+      rest = remainder
+    }
+  }
+
+  rewritten + rest
+}
+
 // Returns none for a line that's blank or only underlines another, since that just gives a column.
 fn rewrite_line(line: Str, build_dirs: [BuildDir]) -> Text? {
   if line.trim().trim_chars(underline_bytes).is_empty() { return none }
   if after_margin(line) is some(source) { return "| {source.trim()}" }
 
   // GCC's quotes depend on the machine's locale.
-  rewrite_message(line.trim().replace("‘", "'").replace("’", "'"), build_dirs)
+  message = line.trim().replace("‘", "'").replace("’", "'")
+
+  // Paths come first, since a build directory may have a name such as `Core@2`.
+  without_java_addresses(rewrite_message(message, build_dirs))
 }
 
 fn rewrite(block: Block, build_dirs: [BuildDir]) -> Block {
@@ -117,7 +157,7 @@ fn rewrite(block: Block, build_dirs: [BuildDir]) -> Block {
 // Rewrites whatever differs between two builds that hit the same mistake.
 //
 // One rewrite can uncover another, so they're repeated until none applies. That ends, since each
-// one takes away a digit, a backslash, a leading slash or some of the text's size.
+// one takes away a digit, an address, a backslash, a leading slash or some of the text's size.
 pub fn normalize(block: Block, build_dirs: [BuildDir]) -> Block {
   claim rewrite(result, build_dirs) == result
   claim if rewrite(block, build_dirs) == block { result == block }

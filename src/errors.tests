@@ -22,6 +22,10 @@ expect normalized(`File "/ci/My Job/build-3/a b.py", line 7, in f`) == `File "a 
 expect normalized("can't open '/tmp/tmpk2j4.json'") == "can't open '<tmp>/*.json'"
 expect normalized("cc -L/ci/build-3/lib /ci/build-3/a.o") == "cc -L<build>/lib <build>/a.o"
 expect normalized("<Job object at 0x7fef4fda4870>") == "<Job object at <address>>"
+expect normalized("no file:///ci/build-3/a.json") == "no file:<build>/a.json"
+
+expect normalized("[a.Job@1f, Größe@2e, $Proxy3@4d]: Job@5c.")
+  == "[a.Job@<address>, Größe@<address>, $Proxy3@<address>]: Job@<address>."
 
 test "what tells two mistakes apart is kept" {
   line = each(
@@ -32,6 +36,10 @@ test "what tells two mistakes apart is kept" {
     `print("a\n") // a / b`,
     "bad opcode at 0x1f",
     "pipeline 12 failed",
+    "react@18 myJob@18 App.job@18 React@18.2.0",
+    "ann@decade.example Ann@decade.example Ann@dead-beef.example",
+    "Job@123456789 Job@12g Job@12_a Job@ @12",
+    "/// a comment",
     `| open("/tmp/x1")`,
   )
   expect normalized(line) == line
@@ -52,6 +60,7 @@ table Piece | text: Str {
   columns   | "(1,2)"
   line      | "line "
   address   | "at 0x12345678"
+  object    | "Job@"
   option    | "-I"
   bar       | "|"
   space     | " "

@@ -194,7 +194,8 @@ pub fn normalize(path: Str, build_dirs: [BuildDir]) -> Text {
 // Rewrites a word of a message, if it's a path in a build directory or a temporary one. It may be
 // something else that looks like one, so `<build>` shows where anything but a source file was cut.
 pub fn normalize_in_message(word: Str, build_dirs: [BuildDir]) -> Text? {
-  if word.starts_with("//") { return none }  // This is a comment, or the rest of a URL.
+  // This is a comment, or the rest of a URL. But the rest of `file:///a` is a path.
+  if word.starts_with("//") and not word.starts_with("///") { return none }
   match try relocate(word, build_dirs) {
     :in_build(rest) => if is_source_file(rest) { rest } else { "<build>/{rest}" }
     :in_temp(rest) => "<tmp>/{rest}"

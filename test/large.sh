@@ -45,3 +45,4 @@ expect_errors 0 '' '/a.js:1\nf(;\n^\n\nSyntaxError: x\n' ''
 expect_errors 1 '' 'TypeError: x\n' '    at f (a.js:1:1)'
 expect_errors 1 'TypeError: x\n' 'an Error\n' '    at f (a.js:1:1)'
 expect_errors 1 'a.BException\n\tat a.B.f(B.java:1)\n' 'Caused by: x\n' 'y\n\tat a.B.f(B.java:1)'
+expect_errors 1 'a.c:1: error: ' 'A@' ''
