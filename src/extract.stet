@@ -116,9 +116,8 @@ fn Context.parse(edit self, format: Format, lines: [Str]) -> Found? {
     :linker_errors => @in_make_dir(try linkers.linker_errors(lines))
     :python_traceback => @in_make_dir(try traces.python_traceback(lines))
     :python_syntax_error => @in_make_dir(try traces.python_syntax_error(lines))
-    // Its file comes from a package's name.
-    :exception_trace => traces.exception_trace(lines, edit @messages)
-    :node_crash => traces.node_crash(lines, edit @messages)
+    :exception_trace => traces.exception_trace(lines, edit @messages)  // Java's go by package.
+    :node_crash => @in_make_dir(try traces.node_crash(lines, edit @messages))
     :go_panic => traces.go_panic(lines)
     :rust_panic => @in_make_dir(try traces.rust_panic(lines))
     :pytest_failure => @in_make_dir(try test_runners.pytest_failure(lines))

@@ -194,6 +194,7 @@ test "files of one name in two of make's directories stay apart" {
     "make[1]: Entering directory `/ci/build-1/db'",
     "util.c:1:1: error: x",
     "../util.h:1:1: error: x",
+    "a.js:1\nf(;\n  ^\n\nSyntaxError: x\n    at wrapSafe (node:internal/vm:1:1)",
     "/usr/include/a.h:1:1: error: x",
     "make[1]: Leaving directory `/ci/build-1/db'",
     "util.c:1:1: error: x",
@@ -202,6 +203,7 @@ test "files of one name in two of make's directories stay apart" {
       "net/util.c => error: x",
       "db/util.c => error: x",
       "util.h => error: x",
+      "db/a.js => f(; / SyntaxError: x",
       "/usr/include/a.h => error: x",
       "util.c => error: x",
     ]
