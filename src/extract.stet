@@ -69,7 +69,7 @@ const markers: List<(Text, Format)> = [
 
 // Node names a script with nothing but a line number after it, and the script may have any name.
 fn line_number_markers() -> List<(Text, Format)> {
-  List.filled_by(9, index => (":{index + 1}", Format.node_crash))
+  List.filled_by(10, digit => ("{digit}\n", Format.node_crash))
 }
 
 pub type Extractor { searcher: multi_search.Searcher }
@@ -87,7 +87,8 @@ data MarkedLine { index: Size, formats: List<Format> }
 fn Extractor.marked_lines(self, log: Str, lines: [Str]) -> List<MarkedLine> {
   var marked = List<MarkedLine>(), index = 0, line_start = 0
   @searcher.each_end(log, (end, marker) => {
-    while end > line_start + lines[index].size {
+    // A marker may end with its line's LF.
+    while end > line_start + lines[index].size + 1 {
       line_start += lines[index].size + 1
       index += 1
     }
