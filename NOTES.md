@@ -41,13 +41,14 @@
 - An instantiation ends at GCC's next `In …` or `At …` heading, at make's `***`, or at an error or a
   warning that's about other code, such as one whose chain of includes leads to another file.
 - An exception's block in Java or Node is its whole message, its causes' messages and the project's
-  own frames. README.md says where a message begins. Another tool's error that a message quotes is
-  also a block of its own, unless it's indented and has no source file.
+  own frames. README.md says where a message begins. Another tool's error on a message's later
+  lines is also a block of its own, unless it's indented and has no source file.
 - Java's messages never begin at a bare `Error:`. If the line right above the frames has an
   exception after other words, as in `WARN gave up on IOException: x`, it's the whole message, unless
   it's indented below an earlier exception's name.
 - If a trace has no frame of the project's own, its source file is the project file that Node names
   above it, also as a `file://` address. The block is the quoted source line and then the message.
+  So it is for a `SyntaxError` with no frame in the named file, whose block keeps its own frames too.
 - Each `not ok` test of `node --test` is one block, in the file of its `location`, or else of its
   stack. Its text is `not ok - NAME` and the lines of its `error`. A test marked `# TODO`, a suite
   that fails only through its subtests, and a `not ok` with no `location` or `error` aren't errors.
