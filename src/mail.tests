@@ -1,5 +1,6 @@
 import codec
 import time
+import ./sample_mails { Bot, Envelope, Few, Mark, Spelling, Subject }
 
 fn report_of(lines: [Str], number: Int = 1) -> Report {
   bytes = copy lines.join("\r\n").bytes
@@ -41,6 +42,49 @@ test "without a build number, only copies of one message are the same build" {
 test "the X-Build-Id header comes first" {
   expect is_same_build(["X-Build-Id: a", "Subject: #1 link"], ["X-Build-Id: a", "Subject: #1 test"])
   expect not is_same_build(["X-Build-Id: a", "Subject: #1"], ["X-Build-Id: b", "Subject: #1"])
+}
+
+// Expects that two of these reports are one build exactly when the rule says so.
+fn expect_builds(envelopes: [Envelope]) {
+  builds = List.filled_by(envelopes.size, at => {
+    report_of([envelopes[at].headers().join("\n")], at + 1).build
+  })
+
+  for at, envelope in envelopes {
+    for earlier, other in envelopes[..at] {
+      expect (builds[at] == builds[earlier]) == envelope.is_same_build(other)
+    }
+  }
+}
+
+test "drawn reports are one build exactly when the rule says so" (envelopes: List<Envelope>) {
+  expect_builds(envelopes)
+}
+
+test "any two kinds of report are one build exactly when the rule says so" {
+  ids: List<Few?> = [none, 0, 1]
+  var envelopes = List<Envelope>()
+  for build_id in ids {
+    for message_id in ids {
+      for bot in Bot.all {
+        for subject in Subject.all {
+          envelope = Envelope {
+            build_id,
+            bot,
+            mark: :original,
+            subject,
+            message_id,
+            spelling: :plain,
+          }
+
+          envelopes.push(envelope)
+        }
+      }
+    }
+  }
+
+  (mark, spelling) = (each(Mark.all), each(Spelling.all))
+  expect_builds(envelopes + envelopes.map(envelope => Envelope { ..envelope, mark, spelling }))
 }
 
 test "the date is the header's, or else the archive's" {
