@@ -5,7 +5,7 @@ import extra/mime
 import ./errors { Block }
 import ./extract { Extractor }
 import ./html_text
-import ./reports { BuildId, Label, Report }
+import ./reports { Clues, Label, Report }
 
 const word_separators = ascii_set(" \t[](),:")
 
@@ -42,17 +42,16 @@ fn header(headers: mime.Headers, name: Str) -> Text? {
   if value.is_empty() { none } else { value }
 }
 
-fn build_id(headers: mime.Headers, label: Label) -> BuildId {
-  if header(headers, "x-build-id") is some(id) { return :declared(id) }
-
-  // Numbers repeat from job to job, and from bot to bot, so the number alone isn't enough.
-  if has_build_number(label.subject) {
-    senders = mime.parse_mailboxes_lossy(headers.get("from") else [])
-    sender = senders.map(mailbox => mailbox.address.lower_ascii()).join(",")
-    return :numbered(sender, without_reply_marks(label.subject))
+fn clues(headers: mime.Headers, label: Label) -> Clues {
+  senders = mime.parse_mailboxes_lossy(headers.get("from") else [])
+  is_numbered = has_build_number(label.subject)
+  Clues {
+    declared_id: header(headers, "x-build-id"),
+    sender: senders.map(mailbox => mailbox.address.lower_ascii()).join(","),
+    numbered_subject: if is_numbered { Text(without_reply_marks(label.subject)) } else { none },
+    message_id: header(headers, "message-id"),
+    position: label.number,
   }
-
-  if header(headers, "message-id") is some(id) { :message(id) } else { :position(label.number) }
 }
 
 fn sent_at(headers: mime.Headers) -> Moment? {
@@ -117,7 +116,7 @@ pub fn read_report(message: mbox.Message, number: Int, extractor: Extractor) -> 
   var contents = Contents { problems: problems.map(problem => "{problem}") }
   contents.add_message(root, extractor)
   Report {
-    build: build_id(root.headers, label),
+    build: clues(root.headers, label).build(),
     label,
     blocks: contents.blocks,
     problems: contents.problems,
