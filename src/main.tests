@@ -1,5 +1,6 @@
 // These tests run the real main on a simulated machine.
-import server/scenarios { CommandResult, run_command, start_command }
+import server/scenarios { CommandResult, run_command, start_command, write_file }
+import ./sample_archives { Mail, expected_digest }
 
 fn email(build: Int, day: Int, body: Str) -> Text {
   """
@@ -60,6 +61,18 @@ test "archives that overlap don't count a build twice" with scenarios {
     expect stdout.starts_with(
       "2 distinct errors in 3 builds, from 8 reports\n\nnet/util.c: 2 builds"
     )
+  })
+}
+
+test "the digest of drawn archives matches a slow model" (in_file: List<Mail>, piped: List<Mail>)
+    with scenarios {
+  mails = in_file + piped
+  texts = List.filled_by(mails.size, at => mails[at].text(at + 1))
+  with_tool(() => {
+    write_file("drawn", texts[..in_file.size].join(""))
+    ran = run_command("drawn -", input: texts[in_file.size..].join(""))
+    expect ran.stdout == expected_digest(mails)
+    expect ran.exit_code == if mails.any(mail => mail.zip_count > 0) { 1 } else { 0 }
   })
 }
 
