@@ -29,6 +29,7 @@ spec fn Digest.has_hit(self, error: Block, id: BuildId) -> Bool {
 
 pub fn Digest.new() -> Digest {
   claim result.hits.is_empty() and result.builds.is_empty() and result.without_errors.is_empty()
+  claim result.partly_read.is_empty() and result.report_count == 0
 
   Digest {}
 }
@@ -57,6 +58,13 @@ pub fn Digest.add(edit self, report: Report, build_dirs: [BuildDir]) {
   // A report with no error block is listed, and stays listed.
   claim @without_errors
     == old @without_errors + if report.blocks.is_empty() { [report.label] } else { [] }
+
+  // So is one that was only partly read, with the reasons.
+  claim @partly_read
+    == old @partly_read
+      + if report.problems.is_empty() { [] } else { [(report.label, report.problems)] }
+
+  claim @report_count == old @report_count + 1
 
   @report_count += 1
   if report.blocks.is_empty() { @without_errors.push(report.label) }
@@ -109,6 +117,8 @@ pub fn Digest.groups(self) -> List<Group> {
   claim every group in result {
     @hits.get(group.error) is some(builds) and @describes(group, builds)
   }
+
+  claim every at in 1..result.size { result[at - 1].build_count >= result[at].build_count }
 
   var groups = @hits.map((error, builds) => @group(error, builds))
   groups.sort_by(group => -group.build_count)

@@ -4,6 +4,9 @@ import time
 import ./digest { Digest, Group }
 import ./reports { Label }
 
+const no_error_title = "Reports with no recognizable error"
+const partly_read_title = "Reports that were only partly read"
+
 // Anyone can send an email, so what it says mustn't be able to control the terminal.
 fn shown(text: Str) -> Text { printf.replace_control_chars(text.replace("\t", " ")) }
 
@@ -13,39 +16,91 @@ fn date_text(moment: Moment) -> Text {
 }
 
 fn label_text(label: Label) -> Text {
+  claim result.ends_with("(report {label.number})")
+
   date = label.sent_at.map(moment => date_text(moment)) else "(no date)"
   subject = if label.subject.is_empty() { "(no subject)" } else { shown(label.subject) }
   "{date}  {subject}  (report {label.number})"
 }
 
-fn group_text(group: Group) -> Text {
-  file = group.error.file else "(no source file)"
-  var text = "{shown(file)}: {group.build_count.with_noun("build", "builds")}\n"
-  text.add("  first: {label_text(group.first)}\n")
-  text.add("  last:  {label_text(group.last)}\n")
-  for line in group.error.lines { text.add("    {shown(line)}\n") }
+fn indented(lines: [Text]) -> Text {
+  claim result == lines.flat_map(line => "    {shown(line)}\n".bytes)
+
+  var text = ""
+  for line in lines { text.add("    {shown(line)}\n") }
   text
 }
 
-pub fn render(summary: Digest) -> Text {
-  groups = summary.groups()
-  errors = groups.size.with_noun("distinct error", "distinct errors")
+fn group_text(group: Group) -> Text {
+  claim if group.error.file is some(file) { result.starts_with("\n{shown(file)}: ") }
+  claim result.contains(": {group.build_count.with_noun("build", "builds")}\n")
+  claim result.contains("  first: {label_text(group.first)}\n")
+  claim result.contains("  last:  {label_text(group.last)}\n")
+  claim result.ends_with(indented(group.error.lines))
+
+  file = group.error.file else "(no source file)"
+  var text = "\n{shown(file)}: {group.build_count.with_noun("build", "builds")}\n"
+  text.add("  first: {label_text(group.first)}\n")
+  text.add("  last:  {label_text(group.last)}\n")
+  text + indented(group.error.lines)
+}
+
+fn totals(summary: Digest, group_count: Size) -> Text {
+  errors = group_count.with_noun("distinct error", "distinct errors")
   builds = summary.build_count().with_noun("build", "builds")
-  var text = "{errors} in {builds}, from {summary.report_count.with_noun("report", "reports")}\n"
-  for group in groups { text.add("\n{group_text(group)}") }
+  "{errors} in {builds}, from {summary.report_count.with_noun("report", "reports")}\n"
+}
 
-  if not summary.without_errors.is_empty() {
-    text.add("\nReports with no recognizable error: {summary.without_errors.size}\n")
-    for label in summary.without_errors { text.add("  {label_text(label)}\n") }
-  }
+fn groups_text(groups: [Group]) -> Text {
+  claim result == groups.flat_map(group => group_text(group).bytes)
 
-  if not summary.partly_read.is_empty() {
-    text.add("\nReports that were only partly read: {summary.partly_read.size}\n")
-    for (label, problems) in summary.partly_read {
-      text.add("  {label_text(label)}\n")
-      for problem in problems { text.add("    {shown(problem)}\n") }
-    }
-  }
-
+  var text = ""
+  for group in groups { text.add(group_text(group)) }
   text
+}
+
+// `details` says what was wrong with the report, if anything.
+fn report_text(label: Label, details: [Text]) -> Text {
+  claim result.starts_with("  {label_text(label)}\n") and result.ends_with(indented(details))
+
+  "  {label_text(label)}\n{indented(details)}"
+}
+
+fn heading(title: Str, count: Size) -> Text {
+  if count == 0 { "" } else { "\n{title}: {count}\n" }
+}
+
+fn without_errors_text(labels: [Label]) -> Text {
+  claim result
+    == heading(no_error_title, labels.size).bytes
+      + labels.flat_map(label => report_text(label, []).bytes)
+
+  var text = ""
+  for label in labels { text.add(report_text(label, [])) }
+  heading(no_error_title, labels.size) + text
+}
+
+fn partly_read_text(reports: [(Label, List<Text>)]) -> Text {
+  claim result
+    == heading(partly_read_title, reports.size).bytes
+      + reports.flat_map(report => report_text(report.0, report.1).bytes)
+
+  var text = ""
+  for (label, problems) in reports { text.add(report_text(label, problems)) }
+  heading(partly_read_title, reports.size) + text
+}
+
+pub fn render(summary: Digest) -> Text {
+  // Each group and each listed report is shown once, and nothing else is.
+  claim result
+    == totals(summary, summary.groups().size)
+      + groups_text(summary.groups())
+      + without_errors_text(summary.without_errors)
+      + partly_read_text(summary.partly_read)
+
+  groups = summary.groups()
+  totals(summary, groups.size)
+    + groups_text(groups)
+    + without_errors_text(summary.without_errors)
+    + partly_read_text(summary.partly_read)
 }
