@@ -26,6 +26,14 @@ type UnreadableArchive { message: Text }
 
 // Reads standard input if there's no path. Only one message is in memory at a time.
 fn add_archive(edit summary: Digest, path: Path?, build_dirs: [BuildDir]) {
+  // No report is dropped between the archive and the digest.
+  claim after mbox.Reader.next(_, _) returned some(email) {
+    email.is_folder_data() or mail.read_report(message: email) called
+  }
+
+  claim after mail.read_report(_, _, _) returned read { Digest.add(report: read) called }
+  claim summary.report_count == old summary.report_count + mail.read_report.calls.size
+
   extractor = Extractor.new()
   var input = io.reader_or_stdin(path) catch e { fail UnreadableArchive { message: "{e}" } }
   var messages = mbox.Reader.new()
@@ -47,6 +55,9 @@ fn add_archive(edit summary: Digest, path: Path?, build_dirs: [BuildDir]) {
 }
 
 fn read_archives(options: Options) -> Digest {
+  claim if succeeds { add_archive never failed }
+  claim if succeeds { add_archive.calls.size == max(options.archives.size, 1) }
+
   var summary = Digest.new()
   if options.archives.is_empty() { add_archive(edit summary, none, options.build_dirs) }
   for archive in options.archives {
@@ -57,6 +68,16 @@ fn read_archives(options: Options) -> Digest {
 }
 
 fn main() -> u8 {
+  // What's printed is the whole digest and nothing else, unless the exit code says it was lost.
+  claim every read_archives(_) returned summary {
+    result == exit_output_lost
+      or (io.printed() == render.render(summary).bytes
+        and result == if summary.partly_read.is_empty() { 0 } else { exit_partly_read })
+  }
+
+  // A digest that lacks an archive is never passed off as complete.
+  claim if read_archives failed _ { result == exit_unreadable and render.render never called }
+
   options = cli.read<Options>("mail-digest") catch e { return cli.report(e) }
   summary = read_archives(options) catch e {
     return io.report(exit_unreadable, "mail-digest: {system.unquoted_line(e.message)}")
