@@ -10,10 +10,19 @@ fn end_line(edit text: Text) {
   if not text.is_empty() and not text.ends_with("\n") { text.push('\n') }
 }
 
+fn is_inline(token: html.Token) -> Bool {
+  match token {
+    :start(tag) => tag.name != "br" and not line_tags.has(tag.name)
+    :end(name) => not line_tags.has(name)
+    :comment(_) => true
+    :text(_) => false
+  }
+}
+
 // Keeps the source's spaces and line breaks even outside `<pre>`, since a style sheet may ask for
 // that, and a log's indentation matters.
 pub fn plain_text(source: Str) -> Text {
-  var text = "", is_after_break = false, is_hidden = false
+  var text = "", is_after_break = false, is_hidden = false, is_in_pre = false
   for token in html.tokenizer(source) {
     match token {
       :start(tag) => {
@@ -24,10 +33,12 @@ pub fn plain_text(source: Str) -> Text {
         }
 
         is_hidden = tag.name == "style" or tag.name == "script"
+        if tag.name == "pre" { is_in_pre = true }
       }
       :end(name) => {
         if line_tags.has(name) { end_line(edit text) }
         is_hidden = false
+        if name == "pre" { is_in_pre = false }
       }
       :text(words) => if not is_hidden {
         // `<br>` and a line break in the source after it make one line.
@@ -37,7 +48,10 @@ pub fn plain_text(source: Str) -> Text {
       :comment(_) => {}
     }
 
-    is_after_break = token is not :text(_) and text.ends_with("\n")
+    // In `<pre>`, a line that has only tags such as `<span>` is a blank line of the log.
+    if not (is_in_pre and is_inline(token)) {
+      is_after_break = token is not :text(_) and text.ends_with("\n")
+    }
   }
 
   text
@@ -48,3 +62,4 @@ expect plain_text("<style>p \{}</style><h1>Log</h1><pre>a &lt; <b>b</b>\n  c</pr
 
 expect plain_text("a<br>\n&nbsp;b<br><br>c") == "a\n b\n\nc"
 expect plain_text("<tr><td>a</td></tr>\n<tr><td>b</td></tr>") == "a\nb\n"
+expect plain_text("<pre><b>a\n</b>\n<b></b>\nb<br></b>\nc</pre><td>\nd") == "a\n\n\nb\nc\nd"

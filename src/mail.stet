@@ -7,6 +7,7 @@ import ./extract { Extractor }
 import ./html_text
 import ./reports { Clues, Label, Report }
 
+const limits = mime.Limits {}
 const word_separators = ascii_set(" \t[](),:")
 
 // A number after one of these words names a change, which may be built many times.
@@ -81,8 +82,22 @@ fn may_be_log(attachment: mime.Part) -> Bool {
   not content_type.starts_with("image/") and not content_type.ends_with("-signature")
 }
 
-// The recursion is as deep as attached messages nest, which `mime.Limits` bounds.
-fn Contents.add_message(edit self, message: mime.Part, extractor: Extractor) {
+// An attached message that has a transfer encoding is left whole by `mime.parse`.
+fn Contents.add_encoded_message(edit self, part: mime.Part, depth: Size, extractor: Extractor) {
+  if depth >= limits.max_depth {
+    _ = @problems.push_unique("{mime.RecoverableError.too_deep}")
+    return
+  }
+
+  _ = part.decoded_body_strict() catch e { _ = @problems.push_unique("{e.message}") }
+  bytes = part.decoded_body_lossy()
+  (message, problems) = mime.parse(bytes, limits)
+  for problem in problems { _ = @problems.push_unique("{problem}") }
+  @add_message(message, depth + 1, extractor)
+}
+
+// `depth` is the number of messages that this one is attached to, which `limits` bounds.
+fn Contents.add_message(edit self, message: mime.Part, depth: Size, extractor: Extractor) {
   earlier_count = @blocks.size
   plain_parts = message.body_parts("text/plain")
   for part in plain_parts { @add_log(part, extractor) }
@@ -97,7 +112,9 @@ fn Contents.add_message(edit self, message: mime.Part, extractor: Extractor) {
 
   for attachment in message.attachments() {
     if attachment.parts is [attached_message] {
-      @add_message(attached_message, extractor)
+      @add_message(attached_message, depth + 1, extractor)
+    } else if attachment.headers.content_type()[..] is "message/rfc822" | "message/global" {
+      @add_encoded_message(attachment, depth, extractor)
     } else if may_be_log(attachment) {
       @add_log(attachment, extractor)
     }
@@ -106,7 +123,7 @@ fn Contents.add_message(edit self, message: mime.Part, extractor: Extractor) {
 
 // `number` is the message's position among all those that were read, counting from 1.
 pub fn read_report(message: mbox.Message, number: Int, extractor: Extractor) -> Report {
-  (root, problems) = mime.parse(message.bytes, mime.Limits {})
+  (root, problems) = mime.parse(message.bytes, limits)
   label = Label {
     number,
     subject: header(root.headers, "subject") else "",
@@ -114,7 +131,7 @@ pub fn read_report(message: mbox.Message, number: Int, extractor: Extractor) -> 
   }
 
   var contents = Contents { problems: problems.map(problem => "{problem}") }
-  contents.add_message(root, extractor)
+  contents.add_message(root, 0, extractor)
   Report {
     build: clues(root.headers, label).build(),
     label,

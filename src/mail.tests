@@ -1,5 +1,8 @@
 import codec
 import time
+import ./errors
+import ./sample_bodies { Carrier, Charset, Encoding, Packing, multipart }
+import ./sample_logs { Step, log_of, steps_of_every_tool }
 import ./sample_mails { Bot, Envelope, Few, Mark, Spelling, Subject }
 
 fn report_of(lines: [Str], number: Int = 1) -> Report {
@@ -107,11 +110,6 @@ test "a quoted-printable body and an encoded subject are decoded" {
   expect files_of(report) == ["café.c"] and report.blocks[0].lines == ["error: a = b"]
 }
 
-fn multipart(kind: Str, parts: [Str]) -> Text {
-  body = parts.map(part => "--{kind}\n{part}\n").join("")
-  "Content-Type: multipart/{kind}; boundary={kind}\n\n{body}--{kind}--\n"
-}
-
 fn attachment(content_type: Str, name: Str, base64: Str) -> Text {
   "Content-Type: {content_type}; name={name}\nContent-Transfer-Encoding: base64\n\n{base64}"
 }
@@ -143,8 +141,57 @@ test "what can't be read is noted, and the rest is still read" {
     each(
       multipart("mixed", [log, attachment("application/zip", "log.zip", "UEsDBAAA")]),
       multipart("mixed", [log, attachment("text/plain", "log.txt", "Y*?")]),
+      multipart("mixed", [log, attachment("message/rfc822", "a.eml", "Cgp4*?")]),
       multipart("mixed", [log]).trim_suffix("--mixed--\n"),
     ),
   ])
   expect files_of(report) == ["a.c"] and report.problems.size == 1
+}
+
+test "messages that are attached too deeply are noted, encoded or not" {
+  encoding = each("8bit", "quoted-printable")
+  wrapper = "Content-Type: message/rfc822\nContent-Transfer-Encoding: {encoding}\n\n"
+  shallow = report_of(["{wrapper.repeat(50)}\na.c:1: error: x"])
+  expect files_of(shallow) == ["a.c"] and shallow.problems.is_empty()
+  expect report_of(["{wrapper.repeat(300)}\na.c:1: error: x"]).problems.size == 1
+}
+
+// Errors that are only right if their blank lines, and the characters that mail escapes, survive.
+const fragile_log: List<Text> = [
+  "café.cc:1:2: error: no ‘a<b> && c=3D’ for \"&lt;\" in a line that is longer than a line of mail",
+  "a_test.cc:1: Failure",
+  "From here",
+  ">From there",
+  "",
+  "not part of the failure",
+]
+
+fn normalized(blocks: [Block]) -> List<Block> { blocks.map(block => errors.normalize(block, [])) }
+
+// Expects that a log has the same errors after it has been mailed and archived in this way.
+fn expect_same_errors(steps: [Step], packing: Packing) {
+  log = fragile_log + log_of(steps)
+  expected = normalized(Extractor.new().blocks(log.join("\n")))
+  expect expected.size == 2 + steps.size
+
+  var archive = List<u8>()
+  mbox.write(mbox.Message { bytes: packing.message(log) }, edit archive)
+  report = read_report(mbox.parse(archive)[0], 1, Extractor.new())
+  expect normalized(report.blocks) == expected
+  expect report.problems.is_empty()
+}
+
+test "a drawn log has the same errors however it's mailed" (steps: List<Step>, packing: Packing) {
+  expect_same_errors(steps, packing)
+}
+
+test "every tool's error survives every way of mailing it" {
+  packing = Packing {
+    carrier: each(Carrier.all),
+    encoding: each(Encoding.all),
+    charset: each(Charset.all),
+    has_crlf: each(false, true),
+  }
+
+  expect_same_errors(steps_of_every_tool(), packing)
 }

@@ -285,3 +285,24 @@ pub fn Mistake.sample(self, build: Build) -> Sample {
     }
   }
 }
+
+pub data Step { chatter: Chatter, mistake: Mistake, build: Build }
+
+pub fn log_of(steps: [Step]) -> List<Text> {
+  var log = List<Text>()
+  for step in steps {
+    for line in step.chatter.log.lines() { log.push(line) }
+    log.append(step.mistake.sample(step.build).log)
+  }
+
+  log
+}
+
+// One mistake of each tool, with each kind of chatter here and there.
+pub fn steps_of_every_tool() -> List<Step> {
+  Tool.all.map(tool => Step {
+    chatter: Chatter.all[Int(tool) % Chatter.all.size],
+    mistake: Mistake { tool, folder: :net, word: :alpha },
+    build: Build { number: 1, line: 1, address: 0xabc },
+  })
+}
