@@ -2,19 +2,27 @@
 
 const digits = ascii_set("0123456789")
 const time_suffix_bytes = ascii_set("0123456789.,:+-Z")
-const escape_parameters = ascii_set("0123456789;?")
+const escape_parameters = ascii_set("0123456789:;?")
 const escape_byte: u8 = 27
+const bell_byte: u8 = 7
+
+// Returns what follows an escape sequence, given the text from its ESC to the next one.
+fn after_escape(piece: Str) -> Str {
+  if piece.strip_prefix("[") is some(sequence) {
+    rest = sequence.trim_start_chars(escape_parameters)
+    return if rest.get(0) is some(command) and command.is_letter() { rest[1..] } else { rest }
+  }
+
+  // A link's address ends at a bell, or at the next escape, which is then a backslash.
+  if piece.starts_with("]8;") { return piece.cut(bell_byte).1 else "" }
+  piece.strip_prefix("\\") else piece.trim_prefix("(B")  // `tput sgr0` ends a color with `(B`.
+}
 
 // Removes escapes such as those that set a color.
 fn without_colors(line: Str) -> Text {
   var plain = ""
   for index, piece in line.split(escape_byte) {
-    if index > 0 and piece.strip_prefix("[") is some(sequence) {
-      rest = sequence.trim_start_chars(escape_parameters)
-      plain.add(if rest.get(0) is some(command) and command.is_letter() { rest[1..] } else { rest })
-    } else {
-      plain.add(piece)
-    }
+    plain.add(if index == 0 { piece } else { after_escape(piece) })
   }
 
   plain
@@ -53,7 +61,7 @@ fn after_step(line: Str) -> Str? {
     return project.trim_start_chars(digits).strip_prefix(">")
   }
 
-  text.strip_prefix("[javac] ")
+  if text == "[javac]" { "" } else { text.strip_prefix("[javac] ") }
 }
 
 // Returns the log as its tools printed it, with LF after each line.

@@ -2,6 +2,7 @@ import codec
 import time
 import ./errors
 import ./sample_bodies { Carrier, Charset, Encoding, Packing, multipart }
+import ./sample_consoles { Color, Runner, Screen, Stamp }
 import ./sample_logs { Step, log_of, steps_of_every_tool }
 import ./sample_mails { Bot, Envelope, Few, Mark, Spelling, Subject }
 
@@ -168,21 +169,25 @@ const fragile_log: List<Text> = [
 
 fn normalized(blocks: [Block]) -> List<Block> { blocks.map(block => errors.normalize(block, [])) }
 
-// Expects that a log has the same errors after it has been mailed and archived in this way.
-fn expect_same_errors(steps: [Step], packing: Packing) {
+// Expects that a log has the same errors after it has been shown, mailed and archived like this.
+fn expect_same_errors(steps: [Step], screen: Screen, packing: Packing) {
   log = fragile_log + log_of(steps)
   expected = normalized(Extractor.new().blocks(log.join("\n")))
   expect expected.size == 2 + steps.size
 
   var archive = List<u8>()
-  mbox.write(mbox.Message { bytes: packing.message(log) }, edit archive)
+  mbox.write(mbox.Message { bytes: packing.message(screen.show(log)) }, edit archive)
   report = read_report(mbox.parse(archive)[0], 1, Extractor.new())
   expect normalized(report.blocks) == expected
   expect report.problems.is_empty()
 }
 
-test "a drawn log has the same errors however it's mailed" (steps: List<Step>, packing: Packing) {
-  expect_same_errors(steps, packing)
+test "a drawn log has the same errors however it's shown and mailed" (
+  steps: List<Step>,
+  screen: Screen,
+  packing: Packing,
+) {
+  expect_same_errors(steps, screen, packing)
 }
 
 test "every tool's error survives every way of mailing it" {
@@ -193,5 +198,11 @@ test "every tool's error survives every way of mailing it" {
     has_crlf: each(false, true),
   }
 
-  expect_same_errors(steps_of_every_tool(), packing)
+  expect_same_errors(steps_of_every_tool(), Screen {}, packing)
+}
+
+test "every tool's error survives every kind of timestamp, step number and color" {
+  screen = Screen { stamp: each(Stamp.all), runner: each(Runner.all), color: each(Color.all) }
+  packing = Packing { carrier: :plain_body, encoding: :eight_bit, charset: :utf8, has_crlf: false }
+  expect_same_errors(steps_of_every_tool(), screen, packing)
 }
