@@ -19,7 +19,7 @@ const source_folders: List<Text> = ["src", "test", "tests", "testdata", "example
 const source_extensions: List<Text> = [
   "c", "h", "cc", "hh", "cpp", "hpp", "cxx", "hxx", "inc", "inl", "ipp", "tcc", "cu", "m", "mm",
   "cs", "go", "rs", "java", "kt", "scala", "groovy", "swift", "py", "pyx", "js", "jsx", "mjs", "ts",
-  "tsx", "proto",
+  "tsx", "proto", "c++", "h++", "cppm", "ixx", "cjs", "mts", "cts", "pyi",
 ]
 
 const digits = ascii_set("0123456789")
@@ -113,7 +113,8 @@ fn checkout_size(names: [Str], is_under_jenkins: Bool) -> Size? {
   match names {
     ["jobs", _, "workspace", ..] if is_under_jenkins => 3
     ["workspace", _, ..] if is_under_jenkins => 2
-    ["_work", _, _, ..] => 3           // Azure Pipelines, and GitHub's self-hosted runners
+    ["_work", _, _, ..] => 3  // Azure Pipelines, and GitHub's self-hosted runners
+    ["_work", id] if is_id(id) => 2
     ["runner", "work", _, _, ..] => 4  // GitHub's own runners
     [word, id, ..] if is_build_word(word) and is_id(id) => 2
     [name, ..] if is_numbered_build(name) => 1
@@ -121,14 +122,15 @@ fn checkout_size(names: [Str], is_under_jenkins: Bool) -> Size? {
   }
 }
 
-// Returns how many of an absolute path's names are a build directory that has a usual layout.
-fn usual_build_dir_size(names: [Str]) -> Size? {
+// Returns how many of an absolute path's `folders` are a build directory that has a usual layout.
+// `names` also has the name of the path's file, if it's known to end in one.
+fn usual_build_dir_size(folders: [Str], names: [Str]) -> Size? {
   var is_under_jenkins = false, workspace_size: Size? = none
   temp_size = temp_dir_size(names)
-  for at, name in names {
-    if checkout_size(names[at..], is_under_jenkins) is some(size) { return at + size }
+  for at, name in folders {
+    if checkout_size(folders[at..], is_under_jenkins) is some(size) { return at + size }
     if at == temp_size and at + 1 < names.size and is_made_up(name) {
-      return at + 1 + (checkout_size(names[at + 1..], false) else 0)
+      return at + 1 + (checkout_size(folders[at + 1..], false) else 0)
     }
 
     if source_folders.any(folder => folder == name) and names[..at] != ["", "usr"] { break }
@@ -165,14 +167,14 @@ fn temp_name(name: Str) -> Text {
 // A path that differs from build to build, and what's left of it.
 type Relocated = in_build(Text) | in_temp(Text)
 
-fn relocate(path: Str, build_dirs: [BuildDir]) -> Relocated? {
+// A file's own name is never part of a build directory, even if it looks like one, as `run1` does.
+fn relocate(path: Str, is_file: Bool, build_dirs: [BuildDir]) -> Relocated? {
   if not is_absolute(path) { return none }
   names = names_of(path)
-  if (named_build_dir_size(names, build_dirs) else usual_build_dir_size(names)) is some(size) {
-    if size < names.size { return :in_build(relative_path(names[size..])) }
-
-    // The last name may be a file that only looks like a build directory.
-    return :in_build(if is_source_file(path) { names[size - 1] } else { "." })
+  folders = if is_file { names[..names.size - 1] } else { names[..] }
+  if (named_build_dir_size(folders, build_dirs) else usual_build_dir_size(folders, names))
+      is some(size) {
+    return :in_build(if size < names.size { relative_path(names[size..]) } else { "." })
   }
 
   match names[try temp_dir_size(names)..] {
@@ -184,7 +186,7 @@ fn relocate(path: Str, build_dirs: [BuildDir]) -> Relocated? {
 
 // Returns a source file's path with forward slashes, and without its build directory.
 pub fn normalize(path: Str, build_dirs: [BuildDir]) -> Text {
-  match relocate(path, build_dirs) {
+  match relocate(path, is_file: true, build_dirs) {
     some(:in_build(rest)) => rest
     some(:in_temp(rest)) => "<tmp>/{rest}"
     none => if is_absolute(path) { names_of(path).join("/") } else { relative_path(names_of(path)) }
@@ -196,7 +198,7 @@ pub fn normalize(path: Str, build_dirs: [BuildDir]) -> Text {
 pub fn normalize_in_message(word: Str, build_dirs: [BuildDir]) -> Text? {
   // This is a comment, or the rest of a URL. But the rest of `file:///a` is a path.
   if word.starts_with("//") and not word.starts_with("///") { return none }
-  match try relocate(word, build_dirs) {
+  match try relocate(word, is_source_file(word), build_dirs) {
     :in_build(rest) => if is_source_file(rest) { rest } else { "<build>/{rest}" }
     :in_temp(rest) => "<tmp>/{rest}"
   }

@@ -41,7 +41,10 @@ test "a directory that may tell two source files apart is kept" {
 expect plain("/ci/build-1/tests/run-2/a.c") == "tests/run-2/a.c"
 expect plain("/workspace/client/main.c") == "client/main.c"
 expect plain("/var/lib/jenkins/workspace/a.c") == "a.c"
-expect plain("/ci/build-1") == "."
+expect plain("/var/lib/jenkins/workspace/a.S") == "a.S"
+expect plain("/agent/_work/14/a.c") == "a.c"
+expect plain("/ci/build-1") == "/ci/build-1"
+expect normalize_in_message("/ci/build-1", []) == "<build>/."
 expect plain(plain("/ci/build-1/C:/build-2/a.c")) == "./C:/build-2/a.c"
 
 expect plain("./src//net/../util.c") == "src/util.c"
@@ -77,4 +80,122 @@ table Folder | text: Str {
 test "nothing below the build directory is lost" (folders: List<Folder>, number: u32) {
   below = folders.map(folder => "{folder.text}/").join("") + "a.c"
   expect plain("/ci/builds/{number}/{below}") == below
+}
+
+// How far a checkout's own directory can be told from the folders inside it.
+type Knowledge =
+  | exact       // it has a usual layout, which says where it ends
+  | open_ended  // it has a usual layout, but a build's directory may follow it
+  | unknown
+
+// `#` stands for the build's number.
+table Layout  | dir: Str                                 | pattern: Str                   | knowledge: Knowledge {
+  builds      | "/home/ci/builds/#"                      | "/home/ci/builds/*"            | :exact
+  hashed      | "/ci/linux-job-3f2a1bc#"                 | "/ci/linux-job-*"              | :exact
+  jenkins     | "/var/lib/jenkins/workspace/core@#"      | "/var/*/jenkins/workspace/*"   | :exact
+  jenkins_job | "/var/lib/jenkins/jobs/core#/workspace"  | "/*/*/*/jobs/*/workspace"      | :exact
+  github      | "/home/runner/work/core#/core#"          | "/home/runner/work/*/*/"       | :exact
+  azure       | "/agent/_work/#/s"                       | "/agent/_work/*/s"             | :exact
+  windows     | `D:\builds\#`                            | `D:\builds\*`                  | :exact
+  workspace   | "/home/bot#/workspace"                   | "/home/bot*/workspace"         | :open_ended
+  temp        | "/tmp/tmp.Xk#"                           | "/tmp/tmp.*"                   | :open_ended
+  var_temp    | "/var/tmp/b#x"                           | "/var/tmp/*"                   | :open_ended
+  mac_temp    | "/private/var/folders/zz/a1/T/go-build#" | "/private/var/folders/*/*/T/*" | :open_ended
+  user_temp   | `C:\Users\bot\AppData\Local\Temp\b#x`    | "C:/Users/*/*/*/Temp/*"        | :open_ended
+  system_temp | `C:\Windows\Temp\b#x`                    | `C:\Windows\Temp\*`            | :open_ended
+  home        | "/home/ci/core"                          | "/home/*/core"                 | :unknown
+  bot_home    | "/home/jenkins/core"                     | "/home/jenkins/*"              | :unknown
+  drive       | `C:\code\core`                           | `C:\code\c*e`                  | :unknown
+  named_temp  | "/tmp/core"                              | "/tmp/core"                    | :unknown
+}
+
+// A project's folders. Some look just like a build's directory, and many others nearly do.
+table Name   | text: Str      | is_like_build_dir: Bool {
+  net        | "net"          | false
+  upper_case | "Net"          | false
+  spaced     | "my net"       | false
+  src        | "src"          | false
+  tests      | "tests"        | false
+  build      | "build"        | false
+  jobs       | "jobs/nightly" | false
+  version    | "build/v1"     | false
+  case       | "cases/01"     | false
+  lab        | "lab-2"        | false
+  rebuild    | "rebuild-1"    | false
+  workspaces | "workspaces"   | false
+  jenkins    | "jenkins"      | false
+  tmp        | "tmp/X1"       | false
+  first_run  | "run-1"        | true
+  second_run | "run-2"        | true
+  job        | "jobs/1"       | true
+  workspace  | "workspace"    | true
+  agent      | "_work/a/b"    | true
+}
+
+// The last ones have no known extension, or look like a build's directory.
+table FileName | text: Str {
+  a            | "a.c"
+  b            | "b.c"
+  header       | "a.h"
+  numbered     | "0001_add.cc"
+  assembly     | "a.S"
+  script       | "run1"
+  script2      | "run2"
+}
+
+data Source { folders: List<Name>, name: FileName }
+
+fn Source.path(self) -> Text {
+  (@folders.map(folder => folder.text) + [@name.text]).join("/")
+}
+
+// Whether a folder of it may be taken for a build's directory, as NOTES.md's open question says.
+fn Source.is_ambiguous(self) -> Bool {
+  sources_at = @folders.find_where(folder => folder is :src | :tests) else @folders.size
+  @folders[..sources_at].any(folder => folder.is_like_build_dir)
+}
+
+fn Layout.path(self, build: u32, source: Source) -> Text {
+  path = "{@dir.replace("#", "{build}")}/{source.path()}"
+  if @dir.has('\\') { path.replace("/", `\`) } else { path }
+}
+
+// Expects that two files of a checkout, each from any build, merge exactly if they're one file.
+fn expect_apart(layout: Layout, files: [(u32, Source)]) {
+  named: List<BuildDir> = ["/elsewhere/*", layout.pattern]
+  var sources = Map<Text, Text>()
+  for (build, source) in files {
+    path = layout.path(build, source)
+    expect normalize(path, named) == source.path()
+    if layout.knowledge is not :exact and source.is_ambiguous() { continue }
+
+    normalized = plain(path)
+    expect sources.get_or_insert(normalized, source.path()) == source.path()
+    if layout.knowledge is :unknown {
+      expect normalized.ends_with("/core/{source.path()}")
+    } else {
+      expect normalized == source.path()
+    }
+  }
+}
+
+test "drawn files stay apart in any checkout" (layout: Layout, files: List<(u32, Source)>) {
+  expect_apart(layout, files)
+}
+
+test "all files up to two folders deep stay apart in every checkout" {
+  var folders: List<List<Name>> = [[]]
+  for outer in Name.all {
+    folders.push([outer])
+    for inner in Name.all { folders.push([outer, inner]) }
+  }
+
+  files =
+    folders.flat_map(above => FileName.all.map(name => (u32(12), Source { folders: above, name })))
+  expect_apart(each(Layout.all), files)
+}
+
+test "source files right in the temporary directory stay apart" {
+  extension = each("c", "cc", "c++", "cppm", "cs", "go", "rs", "java", "py", "js", "cjs", "mts")
+  expect plain("/tmp/Test1.{extension}") == "<tmp>/Test1.{extension}"
 }
