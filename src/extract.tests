@@ -616,3 +616,22 @@ test "any tool's error can follow any other's" {
 
   expect_each_is_found(steps)
 }
+
+// Folders whose names could be taken for a library's, or for a part of a tool's own syntax.
+const odd_folders: List<Text> = [
+  "src/runtime", "src/testing", "lib/python", "lib/python_tools", "pkg/mod", "my_node_modules",
+  "my net", "(net)", "net (old)", "[id]", "@net", "café", "run-1", "workspace",
+]
+
+test "a folder's name doesn't hide which file an error is in" {
+  tool = each(Tool.all.filter(tool => not tool.goes_by_package()))
+  mistake = Mistake { tool, folder: :net, word: :alpha }
+  for folder in odd_folders {
+    sample = mistake.sample_in(folder, Build { number: 1, line: 1, address: 0xabc })
+    found = errors_in([sample.log.join("\n")])
+    expect found.map(error => Text(error.cut_text(" => ").0)) == [sample.file]
+
+    again = mistake.sample_in(folder, Build { number: 22, line: 7, address: 0x251a69d7 })
+    expect errors_in([again.log.join("\n")]) == found
+  }
+}

@@ -33,6 +33,11 @@ pub type Tool =
   | node_test
   | node_subtest
 
+// Whether it prints a file's package, and not its folder.
+pub fn Tool.goes_by_package(self) -> Bool {
+  self is :go_test | :java | :java_lines | :java_cause | :java_logged | :java_objects
+}
+
 // There are few of each, so that two mistakes often differ in only one thing.
 pub type Folder = net | db
 pub type Word = alpha | beta
@@ -57,8 +62,9 @@ pub table Chatter | log: Str {
 }
 
 // Each sample's message has the mistake's word in it.
-pub fn Mistake.sample(self, build: Build) -> Sample {
-  folder = @folder.name
+pub fn Mistake.sample(self, build: Build) -> Sample { @sample_in(@folder.name, build) }
+
+pub fn Mistake.sample_in(self, folder: Str, build: Build) -> Sample {
   word = @word.name
   dir = "/builds/{build.number}/{folder}"
   line = Int(build.line) + 1
@@ -112,6 +118,7 @@ pub fn Mistake.sample(self, build: Build) -> Sample {
       file: "{folder}/a.py",
       log: [
         "Traceback (most recent call last):",
+        "  File \"/builds/{build.number}/main.py\", line 1, in <module>",
         "  File \"{dir}/a.py\", line {line}, in f",
         "ValueError: {word} <Job object at 0x7f{build.address.hex(10)}>",
       ],

@@ -1,4 +1,5 @@
 // Parsers for the test runners that print failures in a way of their own.
+import ./libraries { is_python_library }
 import ./log_lines { indent, is_indented }
 import ./parsing { Found, before_number, file_at, found, run_end }
 import ./traces
@@ -33,7 +34,7 @@ pub fn pytest_failure(lines: [Str]) -> Found? {
     } else if before_number(line.cut_text(": ").0.trim_suffix(":")) is some(path)
         and path.ends_with(".py")
         and not is_indented(line)
-        and not traces.is_library_file(path) {
+        and not is_python_library(path) {
       file = path
     }
   }

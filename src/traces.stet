@@ -2,23 +2,10 @@
 // code. Libraries' frames are left out, since they vary with what's installed on the bot.
 import ./errors
 import ./exception_messages { Messages, begins_exception, is_call, is_frame }
+import ./libraries { is_go_library, is_node_library, is_python_library }
 import ./log_lines { indent, is_indented }
 import ./parsing { Found, before_number, file_at, found, is_carets, run_end }
 import ./source_paths
-
-const library_paths: List<Text> = [
-  "/site-packages/",
-  "/dist-packages/",
-  "/lib/python",
-  `\Lib\`,
-  "<frozen ",
-  "node_modules",
-  "node:",
-  "/src/runtime/",
-  "/src/testing/",
-  "/usr/local/go/",
-  "/pkg/mod/",
-]
 
 const library_packages: List<Text> = [
   "java.", "javax.", "jdk.", "sun.", "junit.", "org.junit.", "org.testng.", "org.assertj.",
@@ -26,8 +13,6 @@ const library_packages: List<Text> = [
 ]
 
 const traceback_header = "Traceback (most recent call last):"
-
-pub fn is_library_file(path: Str) -> Bool { library_paths.any(part => path.contains(part)) }
 
 // Returns the file of `File "a.py", line 3, in f`.
 fn python_frame_file(line: Str) -> Str? {
@@ -54,7 +39,7 @@ pub fn python_traceback(lines: [Str]) -> Found? {
     var is_own_frame = true
     for line in lines[at + 1..frames_end] {
       if python_frame_file(line) is some(file) {
-        is_own_frame = not is_library_file(file)
+        is_own_frame = not is_python_library(file)
         last_file = file
         if is_own_frame { own_file = file }
       }
@@ -86,6 +71,12 @@ pub fn python_syntax_error(lines: [Str]) -> Found? {
 // `at run (/app/main.js:3:1)`. Returns none for a frame in a library.
 pub fn own_call_file(line: Str) -> Text? {
   call = line.trim().trim_prefix("at ").trim_prefix("async ")
+
+  // Node's frame for a function with no name is only a location, whose folders may have brackets.
+  if before_number(call) is not none and call.count("(") == call.count(")") {
+    return own_script(call)
+  }
+
   if call.cut_text(" (") is (_, some(location)) { return own_script(location.trim_suffix(")")) }
   (qualified, some(rest)) = call.cut('(') else return own_script(call)
 
@@ -105,7 +96,7 @@ pub fn script_at(location: Str) -> Text? {
 
 fn own_script(location: Str) -> Text? {
   file = try script_at(location)
-  if is_library_file(file) { none } else { file }
+  if is_node_library(file) { none } else { file }
 }
 
 // Jest and Babel quote the source in a message, and put a `>` before one line's number.
@@ -227,7 +218,7 @@ pub fn go_panic(lines: [Str]) -> Found? {
 
   while lines[at..] is [call, location, ..] and location.starts_with("\t") {
     frame_file = file_at(location.cut_text(" +0x").0) else break
-    if not is_library_file(frame_file) {
+    if not is_go_library(frame_file, call) {
       kept.extend([call.cut_text(" in goroutine ").0.cut_last('(').0, frame_file])
       if file is none { file = frame_file }
     }
