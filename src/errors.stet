@@ -1,6 +1,7 @@
 // An error block, and how it's normalized.
 import unicode
 import ./source_paths { BuildDir }
+import ./weights { discount_between, file_weight, is_same_or_lighter, line_weight, weight }
 
 // `file` is none for an error that names no source file, such as a missing library.
 pub data Block { file: Text?, lines: List<Text> }
@@ -13,12 +14,20 @@ const word_bytes_end = ascii_set(" \t\"'`()[]\{},;:=")
 
 // Returns the text after a margin such as `12 |`, with which compilers quote the source.
 pub fn after_margin(line: Str) -> Str? {
+  claim if result is some(source) { line.ends_with("|" + source) }
+  claim if line.starts_with("| ") { result == line[1..] }
+
   line.trim_start().trim_start_chars(digits).trim_start().strip_prefix("|")
 }
 
 // Returns the size of a position at the start of `text`: `:12:5`, `:[12,5]`, or `(12,5)` before a
 // colon.
 fn position_size(text: [u8]) -> Size {
+  claim result == 0
+    or (2 <= result <= text.size
+      and text[0] is ':' | '('
+      and text[result - 1] is '0'..='9' | ']' | ')')
+
   if text.starts_with(":[") {
     end = text.skip(2, digits_and_commas)
     return if end > 2 and text.get(end) == ']' { end + 1 } else { 0 }
@@ -36,6 +45,9 @@ fn position_size(text: [u8]) -> Size {
 
 // Returns the word at the start of `text`. The colon of a Windows drive doesn't end it.
 fn first_word(text: Str) -> Str {
+  claim text.starts_with(result)
+    and (result.size == text.size or word_bytes_end.has(text[result.size]))
+
   drive_size = if text.bytes is ['A'..='Z' | 'a'..='z', ':', '/' | '\\', ..] { 2 } else { 0 }
   text[..drive_size + text[drive_size..].bytes.find_in_or_end(word_bytes_end)]
 }
@@ -43,8 +55,18 @@ fn first_word(text: Str) -> Str {
 // Text to put in place of the next `size` bytes of a line.
 data Replacement { size: Size, text: Text }
 
+// Whether the line is the same or lighter for it, whatever is put in place of what comes next.
+spec fn Replacement.is_progress(self, rest: [u8]) -> Bool {
+  0 < @size <= rest.size
+    and is_same_or_lighter(@text, rest[..@size])
+    and discount_between(rest[..@size], rest[@size..]) == 0
+}
+
 // Returns a replacement if `rest`, whose first word is `word`, begins with something that varies.
 fn replacement_for_word(word: Str, rest: Str, build_dirs: [BuildDir]) -> Replacement? {
+  proved require word == first_word(rest)
+  claim if result is some(replacement) { replacement.is_progress(rest) }
+
   if rest.bytes is ['l', 'i', 'n', 'e', ' ', '0'..='9', ..] {
     return Replacement { size: rest.bytes.skip(5, digits), text: "line N" }
   }
@@ -62,11 +84,17 @@ fn replacement_for_word(word: Str, rest: Str, build_dirs: [BuildDir]) -> Replace
   option = if word.starts_with("-I") or word.starts_with("-L") { word[..2] } else { "" }
   path = try source_paths.normalize_in_message(word[option.size..], build_dirs)
   size = word.size + position_size(rest[word.size..])
+  prove word == option + word[option.size..]
+  prove weight(option + path) < weight(word)
+  prove rest[..size] == word + rest[word.size..size]
+  prove weight(word) <= weight(rest[..size])
   Replacement { size, text: "{option}{path}" }
 }
 
 // Returns a replacement if `rest` begins with a path in quotes, which may have spaces in it.
 fn replacement_for_quote(rest: Str, build_dirs: [BuildDir]) -> Replacement? {
+  claim if result is some(replacement) { replacement.is_progress(rest) }
+
   quote = if rest.starts_with("\"") {
     "\""
   } else if rest.starts_with("'") {
@@ -82,8 +110,13 @@ fn replacement_for_quote(rest: Str, build_dirs: [BuildDir]) -> Replacement? {
 }
 
 fn rewrite_message(line: Str, build_dirs: [BuildDir]) -> Text {
+  claim is_same_or_lighter(result, line)
+
   var rewritten = "", rest = line
   while not rest.is_empty() {
+    invariant weight(rewritten) + weight(rest) <= weight(line)
+    invariant rewritten + rest == line or weight(rewritten) + weight(rest) < weight(line)
+
     word = first_word(rest)
     replacement = if word.is_empty() {
       replacement_for_quote(rest, build_dirs)
@@ -92,6 +125,7 @@ fn rewrite_message(line: Str, build_dirs: [BuildDir]) -> Text {
     }
 
     size = replacement?.size else max(word.size, 1)
+    proof weights.replacing_a_start(rewritten, rest, size, replacement?.text else rest[..size])
     rewritten.add(replacement?.text else rest[..size])
     rest = rest[size..]
   }
@@ -122,11 +156,18 @@ fn after_address(text: Str) -> Str? {
 
 // Rewrites each object that's printed as Java's `app.Job@251a69d7`.
 fn without_java_addresses(line: Str) -> Text {
+  claim is_same_or_lighter(result, line)
+
   var rewritten = "", rest = line
   while rest.cut('@') is (before, some(after)) {
+    invariant is_same_or_lighter(rewritten + rest, line)
+
+    spec done = rewritten + before
+    prove rewritten + rest == done + "@" + after
     rewritten.add("{before}@")
     rest = after
     if ends_with_class_name(before) and after_address(after) is some(remainder) {
+      proof weights.address_is_lighter(done, after, after.size - remainder.size)
       rewritten.add("<address>")
       rest = remainder
     }
@@ -137,33 +178,62 @@ fn without_java_addresses(line: Str) -> Text {
 
 // Returns none for a line that's blank or only underlines another, since that just gives a column.
 fn rewrite_line(line: Str, build_dirs: [BuildDir]) -> Text? {
+  claim if result is some(rewritten) {
+    rewritten == line or line_weight(rewritten) < line_weight(line)
+  }
+
   if line.trim().trim_chars(underline_bytes).is_empty() { return none }
-  if after_margin(line) is some(source) { return "| {source.trim()}" }
+  if after_margin(line) is some(source) {
+    proof weights.margin_is_lighter(line, source)
+    return "| {source.trim()}"
+  }
 
   // GCC's quotes depend on the machine's locale.
   message = line.trim().replace("‘", "'").replace("’", "'")
+  prove is_same_or_lighter(message, line) by {
+    weights.trimming_is_lighter(line)
+    weights.replacing_is_lighter(line.trim(), "‘")
+    weights.replacing_is_lighter(line.trim().replace("‘", "'"), "’")
+  }
 
   // Paths come first, since a build directory may have a name such as `Core@2`.
   without_java_addresses(rewrite_message(message, build_dirs))
 }
 
+spec fn lines_weight(lines: [Text]) -> Int { lines.sum(line => line_weight(line)) }
+
+spec fn Block.weight(self) -> Int {
+  claim result >= 0
+
+  file_weight(@file else "") + lines_weight(@lines)
+}
+
 fn rewrite(block: Block, build_dirs: [BuildDir]) -> Block {
-  Block {
-    file: block.file.map(file => source_paths.normalize(file, build_dirs)),
-    lines: block.lines.filter_map(line => rewrite_line(line, build_dirs)),
+  claim result == block or result.weight() < block.weight()
+
+  var lines = List<Text>()
+  for at, line in block.lines {
+    invariant lines == block.lines[..at] or lines_weight(lines) < lines_weight(block.lines[..at])
+
+    if rewrite_line(line, build_dirs) is some(rewritten) { lines.push(rewritten) }
   }
+
+  Block { file: block.file.map(file => source_paths.normalize(file, build_dirs)), lines }
 }
 
 // Rewrites whatever differs between two builds that hit the same mistake.
 //
 // One rewrite can uncover another, so they're repeated until none applies. That ends, since each
-// one takes away a digit, an address, a backslash, a leading slash or some of the text's size.
+// one makes the block lighter, as weights.stet measures it.
 pub fn normalize(block: Block, build_dirs: [BuildDir]) -> Block {
+  claim terminates
   claim rewrite(result, build_dirs) == result
   claim if rewrite(block, build_dirs) == block { result == block }
 
   var current = copy block
   loop {
+    decreases current.weight()
+
     next = rewrite(current, build_dirs)
     if next == current { return current }
     current = next

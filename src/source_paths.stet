@@ -3,6 +3,7 @@
 // Cutting too much from a path would merge two source files, and hide an error. Cutting too little
 // only lists an error twice. So a directory is dropped only if it's recognized.
 import glob
+import ./weights { cut_is_lighter, file_weight, is_same_or_lighter, weight }
 
 // A build directory that the user names, in which `*` stands for any part of one name.
 pub type BuildDir = Text where is_absolute(it), "must be an absolute path"
@@ -39,13 +40,32 @@ pub fn is_source_file(path: Str) -> Bool {
   source_extensions.any(known => known.bytes.equals_no_case_ascii(extension))
 }
 
+// The path as it would be if the part that's left to read stayed as it is.
+spec fn rejoined(names: [[u8]], rest: [u8]?) -> [u8] {
+  unread = rest else return names.join("/")
+  if names.is_empty() { unread } else { names.join("/") + "/" + unread }
+}
+
 // Splits a path into names, and resolves `.` and `..`. An absolute path's first name is its drive,
 // or is empty.
 fn names_of(path: Str) -> List<Str> {
+  claim is_same_or_lighter(result.join("/"), path.trim_prefix("./"))
+  claim if is_absolute(path) {
+    result.size > 0 and (result[0].is_empty() or is_drive(result[0]))
+  }
+
   root_size = if is_absolute(path) { 1 } else { 0 }
-  var names = List<Str>()
-  for index, name in path.split_in(separators) {
-    if index < root_size {
+  var names = List<Str>(), rest: Str? = path.trim_prefix("./")
+  while rest is some(unread) {
+    decreases if rest is some(text) { text.size + 1 } else { 0 }
+    invariant is_same_or_lighter(rejoined(names, rest), path.trim_prefix("./"))
+    invariant if is_absolute(path) {
+      if names.is_empty() { rest == path } else { names[0].is_empty() or is_drive(names[0]) }
+    }
+
+    (name, after) = unread.cut_in(separators)
+    rest = after
+    if names.size < root_size {
       names.push(name)
     } else if name == ".." and names.size > root_size and names[names.size - 1] != ".." {
       _ = names.pop()
@@ -125,6 +145,8 @@ fn checkout_size(names: [Str], is_under_jenkins: Bool) -> Size? {
 // Returns how many of an absolute path's `folders` are a build directory that has a usual layout.
 // `names` also has the name of the path's file, if it's known to end in one.
 fn usual_build_dir_size(folders: [Str], names: [Str]) -> Size? {
+  claim result != 0
+
   var is_under_jenkins = false, workspace_size: Size? = none
   temp_size = temp_dir_size(names)
   for at, name in folders {
@@ -142,6 +164,8 @@ fn usual_build_dir_size(folders: [Str], names: [Str]) -> Size? {
 }
 
 fn named_build_dir_size(names: [Str], build_dirs: [BuildDir]) -> Size? {
+  claim result != 0
+
   for build_dir in build_dirs {
     patterns = names_of(build_dir)
     if patterns.size <= names.size
@@ -156,6 +180,8 @@ fn named_build_dir_size(names: [Str], build_dirs: [BuildDir]) -> Size? {
 // Replaces a name that a program made up, such as `ccOzSyOW.o`, and keeps its extension. A source
 // file such as `test1.c` keeps its name, so that it stays apart from `test2.c`.
 fn temp_name(name: Str) -> Text {
+  claim weight(result) <= weight(name) + 1
+
   is_replaced = if is_source_file(name) { has_temp_prefix(name) } else { is_made_up(name) }
   if not is_replaced { return name }
   match name.cut_last('.') {
@@ -169,15 +195,27 @@ type Relocated = in_build(Text) | in_temp(Text)
 
 // A file's own name is never part of a build directory, even if it looks like one, as `run1` does.
 fn relocate(path: Str, is_file: Bool, build_dirs: [BuildDir]) -> Relocated? {
+  // That leaves room for a `<build>/` in place of what was cut.
+  claim if result is some(:in_build(rest) | :in_temp(rest)) { weight(rest) + 15 <= weight(path) }
+
   if not is_absolute(path) { return none }
   names = names_of(path)
   folders = if is_file { names[..names.size - 1] } else { names[..] }
   if (named_build_dir_size(folders, build_dirs) else usual_build_dir_size(folders, names))
       is some(size) {
+    prove if size < names.size { weight(names[size..].join("/")) + 20 <= weight(path) } by {
+      cut_is_lighter(names, size)
+    }
+
     return :in_build(if size < names.size { relative_path(names[size..]) } else { "." })
   }
 
-  match names[try temp_dir_size(names)..] {
+  size = try temp_dir_size(names)
+  prove if size < names.size { weight(names[size..].join("/")) + 20 <= weight(path) } by {
+    cut_is_lighter(names, size)
+  }
+
+  match names[size..] {
     [] => none
     [name] => :in_temp(temp_name(name))
     rest => :in_temp(rest.join("/"))
@@ -186,6 +224,9 @@ fn relocate(path: Str, is_file: Bool, build_dirs: [BuildDir]) -> Relocated? {
 
 // Returns a source file's path with forward slashes, and without its build directory.
 pub fn normalize(path: Str, build_dirs: [BuildDir]) -> Text {
+  claim result == path or file_weight(result) < file_weight(path)
+  claim weight(result) <= weight(path) + 1
+
   match relocate(path, is_file: true, build_dirs) {
     some(:in_build(rest)) => rest
     some(:in_temp(rest)) => "<tmp>/{rest}"
@@ -196,6 +237,8 @@ pub fn normalize(path: Str, build_dirs: [BuildDir]) -> Text {
 // Rewrites a word of a message, if it's a path in a build directory or a temporary one. It may be
 // something else that looks like one, so `<build>` shows where anything but a source file was cut.
 pub fn normalize_in_message(word: Str, build_dirs: [BuildDir]) -> Text? {
+  claim if result is some(rewritten) { weight(rewritten) < weight(word) }
+
   // This is a comment, or the rest of a URL. But the rest of `file:///a` is a path.
   if word.starts_with("//") and not word.starts_with("///") { return none }
   match try relocate(word, is_source_file(word), build_dirs) {

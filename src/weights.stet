@@ -1,0 +1,112 @@
+// A measure of text that every rewrite lowers, which is why normalizing ends. Only proofs use it.
+//
+// A rewrite may make a text longer, as `/ci1` becomes `<build>/.` and `Job@1` becomes
+// `Job@<address>`. So a slash and an `@` are heavy, except where such a rewrite has left them.
+
+pub spec fn byte_weight(byte: u8) -> Int {
+  match byte {
+    '/' => 20
+    '\\' | '@' => 21
+    '0'..='9' => 2
+    else => 1
+  }
+}
+
+// What two neighbors weigh less than they would apart.
+pub spec fn discount(left: u8, right: u8) -> Int {
+  if (left is '>' | '.' and right is '/' | '\\') or (left == '@' and right == '<') { 19 } else { 0 }
+}
+
+pub spec fn discount_between(left: [u8], right: [u8]) -> Int {
+  if left.size > 0 and right.size > 0 { discount(left[left.size - 1], right[0]) } else { 0 }
+}
+
+pub spec fn weight(text: [u8]) -> Int {
+  claim result >= text.size + if text.last() == '@' { 20 } else { 0 }
+
+  last = text.last() else return 0
+  before = text[..text.size - 1]
+  weight(before) + byte_weight(last) - discount_between(before, [last])
+}
+
+pub spec fn is_same_or_lighter(after: [u8], before: [u8]) -> Bool {
+  after == before or weight(after) < weight(before)
+}
+
+pub proof fn weight_of_pair(left: [u8], right: [u8]) {
+  about weight(left + right)
+  claim weight(left + right) == weight(left) + weight(right) - discount_between(left, right)
+
+  if right.size > 0 { weight_of_pair(left, right[..right.size - 1]) }
+}
+
+// A relative path may gain a `./`, but only by losing something else.
+pub spec fn file_weight(path: [u8]) -> Int {
+  claim 0 <= result <= 2 * weight(path)
+
+  if path.starts_with("./") { 2 * weight(path[2..]) + 1 } else { 2 * weight(path) }
+}
+
+// Cutting a path's first names takes away at least the slash after the first.
+pub proof fn cut_is_lighter(names: [[u8]], count: Int) {
+  require 1 <= count < names.size
+  claim weight(names[count..].join("/")) + weight(names[0] + "/") <= weight(names.join("/"))
+}
+
+// A quoted source line may gain the space after its `|`.
+pub spec fn line_weight(line: [u8]) -> Int {
+  claim result > 0
+
+  weight(line) + if line.starts_with("| ") { 0 } else { 2 }
+}
+
+pub proof fn trimming_is_lighter(text: [u8]) {
+  claim is_same_or_lighter(text.trim(), text)
+  claim if text.starts_with(" ") { is_same_or_lighter(text.trim(), text[1..]) }
+}
+
+pub proof fn replacing_is_lighter(text: [u8], part: [u8]) {
+  require part == "‘" or part == "’"
+  claim is_same_or_lighter(text.replace(part, "'"), text)
+
+  if text.find_bytes(part) is some(at) {
+    prove text == text[..at] + part + text[at + part.size..]
+    replacing_is_lighter(text[at + part.size..], part)
+  }
+}
+
+// One step of rewriting a line, which puts `text` in place of the next `size` bytes.
+pub proof fn replacing_a_start(done: [u8], rest: [u8], size: Int, text: [u8]) {
+  require 0 < size <= rest.size and discount_between(rest[..size], rest[size..]) == 0
+  require is_same_or_lighter(text, rest[..size])
+  claim weight(done + text) + weight(rest[size..]) <= weight(done) + weight(rest)
+  claim done + text + rest[size..] == done + rest
+    or weight(done + text) + weight(rest[size..]) < weight(done) + weight(rest)
+
+  prove rest == rest[..size] + rest[size..]
+
+  weight_of_pair(rest[..size], rest[size..])
+}
+
+pub proof fn address_is_lighter(before: [u8], after: [u8], size: Int) {
+  require 0 < size <= after.size and after[0] != '<'
+  require after[size - 1] is not '>' | '.' | '@'
+  claim weight(before + "@" + "<address>" + after[size..]) < weight(before + "@" + after)
+
+  prove weight("<address>") == 9
+  prove after == after[..size] + after[size..]
+
+  weight_of_pair(after[..size], after[size..])
+}
+
+pub proof fn margin_is_lighter(line: [u8], source: [u8]) {
+  require line.ends_with("|" + source)
+  require if line.starts_with("| ") { source == line[1..] }
+  claim "| " + source.trim() == line or line_weight("| " + source.trim()) < line_weight(line)
+
+  trimming_is_lighter(source)
+  spec margin = line[..line.size - source.size]
+  prove line == margin + source
+  weight_of_pair(margin, source)
+  prove if line.starts_with("| ") { line == "| " + source[1..] }
+}
