@@ -78,6 +78,7 @@ fn replacement_for_word(word: Str, rest: Str, build_dirs: [BuildDir]) -> Replace
 
   if source_paths.is_source_file(word) and position_size(rest[word.size..]) > 0 {
     size = word.size + position_size(rest[word.size..])
+    proof weights.position_adds_weight(word, rest, size)
     return Replacement { size, text: source_paths.normalize(word, build_dirs) }
   }
 
@@ -86,8 +87,7 @@ fn replacement_for_word(word: Str, rest: Str, build_dirs: [BuildDir]) -> Replace
   size = word.size + position_size(rest[word.size..])
   prove word == option + word[option.size..]
   prove weight(option + path) < weight(word)
-  prove rest[..size] == word + rest[word.size..size]
-  prove weight(word) <= weight(rest[..size])
+  proof weights.position_adds_weight(word, rest, size)
   Replacement { size, text: "{option}{path}" }
 }
 

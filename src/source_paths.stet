@@ -50,6 +50,10 @@ spec fn rejoined(names: [[u8]], rest: [u8]?) -> [u8] {
 // or is empty.
 fn names_of(path: Str) -> List<Str> {
   claim is_same_or_lighter(result.join("/"), path.trim_prefix("./"))
+  claim every at, name in result {
+    not name.has('/') and name != "." and (name != "" or at == 0)
+  }
+
   claim if is_absolute(path) {
     result.size > 0 and (result[0].is_empty() or is_drive(result[0]))
   }
@@ -59,6 +63,10 @@ fn names_of(path: Str) -> List<Str> {
   while rest is some(unread) {
     decreases if rest is some(text) { text.size + 1 } else { 0 }
     invariant is_same_or_lighter(rejoined(names, rest), path.trim_prefix("./"))
+    invariant every at, name in names {
+      not name.has('/') and name != "." and (name != "" or at == 0)
+    }
+
     invariant if is_absolute(path) {
       if names.is_empty() { rest == path } else { names[0].is_empty() or is_drive(names[0]) }
     }
@@ -82,9 +90,21 @@ pub fn is_system_header(path: Str) -> Bool {
     | ["", "usr", "local", "include", _, ..]
 }
 
+proof fn names_read_back(names: [[u8]]) {
+  require names.size > 0 and every name in names { not name.has('/') }
+  claim names.join("/").parts('/') == names
+}
+
 // Joins a relative path's names. A folder that's named like a drive mustn't make it absolute, or
 // normalizing it again would cut it again.
 fn relative_path(names: [Str]) -> Text {
+  // The names can be read back, so different ones give different paths.
+  claim if names.size > 0 and every name in names { not name.has('/') and name != "." } {
+    result.trim_prefix("./").parts('/') == names
+  } by {
+    names_read_back(names)
+  }
+
   path = names.join("/")
   if is_absolute(path) { "./{path}" } else { path }
 }
@@ -145,7 +165,7 @@ fn checkout_size(names: [Str], is_under_jenkins: Bool) -> Size? {
 // Returns how many of an absolute path's `folders` are a build directory that has a usual layout.
 // `names` also has the name of the path's file, if it's known to end in one.
 fn usual_build_dir_size(folders: [Str], names: [Str]) -> Size? {
-  claim result != 0
+  claim if result is some(size) { 0 < size <= folders.size }
 
   var is_under_jenkins = false, workspace_size: Size? = none
   temp_size = temp_dir_size(names)
@@ -164,7 +184,7 @@ fn usual_build_dir_size(folders: [Str], names: [Str]) -> Size? {
 }
 
 fn named_build_dir_size(names: [Str], build_dirs: [BuildDir]) -> Size? {
-  claim result != 0
+  claim if result is some(size) { 0 < size <= names.size }
 
   for build_dir in build_dirs {
     patterns = names_of(build_dir)
@@ -175,6 +195,16 @@ fn named_build_dir_size(names: [Str], build_dirs: [BuildDir]) -> Size? {
   }
 
   none
+}
+
+// Returns how many of an absolute path's names are its build directory. A file's own name is never
+// part of that, even if it looks like one, as `run1` does.
+fn build_dir_size(names: [Str], is_file: Bool, build_dirs: [BuildDir]) -> Size? {
+  require names.size > 0
+  claim if result is some(size) { 0 < size and (size < names.size or not is_file) }
+
+  folders = if is_file { names[..names.size - 1] } else { names }
+  named_build_dir_size(folders, build_dirs) else usual_build_dir_size(folders, names)
 }
 
 // Replaces a name that a program made up, such as `ccOzSyOW.o`, and keeps its extension. A source
@@ -193,16 +223,13 @@ fn temp_name(name: Str) -> Text {
 // A path that differs from build to build, and what's left of it.
 type Relocated = in_build(Text) | in_temp(Text)
 
-// A file's own name is never part of a build directory, even if it looks like one, as `run1` does.
 fn relocate(path: Str, is_file: Bool, build_dirs: [BuildDir]) -> Relocated? {
   // That leaves room for a `<build>/` in place of what was cut.
   claim if result is some(:in_build(rest) | :in_temp(rest)) { weight(rest) + 15 <= weight(path) }
 
   if not is_absolute(path) { return none }
   names = names_of(path)
-  folders = if is_file { names[..names.size - 1] } else { names[..] }
-  if (named_build_dir_size(folders, build_dirs) else usual_build_dir_size(folders, names))
-      is some(size) {
+  if build_dir_size(names, is_file, build_dirs) is some(size) {
     prove if size < names.size { weight(names[size..].join("/")) + 20 <= weight(path) } by {
       cut_is_lighter(names, size)
     }
@@ -224,13 +251,39 @@ fn relocate(path: Str, is_file: Bool, build_dirs: [BuildDir]) -> Relocated? {
 
 // Returns a source file's path with forward slashes, and without its build directory.
 pub fn normalize(path: Str, build_dirs: [BuildDir]) -> Text {
+  claim if is_absolute(path) and build_dir_size(names_of(path), true, build_dirs) is some(size) {
+    result == relative_path(names_of(path)[size..])
+      and result.trim_prefix("./").parts('/') == names_of(path)[size..]
+  }
+
+  // Nothing is cut from a path in which nothing is recognized.
+  claim if not is_absolute(path) { result == relative_path(names_of(path)) }
+  claim if is_absolute(path)
+      and build_dir_size(names_of(path), true, build_dirs) is none
+      and temp_dir_size(names_of(path)) is none {
+    result == names_of(path).join("/")
+  }
+
   claim result == path or file_weight(result) < file_weight(path)
   claim weight(result) <= weight(path) + 1
 
+  // Without this step, the proof needs a much longer search.
+  proof weights.tidying_is_lighter(names_of(path).join("/"), path)
   match relocate(path, is_file: true, build_dirs) {
     some(:in_build(rest)) => rest
     some(:in_temp(rest)) => "<tmp>/{rest}"
     none => if is_absolute(path) { names_of(path).join("/") } else { relative_path(names_of(path)) }
+  }
+}
+
+// Two files in build directories, whether in one or in two, merge exactly if they have the same
+// path below them.
+pub proof fn only_the_build_dir_is_lost(a: Str, b: Str, build_dirs: [BuildDir]) {
+  require is_absolute(a) and is_absolute(b)
+  claim if build_dir_size(names_of(a), true, build_dirs) is some(a_size)
+      and build_dir_size(names_of(b), true, build_dirs) is some(b_size) {
+    (normalize(a, build_dirs) == normalize(b, build_dirs))
+      == (names_of(a)[a_size..] == names_of(b)[b_size..])
   }
 }
 

@@ -47,6 +47,13 @@ pub spec fn file_weight(path: [u8]) -> Int {
   if path.starts_with("./") { 2 * weight(path[2..]) + 1 } else { 2 * weight(path) }
 }
 
+// A path that has lost its `.`, `..` and backslashes is lighter, even with a `./` before it.
+pub proof fn tidying_is_lighter(tidy: [u8], path: [u8]) {
+  require is_same_or_lighter(tidy, path.strip_prefix("./") else path)
+  claim tidy == path or file_weight(tidy) < file_weight(path)
+  claim tidy == path or "./" + tidy == path or file_weight("./" + tidy) < file_weight(path)
+}
+
 // Cutting a path's first names takes away at least the slash after the first.
 pub proof fn cut_is_lighter(names: [[u8]], count: Int) {
   require 1 <= count < names.size
@@ -73,6 +80,15 @@ pub proof fn replacing_is_lighter(text: [u8], part: [u8]) {
     prove text == text[..at] + part + text[at + part.size..]
     replacing_is_lighter(text[at + part.size..], part)
   }
+}
+
+// What follows a word adds to its weight, if it begins as a position such as `:12` does.
+pub proof fn position_adds_weight(word: [u8], rest: [u8], size: Int) {
+  require rest.starts_with(word) and word.size <= size <= rest.size
+  require size == word.size or rest[word.size] is ':' | '('
+  claim weight(word) + (size - word.size) <= weight(rest[..size])
+
+  prove rest[..size] == word + rest[word.size..size]
 }
 
 // One step of rewriting a line, which puts `text` in place of the next `size` bytes.
