@@ -20,13 +20,15 @@ pub fn after_margin(line: Str) -> Str? {
   line.trim_start().trim_start_chars(digits).trim_start().strip_prefix("|")
 }
 
+// Whether the first `size` bytes begin and end as a position does.
+spec fn is_position(text: [u8], size: Int) -> Bool {
+  2 <= size <= text.size and text[0] is ':' | '(' and text[size - 1] is '0'..='9' | ']' | ')'
+}
+
 // Returns the size of a position at the start of `text`: `:12:5`, `:[12,5]`, or `(12,5)` before a
 // colon.
 fn position_size(text: [u8]) -> Size {
-  claim result == 0
-    or (2 <= result <= text.size
-      and text[0] is ':' | '('
-      and text[result - 1] is '0'..='9' | ']' | ')')
+  claim result == 0 or is_position(text, result)
 
   if text.starts_with(":[") {
     end = text.skip(2, digits_and_commas)
@@ -41,6 +43,20 @@ fn position_size(text: [u8]) -> Size {
   var end = 0
   while text[end..] is [':', '0'..='9', ..] { end = text.skip(end + 1, digits) }
   end
+}
+
+// Takes a row of positions at once, or else a long one would need a pass for each.
+fn positions_size(text: [u8]) -> Size {
+  claim result == 0 or is_position(text, result)
+
+  var end = 0
+  loop {
+    invariant end == 0 or is_position(text, end)
+
+    size = position_size(text[end..])
+    if size == 0 { return end }
+    end += size
+  }
 }
 
 // Returns the word at the start of `text`. The colon of a Windows drive doesn't end it.
@@ -76,15 +92,15 @@ fn replacement_for_word(word: Str, rest: Str, build_dirs: [BuildDir]) -> Replace
     return Replacement { size: rest.bytes.skip(5, hex_digits), text: "at <address>" }
   }
 
-  if source_paths.is_source_file(word) and position_size(rest[word.size..]) > 0 {
-    size = word.size + position_size(rest[word.size..])
+  if source_paths.is_source_file(word) and positions_size(rest[word.size..]) > 0 {
+    size = word.size + positions_size(rest[word.size..])
     proof weights.position_adds_weight(word, rest, size)
     return Replacement { size, text: source_paths.normalize(word, build_dirs) }
   }
 
   option = if word.starts_with("-I") or word.starts_with("-L") { word[..2] } else { "" }
   path = try source_paths.normalize_in_message(word[option.size..], build_dirs)
-  size = word.size + position_size(rest[word.size..])
+  size = word.size + positions_size(rest[word.size..])
   prove word == option + word[option.size..]
   prove weight(option + path) < weight(word)
   proof weights.position_adds_weight(word, rest, size)

@@ -17,6 +17,7 @@ expect normalized("first defined at /ci/build-1/src/a.c:12:5, here")
 
 expect normalized(`see C:\ci\build-1\src\a.cs(12,5): here`) == "see src/a.cs: here"
 expect normalized("see ./A.java:[12,5] too") == "see A.java too"
+expect normalized("see a.c:[1](2):3:[4] too") == "see a.c too"
 expect normalized("\tat app.Main.run(Main.java:31)") == "at app.Main.run(Main.java)"
 expect normalized(`File "/ci/My Job/build-3/a b.py", line 7, in f`) == `File "a b.py", line N, in f`
 expect normalized("can't open '/tmp/tmpk2j4.json'") == "can't open '<tmp>/*.json'"
@@ -61,6 +62,7 @@ table Piece | text: Str {
   line      | "line "
   address   | "at 0x12345678"
   object    | "Job@"
+  brackets  | ":[1,2]"
   option    | "-I"
   bar       | "|"
   space     | " "

@@ -29,6 +29,7 @@ expect_errors() {
 
 expect_errors 1 'a.c:1: error: ' '12:' ''
 expect_errors 1 'a.c:1: error: ' '"/ci/build-1/a.c:1 ' ''
+expect_errors 1 'a.c:1: error: b.c' ':[1](2):3' ''
 expect_errors 1 '' '/dir' '/a.c:1: error: x'
 expect_errors 1 '' '/build-1/C:' '/a.c:1: error: x'
 expect_errors 0 '' 'x y: error: Error .go: ' ''
@@ -46,3 +47,4 @@ expect_errors 1 '' 'TypeError: x\n' '    at f (a.js:1:1)'
 expect_errors 1 'TypeError: x\n' 'an Error\n' '    at f (a.js:1:1)'
 expect_errors 1 'a.BException\n\tat a.B.f(B.java:1)\n' 'Caused by: x\n' 'y\n\tat a.B.f(B.java:1)'
 expect_errors 1 'a.c:1: error: ' 'A@' ''
+expect_errors 0 '' '\033]8;;\033(B' ''
