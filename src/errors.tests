@@ -21,6 +21,7 @@ expect normalized("see a.c:[1](2):3:[4] too") == "see a.c too"
 expect normalized("\tat app.Main.run(Main.java:31)") == "at app.Main.run(Main.java)"
 expect normalized(`File "/ci/My Job/build-3/a b.py", line 7, in f`) == `File "a b.py", line N, in f`
 expect normalized("can't open '/tmp/tmpk2j4.json'") == "can't open '<tmp>/*.json'"
+expect normalized("ran '/ci/build-1/cc /ci/build-1/a.o'") == "ran '<build>/cc <build>/a.o'"
 expect normalized("cc -L/ci/build-3/lib /ci/build-3/a.o") == "cc -L<build>/lib <build>/a.o"
 expect normalized("<Job object at 0x7fef4fda4870>") == "<Job object at <address>>"
 expect normalized("no file:///ci/build-3/a.json") == "no file:<build>/a.json"

@@ -522,6 +522,61 @@ test "another runner's `not ok` isn't taken for Node's" {
   ]) == ["a.js => Error: should be equal / at Test.<anonymous> (a.js)"]
 }
 
+test "an error with no line number is still in its file" {
+  expect errors_in(["net/a.c: error: x", "db/a.c: error: x"])
+    == ["net/a.c => error: x", "db/a.c => error: x"]
+}
+
+test "a Python error that's raised in a library is in the file that called it" {
+  expect errors_in([
+    "Traceback (most recent call last):",
+    `  File "net/a.py", line 5, in f`,
+    `  File "/usr/lib/python3.11/json/decoder.py", line 9, in decode`,
+    "ValueError: x",
+  ])
+    == [
+      `net/a.py => Traceback (most recent call last): / File "net/a.py", line N, in f / ValueError: x`,
+    ]
+}
+
+test "a cause's message may have no frames of its own, and may quote another error" {
+  expect errors_in([
+    "app.BadException: a",
+    "\tat app.A.f(A.java:1)",
+    "Caused by: java.io.IOException: make failed",
+    "b.c:1:1: error: x",
+    "... 2 files were skipped",
+    "\t... 1 more",
+  ])
+    == [
+      "app/A.java => app.BadException: a / at app.A.f(A.java) / Caused by: java.io.IOException: make failed / b.c: error: x / ... 2 files were skipped",
+      "b.c => error: x",
+    ]
+}
+
+test "a Go test that's run again doesn't keep its earlier messages" {
+  expect errors_in([
+    "=== RUN   TestA",
+    "    net_test.go:3: fine",
+    "--- PASS: TestA (0.00s)",
+    "=== RUN   TestA",
+    "    db_test.go:3: bad",
+    "--- FAIL: TestA (0.00s)",
+  ]) == ["db_test.go => FAIL: TestA / db_test.go: bad"]
+}
+
+test "what only looks like the start of a block doesn't swallow or move the next error" {
+  lookalike = each(
+    "___ build ___",
+    "It said Traceback (most recent call last): twice\n  File \"b.py\", line 1",
+    `  File "b.py", line 1, in f`,
+    "no panic: all is well",
+    "/ci/build-1/b.js:1\nf()\n^\n\nok\nsee\n    at f (b.js:1:1)",
+    "echo: Entering directory '/elsewhere'",
+  )
+  expect errors_in([lookalike, "a.c:1:1: error: x"]) == ["a.c => error: x"]
+}
+
 // A line or two of every format, to be cut and shuffled as a truncated or parallel build's log is.
 const sample_lines: List<Text> = [
   "/ci/build-1/é.c:5:3: error: ‘f’",

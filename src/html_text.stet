@@ -63,3 +63,4 @@ expect plain_text("<style>p \{}</style><h1>Log</h1><pre>a &lt; <b>b</b>\n  c</pr
 expect plain_text("a<br>\n&nbsp;b<br><br>c") == "a\n b\n\nc"
 expect plain_text("<tr><td>a</td></tr>\n<tr><td>b</td></tr>") == "a\nb\n"
 expect plain_text("<pre><b>a\n</b>\n<b></b>\nb<br></b>\nc</pre><td>\nd") == "a\n\n\nb\nc\nd"
+expect plain_text("<pre>a</pre>\n<b>\nb</b>") == "a\nb"

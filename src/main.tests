@@ -76,6 +76,19 @@ test "the digest of drawn archives matches a slow model" (in_file: List<Mail>, p
   })
 }
 
+test "a mail server's own data in an archive isn't a report" with scenarios {
+  folder_data = """
+    From MAILER-DAEMON Fri Jan  8 00:00:00 2027
+    Subject: DON'T DELETE THIS MESSAGE -- FOLDER INTERNAL DATA
+    X-IMAP: 1799366400 0000000004
+
+
+    """
+  with_tool(() => {
+    expect run_command("", input: folder_data + week()) == CommandResult { stdout: week_digest }
+  })
+}
+
 test "--build-dir merges what's under directories that aren't recognized" with scenarios {
   input = email(1, 4, "/srv/ann/a.c:1:1: error: x") + email(2, 5, "/srv/bob/a.c:2:1: error: x")
   with_tool(() => {
