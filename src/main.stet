@@ -27,6 +27,7 @@ type UnreadableArchive { message: Text }
 // Reads standard input if there's no path. Only one message is in memory at a time.
 fn add_archive(edit summary: Digest, path: Path?, build_dirs: [BuildDir]) {
   // No report is dropped between the archive and the digest.
+  claim if succeeds { last mbox.Reader.next returned none }
   claim after mbox.Reader.next(_, _) returned some(email) {
     email.is_folder_data() or mail.read_report(message: email) called
   }
