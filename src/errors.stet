@@ -51,8 +51,6 @@ fn positions_size(text: [u8]) -> Size {
 
   var end = 0
   loop {
-    invariant end == 0 or is_position(text, end)
-
     size = position_size(text[end..])
     if size == 0 { return end }
     end += size
@@ -102,7 +100,6 @@ fn replacement_for_word(word: Str, rest: Str, build_dirs: [BuildDir]) -> Replace
   path = try source_paths.normalize_in_message(word[option.size..], build_dirs)
   size = word.size + positions_size(rest[word.size..])
   prove word == option + word[option.size..]
-  prove weight(option + path) < weight(word)
   proof weights.position_adds_weight(word, rest, size)
   Replacement { size, text: "{option}{path}" }
 }
@@ -176,6 +173,7 @@ fn without_java_addresses(line: Str) -> Text {
 
   var rewritten = "", rest = line
   while rest.cut('@') is (before, some(after)) {
+    // An address becomes longer but lighter, and the rest of the line stays.
     invariant is_same_or_lighter(rewritten + rest, line)
 
     spec done = rewritten + before

@@ -87,8 +87,6 @@ pub proof fn position_adds_weight(word: [u8], rest: [u8], size: Int) {
   require rest.starts_with(word) and word.size <= size <= rest.size
   require size == word.size or rest[word.size] is ':' | '('
   claim weight(word) + (size - word.size) <= weight(rest[..size])
-
-  prove rest[..size] == word + rest[word.size..size]
 }
 
 // One step of rewriting a line, which puts `text` in place of the next `size` bytes.
@@ -98,23 +96,18 @@ pub proof fn replacing_a_start(done: [u8], rest: [u8], size: Int, text: [u8]) {
   claim weight(done + text) + weight(rest[size..]) <= weight(done) + weight(rest)
   claim done + text + rest[size..] == done + rest
     or weight(done + text) + weight(rest[size..]) < weight(done) + weight(rest)
-
-  prove rest == rest[..size] + rest[size..]
-
-  weight_of_pair(rest[..size], rest[size..])
 }
 
+// The `size` bytes after an `@` become `<address>`.
 pub proof fn address_is_lighter(before: [u8], after: [u8], size: Int) {
   require 0 < size <= after.size and after[0] != '<'
   require after[size - 1] is not '>' | '.' | '@'
   claim weight(before + "@" + "<address>" + after[size..]) < weight(before + "@" + after)
 
-  prove weight("<address>") == 9
   prove after == after[..size] + after[size..]
-
-  weight_of_pair(after[..size], after[size..])
 }
 
+// A line such as `12 |  f();` becomes `| f();`.
 pub proof fn margin_is_lighter(line: [u8], source: [u8]) {
   require line.ends_with("|" + source)
   require if line.starts_with("| ") { source == line[1..] }
@@ -122,7 +115,6 @@ pub proof fn margin_is_lighter(line: [u8], source: [u8]) {
 
   trimming_is_lighter(source)
   spec margin = line[..line.size - source.size]
-  prove line == margin + source
   weight_of_pair(margin, source)
   prove if line.starts_with("| ") { line == "| " + source[1..] }
 }
