@@ -1,6 +1,14 @@
 # Notes
 
 ## Open questions about the spec
+- **Is `net/run-1` a project's folder or a build's?** No path says. `/home/ci/core/net/run-1/a.c` has
+  the same shape as `/home/ci/bot/run-1/a.c`, so rule 1 would keep it whole and rule 2 would cut it.
+  We cut it, and so `db/run-1/a.c` merges with it. That's for a folder such as `run-1`, `jobs/1`,
+  `workspace` or `_work`, outside `src`, `test`, `tests`, `testdata` and `examples`, in a checkout that's
+  unrecognized, temporary or a bare `workspace`. `--build-dir` settles it. Should we cut less instead?
+- **Is a name in the temporary directory made up?** We go by its looks, so `/tmp/Net/a.c` merges with
+  `/tmp/Db/a.c`, and `/tmp/tmpa.c` with `/tmp/tmpb.c`. So do `/tmp/a1.x` and `/tmp/a2.x`, if we don't
+  know `.x` as a source file's extension.
 - **Which file has a syntax error that Node met through `require`?** The ticket gives the file that
   Node names only for a trace with no frame of the project's own. But here the frames are those of
   the file that did the requiring, so going by them would merge two broken files, against rule 1. We
@@ -23,6 +31,7 @@
 - Two errors merge only if their whole normalized blocks match, including the source line that they
   quote. So two mistakes in one file stay apart even if their messages are the same, and one mistake
   appears twice if two compilers word it differently.
+- A report that has an `X-Build-Id` header is never one build with a report that has none.
 - Without an `X-Build-Id` header or a build number in the subject, only reports with the same
   Message-ID are one build. `Re:` and `Fwd:` don't count as part of a subject, and neither `PR #12`
   nor `(#12)` is a build number.
@@ -31,11 +40,15 @@
 - `report N` is a message's position among all those that were read, counting from 1.
 - Errors that hit as many builds are in the order in which they were first read.
 - Warnings, notes, and summaries such as `ld returned 1 exit status` aren't error blocks.
-- Normalizing also drops indentation, underlines, colors, timestamps and objects' addresses.
+- Normalizing also drops indentation, underlines, colors, terminal links, timestamps and objects'
+  addresses.
 - After a capitalized class name, or an array's `[Lapp.Job;`, `@` and up to eight hex digits that end
   the word become `@<address>`. A word goes on past a `.`, `-` or `/` that a letter or a digit follows.
 - A stack trace's source file is that of its innermost frame outside a library, and libraries' frames
   are left out. Java's files and Go's test files are shown under their packages.
+- A library's frame is one below `site-packages`, `dist-packages` or `node_modules`, or in its own
+  language's library. For Python that's `lib/python2…`, `lib/python3…` or Windows' `Lib`. For Go it's
+  `/usr/local/go`, a versioned module in `pkg/mod`, or Go's own packages in `src/runtime` and `src/testing`.
 - GCC's error in a system header has the source file of the first `required from` line of its
   instantiation that's outside system headers. With no such line, it stays in the header.
 - An instantiation ends at GCC's next `In …` or `At …` heading, at make's `***`, or at an error or a
@@ -54,8 +67,11 @@
   that fails only through its subtests, and a `not ok` with no `location` or `error` aren't errors.
 - Only an absolute path loses a build directory. A relative one is taken from the directory that
   make last said it entered. The first `--build-dir` that matches comes before the usual layouts.
+- A source file's own name is never part of a build directory, even if it's `run1` or `build-1`.
 - In a message, `<build>` and `<tmp>` stand for the directories that were dropped, and `*` for a
   temporary file's made-up name.
 - An email's HTML version is read only if its plain one has no error. Attached images and signatures
   are ignored.
+- A report whose attached messages nest more than 100 deep is listed as partly read.
+- The message in which a mail server keeps a folder's own data isn't a report.
 - If any archive can't be read, no digest is printed.
