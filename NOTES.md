@@ -1,11 +1,12 @@
 # Notes
 
 ## Open questions about the spec
-- **Is `net/run-1` a project's folder or a build's?** No path says. `/home/ci/core/net/run-1/a.c` has
-  the same shape as `/home/ci/bot/run-1/a.c`, so rule 1 would keep it whole and rule 2 would cut it.
-  We cut it, and so `db/run-1/a.c` merges with it. That's for a folder such as `run-1`, `jobs/1`,
-  `workspace` or `_work`, outside `src`, `test`, `tests`, `testdata` and `examples`, in a checkout that's
-  unrecognized, temporary or a bare `workspace`. `--build-dir` settles it. Should we cut less instead?
+- **Is `net/run-1` a project's folder or a build's?** No path says. `/home/ci/core/net/run-1/a.c`
+  has the same shape as `/home/ci/bot/run-1/a.c`, so rule 1 would keep it whole and rule 2 would cut
+  it. We cut it, and so `db/run-1/a.c` merges with it. That's for a folder such as `run-1`,
+  `jobs/1`, `workspace` or `_work`, outside `src`, `test`, `tests`, `testdata` and `examples`, in a
+  checkout that's unrecognized, temporary or a bare `workspace`. `--build-dir` settles it. Should we
+  cut less instead?
 - **Is a name in the temporary directory made up?** We go by its looks, so `/tmp/Net/a.c` merges with
   `/tmp/Db/a.c`, and `/tmp/tmpa.c` with `/tmp/tmpb.c`. So do `/tmp/a1.x` and `/tmp/a2.x`, if we don't
   know `.x` as a source file's extension.
@@ -47,8 +48,9 @@
 - A stack trace's source file is that of its innermost frame outside a library, and libraries' frames
   are left out. Java's files and Go's test files are shown under their packages.
 - A library's frame is one below `site-packages`, `dist-packages` or `node_modules`, or in its own
-  language's library. For Python that's `lib/python2…`, `lib/python3…` or Windows' `Lib`. For Go it's
-  `/usr/local/go`, a versioned module in `pkg/mod`, or Go's own packages in `src/runtime` and `src/testing`.
+  language's library. For Python that's `lib/python2…`, `lib/python3…` or Windows' `Lib`. For Go
+  it's `/usr/local/go`, a versioned module in `pkg/mod`, or Go's own packages in `src/runtime` and
+  `src/testing`.
 - GCC's error in a system header has the source file of the first `required from` line of its
   instantiation that's outside system headers. With no such line, it stays in the header.
 - An instantiation ends at GCC's next `In …` or `At …` heading, at make's `***`, or at an error or a
