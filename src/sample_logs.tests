@@ -22,6 +22,8 @@ pub type Tool =
   | java_cause
   | java_logged
   | java_objects
+  | java_no_lines
+  | java_no_source
   | node
   | node_lines
   | node_assert
@@ -35,7 +37,7 @@ pub type Tool =
 
 // Whether it prints a file's package, and not its folder.
 pub fn Tool.goes_by_package(self) -> Bool {
-  self is :go_test | :java | :java_lines | :java_cause | :java_logged | :java_objects
+  self is :java or @name.starts_with("java_") or @name.starts_with("go_test")
 }
 
 // There are few of each, so that two mistakes often differ in only one thing.
@@ -184,6 +186,18 @@ pub fn Mistake.sample_in(self, folder: Str, build: Build) -> Sample {
         "java.lang.AssertionError: {word} expected:<app.Job@{address}> but was:<[I@{address}>",
         "in [Ljava.lang.String;@{address}, [app.Job$1@{address}] and Job@{address}.",
         "\tat {folder}.A.f(A.java:{line})",
+      ],
+    }
+    :java_no_lines => Sample {
+      file: "{folder}/A.java",
+      log: ["java.io.IOException: {word}", "\tat {folder}.A.f(A.java)"],
+    }
+    :java_no_source => Sample {
+      file: "{folder}/A.java",
+      log: [
+        "java.io.IOException: {word}",
+        "\tat app.$Proxy{build.number}.f(Unknown Source)",
+        "\tat {folder}.A$1.f(Unknown Source)",
       ],
     }
     :node_url => Sample {
