@@ -46,7 +46,8 @@
 - After a capitalized class name, or an array's `[Lapp.Job;`, `@` and up to eight hex digits that end
   the word become `@<address>`. A word goes on past a `.`, `-` or `/` that a letter or a digit follows.
 - A stack trace's source file is that of its innermost frame outside a library, and libraries' frames
-  are left out. Java's files and Go's test files are shown under their packages.
+  are left out. Java's files and Go's test files are shown under their packages. A Java frame that
+  says `Unknown Source` is in its outermost class's file, unless it's a proxy, a lambda or a mock.
 - A library's frame is one below `site-packages`, `dist-packages` or `node_modules`, or in its own
   language's library. For Python that's `lib/python2…`, `lib/python3…` or Windows' `Lib`. For Go
   it's `/usr/local/go`, a versioned module in `pkg/mod`, or Go's own packages in `src/runtime` and

@@ -10,6 +10,20 @@ const package_folders: List<Text> = [
   `\node_modules\`,
 ]
 
+const java_packages: List<Text> = [
+  "java.", "javax.", "jdk.", "sun.", "junit.", "org.junit.", "org.testng.", "org.assertj.",
+  "org.hamcrest.", "org.mockito.", "org.gradle.", "org.apache.maven.",
+]
+
+pub fn is_java_library(method: Str) -> Bool {
+  java_packages.any(package => method.starts_with(package))
+}
+
+// Java's proxies, lambdas and mocks have no source file, and their names differ from run to run.
+pub fn is_generated_class(name: Str) -> Bool {
+  ["$$", "$Proxy", "$HibernateProxy", "$MockitoMock"].any(mark => name.contains(mark))
+}
+
 fn is_in_package(path: Str) -> Bool {
   path.starts_with("node_modules") or package_folders.any(folder => path.contains(folder))
 }

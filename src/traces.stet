@@ -2,15 +2,10 @@
 // code. Libraries' frames are left out, since they vary with what's installed on the bot.
 import ./errors
 import ./exception_messages { Messages, begins_exception, is_call, is_frame }
-import ./libraries { is_go_library, is_node_library, is_python_library }
+import ./libraries { is_go_library, is_java_library, is_node_library, is_python_library }
 import ./log_lines { indent, is_indented }
 import ./parsing { Found, before_number, file_at, found, is_carets, run_end }
 import ./source_paths
-
-const library_packages: List<Text> = [
-  "java.", "javax.", "jdk.", "sun.", "junit.", "org.junit.", "org.testng.", "org.assertj.",
-  "org.hamcrest.", "org.mockito.", "org.gradle.", "org.apache.maven.",
-]
 
 const traceback_header = "Traceback (most recent call last):"
 
@@ -79,12 +74,25 @@ pub fn own_call_file(line: Str) -> Text? {
 
   if call.cut_text(" (") is (_, some(location)) { return own_script(location.trim_suffix(")")) }
   (qualified, some(rest)) = call.cut('(') else return own_script(call)
+  own_java_file(qualified, rest.cut(')').0)
+}
 
+// Without debugging information, `place` has no line number, or no file.
+fn own_java_file(qualified: Str, place: Str) -> Text? {
   method = qualified.cut_last('/').1 else qualified  // A module or a class loader may come first.
-  if library_packages.any(package => method.starts_with(package)) { return none }
-  file = try file_at(rest.cut(')').0)
-  (package, class) = method.cut_last('.').0.cut_last('.')
-  if class is none { Text(file) } else { "{package.replace(".", "/")}/{file}" }
+  if is_java_library(method) { return none }
+
+  owner = method.cut_last('.').0
+  (package, class) = owner.cut_last('.')
+  file = if place == "Unknown Source" and not libraries.is_generated_class(qualified) {
+    "{(class else owner).cut('$').0}.java"
+  } else if source_paths.is_source_file(place) {
+    Text(place)
+  } else {
+    Text(try file_at(place))
+  }
+
+  if class is none { file } else { "{package.replace(".", "/")}/{file}" }
 }
 
 // Returns the file of a location as Node prints it, which may be a `file://` address.
