@@ -701,3 +701,17 @@ test "Java's frames have their files without debugging information" {
     "\tat net.A$Inner.f({place})",
   ]) == ["net/A.java => java.lang.RuntimeException: x / at net.A$Inner.f({place})"]
 }
+
+test "a Node frame's relative file is in make's directory, and a package isn't" {
+  expect errors_in([
+    "make[1]: Entering directory '/ci/build-1/net'",
+    "    TypeError: x",
+    "      at f (src/a.js:1:1)",
+    "java.io.IOException: x",
+    "    at app.A.f(A.java:1)",
+  ])
+    == [
+      "net/src/a.js => TypeError: x / at f (src/a.js)",
+      "app/A.java => java.io.IOException: x / at app.A.f(A.java)",
+    ]
+}
