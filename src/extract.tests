@@ -715,3 +715,15 @@ test "a Node frame's relative file is in make's directory, and a package isn't" 
       "app/A.java => java.io.IOException: x / at app.A.f(A.java)",
     ]
 }
+
+test "every tool's relative files are in make's directory" {
+  // Go's runtime never prints a path from the working directory.
+  tool = each(Tool.all.filter(tool => not tool.name.starts_with("go_panic")))
+  build = Build { number: 1, line: 1, address: 0xabc }
+  sample = Mistake { tool, folder: :net, word: :alpha }.sample(build)
+  var log = sample.log.join("\n")
+  for dir in ["D:/builds/1/net/", "/builds/1/net/", "net/"] { log = log.replace(dir, "") }
+
+  found = errors_in(["make[1]: Entering directory '/builds/1/net'", log])
+  expect found.map(error => Text(error.cut_text(" => ").0)) == [sample.file]
+}
