@@ -110,20 +110,20 @@ type Context {
 
 fn Context.parse(edit self, format: Format, lines: [Str]) -> Found? {
   match format {
-    :located_error => @in_make_dir(@in_instantiation(try compilers.located_error(lines), lines))
-    :rust_error => @in_make_dir(try compilers.rust_error(lines))
-    :go_error => @in_make_dir(try compilers.go_error(lines))
-    :maven_error => @in_make_dir(try compilers.maven_error(lines))
-    :linker_errors => @in_make_dir(try linkers.linker_errors(lines))
-    :python_traceback => @in_make_dir(try traces.python_traceback(lines))
-    :python_syntax_error => @in_make_dir(try traces.python_syntax_error(lines))
-    :exception_trace => traces.exception_trace(lines, edit @messages)  // Java's go by package.
-    :node_crash => @in_make_dir(try traces.node_crash(lines, edit @messages))
+    :located_error => @in_instantiation(try compilers.located_error(lines), lines)
+    :rust_error => compilers.rust_error(lines)
+    :go_error => compilers.go_error(lines)
+    :maven_error => compilers.maven_error(lines)
+    :linker_errors => linkers.linker_errors(lines)
+    :python_traceback => traces.python_traceback(lines)
+    :python_syntax_error => traces.python_syntax_error(lines)
+    :exception_trace => traces.exception_trace(lines, edit @messages)
+    :node_crash => traces.node_crash(lines, edit @messages)
     :go_panic => traces.go_panic(lines)
-    :rust_panic => @in_make_dir(try traces.rust_panic(lines))
-    :pytest_failure => @in_make_dir(try test_runners.pytest_failure(lines))
-    :google_test_failure => @in_make_dir(try test_runners.google_test_failure(lines))
-    :node_test_failure => @in_make_dir(try test_runners.node_test_failure(lines))
+    :rust_panic => traces.rust_panic(lines)
+    :pytest_failure => test_runners.pytest_failure(lines)
+    :google_test_failure => test_runners.google_test_failure(lines)
+    :node_test_failure => test_runners.node_test_failure(lines)
     :go_test_failure => @go_tests.failure(lines)
     :go_test_running => {
       @go_tests.follow(lines)
@@ -150,6 +150,7 @@ fn Context.in_instantiation(self, take found: Found, lines: [Str]) -> Found {
 }
 
 fn Context.in_make_dir(self, take found: Found) -> Found {
+  if found.goes_by_package { return found }
   for edit block in found.blocks {
     block.file = block.file.map(file => @make_dirs.resolve(file))
   }
@@ -167,7 +168,8 @@ pub fn Extractor.blocks(self, raw_log: Str) -> List<Block> {
       if line.index < unread { break }  // It's part of a block that was found already.
       is_in_trace = line.index < trace_end
       if is_in_trace and format is :exception_trace | :node_crash { continue }
-      found = context.parse(format, lines[line.index..]) else continue
+      parsed = context.parse(format, lines[line.index..]) else continue
+      found = context.in_make_dir(parsed)
 
       // In a message, an indented `error: 'x',` is a field of a value that's being compared.
       has_file = found.blocks.any(block => block.file is not none)

@@ -7,7 +7,12 @@ import ./source_paths
 
 // Error blocks, and the number of lines that they took up. An exception's message may quote another
 // tool's error, so the rest of its trace is `shared_size` more lines, which other parsers see too.
-pub data Found { blocks: List<Block>, size: Size, shared_size: Size = 0 }
+pub data Found {
+  blocks: List<Block>,
+  size: Size,
+  shared_size: Size = 0,
+  goes_by_package: Bool = false,  // whether its files are under packages, and not in a directory
+}
 
 const digits = ascii_set("0123456789")
 const digits_and_commas = ascii_set("0123456789,")

@@ -161,5 +161,6 @@ pub fn GoTests.failure(edit self, lines: [Str]) -> Found? {
   }
 
   heading = "FAIL: {name}"
-  found(location, [heading[..]] + messages.map(line => line[..]), end)
+  kept = [heading[..]] + messages.map(line => line[..])
+  Found { ..found(location, kept, end), goes_by_package: true }
 }

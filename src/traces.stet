@@ -77,6 +77,12 @@ pub fn own_call_file(line: Str) -> Text? {
   own_java_file(qualified, rest.cut(')').0)
 }
 
+// Node puts a space before a frame's bracket, if it has one.
+fn is_java_call(line: Str) -> Bool {
+  (method, some(_)) = line.trim().trim_prefix("at ").cut('(') else return false
+  not method.has(' ') and before_number(line) is none
+}
+
 // Without debugging information, `place` has no line number, or no file.
 fn own_java_file(qualified: Str, place: Str) -> Text? {
   method = qualified.cut_last('/').1 else qualified  // A module or a class loader may come first.
@@ -160,7 +166,7 @@ pub fn exception_trace(lines: [Str], edit messages: Messages) -> Found? {
   if is_call(lines[0]) { return none }
   end = try messages.size_at(lines)
   trace = read_trace(lines, 0, end, edit messages)
-  trace.found_in(trace.files.first(), [])
+  Found { ..trace.found_in(trace.files.first(), []), goes_by_package: is_java_call(lines[end]) }
 }
 
 // Whether this is like `/app/main.js:3` or `node:assert:150`, which Node prints above an error.
@@ -234,7 +240,7 @@ pub fn go_panic(lines: [Str]) -> Found? {
     at += 2
   }
 
-  found(file, kept, at)
+  Found { ..found(file, kept, at), goes_by_package: true }  // With -trimpath, a file is relative.
 }
 
 // A Rust panic, which is also how a test fails: `thread 'name' (2250) panicked at src/a.rs:1:18:`.
