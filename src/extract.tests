@@ -727,3 +727,13 @@ test "every tool's relative files are in make's directory" {
   found = errors_in(["make[1]: Entering directory '/builds/1/net'", log])
   expect found.map(error => Text(error.cut_text(" => ").0)) == [sample.file]
 }
+
+test "a failure's message doesn't swallow the error that another job prints next" {
+  failure = each(
+    "a_test.cc:1: Failure\n  Which is: \"c.c:1: error: x\"",
+    "___ test_a ___\nlog = 'c.c:1: error: x'\nE   c.c:1: error: x",
+    "thread 't' panicked at a.rs:1:1:",
+    "Traceback (most recent call last):\n  File \"a.py\", line 1, in f",
+  )
+  expect errors_in([failure, "b.c:1:1: error: x"])[1..] == ["b.c => error: x"]
+}
