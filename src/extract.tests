@@ -737,3 +737,19 @@ test "a failure's message doesn't swallow the error that another job prints next
   )
   expect errors_in([failure, "b.c:1:1: error: x"])[1..] == ["b.c => error: x"]
 }
+
+test "a compiler's error is found after any line of any other error, cut off or not" {
+  build = Build { number: 1, line: 1, address: 0xabc }
+  log = Mistake { tool: each(Tool.all), folder: :net, word: :alpha }.sample(build).log
+  for tool in [Tool.gcc, :msvc, :javac, :rustc, :go_build, :gnu_ld] {
+    intruder = Mistake { tool, folder: :db, word: :beta }.sample(build)
+    for at in 1..=log.size {
+      for rest in [log[at..], log[..0]] {
+        found = errors_in([(log[..at] + intruder.log + rest).join("\n")])
+        expect found.any(
+          error => error.starts_with("{intruder.file} => ") and error.contains("beta")
+        )
+      }
+    }
+  }
+}
