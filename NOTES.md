@@ -59,6 +59,8 @@
 - An exception's block in Java or Node is its whole message, its causes' messages and the project's
   own frames. README.md says where a message begins. Another tool's error on a message's later
   lines is also a block of its own, unless it's indented and has no source file.
+- Another tool's error that's printed, unindented, inside a test's failure, a panic or a traceback is
+  a block of its own too.
 - Java's messages never begin at a bare `Error:`. If the line right above the frames has an
   exception after other words, as in `WARN gave up on IOException: x`, it's the whole message, unless
   it's indented below an earlier exception's name.

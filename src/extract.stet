@@ -162,10 +162,11 @@ fn Context.in_make_dir(self, take found: Found) -> Found {
 pub fn Extractor.blocks(self, raw_log: Str) -> List<Block> {
   log = log_lines.clean(raw_log)
   lines = log.split('\n').list()
-  var blocks = List<Block>(), context = Context {}, unread = 0, trace_end = 0
+  var blocks = List<Block>(), context = Context {}, trace_end = 0
+  var is_taken = List.filled(lines.size, false)
   for line in @marked_lines(log, lines) {
     for format in line.formats {
-      if line.index < unread { break }  // It's part of a block that was found already.
+      if is_taken[line.index] { break }  // It's part of a block that was found already.
       is_in_trace = line.index < trace_end
       if is_in_trace and format is :exception_trace | :node_crash { continue }
       parsed = context.parse(format, lines[line.index..]) else continue
@@ -175,8 +176,11 @@ pub fn Extractor.blocks(self, raw_log: Str) -> List<Block> {
       has_file = found.blocks.any(block => block.file is not none)
       if is_in_trace and log_lines.is_indented(lines[line.index]) and not has_file { continue }
       blocks.append(found.blocks)
-      unread = line.index + found.size
-      if found.shared_size > 0 { trace_end = unread + found.shared_size }
+      for at in 0..found.size {
+        if not found.foreign.has(at) { is_taken[line.index + at] = true }
+      }
+
+      if found.shared_size > 0 { trace_end = line.index + found.size + found.shared_size }
     }
   }
 

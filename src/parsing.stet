@@ -3,6 +3,7 @@
 // A parser is given a log's lines, from one that has its marker to the end. It returns none if they
 // don't begin with its kind of error.
 import ./errors { Block }
+import ./log_lines { is_indented }
 import ./source_paths
 
 // Error blocks, and the number of lines that they took up. An exception's message may quote another
@@ -11,6 +12,7 @@ pub data Found {
   blocks: List<Block>,
   size: Size,
   shared_size: Size = 0,
+  foreign: Set<Int> = Set(),      // those of its `size` lines that another job may have printed
   goes_by_package: Bool = false,  // whether its files are under packages, and not in a directory
 }
 
@@ -20,6 +22,15 @@ const caret_bytes = ascii_set(" \t^~")
 
 pub fn found(file: Str?, lines: [Str], size: Size) -> Found {
   Found { blocks: [Block { file, lines: lines.map(line => Text(line)) }], size }
+}
+
+// Lets the other parsers see those of its lines, after the first, that may be another job's.
+pub fn Found.sharing(take self, lines: [Str], may_be_foreign: fn(Str) -> Bool) -> Found {
+  for at in 1..@size {
+    if not is_indented(lines[at]) and may_be_foreign(lines[at]) { @foreign.add(at) }
+  }
+
+  self
 }
 
 // Returns the position of the first line from `start` on that doesn't belong.

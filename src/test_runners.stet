@@ -39,7 +39,10 @@ pub fn pytest_failure(lines: [Str]) -> Found? {
     }
   }
 
-  found(file, kept, end)
+  // Besides its own marks, pytest prints each of a function's arguments, as `name = value`.
+  found(file, kept, end).sharing(lines, line => {
+    not (line.starts_with(">") or line.starts_with("E ") or line.words().get(1) == "=")
+  })
 }
 
 // GoogleTest's `a_test.cc:12: Failure`, and the message below it.
@@ -49,7 +52,7 @@ pub fn google_test_failure(lines: [Str]) -> Found? {
     not (line.is_empty() or line.starts_with("[") or line.ends_with(": Failure"))
   })
 
-  found(file, ["Failure"] + lines[1..end], end)
+  found(file, ["Failure"] + lines[1..end], end).sharing(lines, _ => true)
 }
 
 fn without_quotes(value: Str) -> Str {

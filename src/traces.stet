@@ -24,6 +24,12 @@ fn continues_chain(lines: [Str]) -> Bool {
       or link.starts_with("The above exception"))
 }
 
+// Whether this begins as `ValueError: ` or `app.Boom: ` does.
+fn names_python_exception(line: Str) -> Bool {
+  name = line.cut_text(": ").0
+  (name.cut_last('.').1 else name).get(0) is some('A'..='Z' | '_') and not name.has(':')
+}
+
 // A Python traceback, as unittest prints too, with the exceptions that are chained to it.
 pub fn python_traceback(lines: [Str]) -> Found? {
   if not lines[0].ends_with(traceback_header) { return none }
@@ -51,6 +57,7 @@ pub fn python_traceback(lines: [Str]) -> Found? {
   }
 
   found(try (own_file else last_file), [traceback_header] + kept, at)
+    .sharing(lines, line => line != traceback_header and not names_python_exception(line))
 }
 
 // Python prints no traceback for a syntax error in the file that it was asked to run.
@@ -212,13 +219,16 @@ pub fn node_crash(lines: [Str], edit messages: Messages) -> Found? {
   trace = read_trace(lines, start, end, edit messages)
 
   // A file with a syntax error never ran, so any frames are those of the files that loaded it.
-  if own_script(lines[0].trim()) is some(file)
+  crash = if own_script(lines[0].trim()) is some(file)
       and (trace.files.is_empty()
         or (message.trim_start().starts_with("SyntaxError") and not trace.files.has(file))) {
-    return trace.found_in(file, [source])
+    trace.found_in(file, [source])
+  } else {
+    trace.found_in(trace.files.first(), [])
   }
 
-  trace.found_in(trace.files.first(), [])
+  // Of two lines above the carets, either may be another job's.
+  crash.sharing(lines, line => is_carets(lines[3]) and lines[1..3].has(line))
 }
 
 // A Go panic. Its frames are a line for the call, whose arguments vary, and one for the file.
@@ -240,7 +250,8 @@ pub fn go_panic(lines: [Str]) -> Found? {
     at += 2
   }
 
-  Found { ..found(file, kept, at), goes_by_package: true }  // With -trimpath, a file is relative.
+  // With -trimpath, a file is under its package.
+  Found { ..found(file, kept, at).sharing(lines, _ => true), goes_by_package: true }
 }
 
 // A Rust panic, which is also how a test fails: `thread 'name' (2250) panicked at src/a.rs:1:18:`.
@@ -260,4 +271,5 @@ pub fn rust_panic(lines: [Str]) -> Found? {
 
   end = run_end(lines, min(2, lines.size), is_indented)
   found(file_at(details.trim_suffix(":")), [heading[..]] + lines[1..end], end)
+    .sharing(lines, _ => true)
 }
