@@ -753,3 +753,26 @@ test "a compiler's error is found after any line of any other error, cut off or 
     }
   }
 }
+
+test "a linker's warning doesn't part an error from its object file" {
+  expect errors_in([
+    "/usr/bin/ld: net/util.o: in function `main':",
+    "util.c:(.text+0xa): warning: the `gets' function is dangerous and should not be used.",
+    "/usr/bin/ld: util.c:(.text+0x14): undefined reference to `h'",
+  ]) == ["util.c => net/util.o: in function `main': / util.c: undefined reference to `h'"]
+}
+
+test "a linker's error is in the source file that it names, or else in its object file" {
+  expect errors_in([
+    "make: Entering directory '/ci/build-1/net'",
+    "/usr/bin/ld: util.o:(.data.rel+0x0): undefined reference to `h'",
+    "ld.lld: error: undefined symbol: h",
+    ">>> referenced by util.c",
+    ">>>               util.o:(main)",
+  ])
+    == [
+      "net/util.o => util.o: undefined reference to `h'",
+      "net/util.c => ld.lld: error: undefined symbol: h / >>> referenced by util.c"
+        + " / >>>               util.o:(main)",
+    ]
+}
