@@ -776,3 +776,31 @@ test "a linker's error is in the source file that it names, or else in its objec
         + " / >>>               util.o:(main)",
     ]
 }
+
+// What linkers print for one undefined symbol. `@` stands for the source's folder, and `#` for a
+// number that differs in each build.
+const linker_logs: List<Text> = [
+  "ld: @a.o: in function `f':\na.c:(.text+0x#): undefined reference to `h'",
+  "ld: @a.o: in function `f':\na.c:(.text+0x#): warning: x\nld: a.c:#: undefined reference to `h'",
+  "ld: @a.o: in function `f':\n@a.S:#: undefined reference to `h'",
+  "ld: @a.o:(.data+0x#): undefined reference to `h'",
+  "ld: @liba.a(a.o):(.data+0x#): undefined reference to `h'",
+  "ld: @liba.so: undefined reference to `h'",
+  "ld.lld: error: undefined symbol: h\n>>> referenced by a.c\n>>>    @a.o:(.text+0x#)",
+  "ld.lld: error: undefined symbol: h\n>>> referenced by a.c:# (@a.c:#)\n>>>    a.o:(f)",
+  "ld.lld: error: undefined symbol: h\n>>> referenced by @a.o:(.data+0x#)",
+  "ld.lld: error: duplicate symbol: h\n>>> defined at a.c\n>>>    @a.o:(.text+0x#)",
+  "  = note: rust-lld: error: undefined symbol: h\n    >>> referenced by a.rs:# (@a.rs:#)\n"
+    + "    >>>    a.4c2f#-cgu.0.rcgu.o:(a::main::h1854#)",
+]
+
+test "linkers' errors merge exactly if they're in one file" {
+  (log, is_under_make) = (each(linker_logs), each(false, true))
+  found = [("net", "1"), ("net", "22"), ("db", "1")].map(((folder, number)) => {
+    entering = if is_under_make { "make: Entering directory '/builds/1/{folder}'" } else { "" }
+    dir = if is_under_make { "" } else { "{folder}/" }
+    errors_in([entering, log.replace("@", dir).replace("#", number)])
+  })
+
+  expect found[0].size == 1 and found[0] == found[1] and found[0] != found[2]
+}
