@@ -52,6 +52,7 @@
   language's library. For Python that's `lib/python2…`, `lib/python3…` or Windows' `Lib`. For Go
   it's `/usr/local/go`, a versioned module in `pkg/mod`, or Go's own packages in `src/runtime` and
   `src/testing`.
+- A linker's error is in the first source file that it names, or else in its object file or library.
 - GCC's error in a system header has the source file of the first `required from` line of its
   instantiation that's outside system headers. With no such line, it stays in the header.
 - An instantiation ends at GCC's next `In …` or `At …` heading, at make's `***`, or at an error or a

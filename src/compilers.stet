@@ -1,5 +1,6 @@
 // Parsers for compilers' errors.
 import ./errors
+import ./linkers
 import ./log_lines { is_indented }
 import ./parsing { Found, before_number, file_at, found, is_carets, run_end }
 import ./source_paths
@@ -52,12 +53,10 @@ pub fn located_error(lines: [Str]) -> Found? {
 
   file = file_at(location) else {
     // With no line number, it's a whole file or a program such as `cc1`.
-    if location.is_empty() or location.has(' ') { return none }
-    if source_paths.is_source_file(location) { return found(location, [message], 1) }
-
-    // LLD says where a symbol was used on the lines below.
-    references_end = run_end(lines, 1, line => line.starts_with(">>> "))
-    return found(none, lines[..references_end], references_end)
+    name = location.trim_prefix("= note: ")  // rustc quotes its linker.
+    if name.is_empty() or name.has(' ') { return none }
+    if source_paths.is_source_file(name) { return found(name, [message], 1) }
+    return linkers.program_error(lines[0].trim().trim_prefix("= note: "), lines)
   }
 
   var source_end = run_end(lines, 1, has_margin)

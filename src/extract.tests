@@ -181,7 +181,7 @@ test "the linker's errors" {
       "src/l.c => <tmp>/*.o: in function `main': / src/l.c: undefined reference to `g'",
       "b.c => b.o:b.c: multiple definition of `n'; a.o:a.c: first here",
       "- => ld: cannot find -lnope",
-      "- => ld.lld: error: undefined symbol: g / >>> referenced by l.c",
+      "l.c => ld.lld: error: undefined symbol: g / >>> referenced by l.c",
     ]
 }
 

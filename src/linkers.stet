@@ -1,6 +1,6 @@
-// Parses the GNU linker's errors.
-import ./parsing { Found, file_at, found }
-import ./source_paths
+// Parses the errors of the GNU linker and LLD.
+import ./parsing { Found, file_at, found, run_end }
+import ./source_paths { is_source_file }
 
 // Returns the line without `/usr/bin/ld: `, whose path differs from machine to machine.
 fn after_linker(line: Str) -> Str? {
@@ -22,18 +22,33 @@ fn without_offsets(line: Str) -> Text {
   text
 }
 
-// Returns a line such as "a.c: undefined reference to `f'", and the source file that it names.
+// Returns the source file of a place such as `a.c:3`, `a.o:a.c` or `a.o`, or else its object file.
+fn file_of(place: Str) -> Text? {
+  source = (place.cut_text(".o:").1 else place).cut_text(":function ").0  // gold adds the function.
+  file = file_at(source) else source
+  if file.is_empty() or file.starts_with("(") { none } else { Text(file) }
+}
+
+// Returns a line such as "a.c: undefined reference to `f'", and the file that it names.
 fn symbol_error(line: Str) -> (Text, Text?)? {
   message = without_offsets(after_linker(line) else line)
   for marker in [": undefined reference to ", ": multiple definition of "] {
-    (location, some(_)) = message.cut_text(marker) else continue
-    source = location.cut_text(".o:").1 else location
-    file = file_at(source) else source
-    return (message, if source_paths.is_source_file(file) { Text(file) } else { none })
+    (location, some(symbol)) = message.cut_text(marker) else continue
+
+    // Normalizing wouldn't know `a.S:3` for a file and its line.
+    place = if file_at(location) is some(file) and not is_source_file(file) {
+      file
+    } else {
+      location
+    }
+
+    return ("{place}{marker}{symbol}", file_of(location))
   }
 
   none
 }
+
+fn names_function(line: Str) -> Bool { line.lower_ascii().contains(": in function `") }
 
 // Such an error isn't in a function, so the lines above it are about something else.
 fn names_its_object(message: Str) -> Bool {
@@ -49,17 +64,38 @@ pub fn linker_errors(lines: [Str]) -> Found? {
     return found(none, ["ld: {first}"], 1)
   }
 
-  if not first.lower_ascii().contains(": in function `") {
+  if not names_function(first) {
     (message, file) = try symbol_error(lines[0])
     return found(file, [message], 1)
   }
 
   var all = Found { blocks: [], size: 1 }
-  while all.size < lines.size and symbol_error(lines[all.size]) is some((message, file)) {
+  for at in 1..lines.size {
+    if lines[at].contains(": warning: ") and not names_function(lines[at]) { continue }
+    (message, file) = symbol_error(lines[at]) else break
     if names_its_object(message) { break }
     all.blocks.append(found(file, [first, message], 1).blocks)
-    all.size += 1
+    all.size = at + 1
   }
 
   if all.blocks.is_empty() { none } else { all }
+}
+
+// Returns the file of `>>> referenced by a.c:2 (/src/a.c:2)`, `>>> defined at a.c` and the like.
+fn lld_file(reference: Str) -> Text? {
+  text = reference.trim_start()
+  place = try (text.strip_prefix(">>> referenced by ") else text.strip_prefix(">>> defined at "))
+  file_of(place.cut_text(" (").1?.trim_suffix(")") else place.cut_text(":(").0)
+}
+
+// An error that begins with a program's name. LLD goes on to say where a symbol was used.
+pub fn program_error(message: Str, lines: [Str]) -> Found {
+  end = run_end(lines, 1, line => line.trim_start().starts_with(">>> "))
+
+  // rustc makes up the names of its object files.
+  references = lines[1..end]
+    .filter(line => not line.contains(".rcgu.o") and not line.contains("-cgu."))
+    .map(line => without_offsets(line))
+  files = references.filter_map(line => lld_file(line))
+  found(files.first(), [message] + references.map(line => line[..]), end)
 }
