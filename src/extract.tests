@@ -804,3 +804,43 @@ test "linkers' errors merge exactly if they're in one file" {
 
   expect found[0].size == 1 and found[0] == found[1] and found[0] != found[2]
 }
+
+test "a Go test that times out is in its own file" {
+  expect errors_in([
+    "panic: test timed out after 1s",
+    "\trunning tests:",
+    "\t\tTestA (1s)",
+    "",
+    "goroutine 17 [running]:",
+    "testing.(*M).startAlarm.func1()",
+    "\t/usr/local/go/src/testing/testing.go:2802 +0x354",
+    "",
+    "goroutine 1 [chan receive]:",
+    "main.main()",
+    "\t_testmain.go:46 +0x9b",
+    "",
+    "goroutine 6 [sleep]:",
+    "g/net.TestA(0x2a770cf64248?)",
+    "\t/ci/build-1/net/a_test.go:6 +0x1d",
+    "",
+    "goroutine 7 [select]:",
+    "g/net.serve()",
+    "\t/ci/build-1/net/b.go:6 +0x1d",
+  ])
+    == [
+      "net/a_test.go => panic: test timed out after 1s / running tests: / TestA"
+        + " / g/net.TestA / net/a_test.go",
+    ]
+}
+
+test "a Rust panic in a library is in the file that its backtrace gives" {
+  expect errors_in([
+    "thread 'main' (8582) panicked at /rustc/5980761/library/alloc/src/raw_vec/mod.rs:28:5:",
+    "capacity overflow",
+    "stack backtrace:",
+    "   0: __rustc::rust_begin_unwind",
+    "             at /rustc/5980761/library/std/src/panicking.rs:689:5",
+    "   1: a::main",
+    "             at ./net/a.rs:1:18",
+  ]) == ["net/a.rs => thread 'main' panicked: / capacity overflow"]
+}
