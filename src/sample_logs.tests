@@ -16,7 +16,9 @@ pub type Tool =
   | google_test
   | go_test
   | go_panic
+  | go_panic_timeout
   | rust_panic
+  | rust_panic_library
   | java
   | java_lines
   | java_cause
@@ -149,6 +151,35 @@ pub fn Mistake.sample_in(self, folder: Str, build: Build) -> Sample {
         "stack backtrace:",
         "   0: a::f",
         "             at ./{folder}/a.rs:{line}:1",
+      ],
+    }
+    :go_panic_timeout => Sample {
+      file: "{folder}/a_test.go",
+      log: [
+        "panic: test timed out after 10m0s",
+        "\trunning tests:",
+        "\t\tTest_{word} ({line}s)",
+        "",
+        "goroutine {line} [running]:",
+        "testing.(*M).startAlarm.func1()",
+        "\t/usr/local/go/src/testing/testing.go:2802 +0x354",
+        "",
+        "goroutine 6 [chan receive, 9 minutes]:",
+        "app.Test_{word}(0x{address})",
+        "\t{dir}/a_test.go:{line} +0x1d",
+      ],
+    }
+    :rust_panic_library => Sample {
+      file: "{folder}/a.rs",
+      log: [
+        "thread 't' panicked at /home/bot{line}/.cargo/registry/src/a/b-1.0/src/lib.rs:28:5:",
+        word,
+        "and more",
+        "stack backtrace:",
+        "   0: core::panicking::panic_fmt",
+        "             at /rustc/{address}/library/core/src/panicking.rs:80:14",
+        "   1: a::f",
+        "             at {dir}/a.rs:{line}:1",
       ],
     }
     :java => Sample {
