@@ -51,7 +51,9 @@
 - A library's frame is one below `site-packages`, `dist-packages` or `node_modules`, or in its own
   language's library. For Python that's `lib/python2…`, `lib/python3…` or Windows' `Lib`. For Go
   it's `/usr/local/go`, a versioned module in `pkg/mod`, or Go's own packages in `src/runtime` and
-  `src/testing`.
+  `src/testing`. For Rust it's the standard library, or a crate that Cargo fetched.
+- A Go panic's frames are those of the first goroutine that has any of the project's own. A Rust
+  panic in a library stays there unless a backtrace follows it.
 - A linker's error is in the first source file that it names, or else in its object file or library.
 - GCC's error in a system header has the source file of the first `required from` line of its
   instantiation that's outside system headers. With no such line, it stays in the header.

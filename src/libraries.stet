@@ -39,6 +39,7 @@ pub fn is_python_library(path: Str) -> Bool {
 // main package, or in one below its module's name, as `example.com/app/runtime.Start()` is.
 pub fn is_go_library(path: Str, call: Str) -> Bool {
   if is_in_package(path) or path.contains("/usr/local/go/") { return true }
+  if path == "_testmain.go" { return true }  // `go test` writes this one.
   if path.cut_text("/pkg/mod/") is (_, some(module)) and module.has('@') { return true }
 
   name = call.trim_prefix("created by ")
@@ -46,6 +47,20 @@ pub fn is_go_library(path: Str, call: Str) -> Bool {
     or ((name.contains("/runtime") or name.contains("/testing"))
       and not name.starts_with("internal/"))
   (path.contains("/src/runtime/") or path.contains("/src/testing/")) and not is_own
+}
+
+pub fn is_rust_library(path: Str) -> Bool {
+  plain = path.replace(`\`, "/")
+  plain.starts_with("/rustc/")
+    or ["/rustlib/src/", "cargo/registry/", "cargo/git/"].any(part => plain.contains(part))
+}
+
+test is_rust_library {
+  "/rustc/5980761/library/core/src/option.rs"        => true
+  "/opt/rust/lib/rustlib/src/rust/library/core/a.rs" => true
+  "/usr/local/cargo/registry/src/a/b-1.0/src/a.rs"   => true
+  `C:\Users\bot\.cargo\git\checkouts\a\src\a.rs`     => true
+  "/app/rustc/a.rs"                                  => false
 }
 
 test is_node_library {

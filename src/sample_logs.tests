@@ -165,7 +165,7 @@ pub fn Mistake.sample_in(self, folder: Str, build: Build) -> Sample {
         "\t/usr/local/go/src/testing/testing.go:2802 +0x354",
         "",
         "goroutine 6 [chan receive, 9 minutes]:",
-        "app.Test_{word}(0x{address})",
+        "app/{folder}.Test_{word}(0x{address})",
         "\t{dir}/a_test.go:{line} +0x1d",
       ],
     }

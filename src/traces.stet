@@ -2,7 +2,9 @@
 // code. Libraries' frames are left out, since they vary with what's installed on the bot.
 import ./errors
 import ./exception_messages { Messages, begins_exception, is_call, is_frame }
-import ./libraries { is_go_library, is_java_library, is_node_library, is_python_library }
+import ./libraries {
+  is_go_library, is_java_library, is_node_library, is_python_library, is_rust_library,
+}
 import ./log_lines { indent, is_indented }
 import ./parsing { Found, before_number, file_at, found, is_carets, run_end }
 import ./source_paths
@@ -231,27 +233,53 @@ pub fn node_crash(lines: [Str], edit messages: Messages) -> Found? {
   crash.sharing(lines, line => is_carets(lines[3]) and lines[1..3].has(line))
 }
 
-// A Go panic. Its frames are a line for the call, whose arguments vary, and one for the file.
+// Returns a panic's message. After a timeout it lists the tests, each with a time that varies.
+fn go_message(lines: [Str]) -> List<Str> {
+  is_timeout = lines[0].starts_with("panic: test timed out")
+  lines.map(line => if is_timeout { line.cut_text(" (").0 } else { line })
+}
+
+fn is_between_stacks(line: Str) -> Bool {
+  line.is_empty() or ["\t", "[signal ", "goroutine "].any(start => line.starts_with(start))
+}
+
+// A Go panic. Its frames are a line for the call, whose arguments vary, and one for the file. The
+// first goroutine may have none of the project's own, as when a test times out.
 pub fn go_panic(lines: [Str]) -> Found? {
   if not lines[0].starts_with("panic: ") { return none }
 
-  var kept: List<Str> = [lines[0]], file: Str? = none
-  var at = run_end(lines, 1, line => {
-    line.is_empty() or ["\t", "[signal ", "goroutine "].any(start => line.starts_with(start))
-  })
+  var at = run_end(lines, 1, line => line.starts_with("\t") and not line.starts_with("\tpanic: "))
+  var kept = go_message(lines[..at]), file: Str? = none
+  while file is none and lines.get(at) is some(next) and is_between_stacks(next) {
+    at = run_end(lines, at, is_between_stacks)
+    while lines[at..] is [call, location, ..] and location.starts_with("\t") {
+      frame_file = file_at(location.cut_text(" +0x").0) else break
+      if not is_go_library(frame_file, call) {
+        kept.extend([call.cut_text(" in goroutine ").0.cut_last('(').0, frame_file])
+        if file is none { file = frame_file }
+      }
 
-  while lines[at..] is [call, location, ..] and location.starts_with("\t") {
-    frame_file = file_at(location.cut_text(" +0x").0) else break
-    if not is_go_library(frame_file, call) {
-      kept.extend([call.cut_text(" in goroutine ").0.cut_last('(').0, frame_file])
-      if file is none { file = frame_file }
+      at += 2
     }
-
-    at += 2
   }
 
   // With -trimpath, a file is under its package.
   Found { ..found(file, kept, at).sharing(lines, _ => true), goes_by_package: true }
+}
+
+// Returns the file of a Rust panic at `place`. If that's a library's, a backtrace may say more.
+fn rust_panic_file(place: Str, lines: [Str]) -> Str? {
+  file = try file_at(place)
+  if not is_rust_library(file) { return file }
+
+  message_end = run_end(lines, 1, line => {
+    line != "stack backtrace:" and not line.contains(" panicked at ")
+  })
+
+  if lines.get(message_end) != "stack backtrace:" { return file }
+  frames = lines[message_end + 1..run_end(lines, message_end + 1, is_indented)]
+  files = frames.filter_map(line => file_at(try line.trim().strip_prefix("at ")))
+  files.first_where(path => not is_rust_library(path)) else file
 }
 
 // A Rust panic, which is also how a test fails: `thread 'name' (2250) panicked at src/a.rs:1:18:`.
@@ -263,13 +291,16 @@ pub fn rust_panic(lines: [Str]) -> Found? {
   // Before Rust 1.73, the message came first, on the same line.
   if details.strip_prefix("'") is some(quoted) {
     (message, location) = quoted.cut_last_text("', ")
-    if location is some(place) { return found(file_at(place), [heading, message], 1) }
+    if location is some(place) {
+      return found(rust_panic_file(place, lines), [heading, message], 1)
+    }
+
     end = run_end(lines, 1, is_indented)
     file = lines[end - 1].cut_last_text("', ").1.map(place => file_at(place) else place)
     return found(file, [heading[..], message] + lines[1..end], end)
   }
 
   end = run_end(lines, min(2, lines.size), is_indented)
-  found(file_at(details.trim_suffix(":")), [heading[..]] + lines[1..end], end)
+  found(rust_panic_file(details.trim_suffix(":"), lines), [heading[..]] + lines[1..end], end)
     .sharing(lines, _ => true)
 }
