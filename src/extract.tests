@@ -844,3 +844,13 @@ test "a Rust panic in a library is in the file that its backtrace gives" {
     "             at ./net/a.rs:1:18",
   ]) == ["net/a.rs => thread 'main' panicked: / capacity overflow"]
 }
+
+test "a message of several lines doesn't hide the file below it" {
+  log = each(
+    "error: first\n       second\n --> net/a.rs:1:1",
+    "thread 't' panicked at 'first\nsecond', net/a.rs:1:1",
+    "panic: first\nsecond\n\ngoroutine 1 [running]:\nmain.f()\n\t/ci/build-1/net/a.go:3 +0x9",
+  )
+  [error] = errors_in([log])[..] else panic("it's one error")
+  expect error.starts_with("net/a.") and error.contains("first / second")
+}
