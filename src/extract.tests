@@ -854,3 +854,23 @@ test "a message of several lines doesn't hide the file below it" {
   [error] = errors_in([log])[..] else panic("it's one error")
   expect error.starts_with("net/a.") and error.contains("first / second")
 }
+
+// How a tool goes on to the next line of a message, if it prints its file after the message.
+table message_breaks(tool: Tool) -> List<Text> {
+  :rustc                                 => ["\n       ", "\n\n       "]
+  :go_panic                              => ["\n\t", "\n"]
+  :rust_old_panic or :rust_panic_library => ["\n", "\n  "]
+  :java or :java_cause or :node or :node_assert => ["\n", "\n\n", "\n  "]
+  :pytest                                => ["\nE   "]
+  else                                   => []
+}
+
+test "an error's file doesn't depend on how many lines its message has" (tool: Tool, count: u8) {
+  sample =
+    Mistake { tool, folder: :net, word: :alpha }.sample(Build { number: 1, line: 1, address: 1 })
+  for line_break in message_breaks(tool) {
+    message = "alpha" + "{line_break}more".repeat(Int(count) % 8)
+    found = errors_in([sample.log.join("\n").replace("alpha", message)])
+    expect found.map(error => Text(error.cut_text(" => ").0)) == [sample.file]
+  }
+}

@@ -19,6 +19,7 @@ pub type Tool =
   | go_panic_timeout
   | rust_panic
   | rust_panic_library
+  | rust_old_panic
   | java
   | java_lines
   | java_cause
@@ -181,6 +182,10 @@ pub fn Mistake.sample_in(self, folder: Str, build: Build) -> Sample {
         "   1: a::f",
         "             at {dir}/a.rs:{line}:1",
       ],
+    }
+    :rust_old_panic => Sample {
+      file: "{folder}/a.rs",
+      log: ["thread 't' panicked at '{word}', {folder}/a.rs:{line}:1"],
     }
     :java => Sample {
       file: "{folder}/A.java",
