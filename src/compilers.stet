@@ -1,7 +1,7 @@
 // Parsers for compilers' errors.
 import ./errors
 import ./linkers
-import ./log_lines { is_indented }
+import ./log_lines { indent, is_indented }
 import ./parsing { Found, before_number, file_at, found, is_carets, run_end }
 import ./source_paths
 
@@ -65,19 +65,26 @@ pub fn located_error(lines: [Str]) -> Found? {
   found(file, [message] + lines[1..end], end)
 }
 
-// rustc and Cargo, whose location is on the second line.
+// rustc and Cargo, whose location is below the message.
 pub fn rust_error(lines: [Str]) -> Found? {
   message = lines[0].trim()
   if not (message.starts_with("error: ") or message.starts_with("error[E")) { return none }
   if is_summary(message) { return none }
 
+  // A message's later lines are lined up with its first word.
+  at = run_end(lines, 1, line => {
+    line.is_empty()
+      or (indent(line) >= indent(lines[0]) + "error: ".size
+        and not line.trim_start().starts_with("--> "))
+  })
+
   location =
-    (lines.get(1) else "").trim().strip_prefix("--> ") else return found(none, [message], 1)
-  end = run_end(lines, 2, line => {
+    (lines.get(at) else "").trim().strip_prefix("--> ") else return found(none, [message], 1)
+  end = run_end(lines, at + 1, line => {
     has_margin(line) or ["= ", "...", "::: "].any(start => line.trim_start().starts_with(start))
   })
 
-  found(file_at(location) else location, [message] + lines[2..end], end)
+  found(file_at(location) else location, [message] + lines[1..at] + lines[at + 1..end], end)
 }
 
 // Go's compiler and vet, which don't say "error". The column tells them from a program's own log.

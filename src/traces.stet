@@ -243,12 +243,26 @@ fn is_between_stacks(line: Str) -> Bool {
   line.is_empty() or ["\t", "[signal ", "goroutine "].any(start => line.starts_with(start))
 }
 
+// Before Go 1.23, a message's later lines weren't indented. So they're only taken if a stack
+// follows.
+fn go_message_end(lines: [Str]) -> Size {
+  end = run_end(lines, 1, line => {
+    not line.is_empty()
+      and not ["panic: ", "\tpanic: ", "[signal ", "goroutine "].any(
+        start => line.starts_with(start)
+      )
+  })
+
+  below = lines[end..run_end(lines, end, is_between_stacks)]
+  if below.any(line => line.starts_with("goroutine ")) { end } else { 1 }
+}
+
 // A Go panic. Its frames are a line for the call, whose arguments vary, and one for the file. The
 // first goroutine may have none of the project's own, as when a test times out.
 pub fn go_panic(lines: [Str]) -> Found? {
   if not lines[0].starts_with("panic: ") { return none }
 
-  var at = run_end(lines, 1, line => line.starts_with("\t") and not line.starts_with("\tpanic: "))
+  var at = go_message_end(lines)
   var kept = go_message(lines[..at]), file: Str? = none
   while file is none and lines.get(at) is some(next) and is_between_stacks(next) {
     at = run_end(lines, at, is_between_stacks)
@@ -282,23 +296,36 @@ fn rust_panic_file(place: Str, lines: [Str]) -> Str? {
   files.first_where(path => not is_rust_library(path)) else file
 }
 
+// Returns the place at the end of `', src/a.rs:1:18`.
+fn quoted_place(line: Str) -> Str? {
+  place = try line.cut_last_text("', ").1
+  if (try file_at(place)).ends_with(".rs") { place } else { none }
+}
+
+// Before Rust 1.73, a panic's message came first, in quotes. `quoted` is its first line.
+fn old_rust_panic(heading: Str, quoted: Str, lines: [Str]) -> Found {
+  if quoted_place(quoted) is some(place) {
+    return found(rust_panic_file(place, lines), [heading, quoted.cut_last_text("', ").0], 1)
+  }
+
+  last =
+    run_end(lines, 1, line => quoted_place(line) is none and not line.contains(" panicked at "))
+  if lines.get(last) is some(line)
+      and not line.contains(" panicked at ")
+      and quoted_place(line) is some(place) {
+    kept = [heading, quoted] + lines[1..last + 1]
+    return found(rust_panic_file(place, lines), kept, last + 1).sharing(lines, _ => true)
+  }
+
+  found(none, [heading, quoted], 1)
+}
+
 // A Rust panic, which is also how a test fails: `thread 'name' (2250) panicked at src/a.rs:1:18:`.
 pub fn rust_panic(lines: [Str]) -> Found? {
   (thread, some(rest)) = (try lines[0].trim().strip_prefix("thread '")).cut('\'') else return none
   (_, some(details)) = rest.cut_text(" panicked at ") else return none
   heading = "thread '{thread}' panicked:"
-
-  // Before Rust 1.73, the message came first, on the same line.
-  if details.strip_prefix("'") is some(quoted) {
-    (message, location) = quoted.cut_last_text("', ")
-    if location is some(place) {
-      return found(rust_panic_file(place, lines), [heading, message], 1)
-    }
-
-    end = run_end(lines, 1, is_indented)
-    file = lines[end - 1].cut_last_text("', ").1.map(place => file_at(place) else place)
-    return found(file, [heading[..], message] + lines[1..end], end)
-  }
+  if details.strip_prefix("'") is some(quoted) { return old_rust_panic(heading, quoted, lines) }
 
   end = run_end(lines, min(2, lines.size), is_indented)
   found(rust_panic_file(details.trim_suffix(":"), lines), [heading[..]] + lines[1..end], end)
