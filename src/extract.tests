@@ -874,3 +874,11 @@ test "an error's file doesn't depend on how many lines its message has" (tool: T
     expect found.map(error => Text(error.cut_text(" => ").0)) == [sample.file]
   }
 }
+
+test "a Go test's message is found after its subtest, or after what it printed" {
+  log = each(
+    "--- FAIL: TestA (0s)\n    --- PASS: TestA/x (0s)\n        b_test.go:1: ok\n    a_test.go:6: bad",
+    "=== RUN   TestA\nstarting\n    a_test.go:6: bad\n--- FAIL: TestA (0s)",
+  )
+  expect errors_in([log, "FAIL\tg\t0s"]) == ["g/a_test.go => FAIL: TestA / a_test.go: bad"]
+}
