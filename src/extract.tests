@@ -882,3 +882,65 @@ test "a Go test's message is found after its subtest, or after what it printed" 
   )
   expect errors_in([log, "FAIL\tg\t0s"]) == ["g/a_test.go => FAIL: TestA / a_test.go: bad"]
 }
+
+// What a Go test may do before it ends.
+type GoStep =
+  | complains
+  | complains_at_length
+  | prints
+  | prints_indented
+  | fails_subtest
+  | passes_subtest
+
+// Returns what `go test` prints for a test that fails after these steps.
+fn go_test_log(steps: [GoStep], is_verbose: Bool) -> List<Text> {
+  var running: List<Text> = ["=== RUN   TestA"], printed = List<Text>()
+  var summary: List<Text> = ["--- FAIL: TestA (0.00s)"], subtests = List<Text>()
+  for at, step in steps {
+    match step {
+      :complains | :complains_at_length => {
+        more = if step is :complains {
+          ""
+        } else {
+          "\n        \n        --- Expected\n        +{at}"
+        }
+
+        running.push("    a_test.go:1: bad {at}{more}")
+        summary.push("    a_test.go:1: bad {at}{more}")
+      }
+      :prints | :prints_indented => {
+        output = if step is :prints { "--- config ---" } else { "config:\n    port: {at}" }
+        running.push(output)
+        printed.push(output)
+      }
+      :fails_subtest => {
+        running.push("=== RUN   TestA/{at}\n    b_test.go:1: sub\n=== NAME  TestA")
+        subtests.push("    --- FAIL: TestA/{at} (0.00s)")
+        summary.push("    --- FAIL: TestA/{at} (0.00s)\n        b_test.go:1: sub")
+      }
+      :passes_subtest => {
+        running.push("=== RUN   TestA/{at}\n    b_test.go:1: fine\n=== NAME  TestA")
+        subtests.push("    --- PASS: TestA/{at} (0.00s)")
+      }
+    }
+  }
+
+  if is_verbose { running + summary[..1] + subtests } else { printed + summary }
+}
+
+test "a Go test's failure has all its own messages, with or without -v" (
+  before: List<GoStep>,
+  is_verbose: Bool,
+) {
+  steps = before + [GoStep.complains]
+  var own = "g/a_test.go => FAIL: TestA", subtests = List<Text>()
+  for at, step in steps {
+    if step is :complains | :complains_at_length { own.add(" / a_test.go: bad {at}") }
+    if step is :complains_at_length { own.add(" / --- Expected / +{at}") }
+    if step is :fails_subtest {
+      subtests.push("g/b_test.go => FAIL: TestA/{at} / b_test.go: sub")
+    }
+  }
+
+  expect errors_in([go_test_log(steps, is_verbose).join("\n"), "FAIL\tg\t0s"]) == [own] + subtests
+}
