@@ -118,10 +118,37 @@ pub type GoTests {
 
 pub fn GoTests.new() -> GoTests { GoTests {} }
 
-fn go_messages_end(lines: [Str]) -> Size {
-  run_end(lines, 1, line => {
-    indent(line) > indent(lines[0]) and not line.trim_start().starts_with("--- ")
-  })
+const go_headings: List<Text> = [
+  "=== RUN ", "=== CONT ", "=== NAME ", "=== PAUSE ", "--- FAIL: ", "--- PASS: ", "--- SKIP: ",
+]
+
+fn is_go_heading(line: Str) -> Bool {
+  go_headings.any(heading => line.trim_start().starts_with(heading))
+}
+
+// Returns the file of `a_test.go:12: message`.
+fn go_message_file(line: Str) -> Str? {
+  file = try before_number(line.trim().cut_text(": ").0.trim_suffix(":"))
+  if file.ends_with(".go") { file } else { none }
+}
+
+// Returns the messages of the test that the first line names. Between them may be its subtests, or
+// what it printed itself. Go indents a message by four spaces, and its later lines by more.
+fn go_messages(lines: [Str]) -> List<Text> {
+  depth = indent(lines[0])
+  var messages = List<Text>(), is_message = true
+  for line in lines[1..] {
+    if line.is_empty() { continue }
+    if indent(line) <= depth or is_go_heading(line) {
+      is_message = false
+    } else if indent(line) <= depth + 4 and go_message_file(line) is not none {
+      is_message = true
+    }
+
+    if is_message { messages.push(line) }
+  }
+
+  messages
 }
 
 // Reads `=== RUN   TestName` or `=== NAME  TestName`, and the messages below it.
@@ -129,7 +156,7 @@ pub fn GoTests.follow(edit self, lines: [Str]) {
   ["===", action, name] = lines[0].words().list()[..] else return
   edit messages = @messages.get_or_insert(name, [])
   if action == "RUN" { messages.clear() }
-  for line in lines[1..go_messages_end(lines)] { messages.push(line) }
+  messages.append(go_messages(lines[..run_end(lines, 1, line => not is_go_heading(line))]))
 }
 
 // Returns the package in the next `FAIL	example.com/net	0.002s`.
@@ -145,8 +172,9 @@ fn GoTests.package(edit self, lines: [Str]) -> Text? {
 // Reads `--- FAIL: TestName (0.00s)`. Go gives a file's name alone, so its package is added.
 pub fn GoTests.failure(edit self, lines: [Str]) -> Found? {
   name = (try lines[0].trim().strip_prefix("--- FAIL: ")).cut(' ').0
-  end = go_messages_end(lines)
-  messages = (@messages.swap_remove(name) else []) + lines[1..end].map(line => Text(line))
+  nested = lines[..nested_end(lines)]
+  messages = (@messages.swap_remove(name) else []) + go_messages(nested)
+  end = run_end(nested, 1, line => not is_go_heading(line))  // Its subtests are read next.
 
   // If it failed through a subtest or a panic, that's the error.
   next = (lines.get(end) else "").trim()
@@ -154,9 +182,8 @@ pub fn GoTests.failure(edit self, lines: [Str]) -> Found? {
     return none
   }
 
-  files = messages.filter_map(line => before_number(line.trim().cut_text(": ").0.trim_suffix(":")))
-  file = files.last_where(path => path.ends_with(".go"))
-  location = match (@package(lines), file) {
+  files = messages.filter_map(line => go_message_file(line))
+  location = match (@package(lines), files.last()) {
     (some(package), some(path)) => some("{package}/{path}")
     (some(package), none) => some(package)
     (none, some(path)) => some(Text(path))
