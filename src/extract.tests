@@ -944,3 +944,26 @@ test "a Go test's failure has all its own messages, with or without -v" (
 
   expect errors_in([go_test_log(steps, is_verbose).join("\n"), "FAIL\tg\t0s"]) == [own] + subtests
 }
+
+test "a cause belongs to its exception, after a suppressed one or among Node's properties" {
+  expect errors_in([
+    "java.util.concurrent.ExecutionException: x",
+    "\tat java.base/java.util.concurrent.FutureTask.get(FutureTask.java:191)",
+    "\tSuppressed: java.io.IOException: close",
+    "\t\t... 1 more",
+    "Caused by: java.io.IOException: y",
+    "\tat net.A.f(A.java:2)",
+    "TypeError: fetch failed",
+    "    at node:internal/deps/undici/undici:1:1 \{",
+    "  code: 'X',",
+    "  [cause]: Error: inner",
+    "      at f (/ci/build-1/net/a.js:1:20)",
+    "}",
+  ])
+    == [
+      "net/A.java => java.util.concurrent.ExecutionException: x"
+        + " / Suppressed: java.io.IOException: close / Caused by: java.io.IOException: y"
+        + " / at net.A.f(A.java)",
+      "net/a.js => TypeError: fetch failed / [cause]: Error: inner / at f (net/a.js)",
+    ]
+}
