@@ -967,3 +967,25 @@ test "a cause belongs to its exception, after a suppressed one or among Node's p
       "net/a.js => TypeError: fetch failed / [cause]: Error: inner / at f (net/a.js)",
     ]
 }
+
+// How one exception is attached to the one before it. Only a library's frames are between them.
+table Link     | text: Str {
+  java_cause   | "\tat java.io.A.f(A.java:1)\nCaused by: app.Boom: "
+  suppressed   | "\tat java.io.A.f(A.java:1)\n\tSuppressed: app.Boom: "
+  nested_cause | "\t\t... 2 more\n\tCaused by: app.Boom: "
+  node_cause   | "    at f (node:fs:1:1) \{\n  [cause]: Boom: "
+  after_fields | "    at f (node:fs:1:1) \{\n  code: \{\n    error: 1\n  },\n  [cause]: Boom: "
+}
+
+test "an exception and all that's attached to it are one error" (
+  links: List<Link>,
+  is_indented: Bool,
+) {
+  var log = "app.BadException: x\n\tat java.io.A.f(A.java:1)"
+  for at, link in links { log.add("\n{link.text}<{at}>") }
+  log.add("\n\t\tat net.A.f(A.java:1)")
+
+  found = errors_in([if is_indented { "  " + log.replace("\n", "\n  ") } else { log }])
+  expect found.size == 1 and found[0].starts_with("net/A.java => app.BadException: x")
+  for at in 0..links.size { expect found[0].contains("Boom: <{at}>") }
+}
