@@ -10,12 +10,12 @@ const name_endings: List<Text> = ["Error", "Exception", "Failure"]
 // What may come before an exception's name, and what always does.
 const name_prefixes: List<Text> = ["[ERROR] ", "Uncaught "]
 
-const exception_labels: List<Text> = [
-  "Exception in thread \"",
-  "Caused by: ",
-  "Suppressed: ",
-  "[cause]: ",
-]
+const cause_labels: List<Text> = ["Caused by: ", "Suppressed: ", "[cause]: "]
+
+// Whether this begins an exception that's attached to the one above it.
+pub fn begins_cause(line: Str) -> Bool {
+  cause_labels.any(label => line.trim_start().starts_with(label))
+}
 
 pub fn is_call(line: Str) -> Bool { is_indented(line) and line.trim_start().starts_with("at ") }
 
@@ -37,7 +37,7 @@ fn is_exception_name(word: Str) -> Bool {
 pub fn begins_exception(line: Str) -> Bool {
   var text = line.trim_start()
   for prefix in name_prefixes { text = text.trim_prefix(prefix) }
-  if exception_labels.any(label => text.starts_with(label)) { return true }
+  if text.starts_with("Exception in thread \"") or begins_cause(text) { return true }
   (name, code) = text.cut(':').0.cut_text(" [")
   is_exception_name(name) or (not name.has(' ') and code == "Error]")
 }

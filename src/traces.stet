@@ -1,7 +1,7 @@
 // Parsers for stack traces. An error's file is that of the innermost frame in the project's own
 // code. Libraries' frames are left out, since they vary with what's installed on the bot.
 import ./errors
-import ./exception_messages { Messages, begins_exception, is_call, is_frame }
+import ./exception_messages { Messages, begins_cause, begins_exception, is_call, is_frame }
 import ./libraries {
   is_go_library, is_java_library, is_node_library, is_python_library, is_rust_library,
 }
@@ -132,6 +132,20 @@ fn without_pointer(line: Str) -> Str {
 // files, innermost first. `continued_at` is the first line on which a message goes on.
 data Trace { kept: List<Str>, files: List<Text>, size: Size, continued_at: Size? }
 
+// Node prints a cause after an error's other properties, which follow its last frame. Returns how
+// many lines those take up, or 0 if there's no cause.
+fn properties_before_cause(lines: [Str]) -> Size {
+  end = run_end(lines, 1, line => {
+    indent(line) + 2 >= indent(lines[0]) and not begins_cause(line) and not is_call(line)
+  })
+
+  if lines.get(end) is some(line) and line.trim_start().starts_with("[cause]: ") {
+    end - 1
+  } else {
+    0
+  }
+}
+
 // Reads the exception whose message is `lines[start..end]`, with its frames and its causes.
 fn read_trace(lines: [Str], start: Size, end: Size, edit messages: Messages) -> Trace {
   // A thread's name often has a number that varies.
@@ -140,7 +154,7 @@ fn read_trace(lines: [Str], start: Size, end: Size, edit messages: Messages) -> 
   var files = List<Text>(), at = end
   var continued_at: Size? = if end > start + 1 { start + 1 } else { none }
   while lines.get(at) is some(line) {
-    if line.starts_with("Caused by: ") {
+    if begins_cause(line) {
       size = messages.size_at(lines[at..]) else 1
       kept.extend(lines[at..at + size])
       if size > 1 and continued_at is none { continued_at = at + 1 }
@@ -155,6 +169,8 @@ fn read_trace(lines: [Str], start: Size, end: Size, edit messages: Messages) -> 
         kept.push(call)
         files.push(file)
       }
+
+      if line.ends_with(" \{") { at += properties_before_cause(lines[at..]) }
     } else if not line.trim_start().starts_with("... ") {
       break
     }
