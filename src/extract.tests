@@ -989,3 +989,20 @@ test "an exception and all that's attached to it are one error" (
   expect found.size == 1 and found[0].starts_with("net/A.java => app.BadException: x")
   for at in 0..links.size { expect found[0].contains("Boom: <{at}>") }
 }
+
+test "an exception's name needn't end in Error if the log shows where it begins" {
+  expect errors_in([
+    "/ci/build-1/a.js:2",
+    `throw new Boom("x")`,
+    "^",
+    "",
+    "NotFound: x",
+    "    at f (/ci/build-1/a.js:2:7)",
+    "java.lang.Throwable: y",
+    "\tat net.A.f(A.java:2)",
+  ])
+    == [
+      "a.js => NotFound: x / at f (a.js)",
+      "net/A.java => java.lang.Throwable: y / at net.A.f(A.java)",
+    ]
+}
