@@ -1006,3 +1006,12 @@ test "an exception's name needn't end in Error if the log shows where it begins"
       "net/A.java => java.lang.Throwable: y / at net.A.f(A.java)",
     ]
 }
+
+test "an uncaught exception is found whatever its name" (letters: List<u8>, has_message: Bool) {
+  name = "N" + letters.map(letter => "{"aZ9_$".char_list()[Int(letter) % 5]}").join("")
+  message = if has_message { "{name}: x" } else { name }
+  expect errors_in(["/ci/build-1/a.js:2\nthrow e\n^\n", message, "    at f (/ci/build-1/a.js:2:7)"])
+    == ["a.js => {message} / at f (a.js)"]
+  expect errors_in(["Exception in thread \"main\" {message}", "\tat net.A.f(A.java:2)"])
+    == ["net/A.java => {message} / at net.A.f(A.java)"]
+}
