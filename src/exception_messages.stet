@@ -5,7 +5,7 @@ import ./log_lines { indent, is_indented }
 import ./parsing { file_at, run_end }
 
 const name_bytes = ascii_set_where(c => c is 'a'..='z' | 'A'..='Z' | '0'..='9' | '_' | '$' | '.')
-const name_endings: List<Text> = ["Error", "Exception", "Failure"]
+const name_endings: List<Text> = ["Error", "Exception", "Failure", "Throwable"]
 
 // What may come before an exception's name, and what always does.
 const name_prefixes: List<Text> = ["[ERROR] ", "Uncaught "]
@@ -40,6 +40,12 @@ pub fn begins_exception(line: Str) -> Bool {
   if text.starts_with("Exception in thread \"") or begins_cause(text) { return true }
   (name, code) = text.cut(':').0.cut_text(" [")
   is_exception_name(name) or (not name.has(' ') and code == "Error]")
+}
+
+// Whether this begins as `NotFound: ` does. So does much prose, so that alone isn't enough.
+pub fn begins_with_class(line: Str) -> Bool {
+  name = line.trim_start().cut_text(": ").0
+  name.get(0) is some('A'..='Z') and name.trim_chars(name_bytes).is_empty()
 }
 
 // Whether this has an exception after other words, as `WARN gave up on IOException: x` does.

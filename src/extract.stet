@@ -49,6 +49,7 @@ const markers: List<(Text, Format)> = [
   ("Exception", :exception_trace),
   ("Error", :exception_trace),
   ("Failure", :exception_trace),
+  ("Throwable", :exception_trace),
   ("panic: ", :go_panic),
   (" panicked at ", :rust_panic),
   ("_ test", :pytest_failure),

@@ -226,7 +226,10 @@ fn node_excerpt(lines: [Str]) -> (Str, Size)? {
 pub fn node_crash(lines: [Str], edit messages: Messages) -> Found? {
   (source, start) = try node_excerpt(lines)
   message = try lines.get(start)
-  if not begins_exception(message) { return none }
+  if not (begins_exception(message) or exception_messages.begins_with_class(message)) {
+    return none
+  }
+
   end = run_end(lines, start + 1, line => {
     not (is_frame(line) or line.starts_with("Node.js v") or is_node_place(line))
   })
