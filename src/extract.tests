@@ -1015,3 +1015,11 @@ test "an uncaught exception is found whatever its name" (letters: List<u8>, has_
   expect errors_in(["Exception in thread \"main\" {message}", "\tat net.A.f(A.java:2)"])
     == ["net/A.java => {message} / at net.A.f(A.java)"]
 }
+
+test "the source that a warning quotes isn't an error" {
+  expect errors_in([
+    "net/a.c:2:35: warning: format ‘%d’ expects a matching ‘int’ argument [-Wformat=]",
+    `    2 | void f(){printf("cfg.c:1: error: %d");}`,
+    "      |                                  ~^",
+  ]).is_empty()
+}
