@@ -1023,3 +1023,11 @@ test "the source that a warning quotes isn't an error" {
     "      |                                  ~^",
   ]).is_empty()
 }
+
+test "no line of any tool's error counts if a compiler only quotes it" (
+  mistake: Mistake,
+  build: Build,
+) {
+  quoted = mistake.sample(build).log.map(line => "  {build.line} |   puts(\"{line}\");")
+  expect errors_in(["a.c:1:1: warning: x", quoted.join("\n")]).is_empty()
+}
