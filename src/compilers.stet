@@ -22,6 +22,11 @@ fn is_summary(message: Str) -> Bool { summaries.any(summary => message.starts_wi
 
 fn has_margin(line: Str) -> Bool { errors.after_margin(line) is not none }
 
+// Whether this begins as `12 |` does. Some build systems put a bare `|` before all their output.
+pub fn is_quoted_source(line: Str) -> Bool {
+  has_margin(line) and not line.trim_start().starts_with("|")
+}
+
 fn is_java_detail(line: Str) -> Bool {
   is_indented(line) and java_details.any(label => line.trim_start().starts_with(label))
 }

@@ -166,6 +166,7 @@ pub fn Extractor.blocks(self, raw_log: Str) -> List<Block> {
   var blocks = List<Block>(), context = Context {}, trace_end = 0
   var is_taken = List.filled(lines.size, false)
   for line in @marked_lines(log, lines) {
+    if compilers.is_quoted_source(lines[line.index]) { continue }
     for format in line.formats {
       if is_taken[line.index] { break }  // It's part of a block that was found already.
       is_in_trace = line.index < trace_end
