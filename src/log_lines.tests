@@ -22,3 +22,7 @@ expect clean("\u{1b}[01m\u{1b}[Ka.c:1:\u{1b}[m \u{1b}[01;31merror:\u{1b}[m x")
 
 expect clean("50%\r99%\r\nb") == "50%\n99%\nb\n"
 expect clean("[09:00:01]") == "\n"
+
+test "the mark that GitHub and Azure put before an error is taken off" {
+  expect clean("2027-01-04T09:00:01.2500000Z ##[error]./a.go:1:1: x") == "./a.go:1:1: x\n"
+}
