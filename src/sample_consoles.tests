@@ -7,6 +7,8 @@ pub table Runner | prefix: Str {
   docker         | "#12 10.52 "
   msbuild        | "  3>"
   ant            | "    [javac] "
+  actions        | "##[error]"
+  actions_warned | "##[warning]"
 }
 
 // What comes before and after a colored word.
