@@ -64,13 +64,16 @@ fn after_step(line: Str) -> Str? {
   if text == "[javac]" { "" } else { text.strip_prefix("[javac] ") }
 }
 
+// GitHub Actions and Azure Pipelines mark the lines that they take for errors and warnings.
+fn without_mark(line: Str) -> Str { line.trim_prefix("##[error]").trim_prefix("##[warning]") }
+
 // Returns the log as its tools printed it, with LF after each line.
 pub fn clean(log: Str) -> Text {
   var cleaned = ""
   for raw_line in log.split('\n') {
     // A progress line that was overwritten after a CR is a line of its own here.
     for line in without_colors(raw_line).trim_end().split('\r') {
-      unstamped = after_timestamp(line) else line
+      unstamped = without_mark(after_timestamp(line) else line)
       cleaned.add(after_step(unstamped) else unstamped)
       cleaned.push('\n')
     }
