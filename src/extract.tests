@@ -1031,3 +1031,16 @@ test "no line of any tool's error counts if a compiler only quotes it" (
   quoted = mistake.sample(build).log.map(line => "  {build.line} |   puts(\"{line}\");")
   expect errors_in(["a.c:1:1: warning: x", quoted.join("\n")]).is_empty()
 }
+
+test "a frame loses its build directory and line number, whatever its path" {
+  expect errors_in([
+    "TypeError: x",
+    "    at eval (eval at <anonymous> (/ci/build-1/a.js:1:1), <anonymous>:1:6)",
+    "    at f (/var/lib/jenkins/workspace/My Job@2/b.js:2:1)",
+    "    at g (src/App.vue:3:1)",
+  ])
+    == [
+      "a.js => TypeError: x / at eval (eval at <anonymous> (a.js), <anonymous>)"
+        + " / at f (b.js) / at g (src/App.vue)",
+    ]
+}
