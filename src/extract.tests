@@ -1044,3 +1044,13 @@ test "a frame loses its build directory and line number, whatever its path" {
         + " / at f (b.js) / at g (src/App.vue)",
     ]
 }
+
+test "every tool's error is the same in a checkout that has spaces" {
+  checkout = each("/ci/My Job/build-1/", "/var/lib/jenkins/workspace/My Big Job@2/")
+  mistake = Mistake { tool: each(Tool.all), folder: :net, word: :alpha }
+  log = mistake.sample(Build { number: 1, line: 1, address: 0xabc }).log.join("\n")
+  moved = log
+    .replace("file:///builds/1/", "file://{checkout.replace(" ", "%20")}")
+    .replace("/builds/1/", checkout)
+  expect errors_in([moved]) == errors_in([log])
+}

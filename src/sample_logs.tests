@@ -35,6 +35,8 @@ pub type Tool =
   | node_require
   | node_properties
   | node_url
+  | node_eval
+  | node_component
   | node_test
   | node_subtest
 
@@ -241,6 +243,22 @@ pub fn Mistake.sample_in(self, folder: Str, build: Build) -> Sample {
       log: [
         "TypeError: Module \"file://{dir}/{word}.json\" needs an import attribute",
         "    at file://{dir}/a.mjs:{line}:1",
+      ],
+    }
+    :node_eval => Sample {
+      file: "{folder}/a.js",
+      log: [
+        "TypeError: {word}",
+        "    at eval (eval at g (eval at f ({dir}/a.js:{line}:1)), <anonymous>:1:6)",
+      ],
+    }
+    :node_component => Sample {
+      file: "{folder}/App.vue",
+      log: [
+        "TypeError: {word}",
+        "    at f ({folder}/App.vue:{line}:1)",
+        "    at async {dir}/bin/cli:{line}:1",
+        "    at /opt/bin/run:{line}:1",
       ],
     }
     :node_lines => Sample {
