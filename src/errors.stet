@@ -8,6 +8,7 @@ pub data Block { file: Text?, lines: List<Text> }
 
 const digits = ascii_set("0123456789")
 const digits_and_commas = ascii_set("0123456789,")
+const digits_and_colons = ascii_set("0123456789:")
 const hex_digits = ascii_set("0123456789abcdefABCDEF")
 const underline_bytes = ascii_set(" \t^~|_-")
 const word_bytes_end = ascii_set(" \t\"'`()[]\{},;:=")
@@ -57,13 +58,17 @@ fn positions_size(text: [u8]) -> Size {
   }
 }
 
+// Returns the size of the `C:` at the start of a Windows path, or 0 for any other text.
+fn drive_size(text: [u8]) -> Size {
+  if text is ['A'..='Z' | 'a'..='z', ':', '/' | '\\', ..] { 2 } else { 0 }
+}
+
 // Returns the word at the start of `text`. The colon of a Windows drive doesn't end it.
 fn first_word(text: Str) -> Str {
   claim text.starts_with(result)
     and (result.size == text.size or word_bytes_end.has(text[result.size]))
 
-  drive_size = if text.bytes is ['A'..='Z' | 'a'..='z', ':', '/' | '\\', ..] { 2 } else { 0 }
-  text[..drive_size + text[drive_size..].bytes.find_in_or_end(word_bytes_end)]
+  text[..drive_size(text) + text[drive_size(text)..].bytes.find_in_or_end(word_bytes_end)]
 }
 
 // Text to put in place of the next `size` bytes of a line.
@@ -146,6 +151,62 @@ fn rewrite_message(line: Str, build_dirs: [BuildDir]) -> Text {
   rewritten
 }
 
+// Returns where a path would begin in a frame, in an item of a list, or in any other line.
+fn path_start(line: Str) -> Size {
+  claim result <= line.size and (result == 0 or line[result - 1] is ' ' | '(')
+
+  if line.starts_with("at ") and line.ends_with(")") {
+    for at in 1..line.size {
+      if line[at - 1] == '(' and (line[at] == '/' or drive_size(line.bytes[at..]) > 0) { return at }
+    }
+  }
+
+  for start in ["at async "[..], "at ", "- "] {
+    if line.starts_with(start) { return start.size }
+  }
+
+  0
+}
+
+// Whether this is one path, and only its folders have spaces.
+fn has_spaced_folder(text: Str) -> Bool {
+  (_, some(last_word)) = text.cut_last(' ') else return false
+  (last_word.has('/') or last_word.has('\\'))
+    and not text.contains(" /")
+    and not text.contains("(/")
+}
+
+// Rewrites a path that has spaces and no quotes, if the line shows where it begins and ends. In
+// prose, nothing does.
+fn without_spaced_build_dir(line: Str, build_dirs: [BuildDir]) -> Text {
+  claim is_same_or_lighter(result, line)
+
+  start = path_start(line)
+  rest = line[start..]
+  path = rest[..drive_size(rest) + rest[drive_size(rest)..].bytes.find_or_end(':')]
+  after = rest[path.size..]
+  is_file = source_paths.is_source_file(path) or (start > 0 and positions_size(after) > 0)
+  if not is_file or not has_spaced_folder(path) { return line }
+
+  rewritten = source_paths.normalize_in_message(path, build_dirs) else return line
+  prove line == line[..start] + path + after
+  line[..start] + rewritten + after
+}
+
+// A frame ends in its position, even if its file's name doesn't look like a source file's.
+fn without_frame_position(line: Str) -> Text {
+  claim is_same_or_lighter(result, line)
+
+  location = line.trim_suffix(")")
+  numbers_start = location.trim_end_chars(digits_and_colons).size
+  file = location[..numbers_start + location[numbers_start..].bytes.find_or_end(':')]
+  is_frame = line.starts_with("at ") and (file.has('.') or file.has('/'))
+  if not is_frame or positions_size(location[file.size..]) == 0 { return line }
+
+  prove line == file + location[file.size..] + line[location.size..]
+  file + line[location.size..]
+}
+
 fn is_name_char(c: Char) -> Bool { unicode.is_letter(c) or c.is_digit() or c is '_' | '$' }
 
 // Whether this ends as `app.Job`, `Job$1` or an array's `[Lapp.Job;` does.
@@ -211,7 +272,8 @@ fn rewrite_line(line: Str, build_dirs: [BuildDir]) -> Text? {
   }
 
   // Paths come first, since a build directory may have a name such as `Core@2`.
-  without_java_addresses(rewrite_message(message, build_dirs))
+  with_paths = rewrite_message(without_spaced_build_dir(message, build_dirs), build_dirs)
+  without_java_addresses(without_frame_position(with_paths))
 }
 
 spec fn lines_weight(lines: [Text]) -> Int { lines.sum(line => line_weight(line)) }

@@ -81,9 +81,16 @@ pub fn own_call_file(line: Str) -> Text? {
     return own_script(call)
   }
 
-  if call.cut_text(" (") is (_, some(location)) { return own_script(location.trim_suffix(")")) }
+  if call.cut_text(" (") is (_, some(location)) { return own_script(outside_eval(location)) }
   (qualified, some(rest)) = call.cut('(') else return own_script(call)
   own_java_file(qualified, rest.cut(')').0)
+}
+
+// Returns the location in `/a.js:3:1)`, or in `eval at f (/a.js:3:1), <anonymous>:1:6)`.
+fn outside_eval(bracketed: Str) -> Str {
+  var location = bracketed
+  while location.strip_prefix("eval at ")?.cut_text(" (").1 is some(inner) { location = inner }
+  location.cut_text("), <anonymous>:").0.trim_end_chars(")")
 }
 
 // Node puts a space before a frame's bracket, if it has one.
