@@ -83,3 +83,11 @@ test "any text can be normalized" (block: Block, build_dirs: List<Text>) {
   once = normalize(block, valid_dirs)
   expect normalize(once, valid_dirs) == once
 }
+
+test "a path or a line number is rewritten next to punctuation" {
+  expect normalized("expected:</builds/11/x> but was:</tmp/a81459.txt>")
+    == "expected:<<build>/x> but was:<<tmp>/*.txt>"
+  expect normalized("no Makefile in /builds/11.") == "no Makefile in <build>/.."
+  expect normalized("`\{closure@src/a.rs:3:13: 3:15}` is bad") == "`\{closure@src/a.rs}` is bad"
+  expect normalized("bad key at conf/a.yaml:12:3") == "bad key at conf/a.yaml"
+}
