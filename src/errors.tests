@@ -91,3 +91,24 @@ test "a path or a line number is rewritten next to punctuation" {
   expect normalized("`\{closure@src/a.rs:3:13: 3:15}` is bad") == "`\{closure@src/a.rs}` is bad"
   expect normalized("bad key at conf/a.yaml:12:3") == "bad key at conf/a.yaml"
 }
+
+test "what varies in a message is rewritten whatever punctuation is around it" {
+  varying = each(
+    "/builds/#",
+    "/builds/#/out/a.txt",
+    "/builds/#/a.c",
+    "/tmp/tmp#x.txt",
+    `D:\builds\#\a.txt`,
+    "a.c:#",
+    "conf/a.yaml:#",
+    "a.yaml:#:#",
+    "[closure@a.rs:#:1: #:2]",
+  )
+  for before in ["", "<", "(", "[", "\{", "'", "\"", "`", "x=", "x:", "@", "+", "-", "-I"] {
+    for after in ["", ">", ">.", ")", "]", "}", "'", "\"", "`", ".", ",", ";", ": x", "!", "?"] {
+      line = "saw {before}{varying}{after} here"
+      expect normalized(line.replace("#", "11")) == normalized(line.replace("#", "234"))
+      expect normalized(line.replace("#", "11")).ends_with("{after} here")
+    }
+  }
+}
