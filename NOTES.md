@@ -78,6 +78,8 @@
 - A source file's own name is never part of a build directory, even if it's `run1` or `build-1`.
 - In a message, `<build>` and `<tmp>` stand for the directories that were dropped, and `*` for a
   temporary file's made-up name.
+- In a message, a file that isn't source code loses its line number if it has a folder or a column.
+  A bare `a.yaml:12` keeps it, since `example.com:80` looks the same.
 - An email's HTML version is read only if its plain one has no error. Attached images and signatures
   are ignored.
 - A report whose attached messages nest more than 100 deep is listed as partly read.

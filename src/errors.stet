@@ -10,6 +10,7 @@ const digits = ascii_set("0123456789")
 const digits_and_commas = ascii_set("0123456789,")
 const digits_and_colons = ascii_set("0123456789:")
 const hex_digits = ascii_set("0123456789abcdefABCDEF")
+const closing_bytes = ascii_set(">!?")
 const underline_bytes = ascii_set(" \t^~|_-")
 const word_bytes_end = ascii_set(" \t\"'`()[]\{},;:=")
 
@@ -26,8 +27,8 @@ spec fn is_position(text: [u8], size: Int) -> Bool {
   2 <= size <= text.size and text[0] is ':' | '(' and text[size - 1] is '0'..='9' | ']' | ')'
 }
 
-// Returns the size of a position at the start of `text`: `:12:5`, `:[12,5]`, or `(12,5)` before a
-// colon.
+// Returns the size of a position at the start of `text`: `:12:5`, `:[12,5]`, `(12,5)` before a
+// colon, or the `: 12:9` that ends a closure's span in Rust.
 fn position_size(text: [u8]) -> Size {
   claim result == 0 or is_position(text, result)
 
@@ -39,6 +40,15 @@ fn position_size(text: [u8]) -> Size {
   if text.starts_with("(") {
     end = text.skip(1, digits_and_commas)
     return if end > 1 and text[end..].starts_with("):") { end + 1 } else { 0 }
+  }
+
+  if text is [':', ' ', '0'..='9', ..] {
+    end = text.skip(2, digits_and_colons)
+    return if text[end - 1..] is ['0'..='9', '}' | ']', ..] and text[2..end].has(':') {
+      end
+    } else {
+      0
+    }
   }
 
   var end = 0
@@ -81,6 +91,34 @@ spec fn Replacement.is_progress(self, rest: [u8]) -> Bool {
     and discount_between(rest[..@size], rest[@size..]) == 0
 }
 
+// Returns what may come before a path in one word: an option, a bracket or a diff's sign.
+fn opening_of(word: Str) -> Str {
+  claim word.starts_with(result) and discount_between(result, word[result.size..]) == 0
+
+  if word.starts_with("-I") or word.starts_with("-L") { return word[..2] }
+  is_end_tag = word.starts_with("</") and word.count("/") == 1
+  if word.bytes is ['<' | '@' | '+' | '-', '/' | '\\' | 'A'..='Z' | 'a'..='z', ..]
+      and not is_end_tag {
+    word[..1]
+  } else {
+    ""
+  }
+}
+
+// Takes off a closing bracket, and the end of a sentence.
+fn without_closing(word: Str) -> Str {
+  claim word.starts_with(result)
+    and (result.size == word.size or word[result.size] is '.' | '>' | '!' | '?')
+
+  is_folder = word.ends_with("/.") or word.ends_with("..")
+  (if is_folder { word } else { word.trim_suffix(".") }).trim_end_chars(closing_bytes)
+}
+
+fn has_extension(word: Str) -> Bool {
+  (_, some(extension)) = word.cut_last('.') else return false
+  not extension.is_empty() and extension.bytes.all(byte => byte.is_letter())
+}
+
 // Returns a replacement if `rest`, whose first word is `word`, begins with something that varies.
 fn replacement_for_word(word: Str, rest: Str, build_dirs: [BuildDir]) -> Replacement? {
   proved require word == first_word(rest)
@@ -101,12 +139,37 @@ fn replacement_for_word(word: Str, rest: Str, build_dirs: [BuildDir]) -> Replace
     return Replacement { size, text: source_paths.normalize(word, build_dirs) }
   }
 
-  option = if word.starts_with("-I") or word.starts_with("-L") { word[..2] } else { "" }
-  path = try source_paths.normalize_in_message(word[option.size..], build_dirs)
+  replacement_for_path(word, rest, build_dirs) else replacement_for_other_file(word, rest)
+}
+
+// Returns a replacement if `word` has a path in a build directory or a temporary one.
+fn replacement_for_path(word: Str, rest: Str, build_dirs: [BuildDir]) -> Replacement? {
+  proved require word == first_word(rest)
+  claim if result is some(replacement) { replacement.is_progress(rest) }
+
+  opening = opening_of(word)
+  path = without_closing(word[opening.size..])
+  rewritten = try source_paths.normalize_in_message(path, build_dirs)
+  taken = rest[..opening.size + path.size]
+  size = taken.size + positions_size(rest[taken.size..])
+  prove taken == opening + path
+  prove weight(opening + rewritten) < weight(taken)
+  proof weights.position_adds_weight(taken, rest, size)
+  Replacement { size, text: "{opening}{rewritten}" }
+}
+
+// Drops the position of another kind of file, as in `conf/a.yaml:3` or `a.yaml:3:1`. With neither a
+// folder nor a column, it could be a host and its port.
+fn replacement_for_other_file(word: Str, rest: Str) -> Replacement? {
+  proved require word == first_word(rest)
+  claim if result is some(replacement) { replacement.is_progress(rest) }
+
+  if not has_extension(word) { return none }
   size = word.size + positions_size(rest[word.size..])
-  prove word == option + word[option.size..]
+  has_folder = word.has('/') and not word.starts_with("//")
+  if size == word.size or not (has_folder or rest[word.size..size].count(":") > 1) { return none }
   proof weights.position_adds_weight(word, rest, size)
-  Replacement { size, text: "{option}{path}" }
+  Replacement { size, text: word }
 }
 
 // Returns a replacement if `rest` begins with a path in quotes, which may have spaces in it.

@@ -104,7 +104,7 @@ test "what varies in a message is rewritten whatever punctuation is around it" {
     "a.yaml:#:#",
     "[closure@a.rs:#:1: #:2]",
   )
-  for before in ["", "<", "(", "[", "\{", "'", "\"", "`", "x=", "x:", "@", "+", "-", "-I"] {
+  for before in ["", "<", "(", "[", "\{", "'", "\"", "`", "x=", "dir:", "@", "+", "-", "-I"] {
     for after in ["", ">", ">.", ")", "]", "}", "'", "\"", "`", ".", ",", ";", ": x", "!", "?"] {
       line = "saw {before}{varying}{after} here"
       expect normalized(line.replace("#", "11")) == normalized(line.replace("#", "234"))
