@@ -112,3 +112,9 @@ test "what varies in a message is rewritten whatever punctuation is around it" {
     }
   }
 }
+
+test "a mock and a Java lambda lose their addresses" {
+  expect normalized("<Mock name='db' id='140066240164944'>") == "<Mock name='db' id=<address>>"
+  expect normalized("net.A$$Lambda$1/0x00007fd3dc000a08@7344699f failed") == "net.A$$Lambda failed"
+  expect normalized("<User id='12'>") == "<User id='12'>"
+}
