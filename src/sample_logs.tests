@@ -127,7 +127,8 @@ pub fn Mistake.sample_in(self, folder: Str, build: Build) -> Sample {
         "Traceback (most recent call last):",
         "  File \"/builds/{build.number}/main.py\", line 1, in <module>",
         "  File \"{dir}/a.py\", line {line}, in f",
-        "ValueError: {word} <Job object at 0x7f{build.address.hex(10)}>",
+        "ValueError: {word} <Job object at 0x7f{build.address.hex(10)}>"
+          + " <MagicMock id='{0x7f0000000000 + Int(build.address)}'>",
       ],
     }
     :pytest => Sample {
@@ -223,6 +224,8 @@ pub fn Mistake.sample_in(self, folder: Str, build: Build) -> Sample {
       log: [
         "java.lang.AssertionError: {word} expected:<app.Job@{address}> but was:<[I@{address}>",
         "in [Ljava.lang.String;@{address}, [app.Job$1@{address}] and Job@{address}.",
+        "<app.Job$$Lambda${line}/0x{build.address.hex(16)}@{address}>",
+        "app.Job$$Lambda/0x{build.address.hex(16)}@{address}",
         "\tat {folder}.A.f(A.java:{line})",
       ],
     }
