@@ -45,6 +45,8 @@
   addresses.
 - After a capitalized class name, or an array's `[Lapp.Job;`, `@` and up to eight hex digits that end
   the word become `@<address>`. A word goes on past a `.`, `-` or `/` that a letter or a digit follows.
+- The other addresses that are dropped are `at 0x` with eight hex digits or more, a Python mock's
+  `id`, and the numbers after Java's `$$Lambda`.
 - A stack trace's source file is that of its innermost frame outside a library, and libraries' frames
   are left out. Java's files and Go's test files are shown under their packages. A Java frame that
   says `Unknown Source` is in its outermost class's file, unless it's a proxy, a lambda or a mock.

@@ -10,6 +10,7 @@ const digits = ascii_set("0123456789")
 const digits_and_commas = ascii_set("0123456789,")
 const digits_and_colons = ascii_set("0123456789:")
 const hex_digits = ascii_set("0123456789abcdefABCDEF")
+const lambda_bytes = ascii_set("0123456789abcdefx$/@")
 const closing_bytes = ascii_set(">!?")
 const underline_bytes = ascii_set(" \t^~|_-")
 const word_bytes_end = ascii_set(" \t\"'`()[]\{},;:=")
@@ -139,7 +140,36 @@ fn replacement_for_word(word: Str, rest: Str, build_dirs: [BuildDir]) -> Replace
     return Replacement { size, text: source_paths.normalize(word, build_dirs) }
   }
 
-  replacement_for_path(word, rest, build_dirs) else replacement_for_other_file(word, rest)
+  replacement_for_path(word, rest, build_dirs)
+    else replacement_for_other_file(word, rest)
+    else replacement_for_lambda(word, rest)
+    else replacement_for_mock(rest)
+}
+
+// Drops the numbers of a Java lambda, as in `app.Job$$Lambda$1/0x00007fd3dc000a08@7344699f`.
+fn replacement_for_lambda(word: Str, rest: Str) -> Replacement? {
+  proved require word == first_word(rest)
+  claim if result is some(replacement) { replacement.is_progress(rest) }
+
+  (class, some(after)) = word.cut_text("$$Lambda") else return none
+  name = word[..class.size + "$$Lambda".size]
+  size = name.size + after.bytes.skip(0, lambda_bytes)
+  if size < without_closing(word).size or size == name.size or not hex_digits.has(rest[size - 1]) {
+    return none
+  }
+
+  prove rest[..size] == name + rest[name.size..size]
+  Replacement { size, text: name }
+}
+
+// Rewrites the address of one of Python's mocks, as in `<Mock id='140066240164944'>`.
+fn replacement_for_mock(rest: Str) -> Replacement? {
+  claim if result is some(replacement) { replacement.is_progress(rest) }
+
+  if not rest.starts_with("id='") { return none }
+  end = rest.bytes.skip(4, digits)
+  if end < 4 + 10 or not rest[end..].starts_with("'>") { return none }
+  Replacement { size: end + 1, text: "id=<address>" }
 }
 
 // Returns a replacement if `word` has a path in a build directory or a temporary one.
