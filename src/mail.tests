@@ -206,3 +206,8 @@ test "every tool's error survives every kind of timestamp, step number and color
   packing = Packing { carrier: :plain_body, encoding: :eight_bit, charset: :utf8, has_crlf: false }
   expect_same_errors(steps_of_every_tool(), screen, packing)
 }
+
+test "a compressed log is noted even if it's labeled as text" {
+  gzipped = attachment("text/plain", "log.txt.gz", "H4sIAAAAAAACA6sAAIMW3IwBAAAA")
+  expect report_of([gzipped]).problems == ["the attachment log.txt.gz isn't text"]
+}
