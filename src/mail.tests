@@ -211,3 +211,23 @@ test "a compressed log is noted even if it's labeled as text" {
   gzipped = attachment("text/plain", "log.txt.gz", "H4sIAAAAAAACA6sAAIMW3IwBAAAA")
   expect report_of([gzipped]).problems == ["the attachment log.txt.gz isn't text"]
 }
+
+// How gzip, zip, bzip2, xz, zstd and 7-Zip begin a file.
+const compressed_starts: List<Text> = [
+  "1f8b08", "504b0304", "425a6839314159265359", "fd377a585a00", "28b52ffd", "377abcaf271c",
+]
+
+test "a compressed log is noted whatever its type and its contents" (
+  contents: List<u8>,
+  is_wide: Bool,
+) {
+  for content_type in ["text/plain", "text/x-log", "text/html", "application/octet-stream"] {
+    for start in compressed_starts {
+      bytes = (codec.from_hex(start) else panic("it's hex")) + contents
+      labeled = if is_wide { "{content_type}; charset=utf-16" } else { Text(content_type) }
+      report =
+        report_of([multipart("mixed", ["\nx", attachment(labeled, "log", codec.base64(bytes))])])
+      expect report.problems == ["the attachment log isn't text"]
+    }
+  }
+}
