@@ -59,6 +59,17 @@ fn sent_at(headers: mime.Headers) -> Moment? {
   (try zone.parse_email_date(try header(headers, "date"))).moment()
 }
 
+// A bot may label log.txt.gz as text, so this goes by how gzip, zip, bzip2, xz, zstd and 7-Zip
+// begin.
+fn is_compressed(bytes: [u8]) -> Bool {
+  bytes is [0x1f, 0x8b, ..]
+    | ['P', 'K', 3, 4, ..]
+    | ['B', 'Z', 'h', '1'..='9', '1', 'A', 'Y', ..]
+    | [0xfd, '7', 'z', 'X', 'Z', ..]
+    | [0x28, 0xb5, 0x2f, 0xfd, ..]
+    | ['7', 'z', 0xbc, 0xaf, ..]
+}
+
 // The error blocks of a message's parts, and the reasons why some may have been missed.
 data Contents { blocks: List<Block> = [], problems: List<Text> = [] }
 
@@ -66,13 +77,14 @@ fn Contents.add_log(edit self, part: mime.Part, extractor: Extractor) {
   _ = part.decoded_body_strict() catch e { _ = @problems.push_unique("{e.message}") }
   text = part.text_lossy()
   content_type = part.headers.content_type()
-  if content_type == "text/html" {
-    @blocks.append(extractor.blocks(html_text.plain_text(text)))
-  } else if content_type.starts_with("text/") or not text.has(0) {
-    @blocks.append(extractor.blocks(text))
-  } else {
+  if is_compressed(part.decoded_body_lossy())
+      or (text.has(0) and not content_type.starts_with("text/")) {
     name = part.headers.file_name() else content_type
     _ = @problems.push_unique("the attachment {name} isn't text")
+  } else if content_type == "text/html" {
+    @blocks.append(extractor.blocks(html_text.plain_text(text)))
+  } else {
+    @blocks.append(extractor.blocks(text))
   }
 }
 
