@@ -231,3 +231,14 @@ test "a compressed log is noted whatever its type and its contents" (
     }
   }
 }
+
+test "a flowed body's long lines are joined again" {
+  report = report_of([
+    "Content-Type: text/plain; format=flowed",
+    "",
+    "net/a.c:1:1: ",
+    "error: too few ",
+    "arguments",
+  ])
+  expect report.blocks == [Block { file: "net/a.c", lines: ["error: too few arguments"] }]
+}
