@@ -3,6 +3,8 @@ import codec
 
 pub type Carrier =
   | plain_body
+  | flowed_body
+  | flowed_anywhere
   | html_pre
   | html_breaks
   | html_divs
@@ -77,12 +79,33 @@ fn page(log: [Text], carrier: Carrier) -> Text {
   "<html><head><style>a.c:1: error: x</style></head><body><h1>Log</h1>\n{body}</body></html>"
 }
 
+// Wraps each line after every word, as RFC 3676 allows. With `deletes_spaces`, each wrap adds a
+// space that isn't the log's.
+fn flowed(log: [Text], deletes_spaces: Bool) -> Text {
+  wrap = if deletes_spaces { " \n" } else { "\n" }
+  log
+    .map(line => {
+      pieces = line.trim_end().split_inclusive(' ')
+      pieces
+        .map(piece => if piece.starts_with(" ") or piece.starts_with(">") {
+          " {piece}"
+        } else {
+          Text(piece)
+        })
+        .join(wrap)
+    })
+    .join("\n")
+}
+
 pub fn Packing.message(self, log: [Text]) -> List<u8> {
   text = log.join("\n")
   html = page(log, @carrier)
   note = "\nSee the log."
   content = match @carrier {
     :plain_body => @part("text/plain", text)
+    :flowed_body => @part("text/plain; format=flowed", flowed(log, deletes_spaces: false))
+    :flowed_anywhere =>
+      @part("text/plain; Format=Flowed; DelSp=Yes", flowed(log, deletes_spaces: true))
     :html_pre | :html_breaks | :html_divs | :html_spans => @part("text/html", html)
     :both_versions =>
       multipart("alternative", [@part("text/plain", text), @part("text/html", html)])
