@@ -84,6 +84,7 @@
   A bare `a.yaml:12` keeps it, since `example.com:80` looks the same.
 - An email's HTML version is read only if its plain one has no error. Attached images and signatures
   are ignored.
+- Plain text that's sent as `format=flowed` has its wrapped lines joined, unless they're quoted.
 - A report whose attached messages nest more than 100 deep is listed as partly read.
 - The message in which a mail server keeps a folder's own data isn't a report.
 - If any archive can't be read, no digest is printed.

@@ -70,6 +70,26 @@ fn is_compressed(bytes: [u8]) -> Bool {
     | ['7', 'z', 0xbc, 0xaf, ..]
 }
 
+fn has_type_param(part: mime.Part, name: Str, value: Str) -> Bool {
+  part.headers.param_lossy("content-type", name)?.lower_ascii() == value
+}
+
+// Undoes RFC 3676's wrapping. A line that ends in a space goes on, and one may have gained a space
+// at its start. Quoted lines are left as they are.
+fn unflowed(text: Str, deletes_spaces: Bool) -> Text {
+  var joined = ""
+  for sent in text.lines() {
+    line = sent.trim_prefix(" ")
+    if line.ends_with(" ") and not sent.starts_with(">") {
+      joined.add(if deletes_spaces { line.trim_suffix(" ") } else { line })
+    } else {
+      joined.add("{line}\n")
+    }
+  }
+
+  joined
+}
+
 // The error blocks of a message's parts, and the reasons why some may have been missed.
 data Contents { blocks: List<Block> = [], problems: List<Text> = [] }
 
@@ -83,6 +103,8 @@ fn Contents.add_log(edit self, part: mime.Part, extractor: Extractor) {
     _ = @problems.push_unique("the attachment {name} isn't text")
   } else if content_type == "text/html" {
     @blocks.append(extractor.blocks(html_text.plain_text(text)))
+  } else if has_type_param(part, "format", "flowed") {
+    @blocks.append(extractor.blocks(unflowed(text, has_type_param(part, "delsp", "yes"))))
   } else {
     @blocks.append(extractor.blocks(text))
   }
