@@ -242,3 +242,8 @@ test "a flowed body's long lines are joined again" {
   ])
   expect report.blocks == [Block { file: "net/a.c", lines: ["error: too few arguments"] }]
 }
+
+test "two builds of a commit that resolves an issue are two builds" {
+  subject = "Subject: Failed: Resolves #12"
+  expect not is_same_build([subject, "Message-ID: <1@x>"], [subject, "Message-ID: <2@x>"])
+}
