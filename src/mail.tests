@@ -247,3 +247,29 @@ test "two builds of a commit that resolves an issue are two builds" {
   subject = "Subject: Failed: Resolves #12"
   expect not is_same_build([subject, "Message-ID: <1@x>"], [subject, "Message-ID: <2@x>"])
 }
+
+test "no word by which GitHub or GitLab links an issue makes a build number" {
+  word = each(
+    "Close",
+    "Closes",
+    "Closed",
+    "Closing",
+    "Fix",
+    "Fixes",
+    "Fixed",
+    "Fixing",
+    "Resolve",
+    "Resolves",
+    "Resolved",
+    "Resolving",
+    "Implement",
+    "Implements",
+    "Implemented",
+    "Implementing",
+    "Ref",
+    "Refs",
+  )
+  gap = each(" ", ": ")
+  expect not has_build_number("Failed: {word}{gap}#12")
+  expect has_build_number("{word}{gap}#12: core #7 failed")
+}
