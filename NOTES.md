@@ -34,8 +34,8 @@
   appears twice if two compilers word it differently.
 - A report that has an `X-Build-Id` header is never one build with a report that has none.
 - Without an `X-Build-Id` header or a build number in the subject, only reports with the same
-  Message-ID are one build. `Re:` and `Fwd:` don't count as part of a subject, and neither `PR #12`
-  nor `(#12)` is a build number.
+  Message-ID are one build. `Re:` and `Fwd:` don't count as part of a subject. `PR #12`, `(#12)` and
+  a link to an issue such as `Resolves #12` aren't build numbers.
 - A build's date is that of its earliest report: the Date header if it has a time zone, or else the
   archive's separator line. Builds with no date come last, and the archive's order breaks ties.
 - `report N` is a message's position among all those that were read, counting from 1.

@@ -12,7 +12,9 @@ const word_separators = ascii_set(" \t[](),:")
 
 // A number after one of these words names a change, which may be built many times.
 const change_words: List<Text> = [
-  "pr", "mr", "request", "issue", "bug", "change", "fix", "fixes", "closes",
+  "pr", "mr", "request", "issue", "bug", "change", "ref", "refs", "fix", "fixes", "fixed", "fixing",
+  "close", "closes", "closed", "closing", "resolve", "resolves", "resolved", "resolving",
+  "implement", "implements", "implemented", "implementing",
 ]
 
 fn has_build_number(subject: Str) -> Bool {
