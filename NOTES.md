@@ -65,7 +65,7 @@
   own frames. README.md says where a message begins. Another tool's error on a message's later
   lines is also a block of its own, unless it's indented and has no source file.
 - Another tool's error that's printed, unindented, inside a test's failure, a panic or a traceback is
-  a block of its own too.
+  a block of its own too, if it has a file.
 - Java's messages never begin at a bare `Error:`. If the line right above the frames has an
   exception after other words, as in `WARN gave up on IOException: x`, it's the whole message, unless
   it's indented below an earlier exception's name.

@@ -163,7 +163,7 @@ fn Context.in_make_dir(self, take found: Found) -> Found {
 pub fn Extractor.blocks(self, raw_log: Str) -> List<Block> {
   log = log_lines.clean(raw_log)
   lines = log.split('\n').list()
-  var blocks = List<Block>(), context = Context {}, trace_end = 0
+  var blocks = List<Block>(), context = Context {}, block_end = 0, trace_end = 0
   var is_taken = List.filled(lines.size, false)
   for line in @marked_lines(log, lines) {
     if compilers.is_quoted_source(lines[line.index]) { continue }
@@ -174,10 +174,13 @@ pub fn Extractor.blocks(self, raw_log: Str) -> List<Block> {
       parsed = context.parse(format, lines[line.index..]) else continue
       found = context.in_make_dir(parsed)
 
-      // In a message, an indented `error: 'x',` is a field of a value that's being compared.
-      has_file = found.blocks.any(block => block.file is not none)
-      if is_in_trace and log_lines.is_indented(lines[line.index]) and not has_file { continue }
+      // A message may begin `error: `, and in a trace's, an indented `error: 'x',` is a field of a
+      // value that's being compared. So there it takes a file to make an error.
+      may_be_message =
+        line.index < block_end or (is_in_trace and log_lines.is_indented(lines[line.index]))
+      if may_be_message and not found.blocks.any(block => block.file is not none) { continue }
       blocks.append(found.blocks)
+      block_end = max(block_end, line.index + found.size)
       for at in 0..found.size {
         if not found.foreign.has(at) { is_taken[line.index + at] = true }
       }

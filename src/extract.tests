@@ -1054,3 +1054,8 @@ test "every tool's error is the same in a checkout that has spaces" {
     .replace("/builds/1/", checkout)
   expect errors_in([moved]) == errors_in([log])
 }
+
+test "a message that begins as an error does, and names no file, is no second error" {
+  above = each("thread 't' panicked at a.rs:1:1:", "a_test.cc:1: Failure")
+  expect errors_in([above, each("error: no port", "config: error: no port")]).size == 1
+}
