@@ -48,3 +48,14 @@ expect_errors 1 'TypeError: x\n' 'an Error\n' '    at f (a.js:1:1)'
 expect_errors 1 'a.BException\n\tat a.B.f(B.java:1)\n' 'Caused by: x\n' 'y\n\tat a.B.f(B.java:1)'
 expect_errors 1 'a.c:1: error: ' 'A@' ''
 expect_errors 0 '' '\033]8;;\033(B' ''
+expect_errors 1 'a.c:1: error: x/' 'a.b:1' ''
+expect_errors 1 'a.c:1: error: ' '$$Lambda1.' ''
+expect_errors 1 'TypeError: x\n    at f (a.vue' ':1' ')'
+expect_errors 1 'TypeError: x\n    at f ' '(/x y/build-1/' 'a.js:1:1)'
+expect_errors 1 'TypeError: x\n' '    at x {\n' ''
+expect_errors 1 '' 'panic: x\ny\n' ''
+expect_errors 1 '' 'error: x\n\n' ''
+expect_errors 1 '' "thread 't' panicked at 'x\\n" ''
+expect_errors 1 '' "thread 't' panicked at /rustc/a.rs:1:1:\\nx\\n" ''
+expect_errors 0 '' '=== RUN   TestA\nx\n' ''
+expect_errors 0 '' 'a.o: in function `f: warning: x\n' ''
