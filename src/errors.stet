@@ -199,7 +199,7 @@ fn replacement_for_other_file(word: Str, rest: Str) -> Replacement? {
   has_folder = word.has('/') and not word.starts_with("//")
   if size == word.size or not (has_folder or rest[word.size..size].count(":") > 1) { return none }
 
-  // `a.io/b.x:1f` has a tag.
+  // A number that goes on, as in `a/b.x:1f`, isn't a position.
   if not without_closing(first_word(rest[size..])).is_empty() { return none }
   proof weights.position_adds_weight(word, rest, size)
   Replacement { size, text: word }
