@@ -6,7 +6,17 @@
   it. We cut it, and so `db/run-1/a.c` merges with it. That's for a folder such as `run-1`,
   `jobs/1`, `workspace` or `_work`, outside `src`, `test`, `tests`, `testdata` and `examples`, in a
   checkout that's unrecognized, temporary or a bare `workspace`. `--build-dir` settles it. Should we
-  cut less instead?
+  cut less instead? `net/build-64/a.c` is cut the same way, and so is the `net` of
+  `/home/jenkins/workspace/net/a.c`, which is taken for a job's name.
+- **Should `inlined from` count as `required from` does?** With `-O2 -Werror`, GCC reports a bad
+  `memcpy` in a system header, `inlined from` your file. A bad `constexpr` call is much the same. The
+  rule that we were given leaves these in the header, so two files' mistakes merge. We'd move them.
+- **Should anything but make change the directory?** `ninja -C net` says that it enters `net`, but
+  never that it leaves. `cd net && go build` only names its package. We follow neither, so `net/a.go`
+  and `db/a.go` merge. Under `make -j`, an error goes to the directory that was entered last, which
+  may be wrong. We could mark such a file as uncertain.
+- **Is an attached report a build of its own?** A mailing list's digest, or a forward of several
+  reports, counts as one build today, by its outer headers. Its errors' counts are then too low.
 - **Is a name in the temporary directory made up?** We go by its looks, so `/tmp/Net/a.c` merges with
   `/tmp/Db/a.c`, and `/tmp/tmpa.c` with `/tmp/tmpb.c`. So do `/tmp/a1.x` and `/tmp/a2.x`, if we don't
   know `.x` as a source file's extension.
@@ -14,6 +24,18 @@
   Node names only for a trace with no frame of the project's own. But here the frames are those of
   the file that did the requiring, so going by them would merge two broken files, against rule 1. We
   use the named file for such a `SyntaxError` too, and keep the frames in its block.
+- **Is a bare `0xc000012345` an address?** Go and GoogleTest print pointers so, but a value that a
+  test compares looks the same. We keep it, so such a failure is listed once for each build.
+- **Where does a message end in Python, or in a Rust panic?** Nothing marks it. We keep its first
+  line, and Rust's indented ones, so two mistakes in one file that differ only below that merge. A
+  chain of Python's tracebacks is split at such a message.
+- **Which Java packages are libraries?** We know the JDK's and the test and build tools'. An exception
+  that's thrown inside another, such as Jackson, is listed under that library's file, though the
+  project's frames keep it apart from others. An option could name the project's packages.
+- **Are these limits acceptable?** A log in an HTML table has its cells joined, so a column of line
+  numbers ends up in the file's name. A UTF-16 log with no byte order mark or charset gives no errors,
+  and isn't noted. README.md has the others: failures that aren't recognized, where an exception's
+  message begins, paths with spaces in a message, and one build under two subjects.
 
 ## Rules that must always hold
 1. Errors that the log places in different source files never merge, whichever tool printed them.
