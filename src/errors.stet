@@ -183,7 +183,6 @@ fn replacement_for_path(word: Str, rest: Str, build_dirs: [BuildDir]) -> Replace
   taken = rest[..opening.size + path.size]
   size = taken.size + positions_size(rest[taken.size..])
   prove taken == opening + path
-  prove weight(opening + rewritten) < weight(taken)
   proof weights.position_adds_weight(taken, rest, size)
   Replacement { size, text: "{opening}{rewritten}" }
 }

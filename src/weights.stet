@@ -103,8 +103,6 @@ pub proof fn address_is_lighter(before: [u8], after: [u8], size: Int) {
   require 0 < size <= after.size and after[0] != '<'
   require after[size - 1] is not '>' | '.' | '@'
   claim weight(before + "@" + "<address>" + after[size..]) < weight(before + "@" + after)
-
-  prove after == after[..size] + after[size..]
 }
 
 // A line such as `12 |  f();` becomes `| f();`.
