@@ -198,3 +198,7 @@ test "an exception whose message has several lines is found" with scenarios {
 test "one Java failure is listed once, whatever its objects' addresses" with scenarios {
   expect_golden("java_addresses")
 }
+
+test "under make -j, no file is listed in a folder that the log can't settle" with scenarios {
+  expect_golden("parallel_make")
+}
