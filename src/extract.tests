@@ -1,5 +1,5 @@
 import ./errors
-import ./sample_logs { Build, Chatter, Mistake, Tool }
+import ./sample_logs { Build, Chatter, Folder, Mistake, Tool }
 
 // Returns each normalized block on a line, as `file => first line / second line`.
 fn errors_in(log: [Str]) -> List<Text> {
@@ -1058,4 +1058,59 @@ test "every tool's error is the same in a checkout that has spaces" {
 test "a message that begins as an error does, and names no file, is no second error" {
   above = each("thread 't' panicked at a.rs:1:1:", "a_test.cc:1: Failure")
   expect errors_in([above, each("error: no port", "config: error: no port")]).size == 1
+}
+
+// One of the makes that run at once. With so few, two often share a level or a folder.
+type MakeLevel = u8 where it <= 2
+data Make { level: MakeLevel, folder: Folder }
+
+type MakeStep = enters(Make) | leaves(u8)
+
+fn Make.says(self, action: Str) -> Text {
+  level = if @level == 0 { "" } else { "[{@level}]" }
+  "make{level}: {action} directory '/builds/1/{@folder.name}/sub'"
+}
+
+test "a relative file has make's folder only while the log settles it" (steps: List<MakeStep>) {
+  var log = List<Text>(), expected = List<Text>(), running = List<Make>()
+  for step in steps {
+    match step {
+      :enters(make) => {
+        running.push(make)
+        log.push(make.says("Entering"))
+      }
+      :leaves(pick) => if not running.is_empty() {
+        make = running[Int(pick) % running.size]
+        _ = running.remove(running.find_last_where(open => open == make) else panic("it's there"))
+        log.push(make.says("Leaving"))
+      }
+    }
+
+    for path in ["a.c", "./a.c", "../a.c", "../../a.c", "/builds/1/ui/a.c"] {
+      log.push("{path}:1:1: error: x")
+    }
+
+    is_unsettled = running.any(a => running.any(b => a.level == b.level and a.folder != b.folder))
+    files = match running.last()?.folder {
+      _ if is_unsettled => "?/a.c ?/a.c ?/../a.c ?/../../a.c"
+      some(:net) => "net/sub/a.c net/sub/a.c net/a.c a.c"
+      some(:db) => "db/sub/a.c db/sub/a.c db/a.c a.c"
+      none => "a.c a.c ../a.c ../../a.c"
+    }
+
+    for file in "{files} ui/a.c".words() { expected.push("{file} => error: x") }
+  }
+
+  expect errors_in([log.join("\n")]) == expected
+}
+
+test "under make -j, no tool's relative file is given a folder" {
+  tool = each(Tool.all.filter(tool => not tool.name.starts_with("go_panic")))
+  build = Build { number: 1, line: 1, address: 0xabc }
+  var log = Mistake { tool, folder: :net, word: :alpha }.sample(build).log.join("\n")
+  for dir in ["D:/builds/1/net/", "/builds/1/net/", "net/"] { log = log.replace(dir, "") }
+
+  makes = ["net", "db"].map(folder => "make[1]: Entering directory '/builds/1/{folder}'")
+  [error] = errors_in([makes.join("\n"), log])[..] else panic("it's one error")
+  expect error.starts_with("?/") or [error] == errors_in([log])
 }
