@@ -13,8 +13,7 @@
   rule that we were given leaves these in the header, so two files' mistakes merge. We'd move them.
 - **Should anything but make change the directory?** `ninja -C net` says that it enters `net`, but
   never that it leaves. `cd net && go build` only names its package. We follow neither, so `net/a.go`
-  and `db/a.go` merge. Under `make -j`, an error goes to the directory that was entered last, which
-  may be wrong. We could mark such a file as uncertain.
+  and `db/a.go` merge.
 - **Is an attached report a build of its own?** A mailing list's digest, or a forward of several
   reports, counts as one build today, by its outer headers. Its errors' counts are then too low.
 - **Is a name in the temporary directory made up?** We go by its looks, so `/tmp/Net/a.c` merges with
@@ -99,6 +98,8 @@
   that fails only through its subtests, and a `not ok` with no `location` or `error` aren't errors.
 - Only an absolute path loses a build directory. A relative one is taken from the directory that
   make last said it entered. The first `--build-dir` that matches comes before the usual layouts.
+- While two different directories are open at one make level, a relative file is `?/` and its path,
+  even if a deeper make was entered last. The path loses a `./` as any does, and keeps a `../`.
 - A source file's own name is never part of a build directory, even if it's `run1` or `build-1`.
 - In a message, `<build>` and `<tmp>` stand for the directories that were dropped, and `*` for a
   temporary file's made-up name.

@@ -1,10 +1,21 @@
 // Follows make from directory to directory. Under a recursive make, `util.c` may be net/util.c in
 // one place and db/util.c in another.
-import ./source_paths
+import ./source_paths { unknown_dir }
 
 const quotes = ascii_set("`'\"")
 
-pub type MakeDirs { entered: List<Text> = [] }
+// `level` is the 1 of `make[1]`, and is empty for the outermost make.
+data Visit { level: Text, dir: Text }
+
+pub type MakeDirs {
+  entered: List<Visit> = [],
+
+  // For each level, its open directories, and how many makes are in each.
+  by_level: Map<Text, Map<Text, Int>> = Map(),
+
+  // The levels that have more than one. Under `make -j`, a line may then come from any of them.
+  mixed_levels: Set<Text> = Set(),
+}
 
 pub fn MakeDirs.new() -> MakeDirs { MakeDirs {} }
 
@@ -12,17 +23,32 @@ pub fn MakeDirs.new() -> MakeDirs { MakeDirs {} }
 pub fn MakeDirs.follow(edit self, line: Str) {
   (program, some(message)) = line.trim().cut_text(": ") else return
   (action, some(quoted)) = message.cut_text(" directory ") else return
-  if not program.cut('[').0.trim_suffix(".exe").ends_with("make") { return }
+  (name, level) = program.cut('[')
+  if not name.trim_suffix(".exe").ends_with("make") { return }
 
-  dir = quoted.trim_chars(quotes)
+  visit = Visit { level: (level else "").trim_suffix("]"), dir: quoted.trim_chars(quotes) }
   if action == "Entering" {
-    @entered.push(dir)
-  } else if action == "Leaving" and @entered.find_last_where(open => open == dir) is some(at) {
+    @count(visit, 1)
+    @entered.push(visit)
+  } else if action == "Leaving" and @entered.find_last_where(open => open == visit) is some(at) {
+    @count(visit, -1)
     _ = @entered.remove(at)  // Parallel jobs may leave in any order.
   }
 }
 
+fn MakeDirs.count(edit self, visit: Visit, change: Int) {
+  edit dirs = @by_level.get_or_insert(visit.level, Map())
+  dirs.get_or_insert(visit.dir, 0) += change
+  if dirs.get(visit.dir) == 0 { _ = dirs.swap_remove(visit.dir) }
+  if dirs.size > 1 {
+    @mixed_levels.add(visit.level)
+  } else {
+    _ = @mixed_levels.swap_remove(visit.level)
+  }
+}
+
 pub fn MakeDirs.resolve(self, file: Str) -> Text {
-  dir = @entered.last() else return file
-  if source_paths.is_absolute(file) { file } else { "{dir}/{file}" }
+  last = @entered.last() else return file
+  if source_paths.is_absolute(file) { return file }
+  if @mixed_levels.is_empty() { "{last.dir}/{file}" } else { "{unknown_dir}/{file}" }
 }

@@ -8,6 +8,9 @@ import ./weights { cut_is_lighter, file_weight, is_same_or_lighter, weight }
 // A build directory that the user names, in which `*` stands for any part of one name.
 pub type BuildDir = Text where is_absolute(it), "must be an absolute path"
 
+// Stands first in a path whose directory the log doesn't settle.
+pub const unknown_dir = "?"
+
 // A directory is a build's own if it's one of these words and an ID, as in `build-12` or `runs/12`.
 const build_words: List<Text> = [
   "build", "builds", "job", "jobs", "run", "runs", "pipeline", "pipelines", "pr", "ci", "pytest",
@@ -47,7 +50,7 @@ spec fn rejoined(names: [[u8]], rest: [u8]?) -> [u8] {
 }
 
 // Splits a path into names, and resolves `.` and `..`. An absolute path's first name is its drive,
-// or is empty.
+// or is empty. The parent of an unknown directory is unknown too, so that `..` stays.
 fn names_of(path: Str) -> List<Str> {
   claim is_same_or_lighter(result.join("/"), path.trim_prefix("./"))
   claim every at, name in result {
@@ -75,7 +78,10 @@ fn names_of(path: Str) -> List<Str> {
     rest = after
     if names.size < root_size {
       names.push(name)
-    } else if name == ".." and names.size > root_size and names[names.size - 1] != ".." {
+    } else if name == ".."
+        and names.size > root_size
+        and names[names.size - 1] != ".."
+        and names[names.size - 1] != unknown_dir {
       _ = names.pop()
     } else if name != "" and name != "." {
       names.push(name)

@@ -59,3 +59,4 @@ expect_errors 1 '' "thread 't' panicked at 'x\\n" ''
 expect_errors 1 '' "thread 't' panicked at /rustc/a.rs:1:1:\\nx\\n" ''
 expect_errors 0 '' '=== RUN   TestA\nx\n' ''
 expect_errors 0 '' 'a.o: in function `f: warning: x\n' ''
+expect_errors 1 '' 'make[1]: Entering directory /a\na.c:1: error: x\n' ''
