@@ -202,3 +202,7 @@ test "one Java failure is listed once, whatever its objects' addresses" with sce
 test "under make -j, no file is listed in a folder that the log can't settle" with scenarios {
   expect_golden("parallel_make")
 }
+
+test "an inlined or constexpr call's error is listed under the file that made it" with scenarios {
+  expect_golden("inlined")
+}
