@@ -6,6 +6,8 @@ pub type Tool =
   | gcc_template
   | gcc_own_template
   | gcc_system_header
+  | gcc_inlined
+  | gcc_constexpr
   | msvc
   | javac
   | rustc
@@ -103,6 +105,23 @@ pub fn Mistake.sample_in(self, folder: Str, build: Build) -> Sample {
     :gcc_system_header => Sample {
       file: "/usr/include/{word}.h",
       log: ["In file included from {dir}/b.cc:{line}:", "/usr/include/{word}.h:1:1: error: {word}"],
+    }
+    :gcc_inlined => Sample {
+      file: "{folder}/a.c",
+      log: [
+        "In file included from {dir}/a.c:1:",
+        "In function ‘memcpy’,",
+        "    inlined from ‘f’ at {dir}/a.c:{line}:25:",
+        "/usr/include/{word}.h:29:10: error: no {word}",
+      ],
+    }
+    :gcc_constexpr => Sample {
+      file: "{folder}/c.cc",
+      log: [
+        "In file included from {dir}/c.cc:1:",
+        "{dir}/c.cc:{line}:23:   in ‘constexpr’ expansion of ‘a.at(5)’",
+        "/usr/include/{word}.h:238:43: error: no {word}",
+      ],
     }
     :msvc => Sample { file: "{folder}/a.cpp", log: ["D:{dir}/a.cpp({line},5): error C20: {word}"] }
     :javac => Sample {
