@@ -8,9 +8,6 @@
   checkout that's unrecognized, temporary or a bare `workspace`. `--build-dir` settles it. Should we
   cut less instead? `net/build-64/a.c` is cut the same way, and so is the `net` of
   `/home/jenkins/workspace/net/a.c`, which is taken for a job's name.
-- **Should `inlined from` count as `required from` does?** With `-O2 -Werror`, GCC reports a bad
-  `memcpy` in a system header, `inlined from` your file. A bad `constexpr` call is much the same. The
-  rule that we were given leaves these in the header, so two files' mistakes merge. We'd move them.
 - **Should anything but make change the directory?** `ninja -C net` says that it enters `net`, but
   never that it leaves. `cd net && go build` only names its package. We follow neither, so `net/a.go`
   and `db/a.go` merge.
@@ -78,8 +75,11 @@
 - A Go panic's frames are those of the first goroutine that has any of the project's own. A Rust
   panic in a library stays there unless a backtrace follows it.
 - A linker's error is in the first source file that it names, or else in its object file or library.
-- GCC's error in a system header has the source file of the first `required from` line of its
-  instantiation that's outside system headers. With no such line, it stays in the header.
+- GCC's error in a system header has the source file of the first `required from`, `inlined from` or
+  `in 'constexpr' expansion of` line right above it that's outside system headers, or else that of
+  its instantiation. With no such line, it stays in the header.
+- A `constexpr` expansion places one error. An inlined call also places those that follow in the same
+  header, up to GCC's next heading or chain of includes, since GCC doesn't repeat its lines.
 - An instantiation ends at GCC's next `In …` or `At …` heading, at make's `***`, or at an error or a
   warning that's about other code, such as one whose chain of includes leads to another file.
 - An exception's block in Java or Node is its whole message, its causes' messages and the project's

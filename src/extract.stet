@@ -3,7 +3,7 @@ import extra/multi_search
 import ./compilers
 import ./errors { Block }
 import ./exception_messages { Messages }
-import ./instantiations { Instantiation }
+import ./instantiations { Origins }
 import ./linkers
 import ./log_lines
 import ./make_dirs { MakeDirs }
@@ -30,6 +30,7 @@ type Format =
   | go_test_failure
   | go_test_running
   | instantiation
+  | call_chain
   | make_directory
 
 const markers: List<(Text, Format)> = [
@@ -64,6 +65,8 @@ const markers: List<(Text, Format)> = [
   ("=== NAME ", :go_test_running),
   (": In instantiation of ", :instantiation),
   (": In substitution of ", :instantiation),
+  ("inlined from ", :call_chain),
+  (" expansion of ", :call_chain),
   (": Entering directory ", :make_directory),
   (": Leaving directory ", :make_directory),
 ] + line_number_markers()
@@ -105,13 +108,13 @@ fn Extractor.marked_lines(self, log: Str, lines: [Str]) -> List<MarkedLine> {
 type Context {
   make_dirs: MakeDirs = MakeDirs.new(),
   go_tests: GoTests = GoTests.new(),
-  instantiation: Instantiation? = none,
+  origins: Origins = Origins.new(),
   messages: Messages = Messages.new(),
 }
 
 fn Context.parse(edit self, format: Format, lines: [Str]) -> Found? {
   match format {
-    :located_error => @in_instantiation(try compilers.located_error(lines), lines)
+    :located_error => @at_origin(try compilers.located_error(lines), lines)
     :rust_error => compilers.rust_error(lines)
     :go_error => compilers.go_error(lines)
     :maven_error => compilers.maven_error(lines)
@@ -131,7 +134,11 @@ fn Context.parse(edit self, format: Format, lines: [Str]) -> Found? {
       none
     }
     :instantiation => {
-      @instantiation = instantiations.read_instantiation(lines)
+      @origins.follow_instantiation(lines)
+      none
+    }
+    :call_chain => {
+      @origins.follow_calls(lines)
       none
     }
     :make_directory => {
@@ -141,10 +148,9 @@ fn Context.parse(edit self, format: Format, lines: [Str]) -> Found? {
   }
 }
 
-fn Context.in_instantiation(self, take found: Found, lines: [Str]) -> Found {
-  instantiation = @instantiation else return found
+fn Context.at_origin(self, take found: Found, lines: [Str]) -> Found {
   for edit block in found.blocks {
-    block.file = block.file.map(file => instantiation.source_file(file, lines))
+    block.file = block.file.map(file => @origins.source_file(file, lines))
   }
 
   found

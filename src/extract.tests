@@ -125,7 +125,7 @@ const inlining: List<Str> = [
 ]
 
 test "one inlined call may have several errors" {
-  between = each("", "    1 | f(x);\n      | ^", "/usr/include/t.h:1:1: warning: x", "[ 50%] b.o")
+  between = each("", "/usr/include/t.h:1:1: warning: x\n    1 | f(\"a.c:1: At x\");", "[ 50%] b.o")
   expect errors_in(inlining + [between, "/usr/include/t.h:2:1: error: second"])
     == ["net/a.c => error: first", "net/a.c => error: second"]
 }

@@ -1,16 +1,27 @@
-// Follows GCC through a template's instantiation. A mistake in using a standard template is
-// reported in the system's header, and only the `required from` lines say who used it.
+// Follows GCC through a template's instantiation, an inlined call or a constexpr one. A mistake in
+// using the standard library is reported in the system's header, and only the `required from`,
+// `inlined from` or `in 'constexpr' expansion of` lines say who used it.
+import ./compilers { is_quoted_source }
 import ./log_lines { is_indented }
 import ./parsing { file_at }
 import ./source_paths { is_system_header }
 
-pub type Instantiation {
-  // The first place outside system headers that required it.
+// An instantiation or a chain of calls, with its diagnostics.
+type Origin {
+  // The first place outside system headers that led to it.
   user: Text?,
 
   // The number of lines from its end to the log's end.
   lines_after: Size,
 }
+
+// `lines_from_diagnostic` counts from its first diagnostic to the log's end.
+type Instantiation { origin: Origin, lines_from_diagnostic: Size }
+
+// The latest of each. An instantiation may have several chains of calls in it.
+pub type Origins { instantiation: Instantiation? = none, calls: Origin? = none }
+
+pub fn Origins.new() -> Origins { Origins {} }
 
 // Returns the file in `In file included from a.h:1,` or in the `from a.cc:2:` below it.
 fn includer(line: Str) -> Str? {
@@ -18,8 +29,27 @@ fn includer(line: Str) -> Str? {
   file_at(place.trim_suffix(":").trim_suffix(","))
 }
 
-// Whether this is like `a.cc: In function 'f':` or `a.cc: At global scope:`.
+// Returns the file in `inlined from 'f' at a.c:3:25:`.
+fn inliner(line: Str) -> Str? {
+  call = try line.trim_start().strip_prefix("inlined from ")
+  place = try (call.cut_text("’ at ").1 else call.cut_text("' at ").1)
+  file_at(place.trim_suffix(":").trim_suffix(","))
+}
+
+// Returns the file in `a.cc:3:23:   in 'constexpr' expansion of 'f()'`.
+fn expander(line: Str) -> Str? {
+  (place, some(message)) = line.cut_text(":   in ") else return none
+  if message.cut_text(" expansion of ").0 is not "'constexpr'" | "‘constexpr’" | "constexpr" {
+    return none
+  }
+
+  file_at(place)
+}
+
+// Whether this is like `a.cc: In function 'f':` or `a.cc: At global scope:`, or like the
+// `In function 'f',` above an inlined call.
 fn is_new_scope(line: Str) -> Bool {
+  if line.trim_start().starts_with("In ") and line.ends_with(",") { return includer(line) is none }
   (_, some(scope)) = line.cut_text(": ") else return false
   scope.starts_with("In ") or scope.starts_with("At ")
 }
@@ -42,10 +72,11 @@ fn is_continued(
 }
 
 // Reads from `a.h: In instantiation of …` or `a.h: In substitution of …` to its last diagnostic.
-pub fn read_instantiation(lines: [Str]) -> Instantiation? {
+fn read_instantiation(lines: [Str]) -> Instantiation? {
   if not is_new_scope(lines[0]) { return none }
   header = lines[0].cut_text(": ").0.trim_start()
   var user: Text? = none, named = Set.of([Text(header)]), size = 1
+  var first_diagnostic: Size? = none
 
   // What has come since the last diagnostic. In a parallel build, that may be another job's output.
   var includers = List<Str>(), is_apart = false
@@ -54,6 +85,8 @@ pub fn read_instantiation(lines: [Str]) -> Instantiation? {
     if is_new_scope(line) or line.contains(": *** ") { break }
     if includer(line) is some(file) {
       includers.push(file)
+    } else if not includers.is_empty() and expander(line) is not none {
+      continue  // The includes belong to the diagnostic below, which may be another file's.
     } else if line.cut_text(": ") is (place, some(message)) and file_at(place) is some(file) {
       is_detail = is_indented(message) or message.starts_with("note: ")
       if not is_detail and not is_continued(file, header, named, includers, is_apart) { break }
@@ -64,6 +97,7 @@ pub fn read_instantiation(lines: [Str]) -> Instantiation? {
         user = file
       }
 
+      if first_diagnostic is none and not is_indented(message) { first_diagnostic = at }
       named.add(file)
       for name in includers { named.add(name) }
       includers.clear()
@@ -74,14 +108,60 @@ pub fn read_instantiation(lines: [Str]) -> Instantiation? {
     }
   }
 
-  Instantiation { user, lines_after: lines.size - size }
+  Instantiation {
+    origin: Origin { user, lines_after: lines.size - size },
+    lines_from_diagnostic: lines.size - (first_diagnostic else size),
+  }
+}
+
+// Reads a chain of calls, and the diagnostic that it leads to. GCC repeats a constexpr chain for
+// each error, but an inlined one only if the function has changed.
+fn read_calls(lines: [Str]) -> Origin {
+  is_inlined = inliner(lines[0]) is not none
+  var user: Text? = none, header: Str? = none, size = 1
+  for at, line in lines {
+    if is_quoted_source(line) { continue }
+    is_end = line.contains(": *** ") or line.ends_with(" being treated as errors")
+    if is_end or is_new_scope(line) or includer(line) is not none { break }
+    if (inliner(line) else expander(line)) is some(file) {
+      if header is not none { break }
+      if user is none and not is_system_header(file) { user = file }
+      size = at + 1
+    } else if line.cut_text(": ") is (place, some(_)) and file_at(place) is some(file) {
+      if header is not none and (header != file or not is_inlined) { break }
+      header = file
+      size = at + 1
+    }
+  }
+
+  Origin { user, lines_after: lines.size - size }
+}
+
+pub fn Origins.follow_instantiation(edit self, lines: [Str]) {
+  @instantiation = read_instantiation(lines)
+}
+
+// Reads the chain of calls that `lines` begin with, unless its first line was further up.
+pub fn Origins.follow_calls(edit self, lines: [Str]) {
+  if (inliner(lines[0]) else expander(lines[0])) is none { return }
+  if @calls is some(calls) and lines.size > calls.lines_after { return }
+
+  // If `required from` lines lead to the same diagnostic, they came first.
+  if @instantiation is some(outer)
+      and outer.origin.user is not none
+      and lines.size > outer.lines_from_diagnostic {
+    return
+  }
+
+  @calls = read_calls(lines)
+}
+
+fn Origin.user_at(self, lines: [Str]) -> Text? {
+  if lines.size > @lines_after { @user } else { none }
 }
 
 // Returns the source file of an error in `file`, which `lines` begin with.
-pub fn Instantiation.source_file(self, file: Str, lines: [Str]) -> Text {
-  if lines.size > @lines_after and is_system_header(file) and @user is some(user) {
-    user
-  } else {
-    file
-  }
+pub fn Origins.source_file(self, file: Str, lines: [Str]) -> Text {
+  user = (@calls?.user_at(lines) else @instantiation?.origin.user_at(lines)) else return file
+  if is_system_header(file) { user } else { file }
 }
