@@ -206,3 +206,7 @@ test "under make -j, no file is listed in a folder that the log can't settle" wi
 test "an inlined or constexpr call's error is listed under the file that made it" with scenarios {
   expect_golden("inlined")
 }
+
+test "Go's compile errors are listed under their package" with scenarios {
+  expect_golden("go_packages")
+}
