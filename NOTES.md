@@ -9,8 +9,7 @@
   cut less instead? `net/build-64/a.c` is cut the same way, and so is the `net` of
   `/home/jenkins/workspace/net/a.c`, which is taken for a job's name.
 - **Should anything but make change the directory?** `ninja -C net` says that it enters `net`, but
-  never that it leaves. `cd net && go build` only names its package. We follow neither, so `net/a.go`
-  and `db/a.go` merge.
+  never that it leaves. We don't follow it.
 - **Is an attached report a build of its own?** A mailing list's digest, or a forward of several
   reports, counts as one build today, by its outer headers. Its errors' counts are then too low.
 - **Is a name in the temporary directory made up?** We go by its looks, so `/tmp/Net/a.c` merges with
@@ -100,6 +99,11 @@
   make last said it entered. The first `--build-dir` that matches comes before the usual layouts.
 - While two different directories are open at one make level, a relative file is `?/` and its path,
   even if a deeper make was entered last. The path loses a `./` as any does, and keeps a `../`.
+- Below Go's `# PACKAGE` line, a Go file with no folder is under that package, unless make is in a
+  directory. `command-line-arguments` isn't a package, and an external test's is `PACKAGE_test`.
+- A package's line holds up to the next `# ` line, a blank one, Go's `FAIL` or `ok`, a line of make's,
+  or an echoed command, which begins `+ ` or `$ ` or has the word `go`. A name with no `/` only counts
+  right above Go's own output, since a comment looks the same.
 - A source file's own name is never part of a build directory, even if it's `run1` or `build-1`.
 - In a message, `<build>` and `<tmp>` stand for the directories that were dropped, and `*` for a
   temporary file's made-up name.

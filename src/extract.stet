@@ -3,6 +3,7 @@ import extra/multi_search
 import ./compilers
 import ./errors { Block }
 import ./exception_messages { Messages }
+import ./go_packages { GoPackage }
 import ./instantiations { Origins }
 import ./linkers
 import ./log_lines
@@ -29,6 +30,7 @@ type Format =
   | node_test_failure
   | go_test_failure
   | go_test_running
+  | go_package
   | instantiation
   | call_chain
   | make_directory
@@ -63,6 +65,7 @@ const markers: List<(Text, Format)> = [
   ("=== RUN ", :go_test_running),
   ("=== CONT ", :go_test_running),
   ("=== NAME ", :go_test_running),
+  ("# ", :go_package),
   (": In instantiation of ", :instantiation),
   (": In substitution of ", :instantiation),
   ("inlined from ", :call_chain),
@@ -108,6 +111,7 @@ fn Extractor.marked_lines(self, log: Str, lines: [Str]) -> List<MarkedLine> {
 type Context {
   make_dirs: MakeDirs = MakeDirs.new(),
   go_tests: GoTests = GoTests.new(),
+  go_package: GoPackage = GoPackage.new(),
   origins: Origins = Origins.new(),
   messages: Messages = Messages.new(),
 }
@@ -133,6 +137,10 @@ fn Context.parse(edit self, format: Format, lines: [Str]) -> Found? {
       @go_tests.follow(lines)
       none
     }
+    :go_package => {
+      @go_package.follow(lines)
+      none
+    }
     :instantiation => {
       @origins.follow_instantiation(lines)
       none
@@ -156,10 +164,11 @@ fn Context.at_origin(self, take found: Found, lines: [Str]) -> Found {
   found
 }
 
-fn Context.in_make_dir(self, take found: Found) -> Found {
+fn Context.in_directory(self, take found: Found, lines: [Str]) -> Found {
   if found.goes_by_package { return found }
   for edit block in found.blocks {
-    block.file = block.file.map(file => @make_dirs.resolve(file))
+    block.file =
+      block.file.map(file => @make_dirs.resolve(file) else @go_package.resolve(file, lines))
   }
 
   found
@@ -178,7 +187,7 @@ pub fn Extractor.blocks(self, raw_log: Str) -> List<Block> {
       is_in_trace = line.index < trace_end
       if is_in_trace and format is :exception_trace | :node_crash { continue }
       parsed = context.parse(format, lines[line.index..]) else continue
-      found = context.in_make_dir(parsed)
+      found = context.in_directory(parsed, lines[line.index..])
 
       // A message may begin `error: `, and in a trace's, an indented `error: 'x',` is a field of a
       // value that's being compared. So there it takes a file to make an error.

@@ -47,8 +47,9 @@ fn MakeDirs.count(edit self, visit: Visit, change: Int) {
   }
 }
 
-pub fn MakeDirs.resolve(self, file: Str) -> Text {
-  last = @entered.last() else return file
-  if source_paths.is_absolute(file) { return file }
+// Returns the path of a relative file, if make has entered a directory.
+pub fn MakeDirs.resolve(self, file: Str) -> Text? {
+  last = try @entered.last()
+  if source_paths.is_absolute(file) { return none }
   if @mixed_levels.is_empty() { "{last.dir}/{file}" } else { "{unknown_dir}/{file}" }
 }
