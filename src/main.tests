@@ -210,3 +210,5 @@ test "an inlined or constexpr call's error is listed under the file that made it
 test "Go's compile errors are listed under their package" with scenarios {
   expect_golden("go_packages")
 }
+
+test "Go's fatal errors are listed as its panics are" with scenarios { expect_golden("go_fatal") }
