@@ -515,6 +515,14 @@ test "panics in Go and Rust" {
     ]
 }
 
+test "a fatal error is only Go's if it has goroutines, and within a panic it's no second error" {
+  stack = "\ngoroutine 1 [running]:\nmain.f()\n\t/ci/build-1/a.go:3 +0x9"
+  expect errors_in(["fatal error: x", each("", "\nruntime stack:\nf()\n\t/a.go:1")]).is_empty()
+  expect errors_in(["fatal error: x", "panic: y", stack]) == ["a.go => panic: y / main.f / a.go"]
+  expect errors_in(["panic: y", "fatal error: x", stack])
+    == ["a.go => panic: y / fatal error: x / main.f / a.go"]
+}
+
 test "a traceback that another tool has indented ends at its exception" {
   expect errors_in([
     "    Traceback (most recent call last):",
@@ -738,6 +746,9 @@ const sample_lines: List<Text> = [
   "Caused by: a.BException: x",
   "/ci/build-1/a.js:1",
   "panic: x",
+  "fatal error: x",
+  "runtime stack:",
+  "goroutine 1 [running]:",
   "\t/a.go:3 +0x9",
   "thread 't' panicked at n.rs:1:18:",
   "thread 'u' panicked at 'no', o.rs:4:5",
@@ -992,7 +1003,7 @@ test "a message of several lines doesn't hide the file below it" {
 // How a tool goes on to the next line of a message, if it prints its file after the message.
 table message_breaks(tool: Tool) -> List<Text> {
   :rustc                                 => ["\n       ", "\n\n       "]
-  :go_panic                              => ["\n\t", "\n"]
+  :go_panic or :go_panic_fatal           => ["\n\t", "\n"]
   :rust_old_panic or :rust_panic_library => ["\n", "\n  "]
   :java or :java_cause or :node or :node_assert => ["\n", "\n\n", "\n  "]
   :pytest                                => ["\nE   "]

@@ -19,6 +19,8 @@ pub type Tool =
   | go_test
   | go_panic
   | go_panic_timeout
+  | go_panic_fatal
+  | go_panic_overflow
   | rust_panic
   | rust_panic_library
   | rust_old_panic
@@ -190,6 +192,36 @@ pub fn Mistake.sample_in(self, folder: Str, build: Build) -> Sample {
         "goroutine 6 [chan receive, 9 minutes]:",
         "app/{folder}.Test_{word}(0x{address})",
         "\t{dir}/a_test.go:{line} +0x1d",
+      ],
+    }
+    :go_panic_fatal => Sample {
+      file: "{folder}/a.go",
+      log: [
+        "fatal error: {word}",
+        "fatal error: {word}",
+        "",
+        "goroutine {line} [running]:",
+        "internal/runtime/maps.fatal(\{0x{address}?, 0x0?})",
+        "\t/usr/local/go/src/runtime/panic.go:1181 +0x18",
+        "main.f()",
+        "\t{dir}/a.go:{line} +0x28",
+      ],
+    }
+    :go_panic_overflow => Sample {
+      file: "{folder}/a.go",
+      log: [
+        "runtime: sp=0x{address}",
+        "fatal error: {word}",
+        "",
+        "runtime stack:",
+        "runtime.throw(\{0x{address}?, 0x0?})",
+        "\truntime/panic.go:1229 +0x48 fp=0x{address}",
+        "",
+        "goroutine 1 gp=0x{address} m=0 [running]:",
+        "runtime.systemstack_switch()",
+        "\t/usr/local/go/src/runtime/asm_amd64.s:463 fp=0x{address}",
+        "main.f(0x{address}?)",
+        "\t{dir}/a.go:{line} +0x2b fp=0x{address}",
       ],
     }
     :rust_panic_library => Sample {
