@@ -73,6 +73,8 @@
   `src/testing`. For Rust it's the standard library, or a crate that Cargo fetched.
 - A Go panic's frames are those of the first goroutine that has any of the project's own. A Rust
   panic in a library stays there unless a backtrace follows it.
+- Go's `fatal error:` is read as a panic if there are goroutines below it. Its `runtime stack:` is
+  left out, and of several such lines in a row only the last counts.
 - A linker's error is in the first source file that it names, or else in its object file or library.
 - GCC's error in a system header has the source file of the first `required from`, `inlined from` or
   `in 'constexpr' expansion of` line right above it that's outside system headers, or else that of

@@ -54,6 +54,7 @@ const markers: List<(Text, Format)> = [
   ("Failure", :exception_trace),
   ("Throwable", :exception_trace),
   ("panic: ", :go_panic),
+  ("fatal error: ", :go_panic),
   (" panicked at ", :rust_panic),
   ("_ test", :pytest_failure),
   ("_ Test", :pytest_failure),

@@ -63,3 +63,5 @@ expect_errors 1 '' 'make[1]: Entering directory /a\na.c:1: error: x\n' ''
 expect_errors 1 '' "  inlined from 'f' at a.c:1:1,\\n" '/usr/lib/t.h:1:1: error: x'
 expect_errors 1 '' 'a.cc:1:1:   in constexpr expansion of f\n/usr/lib/t.h:1:1: error: x\n' ''
 expect_errors 1 '' '# g/net\n# [g/net]\n./a.go:1:1: x\n' ''
+expect_errors 0 '' 'fatal error: x\ny\n' ''
+expect_errors 0 '' 'fatal error: x\n\nruntime stack:\nf()\n\t/a.go:1\n' ''
