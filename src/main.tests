@@ -212,3 +212,7 @@ test "Go's compile errors are listed under their package" with scenarios {
 }
 
 test "Go's fatal errors are listed as its panics are" with scenarios { expect_golden("go_fatal") }
+
+test "a Rust test that fails without a panic is listed" with scenarios {
+  expect_golden("rust_tests")
+}
