@@ -752,6 +752,9 @@ const sample_lines: List<Text> = [
   "\t/a.go:3 +0x9",
   "thread 't' panicked at n.rs:1:18:",
   "thread 'u' panicked at 'no', o.rs:4:5",
+  "---- t stdout ----",
+  "Error: x",
+  "note: test did not panic as expected at a.rs:1:1",
   "__ test_a __",
   "E   x",
   "a.cc:12: Failure",
@@ -1258,4 +1261,56 @@ test "under make -j, no tool's relative file is given a folder" {
   makes = ["net", "db"].map(folder => "make[1]: Entering directory '/builds/1/{folder}'")
   [error] = errors_in([makes.join("\n"), log])[..] else panic("it's one error")
   expect error.starts_with("?/") or [error] == errors_in([log])
+}
+
+// What a Rust test may print before it ends, and the error that this is, if any.
+table RustOutput | text: Str             | error: Str {
+  retries        | "Error: retrying"     | ""
+  blank          | ""                    | ""
+  compiles       | "a.c:1:1: error: x"   | "a.c => error: x"
+  links          | "ld: cannot find -lz" | "- => ld: cannot find -lz"
+  loses_thread   | "thread '<unnamed>' panicked at b.rs:1:1:\nError: w" | "b.rs => thread '<unnamed>' panicked: / Error: w"
+}
+
+// How it ends. `@` stands for its name.
+table RustEnd | text: Str                              | error: Str {
+  passes      | ""                                     | ""
+  returns_err | "Error: error: x"                      | "- => FAIL: @ / Error: error: x"
+  stays_calm  | "note: test did not panic as expected at a.rs:5:4" | "a.rs => FAIL: @ / note: test did not panic as expected at a.rs"
+  old_calm    | "note: test did not panic as expected" | "- => FAIL: @ / note: test did not panic as expected"
+  panics      | "thread '@' (7) panicked at a.rs:1:1:\nx\nError: y" | "a.rs => thread '@' panicked: / x"
+}
+
+data RustTest { outputs: List<RustOutput>, end: RustEnd }
+
+test "each Rust test that fails is one error, beside those that it prints" (tests: List<RustTest>) {
+  var log = List<Text>(), expected = List<Text>()
+  for heading in ["successes:", "failures:"] {
+    log.push("{heading}\n")
+    for at, case in tests {
+      if (case.end is :passes) != (heading == "successes:") { continue }
+      log.push("---- t{at} stdout ----")
+      for output in case.outputs { log.push(output.text) }
+      log.push(case.end.text.replace("@", "t{at}"))
+
+      own = case.end.error.replace("@", "t{at}")
+      if case.end is not :panics { expected.push(own) }
+      for output in case.outputs { expected.push(output.error) }
+      if case.end is :panics { expected.push(own) }
+    }
+
+    log.push("\n{heading}\n    t0\n")
+  }
+
+  expect errors_in([log.join("\n"), "Error: Process completed with exit code 101."])
+    == expected.filter(error => not error.is_empty())
+}
+
+test "an `Error: ` that's part of another error isn't a Rust test's" {
+  other = each(
+    "thread 'main' panicked at a.rs:1:1:\nx\nError: y",
+    "Error: retrying\nthread 'worker' panicked at a.rs:1:1:\nError: y",
+    "Error: y\n    at f (a.js:1:1)",
+  )
+  expect errors_in(["---- t stdout ----", other]) == errors_in([other])
 }

@@ -24,6 +24,8 @@ pub type Tool =
   | rust_panic
   | rust_panic_library
   | rust_old_panic
+  | rust_returns_err
+  | rust_no_panic
   | java
   | java_lines
   | java_cause
@@ -58,7 +60,7 @@ pub data Mistake { tool: Tool, folder: Folder, word: Word }
 // What differs between two builds that hit the same mistake.
 pub data Build { number: u8, line: u8, address: u32 }
 
-// `file` is the source file that the digest should show.
+// `file` is the source file that the digest should show, or `-` for none.
 pub data Sample { file: Text, log: List<Text> }
 
 // What a log may have between two errors. None of it is an error, or part of one.
@@ -240,6 +242,19 @@ pub fn Mistake.sample_in(self, folder: Str, build: Build) -> Sample {
     :rust_old_panic => Sample {
       file: "{folder}/a.rs",
       log: ["thread 't' panicked at '{word}', {folder}/a.rs:{line}:1"],
+    }
+    :rust_returns_err => Sample {
+      file: "-",
+      log: ["---- a::t stdout ----", "Error: {word}", "", "failures:", "    a::t"],
+    }
+    :rust_no_panic => Sample {
+      file: "{folder}/a.rs",
+      log: [
+        "---- {word} stdout ----",
+        "note: test did not panic as expected at {folder}/a.rs:{line}:4",
+        "",
+        "failures:",
+      ],
     }
     :java => Sample {
       file: "{folder}/A.java",
