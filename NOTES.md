@@ -75,6 +75,9 @@
   panic in a library stays there unless a backtrace follows it.
 - Go's `fatal error:` is read as a panic if there are goroutines below it. Its `runtime stack:` is
   left out, and of several such lines in a row only the last counts.
+- A Rust test that fails without a panic is `FAIL: NAME` and its `note: test did not panic`, in the
+  file that the note names. With no note it has no file, and the last line of its output that begins
+  `Error: `, unless its own thread panicked or another did later. A test that passed is no error.
 - A linker's error is in the first source file that it names, or else in its object file or library.
 - GCC's error in a system header has the source file of the first `required from`, `inlined from` or
   `in 'constexpr' expansion of` line right above it that's outside system headers, or else that of

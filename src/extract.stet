@@ -9,7 +9,7 @@ import ./linkers
 import ./log_lines
 import ./make_dirs { MakeDirs }
 import ./parsing { Found }
-import ./test_runners { GoTests }
+import ./test_runners { GoTests, RustTests }
 import ./traces
 
 // A parser is only tried on a line that has one of its markers.
@@ -30,6 +30,8 @@ type Format =
   | node_test_failure
   | go_test_failure
   | go_test_running
+  | rust_test_failure
+  | rust_test_list
   | go_package
   | instantiation
   | call_chain
@@ -66,6 +68,9 @@ const markers: List<(Text, Format)> = [
   ("=== RUN ", :go_test_running),
   ("=== CONT ", :go_test_running),
   ("=== NAME ", :go_test_running),
+  (" stdout ----", :rust_test_failure),
+  ("successes:\n", :rust_test_list),
+  ("failures:\n", :rust_test_list),
   ("# ", :go_package),
   (": In instantiation of ", :instantiation),
   (": In substitution of ", :instantiation),
@@ -112,6 +117,7 @@ fn Extractor.marked_lines(self, log: Str, lines: [Str]) -> List<MarkedLine> {
 type Context {
   make_dirs: MakeDirs = MakeDirs.new(),
   go_tests: GoTests = GoTests.new(),
+  rust_tests: RustTests = RustTests.new(),
   go_package: GoPackage = GoPackage.new(),
   origins: Origins = Origins.new(),
   messages: Messages = Messages.new(),
@@ -136,6 +142,11 @@ fn Context.parse(edit self, format: Format, lines: [Str]) -> Found? {
     :go_test_failure => @go_tests.failure(lines)
     :go_test_running => {
       @go_tests.follow(lines)
+      none
+    }
+    :rust_test_failure => @rust_tests.failure(lines)
+    :rust_test_list => {
+      @rust_tests.follow(lines[0])
       none
     }
     :go_package => {
@@ -201,6 +212,7 @@ pub fn Extractor.blocks(self, raw_log: Str) -> List<Block> {
         if not found.foreign.has(at) { is_taken[line.index + at] = true }
       }
 
+      if found.later_line is some(at) { is_taken[line.index + at] = true }
       if found.shared_size > 0 { trace_end = line.index + found.size + found.shared_size }
     }
   }

@@ -13,6 +13,7 @@ pub data Found {
   size: Size,
   shared_size: Size = 0,
   foreign: Set<Int> = Set(),      // those of its `size` lines that another job may have printed
+  later_line: Size? = none,       // one more line that it takes up, somewhere below those
   goes_by_package: Bool = false,  // whether its files are under packages, and not in a directory
 }
 

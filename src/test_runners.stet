@@ -1,4 +1,5 @@
 // Parsers for the test runners that print failures in a way of their own.
+import ./exception_messages { is_frame }
 import ./libraries { is_python_library }
 import ./log_lines { indent, is_indented }
 import ./parsing { Found, before_number, file_at, found, run_end }
@@ -193,4 +194,60 @@ pub fn GoTests.failure(edit self, lines: [Str]) -> Found? {
   heading = "FAIL: {name}"
   kept = [heading[..]] + messages.map(line => line[..])
   Found { ..found(location, kept, end), goes_by_package: true }
+}
+
+// `cargo test` prints each failed test's output under `failures:`. With --show-output, it prints
+// the others' in the same way under `successes:`.
+pub type RustTests { is_in_successes: Bool = false }
+
+pub fn RustTests.new() -> RustTests { RustTests {} }
+
+pub fn RustTests.follow(edit self, line: Str) {
+  if line.trim() == "successes:" { @is_in_successes = true }
+  if line.trim() == "failures:" { @is_in_successes = false }
+}
+
+// Returns the test's name in `---- name stdout ----`.
+fn rust_heading(line: Str) -> Str? {
+  line.trim().strip_prefix("---- ")?.strip_suffix(" stdout ----")
+}
+
+// Returns the position of the `Err` that a test returned, which is printed after all its own
+// output.
+fn returned_error(output: [Str], name: Str) -> Size? {
+  // With one thread, older versions run each test in `main`.
+  for line in output {
+    if traces.rust_panic_heading(line) is some((thread, _))
+        and (thread == name or thread == "main") {
+      return none
+    }
+  }
+
+  for at in reverse 1..output.size {
+    // The line after another thread's panic is its message, and one above a frame is Node's.
+    if traces.rust_panic_heading(output[at - 1]) is not none { return none }
+    text = output[at].trim()
+    is_error =
+      indent(output[at]) == indent(output[0]) and (text.starts_with("Error: ") or text == "Error:")
+    if is_error and not (output.get(at + 1) is some(next) and is_frame(next)) { return at }
+  }
+
+  none
+}
+
+// A test that failed without a panic. The rest of its output may have other tools' errors.
+pub fn RustTests.failure(self, lines: [Str]) -> Found? {
+  name = try rust_heading(lines[0])
+  if @is_in_successes { return none }
+  end = run_end(lines, 1, line => rust_heading(line) is none and line.trim() != "failures:")
+  note = lines[..end].find_last_where(line => line.trim().starts_with("note: test did not panic"))
+  at = try (note else returned_error(lines[..end], name))
+  file = if note is none {
+    none
+  } else {
+    lines[at].cut_text(" at ").1.map(place => file_at(place) else place)
+  }
+
+  heading = "FAIL: {name}"
+  Found { ..found(file, [heading[..], lines[at]], 1), later_line: at }
 }

@@ -369,10 +369,15 @@ fn old_rust_panic(heading: Str, quoted: Str, lines: [Str]) -> Found {
   found(none, [heading, quoted], 1)
 }
 
-// A Rust panic, which is also how a test fails: `thread 'name' (2250) panicked at src/a.rs:1:18:`.
+// Returns the name and the place in `thread 'name' (2250) panicked at src/a.rs:1:18:`.
+pub fn rust_panic_heading(line: Str) -> (Str, Str)? {
+  (thread, some(rest)) = (try line.trim().strip_prefix("thread '")).cut('\'') else return none
+  (thread, try rest.cut_text(" panicked at ").1)
+}
+
+// A Rust panic, which is also how most tests fail.
 pub fn rust_panic(lines: [Str]) -> Found? {
-  (thread, some(rest)) = (try lines[0].trim().strip_prefix("thread '")).cut('\'') else return none
-  (_, some(details)) = rest.cut_text(" panicked at ") else return none
+  (thread, details) = try rust_panic_heading(lines[0])
   heading = "thread '{thread}' panicked:"
   if details.strip_prefix("'") is some(quoted) { return old_rust_panic(heading, quoted, lines) }
 

@@ -65,3 +65,5 @@ expect_errors 1 '' 'a.cc:1:1:   in constexpr expansion of f\n/usr/lib/t.h:1:1: e
 expect_errors 1 '' '# g/net\n# [g/net]\n./a.go:1:1: x\n' ''
 expect_errors 0 '' 'fatal error: x\ny\n' ''
 expect_errors 0 '' 'fatal error: x\n\nruntime stack:\nf()\n\t/a.go:1\n' ''
+expect_errors 1 '' '---- t stdout ----\nError: x\n' ''
+expect_errors 1 '---- t stdout ----\n' 'Error: x\n' ''
