@@ -216,3 +216,7 @@ test "Go's fatal errors are listed as its panics are" with scenarios { expect_go
 test "a Rust test that fails without a panic is listed" with scenarios {
   expect_golden("rust_tests")
 }
+
+test "GoogleTest's failures in an unknown file are listed by their test" with scenarios {
+  expect_golden("google_tests")
+}
