@@ -580,6 +580,38 @@ test "GoogleTest's failures" {
     ]
 }
 
+// What GoogleTest prints. `@` stands for a test's name.
+table GoogleStep | text: Str {
+  starts         | "[ RUN      ] @"
+  passes         | "[       OK ] @ (0 ms)"
+  fails_at_end   | "printed[  FAILED  ] @ (0 ms)"
+  skips          | "[  SKIPPED ] @ (0 ms)"
+  starts_again   | "[==========] Running 2 tests from 1 test suite."
+  prints         | "[ INFO     ] connecting"
+  asserts        | "a_test.cc:1: Failure\nFailed"
+  throws         | "unknown file: Failure\nC++ exception with description \"b.c:1: error: x\" thrown."
+}
+
+test "a failure in an unknown file is one error, named for the test that's running" (
+  steps: List<GoogleStep>,
+) {
+  var log = List<Text>(), expected = List<Text>(), heading = "Failure"
+  for at, step in steps {
+    log.push(step.text.replace("@", "A/B.C/{at}"))
+    if step is :asserts | :throws { log.push("") }
+    match step {
+      :starts => heading = "FAIL: A/B.C/{at}"
+      :passes | :fails_at_end | :skips | :starts_again => heading = "Failure"
+      :prints => {}
+      :asserts => expected.push("a_test.cc => Failure / Failed")
+      :throws =>
+        expected.push("- => {heading} / C++ exception with description \"b.c: error: x\" thrown.")
+    }
+  }
+
+  expect errors_in([log.join("\n")]) == expected
+}
+
 test "go test's failures are the same with -v, and have their package" {
   plain: List<Str> = [
     "--- FAIL: TestA (0.00s)",
@@ -758,6 +790,8 @@ const sample_lines: List<Text> = [
   "__ test_a __",
   "E   x",
   "a.cc:12: Failure",
+  "[ RUN      ] A.B",
+  "unknown file: Failure",
   "not ok 1 - a",
   "  ---",
   "  error: |-",

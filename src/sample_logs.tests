@@ -16,6 +16,7 @@ pub type Tool =
   | python
   | pytest
   | google_test
+  | google_test_throws
   | go_test
   | go_panic
   | go_panic_timeout
@@ -161,6 +162,15 @@ pub fn Mistake.sample_in(self, folder: Str, build: Build) -> Sample {
     :google_test => Sample {
       file: "{folder}/a_test.cc",
       log: ["{dir}/a_test.cc:{line}: Failure", "Expected {word}", "[  FAILED  ] A.B (0 ms)"],
+    }
+    :google_test_throws => Sample {
+      file: "-",
+      log: [
+        "[ RUN      ] A.B",
+        "unknown file: Failure",
+        "C++ exception with description \"{word}\" thrown in the test body.",
+        "[  FAILED  ] A.B ({line} ms)",
+      ],
     }
     :go_test => Sample {
       file: "{folder}/a_test.go",
