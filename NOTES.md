@@ -78,6 +78,8 @@
 - A Rust test that fails without a panic is `FAIL: NAME` and its `note: test did not panic`, in the
   file that the note names. With no note it has no file, and the last line of its output that begins
   `Error: `, unless its own thread panicked or another did later. A test that passed is no error.
+- GoogleTest's `unknown file: Failure` has no source file. It's `FAIL: NAME` and its message, or
+  `Failure` and its message if no test is running.
 - A linker's error is in the first source file that it names, or else in its object file or library.
 - GCC's error in a system header has the source file of the first `required from`, `inlined from` or
   `in 'constexpr' expansion of` line right above it that's outside system headers, or else that of

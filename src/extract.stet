@@ -9,7 +9,7 @@ import ./linkers
 import ./log_lines
 import ./make_dirs { MakeDirs }
 import ./parsing { Found }
-import ./test_runners { GoTests, RustTests }
+import ./test_runners { GoTests, GoogleTests, RustTests }
 import ./traces
 
 // A parser is only tried on a line that has one of its markers.
@@ -27,6 +27,7 @@ type Format =
   | rust_panic
   | pytest_failure
   | google_test_failure
+  | google_test_status
   | node_test_failure
   | go_test_failure
   | go_test_running
@@ -63,6 +64,11 @@ const markers: List<(Text, Format)> = [
   ("_ ERROR ", :pytest_failure),
   ("__ ", :pytest_failure),
   (": Failure", :google_test_failure),
+  ("[ RUN      ] ", :google_test_status),
+  ("[       OK ]", :google_test_status),
+  ("[  FAILED  ]", :google_test_status),
+  ("[  SKIPPED ]", :google_test_status),
+  ("[==========]", :google_test_status),
   ("not ok ", :node_test_failure),
   ("--- FAIL: ", :go_test_failure),
   ("=== RUN ", :go_test_running),
@@ -116,6 +122,7 @@ fn Extractor.marked_lines(self, log: Str, lines: [Str]) -> List<MarkedLine> {
 // What the lines so far have said about those that follow.
 type Context {
   make_dirs: MakeDirs = MakeDirs.new(),
+  google_tests: GoogleTests = GoogleTests.new(),
   go_tests: GoTests = GoTests.new(),
   rust_tests: RustTests = RustTests.new(),
   go_package: GoPackage = GoPackage.new(),
@@ -137,7 +144,11 @@ fn Context.parse(edit self, format: Format, lines: [Str]) -> Found? {
     :go_panic => traces.go_panic(lines)
     :rust_panic => traces.rust_panic(lines)
     :pytest_failure => test_runners.pytest_failure(lines)
-    :google_test_failure => test_runners.google_test_failure(lines)
+    :google_test_failure => @google_tests.failure(lines)
+    :google_test_status => {
+      @google_tests.follow(lines[0])
+      none
+    }
     :node_test_failure => test_runners.node_test_failure(lines)
     :go_test_failure => @go_tests.failure(lines)
     :go_test_running => {

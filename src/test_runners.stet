@@ -46,14 +46,27 @@ pub fn pytest_failure(lines: [Str]) -> Found? {
   })
 }
 
-// GoogleTest's `a_test.cc:12: Failure`, and the message below it.
-pub fn google_test_failure(lines: [Str]) -> Found? {
-  file = try file_at(try lines[0].strip_suffix(": Failure"))
+// GoogleTest has no file for an exception that a test threw, so only the test's name tells it
+// apart.
+pub type GoogleTests { running: Text? = none }
+
+pub fn GoogleTests.new() -> GoogleTests { GoogleTests {} }
+
+// Reads `[ RUN      ] Suite.Name`, or a line after which no test is running.
+pub fn GoogleTests.follow(edit self, line: Str) { @running = line.cut_text("[ RUN      ] ").1 }
+
+// Reads `a_test.cc:12: Failure` or `unknown file: Failure`, and the message below it.
+pub fn GoogleTests.failure(self, lines: [Str]) -> Found? {
+  location = try lines[0].strip_suffix(": Failure")
+  file = file_at(location)
+  if file is none and not location.ends_with("unknown file") { return none }
   end = run_end(lines, 1, line => {
     not (line.is_empty() or line.starts_with("[") or line.ends_with(": Failure"))
   })
 
-  found(file, ["Failure"] + lines[1..end], end).sharing(lines, _ => true)
+  heading = if file is none and @running is some(name) { "FAIL: {name}" } else { "Failure" }
+  found(file, [heading[..]] + lines[1..end], end)
+    .sharing(lines, line => not line.starts_with("C++ exception with description "))
 }
 
 fn without_quotes(value: Str) -> Str {

@@ -67,3 +67,4 @@ expect_errors 0 '' 'fatal error: x\ny\n' ''
 expect_errors 0 '' 'fatal error: x\n\nruntime stack:\nf()\n\t/a.go:1\n' ''
 expect_errors 1 '' '---- t stdout ----\nError: x\n' ''
 expect_errors 1 '---- t stdout ----\n' 'Error: x\n' ''
+expect_errors 1 '' '[ RUN      ] A.B\nunknown file: Failure\nx\n' '[  FAILED  ] A.B'
