@@ -220,3 +220,7 @@ test "a Rust test that fails without a panic is listed" with scenarios {
 test "GoogleTest's failures in an unknown file are listed by their test" with scenarios {
   expect_golden("google_tests")
 }
+
+test "each traceback in a Python exception group is listed" with scenarios {
+  expect_golden("python_groups")
+}
