@@ -388,6 +388,79 @@ test "Python's syntax errors, and a traceback that was cut off" {
     ]
 }
 
+// A Python exception. `bare` was never raised, and so has no traceback.
+type Raised =
+  | bare
+  | traced(Folder)
+  | chained(Folder)
+  | quoting(Folder)
+  | group(is_traced: Bool, members: List<Raised>)
+
+fn python_traceback(folder: Str, exception: Str) -> Text {
+  """
+    Traceback (most recent call last):
+      File "{folder}/a.py", line 3, in f
+        raise E("c.c:1: error: x")
+    {exception}
+    """
+}
+
+// Returns what Python prints for it alone, or for a group, above its members.
+fn Raised.text(self) -> Text {
+  match self {
+    :bare => "TypeError: x"
+    :traced(folder) => python_traceback(folder.name, "ValueError: x")
+    :chained(folder) => python_traceback("ui", "KeyError: 1")
+      + "\n\nThe above exception was the direct cause of the following exception:\n\n"
+      + python_traceback(folder.name, "ValueError: x")
+    :quoting(folder) => python_traceback(folder.name, "OSError: cc failed\nb.c:1:1: error: x")
+    :group(true, _) => "Exception Group " + python_traceback("all", "ExceptionGroup: x")
+    :group(false, _) => "ExceptionGroup: x"
+  }
+}
+
+fn Raised.printed(self, margin: Str) -> List<Text> {
+  var log = @text().split('\n').map(line => "{margin}| {line}")
+  if margin == "  " {
+    log[0] = log[0].replace("| Exception Group", "+ Exception Group")
+  }
+
+  :group(_, members) = self else return log
+  for at, member in members {
+    log.push(
+      "{margin}{if at == 0 { "+-" } else { "  " }}+---------------- {at + 1} ----------------"
+    )
+    log.append(member.printed("{margin}  "))
+  }
+
+  if members.last() is some(last) and last is not :group(_, _) {
+    log.push("{margin}  +------------------------------------")
+  }
+
+  log
+}
+
+fn Raised.errors(self) -> List<Text> {
+  :group(_, members) = self else return errors_in([@text()])
+  inner = members.flat_map(member => member.errors())
+  if inner.is_empty() { errors_in([@text()]) } else { inner }
+}
+
+test "a group's inner tracebacks are read as they'd be alone, and its own only without any" (
+  groups: List<(Bool, List<Raised>)>,
+) {
+  raised = groups.map(((is_traced, members)) => Raised.group(is_traced, members))
+  expect errors_in([raised.flat_map(group => group.printed("  ")).join("\n")])
+    == raised.flat_map(group => group.errors())
+}
+
+// Python 3.11 prints them so, and another job's line looks the same.
+test "a message's later lines may have no margin" {
+  group = Raised.group(true, [:bare, :traced(:net)])
+  expect errors_in([group.printed("  ").join("\n").replace(": x\n", ": x\nmore\n")])
+    == group.errors()
+}
+
 test "exceptions in Java and Node" {
   expect errors_in([
     `Exception in thread "pool-3" java.lang.RuntimeException: bad`,
@@ -772,6 +845,10 @@ const sample_lines: List<Text> = [
   "make[1]: Leaving directory '/a'",
   "Traceback (most recent call last):",
   `  File "a.py", line 5, in f`,
+  "  + Exception Group Traceback (most recent call last):",
+  "  +-+---------------- 1 ----------------",
+  "  | Traceback (most recent call last):",
+  `  |   File "a.py", line 5, in f`,
   "SyntaxError: x",
   "During handling of the above exception",
   "\tat a.B.f(B.java:1)",

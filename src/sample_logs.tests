@@ -14,6 +14,8 @@ pub type Tool =
   | go_build
   | gnu_ld
   | python
+  | python_group
+  | python_bare_group
   | pytest
   | google_test
   | google_test_throws
@@ -153,6 +155,30 @@ pub fn Mistake.sample_in(self, folder: Str, build: Build) -> Sample {
         "  File \"{dir}/a.py\", line {line}, in f",
         "ValueError: {word} <Job object at 0x7f{build.address.hex(10)}>"
           + " <MagicMock id='{0x7f0000000000 + Int(build.address)}'>",
+      ],
+    }
+    :python_group => Sample {
+      file: "{folder}/a.py",
+      log: [
+        "  + Exception Group Traceback (most recent call last):",
+        "  |   File \"/builds/{build.number}/main.py\", line 1, in <module>",
+        "  | ExceptionGroup: x (1 sub-exception)",
+        "  +-+---------------- 1 ----------------",
+        "    | Traceback (most recent call last):",
+        "    |   File \"{dir}/a.py\", line {line}, in f",
+        "    | ValueError: {word}",
+        "    +------------------------------------",
+      ],
+    }
+    :python_bare_group => Sample {
+      file: "{folder}/a.py",
+      log: [
+        "ERROR:      + Exception Group Traceback (most recent call last):",
+        "  |   File \"{dir}/a.py\", line {line}, in f",
+        "  | ExceptionGroup: {word} (1 sub-exception)",
+        "  +-+---------------- 1 ----------------",
+        "    | ValueError: x",
+        "    +------------------------------------",
       ],
     }
     :pytest => Sample {
