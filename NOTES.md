@@ -80,6 +80,9 @@
   `Error: `, unless its own thread panicked or another did later. A test that passed is no error.
 - GoogleTest's `unknown file: Failure` has no source file. It's `FAIL: NAME` and its message, or
   `Failure` and its message if no test is running.
+- In a Python exception group, each inner traceback is a block, as if it had no margin. The group's
+  own is one only if there's no inner one, and is then headed as any traceback is. The same goes for
+  a group inside a group. A member with no traceback isn't a block.
 - A linker's error is in the first source file that it names, or else in its object file or library.
 - GCC's error in a system header has the source file of the first `required from`, `inlined from` or
   `in 'constexpr' expansion of` line right above it that's outside system headers, or else that of

@@ -2,6 +2,7 @@
 import extra/multi_search
 import ./compilers
 import ./errors { Block }
+import ./exception_groups
 import ./exception_messages { Messages }
 import ./go_packages { GoPackage }
 import ./instantiations { Origins }
@@ -19,6 +20,7 @@ type Format =
   | go_error
   | maven_error
   | linker_errors
+  | python_group
   | python_traceback
   | python_syntax_error
   | exception_trace
@@ -50,6 +52,8 @@ const markers: List<(Text, Format)> = [
   (": undefined reference to ", :linker_errors),
   (": multiple definition of ", :linker_errors),
   (": cannot find ", :linker_errors),
+  ("Exception Group Traceback", :python_group),
+  ("| Traceback", :python_group),
   ("Traceback (most recent call last):", :python_traceback),
   ("\", line ", :python_syntax_error),
   ("Exception", :exception_trace),
@@ -130,13 +134,14 @@ type Context {
   messages: Messages = Messages.new(),
 }
 
-fn Context.parse(edit self, format: Format, lines: [Str]) -> Found? {
+fn Context.parse(edit self, format: Format, edit lines: [Str]) -> Found? {
   match format {
     :located_error => @at_origin(try compilers.located_error(lines), lines)
     :rust_error => compilers.rust_error(lines)
     :go_error => compilers.go_error(lines)
     :maven_error => compilers.maven_error(lines)
     :linker_errors => linkers.linker_errors(lines)
+    :python_group => exception_groups.traceback(edit lines)
     :python_traceback => traces.python_traceback(lines)
     :python_syntax_error => traces.python_syntax_error(lines)
     :exception_trace => traces.exception_trace(lines, edit @messages)
@@ -200,7 +205,7 @@ fn Context.in_directory(self, take found: Found, lines: [Str]) -> Found {
 // Returns the log's error blocks, in order.
 pub fn Extractor.blocks(self, raw_log: Str) -> List<Block> {
   log = log_lines.clean(raw_log)
-  lines = log.split('\n').list()
+  var lines = log.split('\n').list()
   var blocks = List<Block>(), context = Context {}, block_end = 0, trace_end = 0
   var is_taken = List.filled(lines.size, false)
   for line in @marked_lines(log, lines) {
@@ -209,7 +214,7 @@ pub fn Extractor.blocks(self, raw_log: Str) -> List<Block> {
       if is_taken[line.index] { break }  // It's part of a block that was found already.
       is_in_trace = line.index < trace_end
       if is_in_trace and format is :exception_trace | :node_crash { continue }
-      parsed = context.parse(format, lines[line.index..]) else continue
+      parsed = context.parse(format, edit lines[line.index..]) else continue
       found = context.in_directory(parsed, lines[line.index..])
 
       // A message may begin `error: `, and in a trace's, an indented `error: 'x',` is a field of a

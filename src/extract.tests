@@ -414,8 +414,10 @@ fn Raised.text(self) -> Text {
       + "\n\nThe above exception was the direct cause of the following exception:\n\n"
       + python_traceback(folder.name, "ValueError: x")
     :quoting(folder) => python_traceback(folder.name, "OSError: cc failed\nb.c:1:1: error: x")
-    :group(true, _) => "Exception Group " + python_traceback("all", "ExceptionGroup: x")
-    :group(false, _) => "ExceptionGroup: x"
+    :group(is_traced, members) => {
+      exception = "ExceptionGroup: x ({members.size.with_noun("sub-exception", "sub-exceptions")})"
+      if is_traced { "Exception Group " + python_traceback("all", exception) } else { exception }
+    }
   }
 }
 
@@ -454,11 +456,21 @@ test "a group's inner tracebacks are read as they'd be alone, and its own only w
     == raised.flat_map(group => group.errors())
 }
 
+test "a group that was cut off doesn't take the next one's members" {
+  (cut_off, next) = (Raised.group(true, []), Raised.group(false, [:traced(:db)]))
+  expect errors_in([(cut_off.printed("  ") + next.printed("  ")).join("\n")])
+    == cut_off.errors() + next.errors()
+}
+
 // Python 3.11 prints them so, and another job's line looks the same.
 test "a message's later lines may have no margin" {
   group = Raised.group(true, [:bare, :traced(:net)])
-  expect errors_in([group.printed("  ").join("\n").replace(": x\n", ": x\nmore\n")])
-    == group.errors()
+  expect errors_in([
+    group.printed("  ")
+      .join("\n")
+      .replace("Group: x", "Group: x\nmore")
+      .replace("Error: x", "Error: x\nmore"),
+  ]) == group.errors()
 }
 
 test "exceptions in Java and Node" {

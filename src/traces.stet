@@ -9,7 +9,7 @@ import ./log_lines { indent, is_indented }
 import ./parsing { Found, before_number, file_at, found, is_carets, run_end }
 import ./source_paths
 
-const traceback_header = "Traceback (most recent call last):"
+pub const traceback_header = "Traceback (most recent call last):"
 
 // Returns the file of `File "a.py", line 3, in f`.
 fn python_frame_file(line: Str) -> Str? {

@@ -68,3 +68,6 @@ expect_errors 0 '' 'fatal error: x\n\nruntime stack:\nf()\n\t/a.go:1\n' ''
 expect_errors 1 '' '---- t stdout ----\nError: x\n' ''
 expect_errors 1 '---- t stdout ----\n' 'Error: x\n' ''
 expect_errors 1 '' '[ RUN      ] A.B\nunknown file: Failure\nx\n' '[  FAILED  ] A.B'
+expect_errors 0 '' '  | Traceback (most recent call last):\n' ''
+expect_errors 1 '' '  | Traceback (most recent call last):\n  |   File "a.py", line 1\n  | E\n' ''
+expect_errors 0 '' '  + Exception Group Traceback (most recent call last):\n  | E\n  +-+-\nx\n' ''
