@@ -224,3 +224,5 @@ test "GoogleTest's failures in an unknown file are listed by their test" with sc
 test "each traceback in a Python exception group is listed" with scenarios {
   expect_golden("python_groups")
 }
+
+test "a failure that prints a pointer is listed once" with scenarios { expect_golden("pointers") }
