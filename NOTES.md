@@ -19,8 +19,6 @@
   Node names only for a trace with no frame of the project's own. But here the frames are those of
   the file that did the requiring, so going by them would merge two broken files, against rule 1. We
   use the named file for such a `SyntaxError` too, and keep the frames in its block.
-- **Is a bare `0xc000012345` an address?** Go and GoogleTest print pointers so, but a value that a
-  test compares looks the same. We keep it, so such a failure is listed once for each build.
 - **Where does a message end in Python, or in a Rust panic?** Nothing marks it. We keep its first
   line, and Rust's indented ones, so two mistakes in one file that differ only below that merge. A
   chain of Python's tracebacks is split at such a message.
@@ -62,6 +60,8 @@
   addresses.
 - After a capitalized class name, or an array's `[Lapp.Job;`, `@` and up to eight hex digits that end
   the word become `@<address>`. A word goes on past a `.`, `-` or `/` that a letter or a digit follows.
+- In a message, a whole word of `0x` and ten to twelve hex digits becomes `<address>`. So
+  `&0xc000012345` does, and `0xc000012345.bin` and `obj/0xc000012345` don't.
 - The other addresses that are dropped are `at 0x` with eight hex digits or more, a Python mock's
   `id`, and the numbers after Java's `$$Lambda`.
 - A stack trace's source file is that of its innermost frame outside a library, and libraries' frames

@@ -314,13 +314,23 @@ fn ends_with_class_name(text: Str) -> Bool {
   is_capitalized
 }
 
-// Returns what follows up to eight hex digits, if they end a word. The `decade` of an email's
-// `@decade.example` doesn't, and nor does the `18` of `@18.2.0`.
+// Whether a word would go on into `text`, as `decade` does into the `.example` of an email's
+// `@decade.example`, and `18` into the `.2.0` of `@18.2.0`.
+fn continues_word(text: Str) -> Bool {
+  var next = if text.bytes is ['.' | '-' | '/', ..] { text[1..] } else { text }
+  next.next_char() is some(c) and is_name_char(c)
+}
+
+// Whether what follows `text` would be part of its last word.
+fn ends_in_word(text: Str) -> Bool {
+  var rest = if text.bytes is [.., '.' | '-' | '/'] { text[..text.size - 1] } else { text }
+  rest.next_back() is some(c) and is_name_char(c)
+}
+
+// Returns what follows up to eight hex digits, if they end a word.
 fn after_address(text: Str) -> Str? {
   rest = text.trim_start_chars(hex_digits)
-  var next = if rest.bytes is ['.' | '-' | '/', ..] { rest[1..] } else { rest }
-  is_word_continued = next.next_char() is some(c) and is_name_char(c)
-  if 1 <= text.size - rest.size <= 8 and not is_word_continued { rest } else { none }
+  if 1 <= text.size - rest.size <= 8 and not continues_word(rest) { rest } else { none }
 }
 
 // Rewrites each object that's printed as Java's `app.Job@251a69d7`.
@@ -340,6 +350,31 @@ fn without_java_addresses(line: Str) -> Text {
       proof weights.address_is_lighter(done, after, after.size - remainder.size)
       rewritten.add("<address>")
       rest = remainder
+    }
+  }
+
+  rewritten + rest
+}
+
+// Rewrites each whole word such as `0xc000012345`. A log doesn't say what's a pointer, but values
+// of 32 or 64 bits are mostly shorter or longer than one.
+fn without_pointers(line: Str) -> Text {
+  claim is_same_or_lighter(result, line)
+
+  var rewritten = "", rest = line
+  while rest.cut_text("0x") is (before, some(after)) {
+    invariant is_same_or_lighter(rewritten + rest, line)
+
+    prove rewritten + rest == rewritten + before + "0x" + after
+    rewritten.add(before)
+    size = after.bytes.skip(0, hex_digits)
+    if 10 <= size <= 12 and not ends_in_word(rewritten) and not continues_word(after[size..]) {
+      proof weights.pointer_is_lighter(rewritten, after, size)
+      rewritten.add("<address>")
+      rest = after[size..]
+    } else {
+      rewritten.add("0x")
+      rest = after
     }
   }
 
@@ -368,7 +403,7 @@ fn rewrite_line(line: Str, build_dirs: [BuildDir]) -> Text? {
 
   // Paths come first, since a build directory may have a name such as `Core@2`.
   with_paths = rewrite_message(without_spaced_build_dir(message, build_dirs), build_dirs)
-  without_java_addresses(without_frame_position(with_paths))
+  without_pointers(without_java_addresses(without_frame_position(with_paths)))
 }
 
 spec fn lines_weight(lines: [Text]) -> Int { lines.sum(line => line_weight(line)) }

@@ -200,7 +200,11 @@ pub fn Mistake.sample_in(self, folder: Str, build: Build) -> Sample {
     }
     :go_test => Sample {
       file: "{folder}/a_test.go",
-      log: ["--- FAIL: TestA (0.00s)", "    a_test.go:{line}: {word} \{0xc0{build.address.hex(8)}}", "FAIL\t{folder}\t0.1s"],
+      log: [
+        "--- FAIL: TestA (0.00s)",
+        "    a_test.go:{line}: {word} \{0xc0{build.address.hex(8)}}",
+        "FAIL\t{folder}\t0.1s",
+      ],
     }
     :go_panic => Sample {
       file: "{folder}/a.go",

@@ -105,6 +105,12 @@ pub proof fn address_is_lighter(before: [u8], after: [u8], size: Int) {
   claim weight(before + "@" + "<address>" + after[size..]) < weight(before + "@" + after)
 }
 
+// A `0x` and the `size` bytes after it become `<address>`.
+pub proof fn pointer_is_lighter(before: [u8], after: [u8], size: Int) {
+  require 10 <= size <= after.size and after[size - 1] is not '>' | '.' | '@'
+  claim weight(before + "<address>" + after[size..]) < weight(before + "0x" + after)
+}
+
 // A line such as `12 |  f();` becomes `| f();`.
 pub proof fn margin_is_lighter(line: [u8], source: [u8]) {
   require line.ends_with("|" + source)

@@ -71,3 +71,4 @@ expect_errors 1 '' '[ RUN      ] A.B\nunknown file: Failure\nx\n' '[  FAILED  ] 
 expect_errors 0 '' '  | Traceback (most recent call last):\n' ''
 expect_errors 1 '' '  | Traceback (most recent call last):\n  |   File "a.py", line 1\n  | E\n' ''
 expect_errors 0 '' '  + Exception Group Traceback (most recent call last):\n  | E\n  +-+-\nx\n' ''
+expect_errors 1 'a.c:1: error: ' '0xc000012345 0x' ''
