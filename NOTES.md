@@ -1,34 +1,7 @@
 # Notes
 
 ## Open questions about the spec
-- **Is `net/run-1` a project's folder or a build's?** No path says. `/home/ci/core/net/run-1/a.c`
-  has the same shape as `/home/ci/bot/run-1/a.c`, so rule 1 would keep it whole and rule 2 would cut
-  it. We cut it, and so `db/run-1/a.c` merges with it. That's for a folder such as `run-1`,
-  `jobs/1`, `workspace` or `_work`, outside `src`, `test`, `tests`, `testdata` and `examples`, in a
-  checkout that's unrecognized, temporary or a bare `workspace`. `--build-dir` settles it. Should we
-  cut less instead? `net/build-64/a.c` is cut the same way, and so is the `net` of
-  `/home/jenkins/workspace/net/a.c`, which is taken for a job's name.
-- **Should anything but make change the directory?** `ninja -C net` says that it enters `net`, but
-  never that it leaves. We don't follow it.
-- **Is an attached report a build of its own?** A mailing list's digest, or a forward of several
-  reports, counts as one build today, by its outer headers. Its errors' counts are then too low.
-- **Is a name in the temporary directory made up?** We go by its looks, so `/tmp/Net/a.c` merges with
-  `/tmp/Db/a.c`, and `/tmp/tmpa.c` with `/tmp/tmpb.c`. So do `/tmp/a1.x` and `/tmp/a2.x`, if we don't
-  know `.x` as a source file's extension.
-- **Which file has a syntax error that Node met through `require`?** The ticket gives the file that
-  Node names only for a trace with no frame of the project's own. But here the frames are those of
-  the file that did the requiring, so going by them would merge two broken files, against rule 1. We
-  use the named file for such a `SyntaxError` too, and keep the frames in its block.
-- **Where does a message end in Python, or in a Rust panic?** Nothing marks it. We keep its first
-  line, and Rust's indented ones, so two mistakes in one file that differ only below that merge. A
-  chain of Python's tracebacks is split at such a message.
-- **Which Java packages are libraries?** We know the JDK's and the test and build tools'. An exception
-  that's thrown inside another, such as Jackson, is listed under that library's file, though the
-  project's frames keep it apart from others. An option could name the project's packages.
-- **Are these limits acceptable?** A log in an HTML table has its cells joined, so a column of line
-  numbers ends up in the file's name. A UTF-16 log with no byte order mark or charset gives no errors,
-  and isn't noted. README.md has the others: failures that aren't recognized, where an exception's
-  message begins, paths with spaces in a message, and one build under two subjects.
+None.
 
 ## Rules that must always hold
 1. Errors that the log places in different source files never merge, whichever tool printed them.
@@ -39,7 +12,7 @@
 5. A group's count is the number of distinct builds that it appeared in, and its first and last
    builds are the earliest and the latest of those.
 6. A report with no recognizable error block is listed, and never dropped.
-7. Finding one error never swallows another.
+7. Finding one error never swallows another, or lists one twice.
 
 ## Other rules that a user would notice
 - Reports are one build if they have the same `X-Build-Id` header, or else the same sender and the
@@ -47,6 +20,7 @@
 - Two errors merge only if their whole normalized blocks match, including the source line that they
   quote. So two mistakes in one file stay apart even if their messages are the same, and one mistake
   appears twice if two compilers word it differently.
+- A forward of several reports, or a mailing list's digest, is one report, known by its outer headers.
 - A report that has an `X-Build-Id` header is never one build with a report that has none.
 - Without an `X-Build-Id` header or a build number in the subject, only reports with the same
   Message-ID are one build. `Re:` and `Fwd:` don't count as part of a subject. `PR #12`, `(#12)` and
@@ -70,7 +44,10 @@
 - A library's frame is one below `site-packages`, `dist-packages` or `node_modules`, or in its own
   language's library. For Python that's `lib/python2…`, `lib/python3…` or Windows' `Lib`. For Go
   it's `/usr/local/go`, a versioned module in `pkg/mod`, or Go's own packages in `src/runtime` and
-  `src/testing`. For Rust it's the standard library, or a crate that Cargo fetched.
+  `src/testing`. For Rust it's the standard library, or a crate that Cargo fetched. For Java it's the
+  JDK's packages and the test and build tools', and no others.
+- The message of a Python exception is its first line, and a chain of tracebacks is split at a longer
+  one. A Rust panic's is its first line and the indented ones below it.
 - A Go panic's frames are those of the first goroutine that has any of the project's own. A Rust
   panic in a library stays there unless a backtrace follows it.
 - Go's `fatal error:` is read as a panic if there are goroutines below it. Its `runtime stack:` is
@@ -101,12 +78,14 @@
   it's indented below an earlier exception's name.
 - If a trace has no frame of the project's own, its source file is the project file that Node names
   above it, also as a `file://` address. The block is the quoted source line and then the message.
-  So it is for a `SyntaxError` with no frame in the named file, whose block keeps its own frames too.
+- A `SyntaxError` with no frame in the file that Node names, as one met through `require` is, belongs
+  to that file too, and its block keeps its own frames.
 - Each `not ok` test of `node --test` is one block, in the file of its `location`, or else of its
   stack. Its text is `not ok - NAME` and the lines of its `error`. A test marked `# TODO`, a suite
   that fails only through its subtests, and a `not ok` with no `location` or `error` aren't errors.
 - Only an absolute path loses a build directory. A relative one is taken from the directory that
   make last said it entered. The first `--build-dir` that matches comes before the usual layouts.
+- Only make changes the directory. `ninja -C` and `cd` aren't followed.
 - While two different directories are open at one make level, a relative file is `?/` and its path,
   even if a deeper make was entered last. The path loses a `./` as any does, and keeps a `../`.
 - Below Go's `# PACKAGE` line, a Go file with no folder is under that package, unless make is in a
@@ -114,6 +93,12 @@
 - A package's line holds up to the next `# ` line, a blank one, Go's `FAIL` or `ok`, a line of make's,
   or an echoed command, which begins `+ ` or `$ ` or has the word `go`. A name with no `/` only counts
   right above Go's own output, since a comment looks the same.
+- A folder such as `run-1`, `build-64`, `jobs/1`, `workspace` or `_work` is cut as a build directory,
+  even if it's the project's, in a checkout that's unrecognized, temporary or a bare `workspace`. One
+  below `src`, `test`, `tests`, `testdata` or `examples` isn't. The folder below Jenkins' `workspace`
+  is taken for a job's name.
+- A name in the temporary directory is made up if it looks so: it has a digit or a capital, or begins
+  `tmp`, `.tmp` or `pip-`. For a source file, only those beginnings count.
 - A source file's own name is never part of a build directory, even if it's `run1` or `build-1`.
 - In a message, `<build>` and `<tmp>` stand for the directories that were dropped, and `*` for a
   temporary file's made-up name.
@@ -121,6 +106,8 @@
   A bare `a.yaml:12` keeps it, since `example.com:80` looks the same.
 - An email's HTML version is read only if its plain one has no error. Attached images and signatures
   are ignored.
+- The cells in a row of an HTML table are joined. A log is only read as UTF-16 if it has a byte order
+  mark or that charset.
 - Plain text that's sent as `format=flowed` has its wrapped lines joined, unless they're quoted.
 - A report whose attached messages nest more than 100 deep is listed as partly read.
 - The message in which a mail server keeps a folder's own data isn't a report.

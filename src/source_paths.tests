@@ -149,7 +149,7 @@ fn Source.path(self) -> Text {
   (@folders.map(folder => folder.text) + [@name.text]).join("/")
 }
 
-// Whether a folder of it may be taken for a build's directory, as NOTES.md's open question says.
+// Whether a folder of it may be taken for a build's directory, as NOTES.md says.
 fn Source.is_ambiguous(self) -> Bool {
   sources_at = @folders.find_where(folder => folder is :src | :tests) else @folders.size
   @folders[..sources_at].any(folder => folder.is_like_build_dir)
