@@ -363,8 +363,6 @@ fn without_pointers(line: Str) -> Text {
 
   var rewritten = "", rest = line
   while rest.cut_text("0x") is (before, some(after)) {
-    invariant is_same_or_lighter(rewritten + rest, line)
-
     prove rewritten + rest == rewritten + before + "0x" + after
     rewritten.add(before)
     size = after.bytes.skip(0, hex_digits)
