@@ -13,6 +13,11 @@ None.
    builds are the earliest and the latest of those.
 6. A report with no recognizable error block is listed, and never dropped.
 7. Finding one error never swallows another, or lists one twice.
+8. `--since` only sorts. Every error is in exactly one section, with the same count, first build and
+   last build as without it, and no report goes missing from the lists.
+9. An error is new exactly when no build that hit it is earlier than the cut-off.
+10. Reading the reports in another order never changes an error's section or its count of recent
+    builds.
 
 ## Other rules that a user would notice
 - Reports are one build if they have the same `X-Build-Id` header, or else the same sender and the
@@ -29,6 +34,16 @@ None.
   archive's separator line. Builds with no date come last, and the archive's order breaks ties.
 - `report N` is a message's position among all those that were read, counting from 1.
 - Errors that hit as many builds are in the order in which they were first read.
+- Under `--since`, errors that tie in a section are in the order that they have without it. Builds'
+  dates are compared to the second, though the digest only shows minutes.
+- WHEN is written just as README.md shows it: single spaces, no seconds, `UTC` in capitals, and `h` or
+  `d` in lower case. A date alone takes no zone. An offset is a sign and four digits, up to `2359`. A
+  span's number may have leading zeros, and a day is 24 hours. If `--since` is repeated, the last counts.
+- A cut-off that falls outside the years 0 to 9999 is used as it is, but shown as the nearest time
+  inside them, as a build's date is.
+- The counts of recent and earlier builds have commas, as in `1,200 recent`, like the other counts of
+  builds. The count after a section's title has none.
+- Exit code 4 has no message of its own. Standard error still says if reports were only partly read.
 - Warnings, notes, and summaries such as `ld returned 1 exit status` aren't error blocks.
 - Normalizing also drops indentation, underlines, colors, terminal links, timestamps and objects'
   addresses.
