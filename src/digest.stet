@@ -1,4 +1,5 @@
 // Groups the reports' errors, and counts the builds that hit each one.
+import ./cut_offs
 import ./errors { Block }
 import ./reports { BuildId, Label, Report }
 import ./source_paths { BuildDir }
@@ -13,7 +14,8 @@ pub type Digest {
   // For each normalized error, the positions of the builds that hit it.
   hits: Map<Block, Set<Int>> = Map(),
 
-  pub readonly without_errors: List<Label> = [],
+  // Each report with no error block and its build, whose date a later report may still change.
+  pub readonly without_errors: List<(Label, BuildId)> = [],
   pub readonly partly_read: List<(Label, List<Text>)> = [],
   pub readonly report_count: Size = 0,
 }
@@ -23,7 +25,7 @@ pub type Digest {
   }
 
 // Whether this build is counted for this normalized error.
-spec fn Digest.has_hit(self, error: Block, id: BuildId) -> Bool {
+pub spec fn Digest.has_hit(self, error: Block, id: BuildId) -> Bool {
   @builds.position(id) is some(build) and @hits.get(error) is some(builds) and builds.has(build)
 }
 
@@ -57,7 +59,8 @@ pub fn Digest.add(edit self, report: Report, build_dirs: [BuildDir]) {
 
   // A report with no error block is listed, and stays listed.
   claim @without_errors
-    == old @without_errors + if report.blocks.is_empty() { [report.label] } else { [] }
+    == old @without_errors
+      + if report.blocks.is_empty() { [(report.label, report.build)] } else { [] }
 
   // So is one that was only partly read, with the reasons.
   claim @partly_read
@@ -67,7 +70,7 @@ pub fn Digest.add(edit self, report: Report, build_dirs: [BuildDir]) {
   claim @report_count == old @report_count + 1
 
   @report_count += 1
-  if report.blocks.is_empty() { @without_errors.push(report.label) }
+  if report.blocks.is_empty() { @without_errors.push((report.label, report.build)) }
   if not report.problems.is_empty() { @partly_read.push((report.label, report.problems)) }
 
   build = @builds.position_or_insert(report.build, report.label)
@@ -123,4 +126,22 @@ pub fn Digest.groups(self) -> List<Group> {
   var groups = @hits.map((error, builds) => @group(error, builds))
   groups.sort_by(group => -group.build_count)
   groups
+}
+
+// Returns the date of the latest dated build. A late resend isn't one.
+pub fn Digest.latest_date(self) -> Moment? { @builds.filter_map((_, label) => label.sent_at).max() }
+
+// A build goes by the date of its earliest report.
+pub fn Digest.is_recent(self, id: BuildId, cut_off: Moment?) -> Bool {
+  @builds.get(id) is some(label) and cut_offs.is_recent(label.sent_at, cut_off)
+}
+
+pub fn Digest.recent_build_count(self, cut_off: Moment?) -> Size {
+  @builds.count((_, label) => cut_offs.is_recent(label.sent_at, cut_off))
+}
+
+// Returns the number of recent builds that hit this normalized error.
+pub fn Digest.recent_hit_count(self, error: Block, cut_off: Moment?) -> Size {
+  builds = @hits.get(error) else return 0
+  builds.count(build => cut_offs.is_recent(@builds.value_at(build).sent_at, cut_off))
 }

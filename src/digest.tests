@@ -74,9 +74,11 @@ test "the groups match a slow model" (mails: List<Mail>) {
 }
 
 test "every report without an error is listed" (mails: List<Mail>) {
-  var expected = List<Label>()
+  var expected = List<(Label, BuildId)>()
   for index, mail in mails {
-    if mail.mistakes.is_empty() { expected.push(label_of(index + 1, mail)) }
+    if mail.mistakes.is_empty() {
+      expected.push((label_of(index + 1, mail), :declared("{mail.build}")))
+    }
   }
 
   digest = digest_of(mails)

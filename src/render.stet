@@ -95,12 +95,12 @@ pub fn render(summary: Digest) -> Text {
   claim result
     == totals(summary, summary.groups().size)
       + groups_text(summary.groups())
-      + without_errors_text(summary.without_errors)
+      + without_errors_text(summary.without_errors.map(report => report.0))
       + partly_read_text(summary.partly_read)
 
   groups = summary.groups()
   totals(summary, groups.size)
     + groups_text(groups)
-    + without_errors_text(summary.without_errors)
+    + without_errors_text(summary.without_errors.map(report => report.0))
     + partly_read_text(summary.partly_read)
 }

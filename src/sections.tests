@@ -1,0 +1,88 @@
+import random
+import ./errors { Block }
+import ./reports { Report }
+
+// With so few of each, generated reports often share a build, a date or an error.
+type Few = Int where 0 <= it <= 4
+data Mail { build: Few, hour: Few?, files: List<Few> }
+
+fn moment(hour: Int) -> Moment { Moment.epoch() + 1h * hour }
+
+fn digest_of(mails: [Mail]) -> Digest {
+  var summary = Digest.new()
+  for index, mail in mails {
+    label = Label { number: index + 1, subject: "", sent_at: mail.hour.map(hour => moment(hour)) }
+    blocks = mail.files.map(file => Block { file: "{file}.c", lines: ["error"] })
+    summary.add(Report { build: :declared("{mail.build}"), label, blocks }, [])
+  }
+
+  summary
+}
+
+fn since(hour: Few, is_span: Bool) -> When {
+  if is_span { :hours(hour + 1) } else { :at(moment(hour)) }
+}
+
+fn counts(entries: [Entry]) -> List<(Text, Int)> {
+  entries.map(entry => (entry.group.error.file else "", Int(entry.recent_count)))
+}
+
+test "nothing is lost, repeated or changed" (mails: List<Mail>, hour: Few, is_span: Bool) {
+  summary = digest_of(mails)
+  sorted = Sections.of(summary, since(hour, is_span))
+  entries = sorted.new + sorted.continuing + sorted.not_seen
+  expect entries.size == summary.groups().size
+  expect summary.groups().all(group => entries.any(entry => entry.group == group))
+  expect (sorted.recent_reports + sorted.earlier_reports).sorted_by(label => label.number)
+    == summary.without_errors.map(report => report.0)
+}
+
+test "an error is new exactly when none of its builds has a report before the cut-off" (
+  mails: List<Mail>,
+  cut_off: Few,
+) {
+  earlier = mails.filter(mail => mail.hour is some(hour) and hour < cut_off).map(mail => mail.build)
+  new = Sections.of(digest_of(mails), :at(moment(cut_off))).new
+  for file in 0..=4 {
+    hits = mails.filter(mail => mail.files.has(file))
+    expect new.any(entry => entry.group.error.file == "{file}.c")
+      == (not hits.is_empty() and not hits.any(mail => earlier.has(mail.build)))
+  }
+}
+
+test "the reports' order never changes an error's section or its recent builds" (
+  mails: List<Mail>,
+  hour: Few,
+  is_span: Bool,
+  seed: u64,
+) {
+  var shuffled = mails, rng = random.new(seed)
+  rng.shuffle(edit shuffled)
+  a = Sections.of(digest_of(mails), since(hour, is_span))
+  b = Sections.of(digest_of(shuffled), since(hour, is_span))
+  expect a.cut_off == b.cut_off and a.recent_build_count == b.recent_build_count
+  expect counts(a.new).sorted() == counts(b.new).sorted()
+  expect counts(a.continuing).sorted() == counts(b.continuing).sorted()
+  expect counts(a.not_seen).sorted() == counts(b.not_seen).sorted()
+}
+
+test "a late or undated resend doesn't make an old error look alive, or move a span" {
+  resend = Mail { build: 0, hour: each<Few?>(4, none), files: [1] }
+  others = [Mail { build: 0, hour: 0, files: [] }, Mail { build: 1, hour: 2, files: [] }]
+  sorted = Sections.of(digest_of([resend] + others), :hours(1))
+  expect sorted.cut_off == moment(1) and sorted.recent_build_count == 1
+  expect counts(sorted.not_seen) == [("1.c", 0)]
+}
+
+test "errors last seen at one time keep their order, whichever report was read last" {
+  mails = [
+    Mail { build: 0, hour: 1, files: [0] },
+    Mail { build: 1, hour: 1, files: [1] },
+    Mail { build: 2, hour: 1, files: [2] },
+    Mail { build: 3, hour: 0, files: [1] },
+    Mail { build: 4, hour: 2, files: [3] },
+  ]
+
+  not_seen = Sections.of(digest_of(mails), :at(moment(3))).not_seen
+  expect counts(not_seen) == [("3.c", 0), ("1.c", 0), ("0.c", 0), ("2.c", 0)]
+}
