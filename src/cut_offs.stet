@@ -1,5 +1,6 @@
 // Reads the WHEN of `--since`, and says which dates are recent.
 import time
+import ./reports { date_text }
 
 pub type SpanCount = Int where 1 <= it <= 9999
 
@@ -23,18 +24,34 @@ fn parse_zone(text: Str) -> Duration? {
 }
 
 fn parse_moment(text: Str) -> Moment? {
-  (date_text, rest) = text.cut(' ')
-  date = try time.Date.parse(date_text)
+  (day_text, rest) = text.cut(' ')
+  date = try time.Date.parse(day_text)
   (clock_text, zone_text) = (rest else return date.start_of_day()).cut(' ')
   date.at(try parse_clock(clock_text)) - try parse_zone(zone_text else "UTC")
 }
 
 fn parse_count(digits: Str) -> SpanCount? { SpanCount.of(try digits.parse_digits(10)) }
 
-pub fn When.read(text: Str) -> When? {
+fn parse(text: Str) -> When? {
   if text.strip_suffix("h") is some(digits) { return :hours(try parse_count(digits)) }
   if text.strip_suffix("d") is some(digits) { return :days(try parse_count(digits)) }
   :at(try parse_moment(text))
+}
+
+pub When is Shown {
+  fn text(self) -> Text {
+    match self {
+      :at(moment) => date_text(moment)
+      :hours(count) => "{count}h"
+      :days(count) => "{count}d"
+    }
+  }
+}
+
+pub When is FromText {
+  misfit = "must be a real date (2027-01-06), time (2027-01-06 14:30) or span (1h to 9999d)"
+
+  fn read(text: Str) -> When? { parse(text) }
 }
 
 // `latest` is the date of the latest dated build. Returns none for a span if there's no such build.

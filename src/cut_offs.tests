@@ -1,6 +1,6 @@
 fn utc(text: Str) -> Moment { time.parse("{text}Z") else panic("not a time") }
 
-test When.read {
+test parse {
   "2027-01-06"             => When.at(utc("2027-01-06T00:00:00"))
   "2028-02-29"             => When.at(utc("2028-02-29T00:00:00"))
   "2027-01-06 14:30"       => When.at(utc("2027-01-06T14:30:00"))
@@ -19,8 +19,8 @@ test When.read {
 test "any other span is refused" {
   number =
     each("", "0", "10000", "99999999999999999999", "-3", "+3", "1.5", "1_0", " 3", "3 ", "1d2")
-  expect When.read("{number}{each("h", "d")}") is none
-  expect When.read(each("", "24", "24H", "3D", "30m", "1w", "3d ", "3days", "yesterday")) is none
+  expect parse("{number}{each("h", "d")}") is none
+  expect parse(each("", "24", "24H", "3D", "30m", "1w", "3d ", "3days", "yesterday")) is none
 }
 
 test "a date that's misspelled or doesn't exist is refused" {
@@ -42,12 +42,12 @@ test "a date that's misspelled or doesn't exist is refused" {
     "2027-01-06 ",
   )
 
-  expect When.read("{date}{each("", " 14:30")}") is none
+  expect parse("{date}{each("", " 14:30")}") is none
 }
 
 test "a time that's misspelled or doesn't exist is refused" {
   clock = each("24:00", "14:60", "9:30", "14:3", "14", "14:30:00", "14.30", "+4:30", "14:30Z")
-  expect When.read("2027-01-06 {clock}{each("", " UTC")}") is none
+  expect parse("2027-01-06 {clock}{each("", " UTC")}") is none
 }
 
 test "any other zone is refused" {
@@ -73,7 +73,7 @@ test "any other zone is refused" {
     "UTC -0800",
   )
 
-  expect When.read("2027-01-06 14:30 {zone}") is none
+  expect parse("2027-01-06 14:30 {zone}") is none
 }
 
 test "a time reads as RFC 3339 reads it" (
@@ -87,7 +87,10 @@ test "a time reads as RFC 3339 reads it" (
 
   // The library refuses a time that its offset takes out of the years 0 to 9999.
   expected = time.parse("{date}T{minute}:00{hours}:{minutes}") else return
-  expect When.read("{date} {minute} {hours}{minutes}") == When.at(expected)
+  expect parse("{date} {minute} {hours}{minutes}") == When.at(expected)
+
+  // A time can be pasted from the digest.
+  expect parse(date_text(expected)) == When.at(expected)
 }
 
 test "a span counts back from the latest build, and is rounded down to the minute" {

@@ -1,12 +1,14 @@
-// mail-digest [--build-dir DIR]... [ARCHIVE]...
+// mail-digest [--build-dir DIR]... [--since WHEN] [ARCHIVE]...
 import cli
 import io
 import system
 import extra/mbox
+import ./cut_offs { When }
 import ./digest { Digest }
 import ./extract { Extractor }
 import ./mail
 import ./render
+import ./sections { Sections }
 import ./source_paths { BuildDir }
 
 const exit_partly_read: u8 = 1
@@ -15,12 +17,20 @@ const exit_output_lost: u8 = 3
 
 // Prints each distinct error in mbox archives of build failure reports, with the builds that hit
 // it.
+//
+// WHEN is a date (2027-01-06), a time in UTC ('2027-01-06 14:30', which UTC or an offset such as
+// -0800 may follow), or 1 to 9999 hours or days back from the latest dated build (24h, 3d).
+//
+// Example: mail-digest --since 24h week.mbox
 data Options {
   archives: List<cli.FileOrDash>,  // an mbox file (default: standard input)
   build_dirs: List<BuildDir>,      // drop this directory from paths; * matches any part of a name
+  since: When?,                    // sort the errors into new, continuing and not seen since WHEN
 }
 
-Options is cli.Cli { archives as "ARCHIVE", build_dirs as "--build-dir DIR" }
+Options is cli.Cli {
+  archives as "ARCHIVE", build_dirs as "--build-dir DIR", since as "--since WHEN"
+}
 
 type UnreadableArchive { message: Text }
 
@@ -70,9 +80,10 @@ fn read_archives(options: Options) -> Digest {
 
 fn main() -> u8 {
   // What's printed is the whole digest and nothing else, unless the exit code says it was lost.
-  claim every read_archives(_) returned summary {
+  claim every read_archives(options) returned summary {
+    sorted = options.since.map(since => Sections.of(summary, since))
     result == exit_output_lost
-      or (io.printed() == render.render(summary).bytes
+      or (io.printed() == render.render(summary, sorted).bytes
         and result == if summary.partly_read.is_empty() { 0 } else { exit_partly_read })
   }
 
@@ -84,7 +95,8 @@ fn main() -> u8 {
     return io.report(exit_unreadable, "mail-digest: {system.unquoted_line(e.message)}")
   }
 
-  io.with_stdout(print => print(render.render(summary))) catch e {
+  sorted = options.since.map(since => Sections.of(summary, since))
+  io.with_stdout(print => print(render.render(summary, sorted))) catch e {
     return io.report(exit_output_lost, "mail-digest: the output is incomplete: {e}")
   }
 

@@ -1,6 +1,6 @@
 // These tests run the real main on a simulated machine.
 import server/scenarios { CommandResult, run_command, start_command, write_file }
-import ./sample_archives { Mail, expected_digest }
+import ./sample_archives { Mail, Since, expected_digest, expected_digest_since }
 
 fn email(build: Int, day: Int, body: Str) -> Text {
   """
@@ -169,9 +169,9 @@ fn golden_text(name: Str) -> Text {
 }
 
 // Expects the digest of golden/NAME.mbox to be golden/NAME.txt.
-fn expect_golden(name: Str) {
+fn expect_golden(name: Str, arguments: Str = "") {
   with_tool(() => {
-    expect run_command("", input: golden_text("{name}.mbox"))
+    expect run_command(arguments, input: golden_text("{name}.mbox"))
       == CommandResult { stdout: golden_text("{name}.txt") }
   })
 }
@@ -226,3 +226,66 @@ test "each traceback in a Python exception group is listed" with scenarios {
 }
 
 test "a failure that prints a pointer is listed once" with scenarios { expect_golden("pointers") }
+
+test "--since sorts errors into new, continuing and not seen since" with scenarios {
+  expect_golden("since_date", "--since 2027-01-06")
+}
+
+test "errors go by their recent builds, or else by when they were last seen" with scenarios {
+  expect_golden("since_order", "--since '2027-01-06 09:00 UTC'")
+}
+
+test "a build's reports all go by its earliest, and one with no date is recent" with scenarios {
+  expect_golden("since_resend", "--since '2027-01-05 16:00 -0800'")
+}
+
+test "a span counts back from the latest dated build, if there is one" with scenarios {
+  expect_golden("since_days", "--since 2d")
+  expect_golden("since_undated", "--since 7d")
+}
+
+test "the digest around a cut-off matches a slow model" (mails: List<Mail>, since: Since)
+    with scenarios {
+  input = List.filled_by(mails.size, at => mails[at].text(at + 1)).join("")
+  with_tool(() => {
+    ran = run_command("--since '{since.text()}'", input: input)
+    expect ran.stdout == expected_digest_since(mails, since)
+    expect ran.exit_code == if mails.any(mail => mail.zip_count > 0) { 1 } else { 0 }
+  })
+}
+
+test "a span counts back from the latest build in any archive" with scenarios {
+  with_tool(() => {
+    stdout = run_command("--since 2d {each("week -", "- week")}", input: email(14, 7, "")).stdout
+    expect stdout.lines()[1] == "Since 2027-01-05 09:00 UTC: 3 recent builds, 1 earlier"
+  })
+}
+
+test "an empty archive has a cut-off and no sections" with scenarios {
+  totals = "0 distinct errors in 0 builds, from 0 reports"
+  with_tool(() => {
+    expect run_command("--since 1h", input: "")
+      == CommandResult { stdout: "{totals}\nSince (no date): 0 recent builds, 0 earlier\n" }
+
+    expect run_command("--since 2027-01-06", input: "").stdout
+      == "{totals}\nSince 2027-01-06 00:00 UTC: 0 recent builds, 0 earlier\n"
+  })
+}
+
+test "a cut-off beyond the calendar is shown at its end" with scenarios {
+  with_tool(() => {
+    expect run_command("week --since '0000-01-01 00:00 +1200'").stdout.lines()[1]
+      == "Since 0000-01-01 00:00 UTC: 3 recent builds, 0 earlier"
+
+    expect run_command("week --since '9999-12-31 23:59 -1200'").stdout.lines()[1]
+      == "Since 9999-12-31 23:59 UTC: 0 recent builds, 3 earlier"
+  })
+}
+
+test "a wrong WHEN is refused by a message that names --since" with scenarios {
+  when = each("2027-02-30", "'2027-01-06 24:00'", "0h", "10000d", "-3d", "today", "''", "")
+  with_tool(() => {
+    refused = run_command("week --since {when}")
+    expect refused.exit_code == 2 and refused.stdout == "" and refused.stderr.contains("--since")
+  })
+}

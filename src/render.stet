@@ -1,8 +1,8 @@
 // Writes the digest as text.
 import printf
-import time
 import ./digest { Digest, Group }
-import ./reports { Label }
+import ./reports { Label, date_text }
+import ./sections { Entry, Sections }
 
 const no_error_title = "Reports with no recognizable error"
 const partly_read_title = "Reports that were only partly read"
@@ -10,15 +10,14 @@ const partly_read_title = "Reports that were only partly read"
 // Anyone can send an email, so what it says mustn't be able to control the terminal.
 fn shown(text: Str) -> Text { printf.replace_control_chars(text.replace("\t", " ")) }
 
-fn date_text(moment: Moment) -> Text {
-  clock = time.time_of_day(moment)
-  "{time.date(moment)} {clock.hour.zero_pad(2)}:{clock.minute.zero_pad(2)} UTC"
+fn optional_date_text(date: Moment?) -> Text {
+  date.map(moment => date_text(moment)) else "(no date)"
 }
 
 fn label_text(label: Label) -> Text {
   claim result.ends_with("(report {label.number})")
 
-  date = label.sent_at.map(moment => date_text(moment)) else "(no date)"
+  date = optional_date_text(label.sent_at)
   subject = if label.subject.is_empty() { "(no subject)" } else { shown(label.subject) }
   "{date}  {subject}  (report {label.number})"
 }
@@ -31,15 +30,16 @@ fn indented(lines: [Text]) -> Text {
   text
 }
 
-fn group_text(group: Group) -> Text {
+// `note` follows the count of builds.
+fn group_text(group: Group, note: Str = "") -> Text {
   claim if group.error.file is some(file) { result.starts_with("\n{shown(file)}: ") }
-  claim result.contains(": {group.build_count.with_noun("build", "builds")}\n")
+  claim result.contains(": {group.build_count.with_noun("build", "builds")}{note}\n")
   claim result.contains("  first: {label_text(group.first)}\n")
   claim result.contains("  last:  {label_text(group.last)}\n")
   claim result.ends_with(indented(group.error.lines))
 
   file = group.error.file else "(no source file)"
-  var text = "\n{shown(file)}: {group.build_count.with_noun("build", "builds")}\n"
+  var text = "\n{shown(file)}: {group.build_count.with_noun("build", "builds")}{note}\n"
   text.add("  first: {label_text(group.first)}\n")
   text.add("  last:  {label_text(group.last)}\n")
   text + indented(group.error.lines)
@@ -70,14 +70,13 @@ fn heading(title: Str, count: Size) -> Text {
   if count == 0 { "" } else { "\n{title}: {count}\n" }
 }
 
-fn without_errors_text(labels: [Label]) -> Text {
+fn without_errors_text(title: Str, labels: [Label]) -> Text {
   claim result
-    == heading(no_error_title, labels.size).bytes
-      + labels.flat_map(label => report_text(label, []).bytes)
+    == heading(title, labels.size).bytes + labels.flat_map(label => report_text(label, []).bytes)
 
   var text = ""
   for label in labels { text.add(report_text(label, [])) }
-  heading(no_error_title, labels.size) + text
+  heading(title, labels.size) + text
 }
 
 fn partly_read_text(reports: [(Label, List<Text>)]) -> Text {
@@ -90,17 +89,51 @@ fn partly_read_text(reports: [(Label, List<Text>)]) -> Text {
   heading(partly_read_title, reports.size) + text
 }
 
-pub fn render(summary: Digest) -> Text {
-  // Each group and each listed report is shown once, and nothing else is.
-  claim result
-    == totals(summary, summary.groups().size)
-      + groups_text(summary.groups())
-      + without_errors_text(summary.without_errors.map(report => report.0))
-      + partly_read_text(summary.partly_read)
+fn entry_text(entry: Entry) -> Text {
+  group_text(entry.group, ", {entry.recent_count.with_commas()} recent")
+}
 
+fn entries_text(title: Str, entries: [Entry]) -> Text {
+  claim result
+    == heading(title, entries.size).bytes + entries.flat_map(entry => entry_text(entry).bytes)
+
+  var text = ""
+  for entry in entries { text.add(entry_text(entry)) }
+  heading(title, entries.size) + text
+}
+
+fn since_line(summary: Digest, sorted: Sections) -> Text {
+  recent = sorted.recent_build_count.with_noun("recent build", "recent builds")
+  earlier = (summary.build_count() - sorted.recent_build_count).with_commas()
+  "Since {optional_date_text(sorted.cut_off)}: {recent}, {earlier} earlier\n"
+}
+
+fn sections_text(summary: Digest, sorted: Sections) -> Text {
+  totals(summary, sorted.new.size + sorted.continuing.size + sorted.not_seen.size)
+    + since_line(summary, sorted)
+    + entries_text("New errors", sorted.new)
+    + entries_text("Continuing errors", sorted.continuing)
+    + without_errors_text("Recent reports with no recognizable error", sorted.recent_reports)
+    + entries_text("Errors not seen since", sorted.not_seen)
+    + without_errors_text("Earlier reports with no recognizable error", sorted.earlier_reports)
+    + partly_read_text(summary.partly_read)
+}
+
+// `sorted` is none without `--since`.
+pub fn render(summary: Digest, sorted: Sections?) -> Text {
+  // Each group and each listed report is shown once, and nothing else is.
+  claim if sorted is none {
+    result
+      == totals(summary, summary.groups().size)
+        + groups_text(summary.groups())
+        + without_errors_text(no_error_title, summary.without_errors.map(report => report.0))
+        + partly_read_text(summary.partly_read)
+  }
+
+  if sorted is some(by_date) { return sections_text(summary, by_date) }
   groups = summary.groups()
   totals(summary, groups.size)
     + groups_text(groups)
-    + without_errors_text(summary.without_errors.map(report => report.0))
+    + without_errors_text(no_error_title, summary.without_errors.map(report => report.0))
     + partly_read_text(summary.partly_read)
 }

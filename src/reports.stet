@@ -1,4 +1,5 @@
 // What the digest needs to know about one email.
+import time
 import ./errors { Block }
 
 // Two reports are about the same build if these are equal.
@@ -42,6 +43,11 @@ pub proof fn which_reports_are_one_build(a: Clues, b: Clues) {
   claim if a.declared_id is not none or a.numbered_subject is not none or a.message_id is not none {
     Clues { ..a, position: b.position }.build() == a.build()
   }
+}
+
+pub fn date_text(moment: Moment) -> Text {
+  clock = time.time_of_day(moment)
+  "{time.date(moment)} {clock.hour.zero_pad(2)}:{clock.minute.zero_pad(2)} UTC"
 }
 
 // How a report is shown. `number` counts from 1, in the order that the reports were read.

@@ -67,7 +67,7 @@ fn builds_with(mails: [Mail], mistake: Mistake) -> List<Size> {
 
 fn counted(count: Int, noun: Str) -> Text { "{count} {noun}{if count == 1 { "" } else { "s" }}" }
 
-fn entry(mails: [Mail], mistake: Mistake) -> Text {
+fn entry(mails: [Mail], mistake: Mistake, note: Str) -> Text {
   builds = builds_with(mails, mistake)
   (file, lines) = match mistake.file {
     some(dir) => ("dir{dir}/a.c", "error: no {mistake.message}\n    | f();")
@@ -76,7 +76,7 @@ fn entry(mails: [Mail], mistake: Mistake) -> Text {
 
   """
 
-    {file}: {counted(builds.size, "build")}
+    {file}: {counted(builds.size, "build")}{note}
       first: {label(mails, builds[0])}
       last:  {label(mails, builds[builds.size - 1])}
         {lines}
@@ -88,25 +88,111 @@ fn section(heading: Str, items: [Text]) -> Text {
   if items.is_empty() { "" } else { "\n{heading}: {items.size}\n{items.join("")}" }
 }
 
-pub fn expected_digest(mails: [Mail]) -> Text {
-  var mistakes = List<Mistake>(), without_errors = List<Text>(), partly_read = List<Text>()
-  for at, mail in mails {
+// The most frequent come first, and otherwise the first to be read.
+fn mistakes_by_count(mails: [Mail]) -> List<Mistake> {
+  var mistakes = List<Mistake>()
+  for mail in mails {
     for mistake in mail.mistakes { _ = mistakes.push_unique(mistake) }
-    if mail.mistakes.is_empty() { without_errors.push("  {label(mails, at)}\n") }
+  }
+
+  mistakes.sorted_by(mistake => -builds_with(mails, mistake).size)
+}
+
+fn totals(mails: [Mail]) -> Text {
+  errors = counted(mistakes_by_count(mails).size, "distinct error")
+  builds = counted(builds_by_date(mails).size, "build")
+  "{errors} in {builds}, from {counted(mails.size, "report")}\n"
+}
+
+fn without_errors(mails: [Mail], is_wanted: fn(Size) -> Bool) -> List<Text> {
+  var lines = List<Text>()
+  for at, mail in mails {
+    if mail.mistakes.is_empty() and is_wanted(at) { lines.push("  {label(mails, at)}\n") }
+  }
+
+  lines
+}
+
+fn partly_read(mails: [Mail]) -> Text {
+  var items = List<Text>()
+  for at, mail in mails {
     problems = List.filled_by(mail.zip_count, zip => "    the attachment {zip}.zip isn't text\n")
-    if mail.zip_count > 0 {
-      partly_read.push("  {label(mails, at)}\n{problems.join("")}")
+    if mail.zip_count > 0 { items.push("  {label(mails, at)}\n{problems.join("")}") }
+  }
+
+  section("Reports that were only partly read", items)
+}
+
+pub fn expected_digest(mails: [Mail]) -> Text {
+  totals(mails)
+    + mistakes_by_count(mails).map(mistake => entry(mails, mistake, "")).join("")
+    + section("Reports with no recognizable error", without_errors(mails, _ => true))
+    + partly_read(mails)
+}
+
+// Each cut-off is at the time of day that every report has, so builds often fall exactly on it.
+pub type Since = day(Few) | day_after(Few) | days_back(Few) | hours_back(Few)
+
+pub fn Since.text(self) -> Text {
+  match self {
+    :day(day) => "2027-01-1{day} 07:05"
+    :day_after(day) => "2027-01-1{day} 23:05 -0800"
+    :days_back(count) => "{count + 1}d"
+    :hours_back(count) => "{24 * (count + 1)}h"
+  }
+}
+
+// Day 0 is January 10.
+fn Since.first_day(self, mails: [Mail]) -> Int? {
+  match self {
+    :day(day) => Int(day)
+    :day_after(day) => day + 1
+    :days_back(count) | :hours_back(count) => {
+      latest = try builds_by_date(mails).filter_map(build => mails[build].day()).max()
+      latest - (count + 1)
+    }
+  }
+}
+
+// A build is earlier if any report of it is.
+fn Since.is_recent(self, mails: [Mail], report: Size) -> Bool {
+  first_day = @first_day(mails) else return true
+  not any at, mail in mails {
+    is_one_build(mails, report, at) and mail.day() is some(day) and day < first_day
+  }
+}
+
+pub fn expected_digest_since(mails: [Mail], since: Since) -> Text {
+  // Each entry follows the number that it's sorted by.
+  var new = List<(Int, Text)>(), continuing = List<(Int, Text)>(), not_seen = List<(Int, Text)>()
+  for mistake in mistakes_by_count(mails) {
+    builds = builds_with(mails, mistake)
+    recent = builds.count(build => since.is_recent(mails, build))
+    text = entry(mails, mistake, ", {recent} recent")
+    if builds.all(build => since.is_recent(mails, build)) {
+      new.push((recent, text))
+    } else if recent > 0 {
+      continuing.push((recent, text))
+    } else {
+      not_seen.push((mails[builds[builds.size - 1]].day() else panic("earlier, so dated"), text))
     }
   }
 
-  builds = counted(builds_by_date(mails).size, "build")
-  var text = "{counted(mistakes.size, "distinct error")} in {builds}, "
-  text.add("from {counted(mails.size, "report")}\n")
-  for mistake in mistakes.sorted_by(mistake => -builds_with(mails, mistake).size) {
-    text.add(entry(mails, mistake))
-  }
+  cut_off = since.first_day(mails).map(day => "2027-01-{(10 + day).zero_pad(2)} 07:05 UTC")
+  recent = builds_by_date(mails).count(build => since.is_recent(mails, build))
+  earlier = builds_by_date(mails).count(build => not since.is_recent(mails, build))
+  recent_reports = without_errors(mails, at => since.is_recent(mails, at))
+  earlier_reports = without_errors(mails, at => not since.is_recent(mails, at))
+  totals(mails)
+    + "Since {cut_off else "(no date)"}: {counted(recent, "recent build")}, {earlier} earlier\n"
+    + section("New errors", highest_first(new))
+    + section("Continuing errors", highest_first(continuing))
+    + section("Recent reports with no recognizable error", recent_reports)
+    + section("Errors not seen since", highest_first(not_seen))
+    + section("Earlier reports with no recognizable error", earlier_reports)
+    + partly_read(mails)
+}
 
-  text
-    + section("Reports with no recognizable error", without_errors)
-    + section("Reports that were only partly read", partly_read)
+fn highest_first(entries: [(Int, Text)]) -> List<Text> {
+  entries.sorted_by(pair => -pair.0).map(pair => pair.1)
 }
