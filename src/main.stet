@@ -1,4 +1,4 @@
-// mail-digest [--build-dir DIR]... [--since WHEN] [ARCHIVE]...
+// mail-digest [--build-dir DIR]... [--since WHEN [--fail-on-new]] [ARCHIVE]...
 import cli
 import io
 import system
@@ -14,6 +14,7 @@ import ./source_paths { BuildDir }
 const exit_partly_read: u8 = 1
 const exit_unreadable: u8 = 2
 const exit_output_lost: u8 = 3
+const exit_new_error: u8 = 4
 
 // Prints each distinct error in mbox archives of build failure reports, with the builds that hit
 // it.
@@ -21,12 +22,13 @@ const exit_output_lost: u8 = 3
 // WHEN is a date (2027-01-06), a time in UTC ('2027-01-06 14:30', which UTC or an offset such as
 // -0800 may follow), or 1 to 9999 hours or days back from the latest dated build (24h, 3d).
 //
-// Example: mail-digest --since 24h week.mbox
+// Example: mail-digest --since '2027-01-06 14:30' --fail-on-new week.mbox
 data Options {
   archives: List<cli.FileOrDash>,  // an mbox file (default: standard input)
   build_dirs: List<BuildDir>,      // drop this directory from paths; * matches any part of a name
   since: When?,                    // sort the errors into new, continuing and not seen since WHEN
-}
+  fail_on_new: Bool,               // with --since, exit with 4 if there's a new error
+} where since is not none or not fail_on_new, "--fail-on-new needs --since"
 
 Options is cli.Cli {
   archives as "ARCHIVE", build_dirs as "--build-dir DIR", since as "--since WHEN"
@@ -82,9 +84,17 @@ fn main() -> u8 {
   // What's printed is the whole digest and nothing else, unless the exit code says it was lost.
   claim every read_archives(options) returned summary {
     sorted = options.since.map(since => Sections.of(summary, since))
+    has_new_error = sorted is some(by_date) and by_date.new.size > 0
     result == exit_output_lost
       or (io.printed() == render.render(summary, sorted).bytes
-        and result == if summary.partly_read.is_empty() { 0 } else { exit_partly_read })
+        and result
+          == if options.fail_on_new and has_new_error {
+            exit_new_error
+          } else if summary.partly_read.is_empty() {
+            0
+          } else {
+            exit_partly_read
+          })
   }
 
   // A digest that lacks an archive is never passed off as complete.
@@ -100,7 +110,12 @@ fn main() -> u8 {
     return io.report(exit_output_lost, "mail-digest: the output is incomplete: {e}")
   }
 
-  if summary.partly_read.is_empty() { return 0 }
+  fails_check = options.fail_on_new and sorted is some(by_date) and not by_date.new.is_empty()
+  if summary.partly_read.is_empty() {
+    return if fails_check { exit_new_error } else { 0 }
+  }
+
+  code = if fails_check { exit_new_error } else { exit_partly_read }
   count = summary.partly_read.size.with_noun("report was", "reports were")
-  io.report(exit_partly_read, "mail-digest: {system.unquoted_line(count)} only partly read")
+  io.report(code, "mail-digest: {system.unquoted_line(count)} only partly read")
 }

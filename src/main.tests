@@ -251,6 +251,10 @@ test "the digest around a cut-off matches a slow model" (mails: List<Mail>, sinc
     ran = run_command("--since '{since.text()}'", input: input)
     expect ran.stdout == expected_digest_since(mails, since)
     expect ran.exit_code == if mails.any(mail => mail.zip_count > 0) { 1 } else { 0 }
+
+    exit_code = if since.has_new_error(mails) { 4 } else { ran.exit_code }
+    expect run_command("--since '{since.text()}' --fail-on-new", input: input)
+      == CommandResult { ..ran, exit_code }
   })
 }
 
@@ -286,6 +290,41 @@ test "a wrong WHEN is refused by a message that names --since" with scenarios {
   when = each("2027-02-30", "'2027-01-06 24:00'", "0h", "10000d", "-3d", "today", "''", "")
   with_tool(() => {
     refused = run_command("week --since {when}")
+    expect refused.exit_code == 2 and refused.stdout == "" and refused.stderr.contains("--since")
+  })
+}
+
+test "--fail-on-new exits with 4 for a new error, even if a report was only partly read"
+    with scenarios {
+  expected = CommandResult {
+    exit_code: 4,
+    stdout: golden_text("since_hours.txt"),
+    stderr: "mail-digest: 1 report was only partly read\n",
+  }
+
+  with_tool(() => {
+    input = golden_text("since_hours.mbox")
+    expect run_command("--since 24h --fail-on-new", input: input) == expected
+    expect run_command("--since 24h", input: input) == CommandResult { ..expected, exit_code: 1 }
+    expect run_command("--since 2027-01-08 --fail-on-new", input: input).exit_code == 1
+    expect run_command("--since 2027-01-05 --fail-on-new week").exit_code == 4
+  })
+}
+
+test "neither a continuing error nor a report with no error is a new error" with scenarios {
+  expect_golden("since_days", "--fail-on-new --since 2d")
+}
+
+test "an archive that can't be read outranks a new error" with scenarios {
+  with_tool(() => {
+    expect run_command("--since 2027-01-05 --fail-on-new week x")
+      == CommandResult { exit_code: 2, stderr: "mail-digest: \"x\": no such file or folder\n" }
+  })
+}
+
+test "--fail-on-new is refused without --since" with scenarios {
+  with_tool(() => {
+    refused = run_command("--fail-on-new week")
     expect refused.exit_code == 2 and refused.stdout == "" and refused.stderr.contains("--since")
   })
 }

@@ -162,6 +162,14 @@ fn Since.is_recent(self, mails: [Mail], report: Size) -> Bool {
   }
 }
 
+fn Since.is_new(self, mails: [Mail], mistake: Mistake) -> Bool {
+  builds_with(mails, mistake).all(build => @is_recent(mails, build))
+}
+
+pub fn Since.has_new_error(self, mails: [Mail]) -> Bool {
+  mistakes_by_count(mails).any(mistake => @is_new(mails, mistake))
+}
+
 pub fn expected_digest_since(mails: [Mail], since: Since) -> Text {
   // Each entry follows the number that it's sorted by.
   var new = List<(Int, Text)>(), continuing = List<(Int, Text)>(), not_seen = List<(Int, Text)>()
@@ -169,7 +177,7 @@ pub fn expected_digest_since(mails: [Mail], since: Since) -> Text {
     builds = builds_with(mails, mistake)
     recent = builds.count(build => since.is_recent(mails, build))
     text = entry(mails, mistake, ", {recent} recent")
-    if builds.all(build => since.is_recent(mails, build)) {
+    if since.is_new(mails, mistake) {
       new.push((recent, text))
     } else if recent > 0 {
       continuing.push((recent, text))

@@ -27,4 +27,20 @@ code=0
 test "$code" = 2
 grep -q 'no such file or folder' err
 
-"$PROGRAM" --help | grep -q -- --build-dir
+code=0
+"$PROGRAM" --since '2027-01-04 09:01' --fail-on-new archive > out || code=$?
+test "$code" = 4
+grep -qx 'src/a.c: 2 builds, 2 recent' out
+
+# Lost output outranks a new error.
+if [ -w /dev/full ]; then
+  code=0
+  "$PROGRAM" --since 1h --fail-on-new archive > /dev/full 2> err || code=$?
+  test "$code" = 3
+fi
+
+"$PROGRAM" --help > help
+grep -q -- --build-dir help
+grep -q -- '^  --since WHEN' help
+grep -q -- '^  --fail-on-new' help
+grep -q -- '^Example: .*--since .*--fail-on-new' help
