@@ -54,11 +54,24 @@ pub When is FromText {
   fn read(text: Str) -> When? { parse(text) }
 }
 
+spec fn minute_of(micros: Int) -> Int { micros - micros.floor_mod(60_000_000) }
+
 // `latest` is the date of the latest dated build. Returns none for a span if there's no such build.
 pub fn When.cut_off(self, latest: Moment?) -> Moment? {
   // A time doesn't depend on the builds.
   claim if self is :at(moment) { result == moment }
   claim (result is none) == (self is not :at(_) and latest is none)
+
+  // A span is exact, from any date since the year 0, until it's rounded down.
+  claim if latest is some(end)
+      and result is some(start)
+      and end.seconds() >= time.min_millis / 1000 {
+    match self {
+      :at(_) => true
+      :hours(count) => start.micros() == minute_of(end.micros() - count * 3_600_000_000)
+      :days(count) => start.micros() == minute_of(end.micros() - count * 86_400_000_000)
+    }
+  }
 
   // A span never leaves out the build that it counts from.
   claim if self is not :at(_) { is_recent(latest, result) }

@@ -23,9 +23,10 @@ pub type Digest {
   claim every _, builds in @hits {
     every build in builds { 0 <= build < @builds.size }
   }
+  claim every report in @without_errors { @builds.has(report.1) }
 
 // Whether this build is counted for this normalized error.
-pub spec fn Digest.has_hit(self, error: Block, id: BuildId) -> Bool {
+spec fn Digest.has_hit(self, error: Block, id: BuildId) -> Bool {
   @builds.position(id) is some(build) and @hits.get(error) is some(builds) and builds.has(build)
 }
 
@@ -129,7 +130,27 @@ pub fn Digest.groups(self) -> List<Group> {
 }
 
 // Returns the date of the latest dated build. A late resend isn't one.
-pub fn Digest.latest_date(self) -> Moment? { @builds.filter_map((_, label) => label.sent_at).max() }
+pub fn Digest.latest_date(self) -> Moment? {
+  claim result is none or any _, label in @builds { label.sent_at == result }
+  claim every _, label in @builds {
+    label.sent_at is not some(date) or result is some(latest) and date <= latest
+  }
+
+  @builds.filter_map((_, label) => label.sent_at).max()
+}
+
+// The claims say "earlier" in their own words, and don't share the code's `is_recent`.
+spec fn is_dated_before(label: Label, cut_off: Moment?) -> Bool {
+  label.sent_at is some(date) and cut_off is some(start) and date < start
+}
+
+spec fn Digest.is_earlier_at(self, build: Int, cut_off: Moment?) -> Bool {
+  @builds.values().get(build) is some(label) and is_dated_before(label, cut_off)
+}
+
+pub spec fn Digest.is_earlier(self, id: BuildId, cut_off: Moment?) -> Bool {
+  @builds.get(id) is some(label) and is_dated_before(label, cut_off)
+}
 
 // A build goes by the date of its earliest report.
 pub fn Digest.is_recent(self, id: BuildId, cut_off: Moment?) -> Bool {
@@ -137,11 +158,37 @@ pub fn Digest.is_recent(self, id: BuildId, cut_off: Moment?) -> Bool {
 }
 
 pub fn Digest.recent_build_count(self, cut_off: Moment?) -> Size {
+  claim result == @builds.count((_, label) => not is_dated_before(label, cut_off))
+
   @builds.count((_, label) => cut_offs.is_recent(label.sent_at, cut_off))
+}
+
+pub spec fn Digest.has_earlier_hit(self, error: Block, cut_off: Moment?) -> Bool {
+  any id, _ in @builds { @has_hit(error, id) and @is_earlier(id, cut_off) }
+}
+
+pub spec fn Digest.has_recent_hit(self, error: Block, cut_off: Moment?) -> Bool {
+  any id, _ in @builds { @has_hit(error, id) and not @is_earlier(id, cut_off) }
 }
 
 // Returns the number of recent builds that hit this normalized error.
 pub fn Digest.recent_hit_count(self, error: Block, cut_off: Moment?) -> Size {
+  claim if @hits.get(error) is some(builds) {
+    result == builds.keys().count(build => not @is_earlier_at(build, cut_off))
+  }
+
+  claim (result > 0) == @has_recent_hit(error, cut_off)
+  claim if @hits.get(error) is some(builds) {
+    (result != builds.size) == @has_earlier_hit(error, cut_off)
+  }
+
   builds = @hits.get(error) else return 0
-  builds.count(build => cut_offs.is_recent(@builds.value_at(build).sent_at, cut_off))
+  count = builds.keys().count(build => cut_offs.is_recent(@builds.value_at(build).sent_at, cut_off))
+  proof count_range(builds.keys(), build => not @is_earlier_at(build, cut_off))
+  prove every build in builds {
+    @has_hit(error, @builds.key_at(build))
+      and @is_earlier(@builds.key_at(build), cut_off) == @is_earlier_at(build, cut_off)
+  }
+
+  count
 }

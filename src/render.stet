@@ -90,6 +90,8 @@ fn partly_read_text(reports: [(Label, List<Text>)]) -> Text {
 }
 
 fn entry_text(entry: Entry) -> Text {
+  claim result == group_text(entry.group, ", {entry.recent_count.with_commas()} recent")
+
   group_text(entry.group, ", {entry.recent_count.with_commas()} recent")
 }
 
@@ -109,6 +111,16 @@ fn since_line(summary: Digest, sorted: Sections) -> Text {
 }
 
 fn sections_text(summary: Digest, sorted: Sections) -> Text {
+  // Each section is shown once, under its own title.
+  claim result.ends_with(
+    entries_text("New errors", sorted.new)
+      + entries_text("Continuing errors", sorted.continuing)
+      + without_errors_text("Recent reports with no recognizable error", sorted.recent_reports)
+      + entries_text("Errors not seen since", sorted.not_seen)
+      + without_errors_text("Earlier reports with no recognizable error", sorted.earlier_reports)
+      + partly_read_text(summary.partly_read)
+  )
+
   totals(summary, sorted.new.size + sorted.continuing.size + sorted.not_seen.size)
     + since_line(summary, sorted)
     + entries_text("New errors", sorted.new)
@@ -129,6 +141,8 @@ pub fn render(summary: Digest, sorted: Sections?) -> Text {
         + without_errors_text(no_error_title, summary.without_errors.map(report => report.0))
         + partly_read_text(summary.partly_read)
   }
+
+  claim if sorted is some(by_date) { result == sections_text(summary, by_date) }
 
   if sorted is some(by_date) { return sections_text(summary, by_date) }
   groups = summary.groups()
