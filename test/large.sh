@@ -16,6 +16,28 @@ test "$(head -n 1 out)" = '51 distinct errors in 10,000 builds, from 10,000 repo
 grep -qx 'src/a.c: 10,000 builds' out
 test "$(grep -cx 'dir[0-9]*/a.c: 200 builds' out)" = 50
 
+# 40,000 builds, a minute apart. Each has an error that all share, one that only its pair has, and
+# a second report with no error.
+awk 'BEGIN {
+  for (build = 0; build < 40000; build++) {
+    date = sprintf("Jan %2d %02d:%02d:00 2027", 1 + build / 1440, build / 60 % 24, build % 60)
+    head = sprintf("From bot@example.com Mon %s\nSubject: core #%d failed\n", date, build)
+    printf "%s\na.c:1: error: oops\npair%d.c:1: error: oops\n\n", head, build / 2
+    printf "%s\nThe agent went offline.\n\n", head
+  }
+}' > month
+timeout 60 "$PROGRAM" --since 7d month > out
+grep -E '^[A-Z]|^a\.c' out > headings
+diff - headings <<'END'
+Since 2027-01-21 18:39 UTC: 10,081 recent builds, 29,919 earlier
+New errors: 5040
+Continuing errors: 2
+a.c: 40,000 builds, 10,081 recent
+Recent reports with no recognizable error: 10081
+Errors not seen since: 14959
+Earlier reports with no recognizable error: 29919
+END
+
 # Checks that a report of a start, 200,000 copies of a piece and an end has so many errors.
 expect_errors() {
   awk -v start="$2" -v piece="$3" -v end="$4" 'BEGIN {
