@@ -7,6 +7,9 @@ import ./source_paths { BuildDir }
 // One distinct error.
 pub data Group { error: Block, build_count: Size, first: Label, last: Label }
 
+// A report with no error block, and the position of its build, whose date may still change.
+pub data Listed { label: Label, build: Size }
+
 pub type Digest {
   // Each build's earliest report. A build keeps its position here for good.
   builds: Map<BuildId, Label> = Map(),
@@ -14,8 +17,7 @@ pub type Digest {
   // For each normalized error, the positions of the builds that hit it.
   hits: Map<Block, Set<Int>> = Map(),
 
-  // Each report with no error block and its build, whose date a later report may still change.
-  pub readonly without_errors: List<(Label, BuildId)> = [],
+  pub readonly without_errors: List<Listed> = [],
   pub readonly partly_read: List<(Label, List<Text>)> = [],
   pub readonly report_count: Size = 0,
 }
@@ -23,7 +25,7 @@ pub type Digest {
   claim every _, builds in @hits {
     every build in builds { 0 <= build < @builds.size }
   }
-  claim every report in @without_errors { @builds.has(report.1) }
+  claim every report in @without_errors { report.build < @builds.size }
 
 // Whether this build is counted for this normalized error.
 spec fn Digest.has_hit(self, error: Block, id: BuildId) -> Bool {
@@ -58,10 +60,16 @@ pub fn Digest.add(edit self, report: Report, build_dirs: [BuildDir]) {
     if is_earliest { @builds.get(id) == report.label } else { @builds.get(id) == earlier }
   }
 
+  // A build keeps its position, so a listed report stays with it.
+  claim every id: BuildId {
+    (old @builds).position(id) is not some(build) or @builds.position(id) == build
+  }
+
   // A report with no error block is listed, and stays listed.
-  claim @without_errors
-    == old @without_errors
-      + if report.blocks.is_empty() { [(report.label, report.build)] } else { [] }
+  claim @builds.position(report.build) is some(build)
+    and @without_errors
+      == old @without_errors
+        + if report.blocks.is_empty() { [Listed { label: report.label, build }] } else { [] }
 
   // So is one that was only partly read, with the reasons.
   claim @partly_read
@@ -71,11 +79,11 @@ pub fn Digest.add(edit self, report: Report, build_dirs: [BuildDir]) {
   claim @report_count == old @report_count + 1
 
   @report_count += 1
-  if report.blocks.is_empty() { @without_errors.push((report.label, report.build)) }
   if not report.problems.is_empty() { @partly_read.push((report.label, report.problems)) }
 
   build = @builds.position_or_insert(report.build, report.label)
   if report.label.is_before(@builds.value_at(build)) { @builds[report.build] = report.label }
+  if report.blocks.is_empty() { @without_errors.push(Listed { label: report.label, build }) }
 
   for block in report.blocks {
     @hits.get_or_insert(errors.normalize(block, build_dirs), Set()).add(build)
@@ -144,17 +152,19 @@ spec fn is_dated_before(label: Label, cut_off: Moment?) -> Bool {
   label.sent_at is some(date) and cut_off is some(start) and date < start
 }
 
-spec fn Digest.is_earlier_at(self, build: Int, cut_off: Moment?) -> Bool {
+pub spec fn Digest.is_earlier_at(self, build: Int, cut_off: Moment?) -> Bool {
   @builds.values().get(build) is some(label) and is_dated_before(label, cut_off)
 }
 
-pub spec fn Digest.is_earlier(self, id: BuildId, cut_off: Moment?) -> Bool {
+spec fn Digest.is_earlier(self, id: BuildId, cut_off: Moment?) -> Bool {
   @builds.get(id) is some(label) and is_dated_before(label, cut_off)
 }
 
-// A build goes by the date of its earliest report.
-pub fn Digest.is_recent(self, id: BuildId, cut_off: Moment?) -> Bool {
-  @builds.get(id) is some(label) and cut_offs.is_recent(label.sent_at, cut_off)
+// Whether the build at this position is recent. It goes by the date of its earliest report.
+pub fn Digest.is_recent(self, build: Int, cut_off: Moment?) -> Bool {
+  require 0 <= build < @builds.size
+
+  cut_offs.is_recent(@builds.value_at(build).sent_at, cut_off)
 }
 
 pub fn Digest.recent_build_count(self, cut_off: Moment?) -> Size {
@@ -183,7 +193,7 @@ pub fn Digest.recent_hit_count(self, error: Block, cut_off: Moment?) -> Size {
   }
 
   builds = @hits.get(error) else return 0
-  count = builds.keys().count(build => cut_offs.is_recent(@builds.value_at(build).sent_at, cut_off))
+  count = builds.keys().count(build => @is_recent(build, cut_off))
   proof count_range(builds.keys(), build => not @is_earlier_at(build, cut_off))
   prove every build in builds {
     @has_hit(error, @builds.key_at(build))

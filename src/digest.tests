@@ -82,7 +82,8 @@ test "every report without an error is listed" (mails: List<Mail>) {
   }
 
   digest = digest_of(mails)
-  expect digest.without_errors == expected
+  ids = digest.builds.keys()
+  expect digest.without_errors.map(report => (report.label, copy ids[report.build])) == expected
   expect digest.report_count == mails.size
   expect digest.build_count() == Set.of(mails.map(mail => mail.build)).size
 }

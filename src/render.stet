@@ -1,6 +1,6 @@
 // Writes the digest as text.
 import printf
-import ./digest { Digest, Group }
+import ./digest { Digest, Group, Listed }
 import ./reports { Label, date_text }
 import ./sections { Entry, Sections }
 
@@ -70,13 +70,14 @@ fn heading(title: Str, count: Size) -> Text {
   if count == 0 { "" } else { "\n{title}: {count}\n" }
 }
 
-fn without_errors_text(title: Str, labels: [Label]) -> Text {
+fn without_errors_text(title: Str, reports: [Listed]) -> Text {
   claim result
-    == heading(title, labels.size).bytes + labels.flat_map(label => report_text(label, []).bytes)
+    == heading(title, reports.size).bytes
+      + reports.flat_map(report => report_text(report.label, []).bytes)
 
   var text = ""
-  for label in labels { text.add(report_text(label, [])) }
-  heading(title, labels.size) + text
+  for report in reports { text.add(report_text(report.label, [])) }
+  heading(title, reports.size) + text
 }
 
 fn partly_read_text(reports: [(Label, List<Text>)]) -> Text {
@@ -138,7 +139,7 @@ pub fn render(summary: Digest, sorted: Sections?) -> Text {
     result
       == totals(summary, summary.groups().size)
         + groups_text(summary.groups())
-        + without_errors_text(no_error_title, summary.without_errors.map(report => report.0))
+        + without_errors_text(no_error_title, summary.without_errors)
         + partly_read_text(summary.partly_read)
   }
 
@@ -148,6 +149,6 @@ pub fn render(summary: Digest, sorted: Sections?) -> Text {
   groups = summary.groups()
   totals(summary, groups.size)
     + groups_text(groups)
-    + without_errors_text(no_error_title, summary.without_errors.map(report => report.0))
+    + without_errors_text(no_error_title, summary.without_errors)
     + partly_read_text(summary.partly_read)
 }

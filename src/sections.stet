@@ -1,7 +1,6 @@
 // Sorts a digest's errors and reports around a cut-off.
 import ./cut_offs { When }
-import ./digest { Digest, Group }
-import ./reports { Label }
+import ./digest { Digest, Group, Listed }
 
 // One distinct error, and how many of its builds are recent.
 pub data Entry { group: Group, recent_count: Size }
@@ -12,8 +11,8 @@ pub data Sections {
   new: List<Entry>,
   continuing: List<Entry>,
   not_seen: List<Entry>,
-  recent_reports: List<Label>,  // these and the earlier ones have no recognizable error
-  earlier_reports: List<Label>,
+  recent_reports: List<Listed>,  // these and the earlier ones have no recognizable error
+  earlier_reports: List<Listed>,
 }
 
 type Status = new | continuing | not_seen
@@ -114,14 +113,11 @@ pub fn Sections.of(summary: Digest, since: When) -> Sections {
   claim goes_by_recent_builds(result.new) and goes_by_recent_builds(result.continuing)
 
   // Each report with no error goes with its build, and they keep their order.
-  claim result.recent_reports
-    == summary.without_errors
-      .filter(report => not summary.is_earlier(report.1, result.cut_off))
-      .map(report => report.0)
+  claim result.recent_reports == summary.without_errors.filter(
+    report => not summary.is_earlier_at(report.build, result.cut_off)
+  )
   claim result.earlier_reports
-    == summary.without_errors
-      .filter(report => summary.is_earlier(report.1, result.cut_off))
-      .map(report => report.0)
+    == summary.without_errors.filter(report => summary.is_earlier_at(report.build, result.cut_off))
 
   cut_off = since.cut_off(summary.latest_date())
   (new, continuing, not_seen) = split(entries_of(summary, cut_off))
@@ -131,22 +127,17 @@ pub fn Sections.of(summary: Digest, since: When) -> Sections {
     entry => entry.group,
   )
 
-  var recent_reports = List<Label>(), earlier_reports = List<Label>()
-  for (label, build) in summary.without_errors {
-    if summary.is_recent(build, cut_off) {
-      recent_reports.push(label)
-    } else {
-      earlier_reports.push(label)
-    }
-  }
-
   Sections {
     cut_off,
     recent_build_count: summary.recent_build_count(cut_off),
     new,
     continuing,
     not_seen,
-    recent_reports,
-    earlier_reports,
+    recent_reports: summary.without_errors.filter(
+      report => summary.is_recent(report.build, cut_off)
+    ),
+    earlier_reports: summary.without_errors.filter(
+      report => not summary.is_recent(report.build, cut_off)
+    ),
   }
 }

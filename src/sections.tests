@@ -1,6 +1,6 @@
 import random
 import ./errors { Block }
-import ./reports { Report }
+import ./reports { Label, Report }
 
 // With so few of each, generated reports often share a build, a date or an error.
 type Few = Int where 0 <= it <= 4
@@ -33,8 +33,8 @@ test "nothing is lost, repeated or changed" (mails: List<Mail>, hour: Few, is_sp
   entries = sorted.new + sorted.continuing + sorted.not_seen
   expect entries.size == summary.groups().size
   expect summary.groups().all(group => entries.any(entry => entry.group == group))
-  expect (sorted.recent_reports + sorted.earlier_reports).sorted_by(label => label.number)
-    == summary.without_errors.map(report => report.0)
+  expect (sorted.recent_reports + sorted.earlier_reports).sorted_by(report => report.label.number)
+    == summary.without_errors
 }
 
 test "an error is new exactly when none of its builds has a report before the cut-off" (
