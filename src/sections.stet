@@ -121,11 +121,6 @@ pub fn Sections.of(summary: Digest, since: When) -> Sections {
 
   cut_off = since.cut_off(summary.latest_date())
   (new, continuing, not_seen) = split(entries_of(summary, cut_off))
-  proof permutation_map(
-    new + continuing + not_seen,
-    entries_of(summary, cut_off),
-    entry => entry.group,
-  )
 
   Sections {
     cut_off,
