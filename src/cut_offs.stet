@@ -62,10 +62,9 @@ pub fn When.cut_off(self, latest: Moment?) -> Moment? {
   claim if self is :at(moment) { result == moment }
   claim (result is none) == (self is not :at(_) and latest is none)
 
-  // A span is exact, from any date since the year 0, until it's rounded down.
-  claim if latest is some(end)
-      and result is some(start)
-      and end.seconds() >= time.min_millis / 1000 {
+  // A span is exact until it's rounded down. The bound is 9,000 years before 1970, and keeps clear
+  // of where a Moment's arithmetic is clamped.
+  claim if latest is some(end) and result is some(start) and end.micros() >= -(1 << 58) {
     match self {
       :at(_) => true
       :hours(count) => start.micros() == minute_of(end.micros() - count * 3_600_000_000)
