@@ -1,7 +1,10 @@
 # Notes
 
 ## Open questions about the spec
-None.
+- How should a file be shown if what's left of its path begins like a relative `--build-dir` too?
+  Under `job-*`, the ticket would show `job-812/job-runner/a.c` as `job-runner/a.c`. Normalizing that
+  again would give `a.c`, against rule 3, and merge it with `job-812/a.c`, against rule 1. So it's
+  shown as `<build>/job-runner/a.c`, as is `/builds/12/job-runner/a.c`.
 
 ## Rules that must always hold
 1. Errors that the log places in different source files never merge, whichever tool printed them.
@@ -98,8 +101,16 @@ None.
 - Each `not ok` test of `node --test` is one block, in the file of its `location`, or else of its
   stack. Its text is `not ok - NAME` and the lines of its `error`. A test marked `# TODO`, a suite
   that fails only through its subtests, and a `not ok` with no `location` or `error` aren't errors.
-- Only an absolute path loses a build directory. A relative one is taken from the directory that
-  make last said it entered. The first `--build-dir` that matches comes before the usual layouts.
+- A relative path is taken from the directory that make last said it entered, and is then absolute.
+  Any other only loses a relative `--build-dir`, and only at its start. The first `--build-dir` that
+  matches comes before the usual layouts.
+- A path's `.` and `..` are resolved before it's matched. A relative `--build-dir` never matches a
+  path that then begins with `..`, `?/` or a name that ends in `>`, as `<build>` and `<tmp>` do.
+- A file that's shown under its Java or Go package is matched as any relative path is.
+- With a relative `--build-dir`, a source file keeps a `<build>/` if what's left of it would be cut
+  again, or begins with a folder that's really named `<build>`.
+- In a message, a `*` in a relative `--build-dir`'s first name matches no space, except in a Python
+  or Node frame. So `job-*` leaves `job-runner can't read src/a.c` alone.
 - Only make changes the directory. `ninja -C` and `cd` aren't followed.
 - While two different directories are open at one make level, a relative file is `?/` and its path,
   even if a deeper make was entered last. The path loses a `./` as any does, and keeps a `../`.
