@@ -106,6 +106,7 @@
   matches comes before the usual layouts.
 - A path's `.` and `..` are resolved before it's matched. A relative `--build-dir` never matches a
   path that then begins with `..`, `?/` or a name that ends in `>`, as `<build>` and `<tmp>` do.
+- In any `--build-dir`, a `?` matches one character.
 - A file that's shown under its Java or Go package is matched as any relative path is.
 - With a relative `--build-dir`, a source file keeps a `<build>/` if what's left of it would be cut
   again, or begins with a folder that's really named `<build>`.

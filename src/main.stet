@@ -19,6 +19,9 @@ const exit_new_error: u8 = 4
 // Prints each distinct error in mbox archives of build failure reports, with the builds that hit
 // it.
 //
+// DIR may be absolute ('/srv/bots/*') or relative ('job-*'). A relative one is only dropped from
+// the start of a relative path.
+//
 // WHEN is a date (2027-01-06), a time in UTC ('2027-01-06 14:30', which UTC or an offset such as
 // -0800 may follow), or 1 to 9999 hours or days back from the latest dated build (24h, 3d).
 //

@@ -117,10 +117,12 @@ test "no digest is printed if an archive can't be read" with scenarios {
   })
 }
 
-test "a build directory has to be absolute" with scenarios {
+test "a relative DIR is refused if it has no name, a .., or only stars first" with scenarios {
+  dir = each("", ".", "./", `.\.`, "../job-*", "a/../b", `a\..`, "*/core", "**", "./*/", `.\*\a`)
   with_tool(() => {
-    refused = run_command("--build-dir out week")
-    expect refused.exit_code == 2 and refused.stderr.contains("must be an absolute path")
+    refused = run_command("--build-dir '{dir}' week")
+    expect refused.exit_code == 2 and refused.stdout == ""
+    expect refused.stderr.contains("--build-dir")
   })
 }
 
@@ -327,4 +329,24 @@ test "--fail-on-new is refused without --since" with scenarios {
     refused = run_command("--fail-on-new week")
     expect refused.exit_code == 2 and refused.stdout == "" and refused.stderr.contains("--since")
   })
+}
+
+test "a relative DIR is dropped from the start of a relative path" with scenarios {
+  expect_golden("relative_files", "--build-dir 'job-*'")
+  expect_golden("relative_start", "--build-dir './out/*/'")
+}
+
+test "relative and absolute DIRs may be mixed, and the first that matches counts" with scenarios {
+  expect_golden(
+    "relative_mixed",
+    "--build-dir 'co/*/core' --build-dir '/srv/bots/*' --build-dir 'co/*'",
+  )
+}
+
+test "a relative DIR isn't dropped from a path that's in make's directory" with scenarios {
+  expect_golden("relative_make", "--build-dir 'co-*'")
+}
+
+test "an error isn't new just because its relative directory is" with scenarios {
+  expect_golden("relative_since", "--build-dir 'job-*' --since 2027-01-05 --fail-on-new")
 }

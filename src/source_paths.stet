@@ -6,7 +6,9 @@ import glob
 import ./weights { cut_is_lighter, file_weight, is_same_or_lighter, weight }
 
 // A build directory that the user names, in which `*` stands for any part of one name.
-pub type BuildDir = Text where is_absolute(it), "must be an absolute path"
+pub type BuildDir = Text
+  where is_absolute(it) or is_valid_relative_dir(it),
+    "must be absolute, or else have no .. and a first name that's more than stars"
 
 // Stands first in a path whose directory the log doesn't settle.
 pub const unknown_dir = "?"
@@ -34,6 +36,16 @@ const id_bytes = ascii_set("0123456789abcdef-_.")
 pub fn is_absolute(path: Str) -> Bool {
   (first, rest) = path.cut_in(separators)
   rest is not none and (first.is_empty() or is_drive(first))
+}
+
+fn is_valid_relative_dir(dir: Str) -> Bool {
+  names_of(dir).first() is some(first)
+    and not first.trim_chars("*").is_empty()
+    and not dir.split_in(separators).has("..")
+}
+
+pub fn has_relative_dir(build_dirs: [BuildDir]) -> Bool {
+  build_dirs.any(dir => not is_absolute(dir))
 }
 
 fn is_drive(name: Str) -> Bool { name.size == 2 and name[0].is_letter() and name[1] == ':' }
@@ -189,10 +201,16 @@ fn usual_build_dir_size(folders: [Str], names: [Str]) -> Size? {
   workspace_size
 }
 
-fn named_build_dir_size(names: [Str], build_dirs: [BuildDir]) -> Size? {
+// Whether a path's first name stands for some other directory, as `<build>` and `<tmp>` do.
+fn is_stand_in(name: Str) -> Bool { name == ".." or name == unknown_dir or name.ends_with(">") }
+
+// `is_rooted` says whether the names are an absolute path's.
+fn named_build_dir_size(names: [Str], is_rooted: Bool, build_dirs: [BuildDir]) -> Size? {
   claim if result is some(size) { 0 < size <= names.size }
 
+  if is_stand_in(try names.first()) { return none }
   for build_dir in build_dirs {
+    if is_absolute(build_dir) != is_rooted { continue }
     patterns = names_of(build_dir)
     if patterns.size <= names.size
         and every at, pattern in patterns { glob.matches_wildcard(pattern, names[at]) } {
@@ -203,14 +221,27 @@ fn named_build_dir_size(names: [Str], build_dirs: [BuildDir]) -> Size? {
   none
 }
 
-// Returns how many of an absolute path's names are its build directory. A file's own name is never
-// part of that, even if it looks like one, as `run1` does.
-fn build_dir_size(names: [Str], is_file: Bool, build_dirs: [BuildDir]) -> Size? {
-  require names.size > 0
+// Returns how many of a path's names are its build directory. A file's own name is never part of
+// that, even if it looks like one, as `run1` does.
+fn build_dir_size(names: [Str], is_rooted: Bool, is_file: Bool, build_dirs: [BuildDir]) -> Size? {
   claim if result is some(size) { 0 < size and (size < names.size or not is_file) }
 
+  if names.is_empty() { return none }
   folders = if is_file { names[..names.size - 1] } else { names }
-  named_build_dir_size(folders, build_dirs) else usual_build_dir_size(folders, names)
+  named = named_build_dir_size(folders, is_rooted, build_dirs)
+  if is_rooted { named else usual_build_dir_size(folders, names) } else { named }
+}
+
+// Whether a source file with these names below its build directory has to show a `<build>/`. Under
+// `job-*`, a bare `job-runner/a.c` would be cut again, and merge with `a.c`. A folder that's really
+// named `<build>` mustn't pass for that mark, so it gets one too.
+fn keeps_mark(below: [Str], build_dirs: [BuildDir]) -> Bool {
+  has_relative_dir(build_dirs)
+    and (below.first() == "<build>" or build_dir_size(below, false, true, build_dirs) is not none)
+}
+
+fn source_path(below: [Str], build_dirs: [BuildDir]) -> Text {
+  if keeps_mark(below, build_dirs) { "<build>/{below.join("/")}" } else { relative_path(below) }
 }
 
 // Replaces a name that a program made up, such as `ccOzSyOW.o`, and keeps its extension. A source
@@ -227,22 +258,26 @@ fn temp_name(name: Str) -> Text {
 }
 
 // A path that differs from build to build, and what's left of it.
-type Relocated = in_build(Text) | in_temp(Text)
+type Relocated = in_build(List<Str>) | in_temp(Text)
 
 fn relocate(path: Str, is_file: Bool, build_dirs: [BuildDir]) -> Relocated? {
   // That leaves room for a `<build>/` in place of what was cut.
-  claim if result is some(:in_build(rest) | :in_temp(rest)) { weight(rest) + 15 <= weight(path) }
+  claim if result is some(:in_build(below)) { weight(below.join("/")) + 15 <= weight(path) }
+  claim if result is some(:in_temp(rest)) { weight(rest) + 15 <= weight(path) }
 
-  if not is_absolute(path) { return none }
-  names = names_of(path)
-  if build_dir_size(names, is_file, build_dirs) is some(size) {
+  is_rooted = is_absolute(path)
+  if not is_rooted and not has_relative_dir(build_dirs) { return none }
+  var names = names_of(path)
+  if build_dir_size(names, is_rooted, is_file, build_dirs) is some(size) {
     prove if size < names.size { weight(names[size..].join("/")) + 20 <= weight(path) } by {
       cut_is_lighter(names, size)
     }
 
-    return :in_build(if size < names.size { relative_path(names[size..]) } else { "." })
+    names.remove_range(0, size)
+    return :in_build(names)
   }
 
+  if not is_rooted { return none }
   size = try temp_dir_size(names)
   prove if size < names.size { weight(names[size..].join("/")) + 20 <= weight(path) } by {
     cut_is_lighter(names, size)
@@ -257,17 +292,24 @@ fn relocate(path: Str, is_file: Bool, build_dirs: [BuildDir]) -> Relocated? {
 
 // Returns a source file's path with forward slashes, and without its build directory.
 pub fn normalize(path: Str, build_dirs: [BuildDir]) -> Text {
-  claim if is_absolute(path) and build_dir_size(names_of(path), true, build_dirs) is some(size) {
-    result == relative_path(names_of(path)[size..])
-      and result.trim_prefix("./").parts('/') == names_of(path)[size..]
+  spec names = names_of(path)
+  spec dir_size = build_dir_size(names, is_absolute(path), true, build_dirs)
+  claim if dir_size is some(size) {
+    if keeps_mark(names[size..], build_dirs) {
+      result == "<build>/" + names[size..].join("/")
+    } else {
+      result == relative_path(names[size..])
+        and result.trim_prefix("./").parts('/') == names[size..]
+    }
   }
 
   // Nothing is cut from a path in which nothing is recognized.
-  claim if not is_absolute(path) { result == relative_path(names_of(path)) }
-  claim if is_absolute(path)
-      and build_dir_size(names_of(path), true, build_dirs) is none
-      and temp_dir_size(names_of(path)) is none {
-    result == names_of(path).join("/")
+  claim if not is_absolute(path) and (dir_size is none or not has_relative_dir(build_dirs)) {
+    result == relative_path(names)
+  }
+
+  claim if is_absolute(path) and dir_size is none and temp_dir_size(names) is none {
+    result == names.join("/")
   }
 
   claim result == path or file_weight(result) < file_weight(path)
@@ -276,7 +318,7 @@ pub fn normalize(path: Str, build_dirs: [BuildDir]) -> Text {
   // Without this step, the proof needs a much longer search.
   proof weights.tidying_is_lighter(names_of(path).join("/"), path)
   match relocate(path, is_file: true, build_dirs) {
-    some(:in_build(rest)) => rest
+    some(:in_build(below)) => source_path(below, build_dirs)
     some(:in_temp(rest)) => "<tmp>/{rest}"
     none => if is_absolute(path) { names_of(path).join("/") } else { relative_path(names_of(path)) }
   }
@@ -285,9 +327,8 @@ pub fn normalize(path: Str, build_dirs: [BuildDir]) -> Text {
 // Two files in build directories, whether in one or in two, merge exactly if they have the same
 // path below them.
 pub proof fn only_the_build_dir_is_lost(a: Str, b: Str, build_dirs: [BuildDir]) {
-  require is_absolute(a) and is_absolute(b)
-  claim if build_dir_size(names_of(a), true, build_dirs) is some(a_size)
-      and build_dir_size(names_of(b), true, build_dirs) is some(b_size) {
+  claim if build_dir_size(names_of(a), is_absolute(a), true, build_dirs) is some(a_size)
+      and build_dir_size(names_of(b), is_absolute(b), true, build_dirs) is some(b_size) {
     (normalize(a, build_dirs) == normalize(b, build_dirs))
       == (names_of(a)[a_size..] == names_of(b)[b_size..])
   }
@@ -300,8 +341,13 @@ pub fn normalize_in_message(word: Str, build_dirs: [BuildDir]) -> Text? {
 
   // This is a comment, or the rest of a URL. But the rest of `file:///a` is a path.
   if word.starts_with("//") and not word.starts_with("///") { return none }
+  if not is_absolute(word) { return none }
   match try relocate(word, is_source_file(word), build_dirs) {
-    :in_build(rest) => if is_source_file(rest) { rest } else { "<build>/{rest}" }
+    :in_build(below) => match below.last() {
+      none => "<build>/."
+      some(name) if is_source_file(name) => source_path(below, build_dirs)
+      else => "<build>/{below.join("/")}"
+    }
     :in_temp(rest) => "<tmp>/{rest}"
   }
 }

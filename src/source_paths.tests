@@ -199,3 +199,80 @@ test "source files right in the temporary directory stay apart" {
   extension = each("c", "cc", "c++", "cppm", "cs", "go", "rs", "java", "py", "js", "cjs", "mts")
   expect plain("/tmp/Test1.{extension}") == "<tmp>/Test1.{extension}"
 }
+
+test "a relative DIR may be written in any way, and so may the path" {
+  dir = each("out/j*", "./out/j*", `.\out\j*`, "out/j*/", `out\j*\`, "*t/*", "out//./j1")
+  path = each("out/j1/a/b.c", "./out/j1/a/b.c", `.\out\j1\a\b.c`, "x/../out/j1/a/b.c")
+  expect normalize(path, [dir]) == "a/b.c"
+}
+
+test "a relative DIR only takes folders at the start of a relative path" {
+  build_dirs: List<BuildDir> = ["job-*", "out/*", "*:", ".*", "?/job-*", "*mp*", "*uild*"]
+  path = each(
+    "job-1.c",
+    "out/a.c",
+    "lib/job-1/a.c",
+    "/job-a/a.c",
+    "C:/job-a/a.c",
+    "../job-1/a.c",
+    "?/job-1/a.c",
+    "<tmp>/job-1/a.c",
+    "<build>/job-1/a.c",
+    "x/Temp/A1/a.c",
+    "runs/12/a.c",
+    "",
+  )
+  expect normalize(path, build_dirs) == path
+}
+
+expect normalize("./C:/b/a.c", [`C:\b`, "job-*"]) == "./C:/b/a.c"
+expect normalize("job-1/C:/b/a.c", [`C:\b`, "job-*"]) == "./C:/b/a.c"
+expect normalize("job-1./a.c", ["job-*"]) == "a.c"
+
+test "a folder that looks like the relative DIR is kept, behind a <build>" {
+  checkout = each("job-812", "/builds/12", "/srv/bot")
+  build_dirs: List<BuildDir> = ["job-*", "/srv/*"]
+  expect normalize("{checkout}/job-runner/a.c", build_dirs) == "<build>/job-runner/a.c"
+  expect normalize("{checkout}/job-runner.c", build_dirs) == "job-runner.c"
+  expect normalize("{checkout}/<build>/a.c", build_dirs) == "<build>/<build>/a.c"
+}
+
+// A project's folders, of which several begin as one of its relative DIRs does.
+table Inner | text: Str {
+  src       | "src"
+  runner    | "job-runner"
+  numbered  | "job-1"
+  spaced    | "job-a b"
+  out       | "out"
+  mark      | "<build>"
+  drive     | "C:"
+}
+
+// Expects that files merge exactly if they're one file, in any checkout, and aren't cut again.
+fn expect_apart_in_relative(files: [List<Inner>]) {
+  build_dirs: List<BuildDir> = ["job-*", "/srv/*", "out/*"]
+  var sources = Map<Text, Text>()
+  for folders in files {
+    source = folders.map(folder => "{folder.text}/").join("") + "a.c"
+    normalized = normalize("job-811/{source}", build_dirs)
+    for checkout in ["./job-812/", `out\win64\`, "/srv/ann/", "/builds/12/"] {
+      expect normalize("{checkout}{source}", build_dirs) == normalized
+    }
+
+    expect normalized.ends_with(source) and normalize(normalized, build_dirs) == normalized
+    expect sources.get_or_insert(normalized, source) == source
+  }
+}
+
+test "drawn files stay apart under relative DIRs" (files: List<List<Inner>>) {
+  expect_apart_in_relative(files)
+}
+
+test "all files up to three folders deep stay apart under relative DIRs" {
+  var files: List<List<Inner>> = [[]]
+  for _ in 0..3 {
+    files = [[]] + files.flat_map(above => Inner.all.map(folder => above + [folder]))
+  }
+
+  expect_apart_in_relative(files)
+}

@@ -41,6 +41,7 @@ fi
 
 "$PROGRAM" --help > help
 grep -q -- --build-dir help
+grep -q '^DIR may be .* relative' help
 grep -q -- '^  --since WHEN' help
 grep -q -- '^  --fail-on-new' help
 grep -q -- '^Example: .*--since .*--fail-on-new' help

@@ -1,0 +1,22 @@
+From bot@ci.example Mon Jan  4 09:00:00 2027
+From: bot@ci.example
+Subject: core #811 failed
+Date: Mon, 04 Jan 2027 09:00:00 +0000
+
+co/a1/core/src/a.c:3:10: error: 'port' undeclared
+
+From bot@ci.example Tue Jan  5 09:00:00 2027
+From: bot@ci.example
+Subject: core #812 failed
+Date: Tue, 05 Jan 2027 09:00:00 +0000
+
+co/b2/src/a.c:3:10: error: 'port' undeclared
+
+From bot@ci.example Wed Jan  6 09:00:00 2027
+From: bot@ci.example
+Subject: core #813 failed
+Date: Wed, 06 Jan 2027 09:00:00 +0000
+
+/srv/bots/ann/src/a.c:3:10: error: 'port' undeclared
+srv/bots/ann/src/a.c:3:10: error: 'port' undeclared
+
