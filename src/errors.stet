@@ -98,8 +98,7 @@ fn opening_of(word: Str) -> Str {
 
   if word.starts_with("-I") or word.starts_with("-L") { return word[..2] }
   is_end_tag = word.starts_with("</") and word.count("/") == 1
-  if word.bytes is ['<' | '@' | '+' | '-', '/' | '\\' | 'A'..='Z' | 'a'..='z', ..]
-      and not is_end_tag {
+  if word.bytes is ['<' | '@' | '+' | '-', next, ..] and next != '<' and not is_end_tag {
     word[..1]
   } else {
     ""

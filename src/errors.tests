@@ -1,5 +1,5 @@
-fn normalized(line: Str) -> Text {
-  normalize(Block { file: none, lines: [line] }, []).lines.join("\n")
+fn normalized(line: Str, build_dirs: [BuildDir] = []) -> Text {
+  normalize(Block { file: none, lines: [line] }, build_dirs).lines.join("\n")
 }
 
 test "a block loses its build directory, line numbers and underlines" {
@@ -79,8 +79,18 @@ test "normalizing twice changes nothing" (file: List<Piece>, lines: List<List<Pi
   expect normalize(once, []) == once
 }
 
+test "normalizing twice changes nothing under relative DIRs" (
+  file: List<Piece>,
+  lines: List<List<Piece>>,
+) {
+  build_dirs: List<BuildDir> = ["*build*", "*tmp*/*", "*.*", "*1*"]
+  block = Block { file: joined(file), lines: lines.map(line => joined(line)) }
+  once = normalize(block, build_dirs)
+  expect normalize(once, build_dirs) == once
+}
+
 test "any text can be normalized" (block: Block, build_dirs: List<Text>) {
-  valid_dirs = build_dirs.filter_map(dir => BuildDir.of("/{dir}"))
+  valid_dirs = build_dirs.flat_map(dir => ["/{dir}", dir]).filter_map(dir => BuildDir.of(dir))
   once = normalize(block, valid_dirs)
   expect normalize(once, valid_dirs) == once
 }
@@ -149,4 +159,45 @@ test "a whole word of 0x and ten to twelve hex digits is an address, and no othe
       expect normalized(piece.replace("#", number)) == piece.replace("#", number)
     }
   }
+}
+
+test "a message's path loses a relative DIR as it would an absolute one" {
+  build_dirs: List<BuildDir> = ["job-*", "_out/*"]
+  checkout = each("job-812", "./job-812", `.\job-812`, "_out/linux")
+  for below in [
+    "/",
+    "/src/a.c",
+    "/src/a.c:3:1",
+    "/obj/a.o",
+    `\obj\a.o`,
+    "/a.yaml:3",
+    "/job-x/a.c",
+  ] {
+    for around in ["#", "-I#", "<#>", "(#)", "'#'", "\"#\"", "x=#,", "@#", "+#", "#: x"] {
+      line = "saw {around.replace("#", "#{below}")} here"
+      expect normalized(line.replace("#", checkout), build_dirs)
+        == normalized(line.replace("#", "/builds/12"), build_dirs)
+    }
+  }
+}
+
+expect normalized("job-812/src/a.c needs job-812/obj/a.o", ["job-*"])
+  == "src/a.c needs <build>/obj/a.o"
+
+expect normalized("no job-812/job-x/a.c or job-812/job-x/a.o in ./job-812", ["job-*"])
+  == "no <build>/job-x/a.c or <build>/job-x/a.o in <build>/."
+
+test "a word that isn't below a relative DIR stays as it is" {
+  word = each(
+    "job-812",
+    "'job-812.c'",
+    "out/a.c",
+    "lib/job-812/a.o",
+    "../job-812/a.o",
+    "/srv/job-x/a.o",
+    "https://job-812/a.c",
+    "<build>/a.o",
+    "<<tmp>/a.o>",
+  )
+  expect normalized("saw {word}", ["job-*", "out/*", "build*", "*tmp*", ".*"]) == "saw {word}"
 }

@@ -350,3 +350,7 @@ test "a relative DIR isn't dropped from a path that's in make's directory" with 
 test "an error isn't new just because its relative directory is" with scenarios {
   expect_golden("relative_since", "--build-dir 'job-*' --since 2027-01-05 --fail-on-new")
 }
+
+test "a relative DIR is rewritten in messages" with scenarios {
+  expect_golden("relative_messages", "--build-dir 'job-*'")
+}

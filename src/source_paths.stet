@@ -341,7 +341,10 @@ pub fn normalize_in_message(word: Str, build_dirs: [BuildDir]) -> Text? {
 
   // This is a comment, or the rest of a URL. But the rest of `file:///a` is a path.
   if word.starts_with("//") and not word.starts_with("///") { return none }
-  if not is_absolute(word) { return none }
+
+  // A bare `job-812` isn't a path, and one such as `<build>/a.o` has been rewritten already.
+  (first, some(_)) = word.cut_in(separators) else return none
+  if is_stand_in(first) { return none }
   match try relocate(word, is_source_file(word), build_dirs) {
     :in_build(below) => match below.last() {
       none => "<build>/."
