@@ -215,9 +215,10 @@ fn replacement_for_quote(rest: Str, build_dirs: [BuildDir]) -> Replacement? {
     return none
   }
 
-  (quoted, some(_)) = rest[1..].cut_text(quote) else return none
+  (quoted, some(after)) = rest[1..].cut_text(quote) else return none
   if not source_paths.is_source_file(quoted) { return none }
-  path = try source_paths.normalize_in_message(quoted, build_dirs)
+  is_frame = after.starts_with(", line ")  // as in Python's `File "a.py", line 3`
+  path = try source_paths.normalize_in_message(quoted, build_dirs, is_frame)
   Replacement { size: quoted.size + 2, text: "{quote}{path}{quote}" }
 }
 
@@ -246,12 +247,18 @@ fn rewrite_message(line: Str, build_dirs: [BuildDir]) -> Text {
 }
 
 // Returns where a path would begin in a frame, in an item of a list, or in any other line.
-fn path_start(line: Str) -> Size {
+fn path_start(line: Str, build_dirs: [BuildDir]) -> Size {
   claim result <= line.size and (result == 0 or line[result - 1] is ' ' | '(')
 
   if line.starts_with("at ") and line.ends_with(")") {
     for at in 1..line.size {
       if line[at - 1] == '(' and (line[at] == '/' or drive_size(line.bytes[at..]) > 0) { return at }
+    }
+
+    // A relative path follows the call's name, or that of the innermost `eval`'s caller.
+    if source_paths.has_relative_dir(build_dirs)
+        and (line.cut_last_text("(eval at ").1 else line).cut_text(" (") is (_, some(location)) {
+      return line.size - location.size
     }
   }
 
@@ -270,19 +277,30 @@ fn has_spaced_folder(text: Str) -> Bool {
     and not text.contains("(/")
 }
 
+// Whether a word after the first is in a relative DIR, as in `job-1/cc job-1/a.c`.
+fn has_later_relative_path(text: Str, build_dirs: [BuildDir]) -> Bool {
+  source_paths.has_relative_dir(build_dirs) and (text.cut(' ').1 else "").words().any(word => {
+    source_paths.normalize_in_message(word, build_dirs) is not none
+  })
+}
+
 // Rewrites a path that has spaces and no quotes, if the line shows where it begins and ends. In
 // prose, nothing does.
 fn without_spaced_build_dir(line: Str, build_dirs: [BuildDir]) -> Text {
   claim is_same_or_lighter(result, line)
 
-  start = path_start(line)
+  start = path_start(line, build_dirs)
   rest = line[start..]
   path = rest[..drive_size(rest) + rest[drive_size(rest)..].bytes.find_or_end(':')]
   after = rest[path.size..]
   is_file = source_paths.is_source_file(path) or (start > 0 and positions_size(after) > 0)
   if not is_file or not has_spaced_folder(path) { return line }
 
-  rewritten = source_paths.normalize_in_message(path, build_dirs) else return line
+  is_frame = line.starts_with("at ")
+    and positions_size(after) > 0
+    and (line[start - 1] == '(' or positions_size(after) == after.size)
+  if not is_frame and has_later_relative_path(path, build_dirs) { return line }
+  rewritten = source_paths.normalize_in_message(path, build_dirs, is_frame) else return line
   prove line == line[..start] + path + after
   line[..start] + rewritten + after
 }

@@ -201,3 +201,30 @@ test "a word that isn't below a relative DIR stays as it is" {
   )
   expect normalized("saw {word}", ["job-*", "out/*", "build*", "*tmp*", ".*"]) == "saw {word}"
 }
+
+test "a relative DIR's star doesn't swallow the words before a path" {
+  line = each(
+    "job-runner can't read src/a.c",
+    "- job-812 has no src/a.c",
+    "Error: 'job-812 has no src/a.c'",
+    "at job-runner (src/a.js)",
+    "at job-812 there was no src/a.c",
+  )
+  expect normalized(line, ["job-*"]) == line
+}
+
+expect normalized("./job-1 has no src/a.c", ["job-*"]) == "<build>/. has no src/a.c"
+expect normalized("at buildAll (src/a.js:1:1)", ["build*"]) == "at buildAll (src/a.js)"
+expect normalized("at buildAll (src/a.js:1:1), x", ["build*"]) == "at buildAll (src/a.js), x"
+expect normalized("job-1/bin/cc job-1/src/a.c", ["job-*"]) == "<build>/bin/cc src/a.c"
+expect normalized("no 'job-1/my net/a.c'", ["job-*"]) == "no 'my net/a.c'"
+expect normalized("no 'My Job 1/a.c'", ["My Job *"]) == "no 'a.c'"
+expect normalized("My Job/1/a.c:3: here", ["My Job/*"]) == "a.c: here"
+expect normalized("no 'My Job 1/job-x/a.c'", ["My Job *", "job-*"]) == "no '<build>/job-x/a.c'"
+
+test "in a frame, a relative DIR's star matches spaces too" {
+  frame =
+    each(`File "#a.py", line 3, in f`, "at f (#a.js:3:1)", "at #a.js:3:1", "at f (#a.vue:3:1)")
+  expect normalized(frame.replace("#", "job-12 (old)/my net/"), ["job-*"])
+    == normalized(frame.replace("#", "/builds/12/my net/"))
+}

@@ -1,10 +1,11 @@
 import ./errors
 import ./sample_logs { Build, Chatter, Folder, Mistake, Tool }
+import ./source_paths { BuildDir }
 
 // Returns each normalized block on a line, as `file => first line / second line`.
-fn errors_in(log: [Str]) -> List<Text> {
+fn errors_in(log: [Str], build_dirs: [BuildDir] = []) -> List<Text> {
   Extractor.new().blocks(log.join("\n")).map(block => {
-    error = errors.normalize(block, [])
+    error = errors.normalize(block, build_dirs)
     "{error.file else "-"} => {error.lines.join(" / ")}"
   })
 }
@@ -1324,6 +1325,28 @@ test "every tool's error is the same in a checkout that has spaces" {
     .replace("file:///builds/1/", "file://{checkout.replace(" ", "%20")}")
     .replace("/builds/1/", checkout)
   expect errors_in([moved]) == errors_in([log])
+}
+
+test "every tool's error is the same in a relative checkout" {
+  build_dirs: List<BuildDir> = ["job-*", "My Job/*"]
+  mistake = Mistake { tool: each(Tool.all), folder: :net, word: :alpha }
+  for folder in ["net", "my net", "job-runner"] {
+    log = mistake.sample_in(folder, Build { number: 1, line: 1, address: 0xabc }).log
+    for checkout in ["job-812/", "./job-812/", "My Job/b2/"] {
+      // A file:// address is always absolute, and so is the file that Node names above an error.
+      moved = log.map(line => {
+        is_absolute = line.contains("file://")
+          or (mistake.tool.name.starts_with("node") and line.starts_with("/"))
+        if is_absolute {
+          line
+        } else {
+          line.replace("D:/builds/1/", checkout).replace("/builds/1/", checkout)
+        }
+      })
+
+      expect errors_in([moved.join("\n")], build_dirs) == errors_in([log.join("\n")], build_dirs)
+    }
+  }
 }
 
 test "a message that begins as an error does, and names no file, is no second error" {

@@ -261,6 +261,8 @@ fn temp_name(name: Str) -> Text {
 type Relocated = in_build(List<Str>) | in_temp(Text)
 
 fn relocate(path: Str, is_file: Bool, build_dirs: [BuildDir]) -> Relocated? {
+  from path
+
   // That leaves room for a `<build>/` in place of what was cut.
   claim if result is some(:in_build(below)) { weight(below.join("/")) + 15 <= weight(path) }
   claim if result is some(:in_temp(rest)) { weight(rest) + 15 <= weight(path) }
@@ -334,9 +336,12 @@ pub proof fn only_the_build_dir_is_lost(a: Str, b: Str, build_dirs: [BuildDir]) 
   }
 }
 
+fn spaces_in_first_name(path: Str) -> Size { (names_of(path).first() else "").count(" ") }
+
 // Rewrites a word of a message, if it's a path in a build directory or a temporary one. It may be
 // something else that looks like one, so `<build>` shows where anything but a source file was cut.
-pub fn normalize_in_message(word: Str, build_dirs: [BuildDir]) -> Text? {
+// Only in a stack trace's frame is it known to be a path.
+pub fn normalize_in_message(word: Str, build_dirs: [BuildDir], is_frame: Bool = false) -> Text? {
   claim if result is some(rewritten) { weight(rewritten) < weight(word) }
 
   // This is a comment, or the rest of a URL. But the rest of `file:///a` is a path.
@@ -345,7 +350,17 @@ pub fn normalize_in_message(word: Str, build_dirs: [BuildDir]) -> Text? {
   // A bare `job-812` isn't a path, and one such as `<build>/a.o` has been rewritten already.
   (first, some(_)) = word.cut_in(separators) else return none
   if is_stand_in(first) { return none }
-  match try relocate(word, is_source_file(word), build_dirs) {
+
+  // Nothing shows where a relative path begins, and `job-runner can't read src/a.c` isn't in a
+  // `job-*`. So the spaces in its first name have to be the DIR's own.
+  relocated = if has_relative_dir(build_dirs) and word.has(' ') and not is_frame {
+    spelled = build_dirs.filter(dir => spaces_in_first_name(dir) == spaces_in_first_name(word))
+    relocate(word, is_source_file(word), spelled)
+  } else {
+    relocate(word, is_source_file(word), build_dirs)
+  }
+
+  match try relocated {
     :in_build(below) => match below.last() {
       none => "<build>/."
       some(name) if is_source_file(name) => source_path(below, build_dirs)
