@@ -1,6 +1,8 @@
 // These tests run the real main on a simulated machine.
 import server/scenarios { CommandResult, run_command, start_command, write_file }
-import ./sample_archives { Mail, Since, expected_digest, expected_digest_since }
+import ./sample_archives {
+  Checkout, Mail, Since, checkout_options, expected_digest, expected_digest_since,
+}
 
 fn email(build: Int, day: Int, body: Str) -> Text {
   """
@@ -353,4 +355,19 @@ test "an error isn't new just because its relative directory is" with scenarios 
 
 test "a relative DIR is rewritten in messages" with scenarios {
   expect_golden("relative_messages", "--build-dir 'job-*'")
+}
+
+test "the digest of builds in any mix of checkouts matches a slow model" (
+  drawn: List<(Mail, Checkout)>,
+  since: Since,
+) with scenarios {
+  mails = drawn.map(pair => pair.0)
+  input = List.filled_by(drawn.size, at => mails[at].text(at + 1, drawn[at].1)).join("")
+  with_tool(() => {
+    expect run_command(checkout_options, input: input).stdout == expected_digest(mails)
+
+    ran = run_command("{checkout_options} --since '{since.text()}' --fail-on-new", input: input)
+    expect ran.stdout == expected_digest_since(mails, since)
+    expect (ran.exit_code == 4) == since.has_new_error(mails)
+  })
 }

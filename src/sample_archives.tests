@@ -10,20 +10,34 @@ pub data Dates { sent: Few?, delivered: Few? }
 
 pub data Mail { envelope: Envelope, dates: Dates, mistakes: List<Mistake>, zip_count: Few }
 
+// What a bot prints before a file. `#` stands for the report's number. Under `checkout_options`,
+// they all give the same digest.
+pub table Checkout | prefix: Str {
+  usual            | "/builds/#/"
+  named            | "/srv/bot#/"
+  relative         | "job-#/"
+  dotted           | `.\job-#\`
+  deeper           | "out/linux#/"
+  inside           | ""
+}
+
+pub const checkout_options = "--build-dir 'job-*' --build-dir '/srv/*' --build-dir './out/*/'"
+
 // The build directory and the line number are different in each report.
-fn Mistake.log(self, number: Int) -> Text {
+fn Mistake.log(self, number: Int, checkout: Checkout) -> Text {
   file = @file else return "/usr/bin/ld: cannot find -l{@message}\n"
-  "/builds/{number}/dir{file}/a.c:{number}:1: error: no {@message}\n  {number} | f();\n"
+  prefix = checkout.prefix.replace("#", "{number}")
+  "{prefix}dir{file}/a.c:{number}:1: error: no {@message}\n  {number} | f();\n"
 }
 
 // `number` is the report's position, counting from 1.
-pub fn Mail.text(self, number: Int) -> Text {
+pub fn Mail.text(self, number: Int, checkout: Checkout = :usual) -> Text {
   var text = "From bot@example.com"
   if @dates.delivered is some(day) { text.add(" Mon Jan 1{day} 07:05:00 2027") }
   if @dates.sent is some(day) { text.add("\nDate: 1{day} Jan 2027 09:05:00 +0200") }
   for line in @envelope.headers() { text.add("\n{line}") }
   text.add("\nContent-Type: multipart/mixed; boundary=b\n\n--b\n\n")
-  for mistake in @mistakes { text.add(mistake.log(number)) }
+  for mistake in @mistakes { text.add(mistake.log(number, checkout)) }
   for zip in 0..@zip_count {
     text.add("\n--b\nContent-Type: application/zip; name={zip}.zip\n\nPK\u{0}")
   }

@@ -16,6 +16,10 @@ test "$(head -n 1 out)" = '51 distinct errors in 10,000 builds, from 10,000 repo
 grep -qx 'src/a.c: 10,000 builds' out
 test "$(grep -cx 'dir[0-9]*/a.c: 200 builds' out)" = 50
 
+# The same week gives the same digest if its bots print relative paths.
+sed 's|^/ci/builds/|job-|; s|^/tmp/tmp\.|./out/|' week > relative_week
+timeout 60 "$PROGRAM" --build-dir 'job-*' --build-dir 'out/*' relative_week | diff out -
+
 # 40,000 builds, a minute apart. Each has an error that all share, one that only its pair has, and
 # a second report with no error.
 awk 'BEGIN {
@@ -38,15 +42,18 @@ Errors not seen since: 14959
 Earlier reports with no recognizable error: 29919
 END
 
-# Checks that a report of a start, 200,000 copies of a piece and an end has so many errors.
+# Checks that a report of a start, 200,000 copies of a piece and an end has so many errors. Any
+# further arguments are options.
 expect_errors() {
   awk -v start="$2" -v piece="$3" -v end="$4" 'BEGIN {
     printf "From bot@example.com Mon Jan  4 09:00:00 2027\n\n%s", start
     for (i = 0; i < 200000; i++) printf "%s", piece
     print end
   }' > report
-  timeout 20 "$PROGRAM" report > out || { echo "failed or too slow: $3"; exit 1; }
-  head -n 1 out | grep -q "^$1 distinct" || { echo "$3: $(head -n 1 out)"; exit 1; }
+  count=$1 piece=$3
+  shift 4
+  timeout 20 "$PROGRAM" "$@" report > out || { echo "failed or too slow: $piece"; exit 1; }
+  head -n 1 out | grep -q "^$count distinct" || { echo "$piece: $(head -n 1 out)"; exit 1; }
 }
 
 expect_errors 1 'a.c:1: error: ' '12:' ''
@@ -94,3 +101,10 @@ expect_errors 0 '' '  | Traceback (most recent call last):\n' ''
 expect_errors 1 '' '  | Traceback (most recent call last):\n  |   File "a.py", line 1\n  | E\n' ''
 expect_errors 0 '' '  + Exception Group Traceback (most recent call last):\n  | E\n  +-+-\nx\n' ''
 expect_errors 1 'a.c:1: error: ' '0xc000012345 0x' ''
+expect_errors 1 '' 'job-1/' 'a.c:1: error: x' --build-dir 'job-*'
+expect_errors 1 'a.c:1: error: ' 'job-1/' 'a.c' --build-dir 'job-*'
+expect_errors 1 'a.c:1: error: ' 'job-1/@' 'a.c' --build-dir 'job-*'
+expect_errors 1 'a.c:1: error: ' '"job-1/a.c:1 ' '' --build-dir 'job-*'
+expect_errors 1 'TypeError: x\n' 'job-1/x ' 'y/a.js\n    at f (a.js:1:1)' --build-dir 'job-*'
+expect_errors 1 'TypeError: x\n    at f ' '(job-1 x/' 'a.js:1:1)' --build-dir 'job-*'
+expect_errors 1 'TypeError: x\n    at f (' 'job-1/eval at g (' 'x/a.js:1:1)' --build-dir 'job-*'
