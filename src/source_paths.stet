@@ -206,7 +206,7 @@ fn is_stand_in(name: Str) -> Bool { name == ".." or name == unknown_dir or name.
 
 // `is_rooted` says whether the names are an absolute path's.
 fn named_build_dir_size(names: [Str], is_rooted: Bool, build_dirs: [BuildDir]) -> Size? {
-  claim if result is some(size) { 0 < size <= names.size }
+  claim if result is some(size) { 0 < size <= names.size and not is_stand_in(names[0]) }
 
   if is_stand_in(try names.first()) { return none }
   for build_dir in build_dirs {
@@ -240,7 +240,14 @@ fn keeps_mark(below: [Str], build_dirs: [BuildDir]) -> Bool {
     and (below.first() == "<build>" or build_dir_size(below, false, true, build_dirs) is not none)
 }
 
+// Joins a source file's names below its build directory.
 fn source_path(below: [Str], build_dirs: [BuildDir]) -> Text {
+  claim if keeps_mark(below, build_dirs) and every name in below { not name.has('/') } {
+    result.trim_prefix("./").parts('/') == ["<build>"] + below
+  } by {
+    names_read_back(["<build>"] + below)
+  }
+
   if keeps_mark(below, build_dirs) { "<build>/{below.join("/")}" } else { relative_path(below) }
 }
 
@@ -264,14 +271,17 @@ fn relocate(path: Str, is_file: Bool, build_dirs: [BuildDir]) -> Relocated? {
   from path
 
   // That leaves room for a `<build>/` in place of what was cut.
-  claim if result is some(:in_build(below)) { weight(below.join("/")) + 15 <= weight(path) }
+  claim if result is some(:in_build(below)) and below.size > 0 {
+    weight(below.join("/")) + 11 <= weight(path)
+  }
+
   claim if result is some(:in_temp(rest)) { weight(rest) + 15 <= weight(path) }
 
   is_rooted = is_absolute(path)
   if not is_rooted and not has_relative_dir(build_dirs) { return none }
   var names = names_of(path)
   if build_dir_size(names, is_rooted, is_file, build_dirs) is some(size) {
-    prove if size < names.size { weight(names[size..].join("/")) + 20 <= weight(path) } by {
+    prove if size < names.size { weight(names[size..].join("/")) + 11 <= weight(path) } by {
       cut_is_lighter(names, size)
     }
 
@@ -298,7 +308,9 @@ pub fn normalize(path: Str, build_dirs: [BuildDir]) -> Text {
   spec dir_size = build_dir_size(names, is_absolute(path), true, build_dirs)
   claim if dir_size is some(size) {
     if keeps_mark(names[size..], build_dirs) {
-      result == "<build>/" + names[size..].join("/")
+      has_relative_dir(build_dirs)
+        and result == "<build>/" + names[size..].join("/")
+        and result.trim_prefix("./").parts('/') == ["<build>"] + names[size..]
     } else {
       result == relative_path(names[size..])
         and result.trim_prefix("./").parts('/') == names[size..]
@@ -315,7 +327,7 @@ pub fn normalize(path: Str, build_dirs: [BuildDir]) -> Text {
   }
 
   claim result == path or file_weight(result) < file_weight(path)
-  claim weight(result) <= weight(path) + 1
+  claim weight(result) <= weight(path) + 9
 
   // Without this step, the proof needs a much longer search.
   proof weights.tidying_is_lighter(names_of(path).join("/"), path)
@@ -350,6 +362,7 @@ pub fn normalize_in_message(word: Str, build_dirs: [BuildDir], is_frame: Bool = 
   // A bare `job-812` isn't a path, and one such as `<build>/a.o` has been rewritten already.
   (first, some(_)) = word.cut_in(separators) else return none
   if is_stand_in(first) { return none }
+  proof weights.separator_adds_weight(word, first.size)
 
   // Nothing shows where a relative path begins, and `job-runner can't read src/a.c` isn't in a
   // `job-*`. So the spaces in its first name have to be the DIR's own.

@@ -1,12 +1,14 @@
 // A measure of text that every rewrite lowers, which is why normalizing ends. Only proofs use it.
 //
 // A rewrite may make a text longer, as `/ci1` becomes `<build>/.` and `Job@1` becomes
-// `Job@<address>`. So a slash and an `@` are heavy, except where such a rewrite has left them.
+// `Job@<address>`. So a slash and an `@` are heavy, except where such a rewrite has left them. A
+// `./` outweighs the `<build>/.` that `./a` may become, and a position makes up for gaining one.
 
 pub spec fn byte_weight(byte: u8) -> Int {
   match byte {
     '/' => 20
     '\\' | '@' => 21
+    ':' | '(' => 10
     '0'..='9' => 2
     else => 1
   }
@@ -14,7 +16,11 @@ pub spec fn byte_weight(byte: u8) -> Int {
 
 // What two neighbors weigh less than they would apart.
 pub spec fn discount(left: u8, right: u8) -> Int {
-  if (left is '>' | '.' and right is '/' | '\\') or (left == '@' and right == '<') { 19 } else { 0 }
+  match (left, right) {
+    ('>', '/' | '\\') | ('@', '<') => 19
+    ('.', '/' | '\\') => 11
+    else => 0
+  }
 }
 
 pub spec fn discount_between(left: [u8], right: [u8]) -> Int {
@@ -60,6 +66,14 @@ pub proof fn cut_is_lighter(names: [[u8]], count: Int) {
   claim weight(names[count..].join("/")) + weight(names[0] + "/") <= weight(names.join("/"))
 }
 
+// A word that has a slash or a backslash outweighs `<build>/.`, unless a rewrite has left it.
+pub proof fn separator_adds_weight(word: [u8], at: Int) {
+  require 0 <= at < word.size and word[at] is '/' | '\\' and not word[..at].ends_with(">")
+  claim weight(word) >= 10
+
+  prove word == word[..at] + [word[at]] + word[at + 1..]
+}
+
 // A quoted source line may gain the space after its `|`.
 pub spec fn line_weight(line: [u8]) -> Int {
   claim result > 0
@@ -86,7 +100,7 @@ pub proof fn replacing_is_lighter(text: [u8], part: [u8]) {
 pub proof fn position_adds_weight(word: [u8], rest: [u8], size: Int) {
   require rest.starts_with(word) and word.size <= size <= rest.size
   require size == word.size or rest[word.size] is ':' | '('
-  claim weight(word) + (size - word.size) <= weight(rest[..size])
+  claim weight(word) + (if size > word.size { 10 } else { 0 }) <= weight(rest[..size])
 }
 
 // One step of rewriting a line, which puts `text` in place of the next `size` bytes.
