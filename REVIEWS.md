@@ -114,3 +114,126 @@ One mistake is listed once for each build:
 - A message has an unquoted path with a space, as in `cannot open /srv/my bots/builds/1/x.h now`.
 
 A log in an HTML table with line numbers gives files such as `12a.c`.
+
+## 2027-01-07, at db1725d
+This looks where the review above didn't. The code is the same, so its nine bugs are still open. I ran
+the built program on real output of Go (cgo, `-trimpath`, `-race`, `-json`, fuzzing), Cargo (doctests,
+build scripts, link errors with LLD), gold, GCC's `-flto`, javac, the JVM, unittest and `node --test`,
+mostly from two checkouts and with the lines moved. By hand I wrote logs of Docker, MSBuild, Maven's
+compiler and CI services, and tried MIME layouts, charsets, HTML and mbox separators. I saw no panic
+and no slowness. Lines of up to 6 MB took half a second, and one report of 200 MB took 1.5 s and 1 GB.
+pytest isn't installed here, and I tried nothing of its but one long log.
+
+### Bugs, worst first
+The reports and "the check" are as above. A log is a real tool's unless it's marked "by hand".
+
+1. **A failed Go test vanishes if its own output doesn't end in a newline.** Both builds have a failing
+   `TestA` in package `a`. The second also has this in package `b`, and runs `go test ./...`:
+
+       func TestB(t *testing.T) { fmt.Print("working..."); t.Error("bad") }
+
+   Its log has `working...--- FAIL: TestB (0.00s)` and then `    b_test.go:3: bad`. That should be a
+   new error (rule 4, and README.md recognizes `go test`). The digest has only `TestA`, and the check
+   exits with 0. With `-v` such a test is listed, but without its file or message. `working...panic: boom`
+   isn't found either.
+
+2. **Rust doctests in two files merge, in the 2024 edition.** Put this in `src/a.rs`, and in the second
+   build in `src/b.rs` too. Run `cargo test --doc`, with Rust 1.95.
+
+       /// ```
+       /// assert!(1 > 2);
+       /// ```
+       pub fn f() {}
+
+   The log heads the failures `---- src/a.rs - a::f (line 1) stdout ----` and `---- src/b.rs - …`, so
+   they should be two errors (rule 1), as they are in the 2021 edition. The digest has one, under
+   `doctest_bundle_2024.rs`. It names neither file nor test, and the check exits with 0.
+
+3. **Under `node --test`, all the ways in which a test file can fail to load are one error.** In the
+   first build, `a.test.js` requires `net.js`, which is `let x = ;`. In the second it requires `db.js`,
+   which is the same. The logs have `# /builds/1/net.js:1` and `# /builds/2/db.js:1`, each with its
+   `# SyntaxError`. They should be two errors, in those files (rule 1, and README.md on syntax errors
+   met through `require`). The digest has one, `not ok - a.test.js` and `test failed`, and the check
+   exits with 0. A missing module merges with them too, and no message is shown for any.
+
+4. **Two Go packages' C files merge.** `net/util.c` and `db/util.c` are both `int f(){return y;}`, and
+   each has a Go file beside it with `import "C"`. `go build ./...` prints `# example.com/m/net` or
+   `# example.com/m/db`, and below each `util.c:1:16: error: ‘y’ undeclared …`. They should be two errors
+   (rule 1). The digest has one, in `util.c`. With one of them in each build, the check exits with 0.
+
+5. **A count in a subject is taken for a build number** (by hand). Two reports have the subject
+   `Nightly build: 2 tests failed`, and different Message-IDs. The first has an error in `a.c`, and the
+   second has that and one in `b.c`. They should be two builds, since that's no build number (rule 5).
+   They're one, so `b.c`'s new error is under `Errors not seen since`, and the check exits with 0. The
+   same goes for `Nightly build (64 bit) failed`, and for the issue link in `Build failed: acme/core#12`.
+
+6. **A failed Docker build has a new error every time** (by hand). BuildKit repeats the failed step's
+   last lines without their `#8`. One log is this, and the other has `0.422`:
+
+       #8 0.412 a.c:1:1: error: x
+       ------
+        > [4/4] RUN make:
+       0.412 a.c:1:1: error: x
+       ------
+
+   It should be one error in 2 builds (rules 2 and 7). The digest has three, in `a.c`, `0.412 a.c` and
+   `0.422 a.c`, and the check exits with 4.
+
+7. **Other text before a location becomes part of the file's name** (by hand). Each of these is one
+   mistake, and is listed once for each build as its date or its build's number changes (rule 2, and
+   NOTES.md says that timestamps are dropped). The check exits with 4, and `--build-dir '/builds/*'`
+   doesn't help. The first has the stamp that `ts` adds, and I also saw the last with real make and GCC.
+
+       Jan 04 09:00:00 a.c:1:1: error: x
+       2027/01/04 09:00:00 a.c:1:1: error: x
+       2027-01-04 09:00:00 +0000 /builds/1/a.c:1:1: error: x
+       checking... /builds/1/a.c:1:1: error: x
+
+8. **One stray byte in a log makes GCC's errors new.** Both builds compile an `a.c` that's `int x=y;`,
+   in a UTF-8 locale. The second also warns about `static int z; /* café */` in a Latin-1 `b.c`, and
+   so quotes the byte 0xE9. The mail has no charset, or `us-ascii`, or is `application/octet-stream`.
+   It should be one error in 2 builds (rule 2), as it is with `charset=utf-8`. The digest has two, with
+   `'y' undeclared` and `â€˜yâ€™ undeclared`, and the check exits with 4.
+
+9. **GCC's error is lost if its message has `: fatal error` in it.** Both builds have an error in `a.c`.
+   The second also compiles a `b.c` that's `#error "config: fatal error: no threads"`. That should be a
+   new error (rule 4). The digest has no trace of it, and the check exits with 0.
+
+10. **In HTML, one error swallows the next** (by hand). The body is
+    `a.c:1:1: error: x<hr>b.c:1:1: error: y`, or has each in a `<dd>`. A mail reader shows two lines, so
+    they should be two errors (rule 7). The digest has one, in `a.c`, that reads `error: xb.c: error: y`.
+
+11. **Some traces are listed under the language's own library.** NOTES.md says that a trace is in its
+    innermost file outside those, and that their frames are left out.
+    - Under `go test -trimpath`, a test in `a/x_test.go` that calls `panic("boom")` is listed under
+      `testing/testing.go`, with Go's frames. Without the flag it's under `a/x_test.go`, and the two
+      don't merge.
+    - If `app/A.java` parses `<a>` with the JDK's `DocumentBuilder`, its exception is listed under
+      `com/sun/org/apache/xerces/internal/parsers/DOMParser.java`.
+
+12. **A note counts as an error.** For an undeclared name in a cgo comment, `go build` prints an error
+    and `a/m.go:2:17: note: each undeclared identifier is reported only once …`. NOTES.md says that notes
+    aren't error blocks. The digest lists both.
+
+### Gaps for the owner to decide
+I saw each of these. They follow a rule in NOTES.md, or are forms that README.md doesn't promise.
+
+A new error can pass `--fail-on-new`:
+- Under `javac -Werror`, every warning in every file is the one error `warnings found and -Werror
+  specified`, with no file.
+- GoogleTest's form for MSVC, `a_test.cc(12): error: Expected equality of these values:`, keeps only
+  that line, so a file's failed comparisons all merge (by hand).
+- These aren't recognized: Cargo's `--message-format short`, a failed test under `go test -json`, and
+  the syntax errors of Python's `compileall`.
+
+One checkout's file is listed under two paths, though README.md names these services (by hand):
+- A Jenkins job in a folder gives `core/a.c`, and `core@2/a.c` when two of its builds run at once.
+- Azure's hosted `/home/vsts/work/1/s/a.c` gives `s/a.c`, and a self-hosted `_work/2/s/a.c` gives `a.c`.
+  GitHub's `D:\a\r\r` on Windows and `/__w/r/r` in a container aren't cut.
+
+An error is under a file that won't help its reader:
+- Python's library in `/usr/lib64/python3.11`, as on Fedora, is taken for the project's own (by hand).
+  So is a dataclass's `<string>`.
+- A Go test is under the file of its last message, even if that's a helper's `t.Log`. A data race is
+  under `PACKAGE/testing.go`.
+- An attached JUnit XML report lists a failure a second time, with its tag and `&lt;` (by hand).
