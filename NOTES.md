@@ -1,10 +1,7 @@
 # Notes
 
 ## Open questions about the spec
-- How should a file be shown if what's left of its path begins like a relative `--build-dir` too?
-  Under `job-*`, the ticket would show `job-812/job-runner/a.c` as `job-runner/a.c`. Normalizing that
-  again would give `a.c`, against rule 3, and merge it with `job-812/a.c`, against rule 1. So it's
-  shown as `<build>/job-runner/a.c`, as is `/builds/12/job-runner/a.c`.
+None.
 
 ## Rules that must always hold
 1. Errors that the log places in different source files never merge, whichever tool printed them.
@@ -109,7 +106,8 @@
 - In any `--build-dir`, a `?` matches one character.
 - A file that's shown under its Java or Go package is matched as any relative path is.
 - With a relative `--build-dir`, a source file keeps a `<build>/` if what's left of it would be cut
-  again, or begins with a folder that's really named `<build>`.
+  again, or begins with a folder that's really named `<build>`. So under `job-*`, both
+  `job-812/job-runner/a.c` and `/builds/12/job-runner/a.c` are `<build>/job-runner/a.c`.
 - In a message, a `*` in a relative `--build-dir`'s first name matches no space, except in a Python
   or Node frame. So `job-*` leaves `job-runner can't read src/a.c` alone.
 - Only make changes the directory. `ninja -C` and `cd` aren't followed.
