@@ -173,10 +173,10 @@ fn golden_text(name: Str) -> Text {
 }
 
 // Expects the digest of golden/NAME.mbox to be golden/NAME.txt.
-fn expect_golden(name: Str, arguments: Str = "") {
+fn expect_golden(name: Str, arguments: Str = "", exit_code: u8 = 0) {
   with_tool(() => {
     expect run_command(arguments, input: golden_text("{name}.mbox"))
-      == CommandResult { stdout: golden_text("{name}.txt") }
+      == CommandResult { exit_code, stdout: golden_text("{name}.txt") }
   })
 }
 
@@ -370,4 +370,10 @@ test "the digest of builds in any mix of checkouts matches a slow model" (
     expect ran.stdout == expected_digest_since(mails, since)
     expect (ran.exit_code == 4) == since.has_new_error(mails)
   })
+}
+
+const scheduled_check = "--since 2027-01-05 --fail-on-new"
+
+test "a count in a subject doesn't make its reports one build" with scenarios {
+  expect_golden("subject_counts", scheduled_check, exit_code: 4)
 }
