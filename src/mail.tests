@@ -273,3 +273,35 @@ test "no word by which GitHub or GitLab links an issue makes a build number" {
   expect not has_build_number("Failed: {word}{gap}#12")
   expect has_build_number("{word}{gap}#12: core #7 failed")
 }
+
+table Gap | text: Str {
+  space   | " "
+  colon   | ":"
+  comma   | ","
+  dash    | "-"
+  opening | "("
+  closing | ")"
+  left    | "["
+  right   | "]"
+  word    | "x"
+}
+
+fn expect_number_after(gaps: [Gap]) {
+  gap = gaps.map(part => part.text).join("")
+  is_number = not gap.is_empty() and gaps.all(part => part is :space)
+  for subject in ["Build@12", "[ci:build@12]", "(build@12.) x", "build: 2, build@12: failed"] {
+    expect has_build_number(subject.replace("@", gap)) == is_number
+  }
+}
+
+test "a number with no # is a build's only if just spaces part it from `build`" (gaps: List<Gap>) {
+  expect_number_after(gaps)
+}
+
+test "no short gap but spaces makes a build number" {
+  expect_number_after([each(Gap.all), each(Gap.all)][..each(0..=2)])
+}
+
+test "a number with a # counts, even if it may be no build's" {
+  expect has_build_number(each("Build failed on agent #2", "Revert #12", "build: #12"))
+}

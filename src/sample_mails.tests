@@ -15,6 +15,7 @@ pub table Subject | text: Str            | has_build_number: Bool {
   change          | "PR #1 failed"       | false
   commit          | "Add a cache (#1)"   | false
   other_number    | "core 1 failed"      | false
+  count           | "build: 1 failed"    | false
   blank           | ""                   | false
 }
 
