@@ -9,6 +9,7 @@ import ./reports { Clues, Label, Report }
 
 const limits = mime.Limits {}
 const word_separators = ascii_set(" \t[](),:")
+const word_ends = ascii_set("[](),:#")
 
 // A number after one of these words names a change, which may be built many times.
 const change_words: List<Text> = [
@@ -17,17 +18,32 @@ const change_words: List<Text> = [
   "implement", "implements", "implemented", "implementing",
 ]
 
-fn has_build_number(subject: Str) -> Bool {
+fn is_number(word: Str) -> Bool { word.trim_suffix(".").to_u64() is not none }
+
+// Whether this has a `#12` that isn't a change's.
+fn has_marked_number(subject: Str) -> Bool {
   // In a commit's title, `(#12)` is its pull request.
-  spaced = subject.lower_ascii().replace("(#", " pr #").replace("#", " # ")
+  spaced = subject.replace("(#", " pr #").replace("#", " # ")
   words = spaced.split_in(word_separators).filter(word => not word.is_empty())
   for at in 1..words.size {
-    is_change = at >= 2 and words[at - 1] == "#" and change_words.has(Text(words[at - 2]))
-    is_number = words[at].trim_suffix(".").to_u64() is not none
-    if is_number and words[at - 1] is "#" | "build" and not is_change { return true }
+    is_change = at >= 2 and change_words.has(Text(words[at - 2]))
+    if words[at - 1] == "#" and is_number(words[at]) and not is_change { return true }
   }
 
   false
+}
+
+// Whether this has a `build 12`. After punctuation, as in `build: 2 tests failed`, it's a count.
+fn has_bare_number(subject: Str) -> Bool {
+  words = subject.words().list()
+  any at in 1..words.size {
+    is_number(words[at].cut_in(word_ends).0) and words[at - 1].split_in(word_ends).last() == "build"
+  }
+}
+
+fn has_build_number(subject: Str) -> Bool {
+  lowered = subject.lower_ascii()
+  has_marked_number(lowered) or has_bare_number(lowered)
 }
 
 fn without_reply_marks(subject: Str) -> Str {
