@@ -377,3 +377,8 @@ const scheduled_check = "--since 2027-01-05 --fail-on-new"
 test "a count in a subject doesn't make its reports one build" with scenarios {
   expect_golden("subject_counts", scheduled_check, exit_code: 4)
 }
+
+test "a test file's crash under node --test is listed as its trace" with scenarios {
+  expect_golden("node_crashes", scheduled_check, exit_code: 4)
+  expect_golden("node_crash_kinds")
+}
