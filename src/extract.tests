@@ -1,5 +1,6 @@
 import ./errors
 import ./sample_logs { Build, Chatter, Folder, Mistake, Tool }
+import ./sample_node_runs { End, Output, TestFile, crashes }
 import ./source_paths { BuildDir }
 
 // Returns each normalized block on a line, as `file => first line / second line`.
@@ -766,6 +767,38 @@ test "the failures of node --test" {
       "d.test.js => not ok - cut off",
       "a.c => error: x",
     ]
+}
+
+fn expect_test_files(files: [TestFile]) {
+  expected = files.flat_map(file => match file.end {
+    :crashes | :prints_late | :logs_and_quits => errors_in([file.trace])
+    :throws_string | :quits => ["a.test.js => not ok - a.test.js / test failed"]
+    :fails_a_test => ["a.test.js => not ok - adds / test failed"]
+    :passes => []
+  })
+
+  expect errors_in([files.map(file => file.tap()).join("\n")]) == expected
+}
+
+test "an error that a test file's crash quotes is a block of its own, as under plain node" {
+  trace = "Error: make\n[09:00:01] a.c:1:1: error: x\n\n    at f (/builds/1/a.js:1:1)"
+  expect errors_in([trace]).size == 2
+  expect_test_files([TestFile { output: each(Output.all), trace, end: :crashes }])
+}
+
+test "a test file that crashes has the errors that it has under plain node" {
+  (output, end) = (each(Output.all), each(End.all))
+  for trace in crashes() {
+    expect not errors_in([trace]).is_empty()
+    expect_test_files([TestFile { output, trace, end }])
+  }
+}
+
+test "each file's failure is its own, in any run of node --test" (files: List<(Output, u8, End)>) {
+  traces = crashes()
+  expect_test_files(files.map(((output, pick, end)) => {
+    TestFile { output, trace: traces[Int(pick) % traces.size], end }
+  }))
 }
 
 test "another runner's `not ok` isn't taken for Node's" {

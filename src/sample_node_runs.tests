@@ -1,0 +1,67 @@
+// Prints what `node --test` does for a file, given what plain `node` would print for it.
+import ./sample_logs { Build, Mistake, Tool }
+
+// Crashes whose blank lines, tabs, `#` and backslashes matter, since TAP changes those.
+const fragile_crashes: List<Text> = [
+  "/builds/1/a.js:2\n\n\n\nSyntaxError: Unexpected end of input\n    at f (/builds/1/b.js:1:1)",
+  "/builds/1/a.js:1\n/* abc\n\n\nSyntaxError: x\n    at wrapSafe (node:vm:1:1)",
+  "/builds/1/a.js:1\nf() \{\n     \n\nSyntaxError: x\n    at wrapSafe (node:vm:1:1)",
+  "/builds/1/a.js:1\nTypeError\n^\n\nSyntaxError: x\n    at wrapSafe (node:vm:1:1)",
+  "/builds/1/a.js:1\n\t\tf(\"\\t\";\n\t\t      ^\n\nSyntaxError: x\n    at wrapSafe (node:vm:1:1)",
+  "/builds/1/a.ts:3\na()\nf(;\n  ^\nb()\n\nSyntaxError [ERR_INVALID_TYPESCRIPT_SYNTAX]: x\n"
+    + "    at f (node:vm:1:1) \{\n  code: 'X'\n}",
+  "/builds/1/a.js:2\nthrow e\n^\n\nNotFound: #1 \\# \\\\\n    at #f (/builds/1/a.js:2:7)",
+  "TypeError: x\n    at f (D:\\builds\\1\\test\\a.js:1:1)",
+  "Error: x\n    at f (/builds/1/a.js:1:1) \{\n  [cause]: Error: y\n      at g (b.js:1:1)\n}",
+  "AggregateError: x\n    at f (/builds/1/a.js:1:1) \{\n  [errors]: [\n    Error: y\n"
+    + "        at g (/builds/1/b.js:1:1)\n  ]\n}",
+]
+
+pub fn crashes() -> List<Text> {
+  tools = Tool.all.filter(tool => tool.name.starts_with("node") and not tool.name.ends_with("test"))
+  build = Build { number: 1, line: 1, address: 1 }
+  fragile_crashes
+    + tools.map(tool => Mistake { tool, folder: :net, word: :alpha }.sample(build).log.join("\n"))
+}
+
+// Node drops empty lines, and escapes a tab before it escapes backslashes.
+fn as_comments(output: Str) -> Text {
+  escaped = output.replace("\t", `\t`).replace(`\`, `\\`).replace("#", `\#`)
+  escaped.split('\n').filter(line => not line.is_empty()).map(line => "# {line}\n").join("")
+}
+
+// What a file may print before it ends. None of it is why it fails.
+pub table Output | text: Str {
+  nothing        | ""
+  words          | "Error: retrying"
+  caught         | "Error: caught\n    at f (/builds/1/c.js:1:1)\ngoing on"
+}
+
+// `@` stands for the trace.
+pub table End   | text: Str                     | is_file_failed: Bool {
+  crashes       | "@\n\nNode.js v22.23.2"       | true
+  prints_late   | "@\n\nNode.js v22.23.2\ndone" | true
+  logs_and_quits | "@"                          | true
+  throws_string | "@\n/builds/1/a.js:1\nthrow 'x'\n^\nx\n\nNode.js v22.23.2" | true
+  quits         | ""                            | true
+  passes        | "@"                           | false
+  fails_a_test  | "@"                           | false
+}
+
+pub data TestFile { output: Output, trace: Text, end: End }
+
+pub fn TestFile.tap(self) -> Text {
+  printed = as_comments("{@output.text}\n{@end.text.replace("@", @trace)}")
+  result = if @end is :passes { "ok" } else { "not ok" }
+  name = if @end.is_file_failed { "a.test.js" } else { "adds" }
+  exit = if @end.is_file_failed { "  exitCode: 1\n  signal: ~\n" } else { "" }
+  """
+    {printed}# Subtest: {name}
+    {result} 1 - {name}
+      ---
+      location: '/builds/1/a.test.js:1:1'
+      failureType: 'testCodeFailure'
+    {exit}  error: 'test failed'
+      ...
+    """
+}
