@@ -98,6 +98,10 @@ None.
 - Each `not ok` test of `node --test` is one block, in the file of its `location`, or else of its
   stack. Its text is `not ok - NAME` and the lines of its `error`. A test marked `# TODO`, a suite
   that fails only through its subtests, and a `not ok` with no `location` or `error` aren't errors.
+- A whole test file failed if its `not ok` has an `exitCode` and the error `test failed`. The last
+  trace in the `# ` lines above it takes its place, if only the error's properties follow, or those
+  and `Node.js v…`. It's in the file that plain `node` would give, so in none if it names none of
+  the project's. Any earlier trace is no error.
 - A relative path is taken from the directory that make last said it entered, and is then absolute.
   Any other only loses a relative `--build-dir`, and only at its start. The first `--build-dir` that
   matches comes before the usual layouts.

@@ -32,6 +32,8 @@ fn is_exception_name(word: Str) -> Bool {
   word.trim_chars(name_bytes).is_empty() and name_endings.any(ending => word.ends_with(ending))
 }
 
+pub fn mentions_exception(line: Str) -> Bool { name_endings.any(ending => line.contains(ending)) }
+
 // Whether this begins as `TypeError: `, `AssertionError [ERR_ASSERTION]: ` or `Boom [Error]: `
 // does.
 pub fn begins_exception(line: Str) -> Bool {

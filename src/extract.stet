@@ -9,6 +9,7 @@ import ./instantiations { Origins }
 import ./linkers
 import ./log_lines
 import ./make_dirs { MakeDirs }
+import ./node_crashes
 import ./parsing { Found }
 import ./test_runners { GoTests, GoogleTests, RustTests }
 import ./traces
@@ -204,7 +205,7 @@ fn Context.in_directory(self, take found: Found, lines: [Str]) -> Found {
 
 // Returns the log's error blocks, in order.
 pub fn Extractor.blocks(self, raw_log: Str) -> List<Block> {
-  log = log_lines.clean(raw_log)
+  log = node_crashes.uncovered(log_lines.clean(raw_log))
   var lines = log.split('\n').list()
   var blocks = List<Block>(), context = Context {}, block_end = 0, trace_end = 0
   var is_taken = List.filled(lines.size, false)

@@ -38,26 +38,29 @@ pub table Output | text: Str {
 }
 
 // `@` stands for the trace.
-pub table End   | text: Str                     | is_file_failed: Bool {
-  crashes       | "@\n\nNode.js v22.23.2"       | true
-  prints_late   | "@\n\nNode.js v22.23.2\ndone" | true
-  logs_and_quits | "@"                          | true
-  throws_string | "@\n/builds/1/a.js:1\nthrow 'x'\n^\nx\n\nNode.js v22.23.2" | true
-  quits         | ""                            | true
-  passes        | "@"                           | false
-  fails_a_test  | "@"                           | false
+pub table End    | text: Str                     | is_file_failed: Bool {
+  crashes        | "@\n\nNode.js v22.23.2"       | true
+  prints_late    | "@\n\nNode.js v22.23.2\ndone" | true
+  logs_and_quits | "@"                           | true
+  throws_string  | "@\n/builds/1/a.js:1\nthrow 'x'\n^\nx\n\nNode.js v22.23.2" | true
+  quits          | ""                            | true
+  passes         | "@"                           | false
+  fails_a_test   | "@"                           | false
 }
 
 pub data TestFile { output: Output, trace: Text, end: End }
 
 pub fn TestFile.tap(self) -> Text {
   printed = as_comments("{@output.text}\n{@end.text.replace("@", @trace)}")
-  result = if @end is :passes { "ok" } else { "not ok" }
+  if @end is :passes {
+    return "{printed}# Subtest: adds\nok 1 - adds\n  ---\n  type: 'test'\n  ..."
+  }
+
   name = if @end.is_file_failed { "a.test.js" } else { "adds" }
   exit = if @end.is_file_failed { "  exitCode: 1\n  signal: ~\n" } else { "" }
   """
     {printed}# Subtest: {name}
-    {result} 1 - {name}
+    not ok 1 - {name}
       ---
       location: '/builds/1/a.test.js:1:1'
       failureType: 'testCodeFailure'

@@ -96,19 +96,37 @@ fn yaml_field(yaml: [Str], name: Str) -> List<Str> {
   }
 }
 
-// A failure of `node --test`: `not ok 1 - name`, and its details in YAML. Other runners that print
-// `not ok` give their files in other ways, so they're left alone, or their failures would merge.
-pub fn node_test_failure(lines: [Str]) -> Found? {
-  name = (try lines[0].trim().strip_prefix("not ok ")).trim_start_chars(digits).trim_start()
+// A `not ok 1 - name`, and its details in YAML.
+pub type TapFailure { name: Str, yaml: [Str] }
+
+pub fn tap_failure(lines: [Str]) -> TapFailure? {
+  number_and_name = try (try lines.first()).trim().strip_prefix("not ok ")
   nested = lines[1..nested_end(lines)]
   if (try nested.first()).trim() != "---" { return none }
-  yaml = nested[..nested.find(nested[0].replace("---", "...")) else nested.size]
+  TapFailure {
+    name: number_and_name.trim_start_chars(digits).trim_start(),
+    yaml: nested[..nested.find(nested[0].replace("---", "...")) else nested.size],
+  }
+}
+
+pub fn TapFailure.size(self) -> Size { 1 + @yaml.size }
+
+// Node runs each test file as a process, and only gives an exit code if that's what failed.
+pub fn TapFailure.is_whole_file(self) -> Bool {
+  not yaml_field(@yaml, "exitCode").is_empty() and yaml_field(@yaml, "error") == ["test failed"]
+}
+
+// A failure of `node --test`. Other runners that print `not ok` give their files in other ways, so
+// they're left alone, or their failures would merge.
+pub fn node_test_failure(lines: [Str]) -> Found? {
+  failure = try tap_failure(lines)
+  TapFailure { name, yaml } = failure
   location = yaml_field(yaml, "location")
   message = yaml_field(yaml, "error")
   if location.is_empty() and message.is_empty() { return none }
 
   // A `#` in the name itself is printed as `\#`.
-  size = 1 + yaml.size
+  size = failure.size()
   if name.contains(" # TODO") or yaml_field(yaml, "failureType") == ["subtestsFailed"] {
     return Found { blocks: [], size }
   }

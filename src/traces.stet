@@ -202,7 +202,7 @@ pub fn exception_trace(lines: [Str], edit messages: Messages) -> Found? {
 }
 
 // Whether this is like `/app/main.js:3` or `node:assert:150`, which Node prints above an error.
-fn is_node_place(line: Str) -> Bool {
+pub fn is_node_place(line: Str) -> Bool {
   path = before_number(line.trim()) else return false
   before_number(path) is none
     and (source_paths.is_absolute(path)

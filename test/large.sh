@@ -108,3 +108,8 @@ expect_errors 1 'a.c:1: error: ' '"job-1/a.c:1 ' '' --build-dir 'job-*'
 expect_errors 1 'TypeError: x\n' 'job-1/x ' 'y/a.js\n    at f (a.js:1:1)' --build-dir 'job-*'
 expect_errors 1 'TypeError: x\n    at f ' '(job-1 x/' 'a.js:1:1)' --build-dir 'job-*'
 expect_errors 1 'TypeError: x\n    at f (' 'job-1/eval at g (' 'x/a.js:1:1)' --build-dir 'job-*'
+file_failed='not ok 1 - a.js\n  ---\n  exitCode: 1\n  error: "test failed"\n'
+expect_errors 1 '' "# Error: x\\n#     at f (a.js:1:1)\\n$file_failed" ''
+expect_errors 1 '' '# Error: x\n#     at f (a.js:1:1)\n' "$file_failed"
+expect_errors 1 '' '# /a.js:1\n# SyntaxError: x\n' "$file_failed"
+expect_errors 1 '# ' '\\\\t ' "x\\n$file_failed"

@@ -1,0 +1,109 @@
+// Recovers the trace of a test file that crashed under `node --test`. The file's `not ok` only says
+// "test failed", and what it printed is above that, as TAP's comments:
+//
+//     # TypeError: x
+//     #     at f (/app/a.js:1:1)
+//     # Subtest: a.test.js
+//     not ok 1 - a.test.js
+import ./exception_messages { Messages, begins_exception, mentions_exception }
+import ./log_lines { is_indented }
+import ./parsing { Found, is_carets, run_end }
+import ./test_runners
+import ./traces { is_node_place }
+
+fn is_comment(line: Str) -> Bool { line.trim() == "#" or line.trim_start().starts_with("# ") }
+
+// Returns the line that a comment stands for. A tab is printed just as a backslash and a `t` are,
+// so it's only known in the indentation.
+fn printed_line(comment: Str) -> Text {
+  escaped = comment.trim_start().trim_prefix("#").trim_prefix(" ")
+  line = escaped.split_text(`\\`).map(piece => piece.replace(`\#`, "#")).join(`\`)
+  var text = line.trim_start()
+  while text.strip_prefix(`\t`) is some(rest) { text = rest.trim_start() }
+  line[..line.size - text.size].replace(`\t`, "\t") + text
+}
+
+// TAP leaves out empty lines. They only matter above an error's message, where they may be all that
+// ends the source that Node quotes.
+fn empty_lines_above(printed: [Text], at: Size) -> Size {
+  if not begins_exception(printed[at]) or is_carets(printed.get(at + 1) else "") { return 0 }
+  match printed[..at] {
+    [.., place] if is_node_place(place) => 2
+    [.., place, _] if is_node_place(place) => 1
+    else => if printed[at].contains("_TYPESCRIPT_SYNTAX]") { 1 } else { 0 }
+  }
+}
+
+// An exception with no source above it. A line that only looks like the start of one may be printed
+// before a crash, and is no part of that.
+fn caught_trace(lines: [Str], edit messages: Messages) -> Found? {
+  if not mentions_exception(lines[0]) { return none }
+  trace = try traces.exception_trace(lines, edit messages)
+  for at in 1..trace.size + trace.shared_size {
+    if traces.node_crash(lines[at..], edit messages) is not none { return none }
+  }
+
+  trace
+}
+
+// Returns the size of the trace that `lines` begin with, along with the error's properties.
+fn trace_size(lines: [Str], edit messages: Messages) -> Size? {
+  if is_indented(lines[0]) { return none }
+  trace = try (traces.node_crash(lines, edit messages) else caught_trace(lines, edit messages))
+  run_end(lines, trace.size + trace.shared_size, line => line is "" | "}" or is_indented(line))
+}
+
+// Returns the start and the end of the trace that a file's output ends with. Its standard output
+// comes through another pipe, so that may still follow the line with which Node ends a crash.
+fn final_trace(output: [Str]) -> (Size, Size)? {
+  var messages = Messages.new(), last: (Size, Size)? = none, at = 0
+  while at < output.size {
+    size = trace_size(output[at..], edit messages)
+    if size is some(count) { last = (at, at + count) }
+    at += size else 1
+  }
+
+  (start, end) = try last
+  if end == output.size or output[end].starts_with("Node.js v") { (start, end) } else { none }
+}
+
+// Returns the comments with their final trace as plain `node` prints it, or none if there's none.
+fn with_plain_trace(comments: [Str]) -> Text? {
+  printed = comments.map(comment => printed_line(comment))
+  var output = List<Str>(), positions = List<Size>()  // of each line's comment
+  for at, line in printed {
+    output.grow_by(empty_lines_above(printed, at), "")
+    output.push(line)
+    positions.grow_to(output.size, at)
+  }
+
+  (start, end) = try final_trace(output)
+  trace = log_lines.clean(output[start..end].join("\n"))
+  (comments[..positions[start]] + [trace[..]] + comments[positions[end - 1] + 1..]).join("\n")
+}
+
+// Returns the log with each such trace as plain `node` prints it, and without its `not ok`.
+pub fn uncovered(take log: Text) -> Text {
+  if not log.contains(" exitCode: ") { return log }
+
+  lines = log.split('\n').list()
+  var pieces = List<Text>(), done = 0, at = 0
+  while at < lines.size {
+    comments = lines[at..run_end(lines, at, is_comment)]
+    next = at + comments.size
+    failure = test_runners.tap_failure(lines[next..])
+    end = next + (failure?.size() else 1)
+    is_named = comments.last() is some(last) and last.trim_start().starts_with("# Subtest: ")
+    if failure is some(test)
+        and test.is_whole_file()
+        and with_plain_trace(comments[..comments.size - Int(is_named)]) is some(plain) {
+      pieces.push((lines[done..at] + [plain[..]]).join("\n"))
+      done = end
+    }
+
+    at = end
+  }
+
+  pieces.push(lines[done..].join("\n"))
+  pieces.join("\n")
+}
