@@ -382,3 +382,7 @@ test "a test file's crash under node --test is listed as its trace" with scenari
   expect_golden("node_crashes", scheduled_check, exit_code: 4)
   expect_golden("node_crash_kinds")
 }
+
+test "a Rust error that names a closure is the same in every build" with scenarios {
+  expect_golden("rust_closures", "--build-dir 'job-*' {scheduled_check}")
+}
