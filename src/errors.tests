@@ -65,6 +65,8 @@ table Piece | text: Str {
   pointer   | "0x1234567890"
   object    | "Job@"
   brackets  | ":[1,2]"
+  closure   | `{closure@`
+  span      | `a.rs:1:2: 1:3}`
   option    | "-I"
   bar       | "|"
   space     | " "
@@ -227,4 +229,69 @@ test "in a frame, a relative DIR's star matches spaces too" {
     each(`File "#a.py", line 3, in f`, "at f (#a.js:3:1)", "at #a.js:3:1", "at f (#a.vue:3:1)")
   expect normalized(frame.replace("#", "job-12 (old)/my net/"), ["job-*"])
     == normalized(frame.replace("#", "/builds/12/my net/"))
+}
+
+// How rustc names a type by where it's written. `#` stands for the file, and `%` for a line.
+table Unnamed   | text: Str                         | shown: Str {
+  closure       | `{closure@#:%:19: %:21}`          | `{closure@#}`
+  short         | `{closure@#:%:19}`                | `{closure@#}`
+  async_block   | `{async block@#:%:15: %:20}`      | `{async block@#}`
+  async_closure | `{async closure@#:%:15: %:20}`    | `{async closure@#}`
+  closure_body  | `{async closure body@#:%:1: %:2}` | `{async closure body@#}`
+  coroutine     | `{static coroutine@#:%:1: %:2}`   | `{static coroutine@#}`
+  old_closure   | "[closure@#:%:19: %:21]"          | "[closure@#]"
+  old_generator | "[static generator@#:%:1: %:2]"   | "[static generator@#]"
+}
+
+table Checkout | dir: Str {
+  inside       | ""
+  dotted       | "./"
+  usual        | "/builds/%/"
+  windows      | `D:\builds\%\`
+  jenkins      | "/var/lib/jenkins/workspace/My Job@%/"
+  temporary    | "/tmp/tmp.Xk%/"
+  named        | "/srv/my job %/"
+  relative     | "job-%/"
+}
+
+table RustFile | path: Str {
+  net          | "src/net/a.rs"
+  db           | "src/db/a.rs"
+  spaced       | "my job-x (2)/a.rs"
+}
+
+data Mention { unnamed: Unnamed, checkout: Checkout, file: RustFile, line: u8 }
+
+fn expect_only_files_are_left(mentions: [Mention]) {
+  printed = mentions.map(mention => {
+    place = mention.unnamed.text.replace("#", "{mention.checkout.dir}{mention.file.path}")
+    place.replace("%", "{mention.line}")
+  })
+
+  shown = mentions.map(mention => mention.unnamed.shown.replace("#", mention.file.path))
+
+  // The last two DIRs match `closure@src` and `block@src`, which aren't folders.
+  build_dirs: List<BuildDir> = ["job-*", "/srv/*", "c*", "b*"]
+  for line in ["error: `Map<'_, #>` is bad", "= note: within `#`", "| ^^ this is `#`"] {
+    expect normalized(line.replace("#", printed.join(", ")), build_dirs)
+      == line.replace("#", shown.join(", "))
+  }
+}
+
+test "each closure in a message or a label keeps only its file" (mentions: List<Mention>) {
+  expect_only_files_are_left(mentions)
+}
+
+test "every kind of closure keeps only its file, in every checkout" {
+  (unnamed, checkout, file) = (each(Unnamed.all), each(Checkout.all), each(RustFile.all))
+  expect_only_files_are_left([Mention { unnamed, checkout, file, line: 2 }])
+}
+
+test "quoted source that only looks like a closure's place is kept" {
+  line = each(
+    `| log("[main@/builds/1/a.rs:2]")`,
+    `| f("{closure@host:22}")`,
+    `| f("{closure@/builds/1/a.rs:2")`,
+  )
+  expect normalized(line) == line
 }

@@ -11,6 +11,7 @@ pub type Tool =
   | msvc
   | javac
   | rustc
+  | rustc_closure
   | go_build
   | gnu_ld
   | python
@@ -138,6 +139,16 @@ pub fn Mistake.sample_in(self, folder: Str, build: Build) -> Sample {
     :rustc => Sample {
       file: "{folder}/a.rs",
       log: ["error[E0425]: no {word}", " --> {folder}/a.rs:{line}:2", "{line} | f();", ""],
+    }
+    :rustc_closure => Sample {
+      file: "{folder}/a.rs",
+      log: [
+        "error[E0277]: `\{closure@{dir}/a.rs:{line}:2: {line}:4}` isn't {word}",
+        " --> {dir}/a.rs:{line}:2",
+        "{line} | f(|| 1);",
+        "  |   ^^ within `\{closure@{dir}/a.rs:{line}:2: {line}:4}`",
+        "",
+      ],
     }
     :go_build => Sample { file: "{folder}/a.go", log: ["{folder}/a.go:{line}:2: no {word}"] }
     :gnu_ld => Sample {
