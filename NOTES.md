@@ -53,6 +53,9 @@ None.
   `&0xc000012345` does, and `0xc000012345.bin` and `obj/0xc000012345` don't.
 - The other addresses that are dropped are `at 0x` with eight hex digits or more, a Python mock's
   `id`, and the numbers after Java's `$$Lambda`.
+- A Rust type that's named by its place, as a closure, an async block or a coroutine is, keeps only
+  its normalized file: `{closure@src/a.rs}`, or an older rustc's `[closure@src/a.rs]`. That also holds
+  behind a margin, where nothing else is rewritten.
 - A stack trace's source file is that of its innermost frame outside a library, and libraries' frames
   are left out. Java's files and Go's test files are shown under their packages. A Java frame that
   says `Unknown Source` is in its outermost class's file, unless it's a proxy, a lambda or a mock.

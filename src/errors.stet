@@ -13,6 +13,9 @@ const hex_digits = ascii_set("0123456789abcdefABCDEF")
 const lambda_bytes = ascii_set("0123456789abcdefx$/@")
 const closing_bytes = ascii_set(">!?")
 const underline_bytes = ascii_set(" \t^~|_-")
+const kind_bytes = ascii_set_where(c => c is 'a'..='z' | ' ')
+const braced_file_end = ascii_set(":\{}")
+const bracketed_file_end = ascii_set(":[]")
 const word_bytes_end = ascii_set(" \t\"'`()[]\{},;:=")
 
 // Returns the text after a margin such as `12 |`, with which compilers quote the source.
@@ -222,7 +225,45 @@ fn replacement_for_quote(rest: Str, build_dirs: [BuildDir]) -> Replacement? {
   Replacement { size: quoted.size + 2, text: "{quote}{path}{quote}" }
 }
 
-fn rewrite_message(line: Str, build_dirs: [BuildDir]) -> Text {
+// Returns the `{closure@` or `{async block@` that `text` begins with. Before Rust 1.74, such a type
+// was in square brackets.
+fn closure_opening(text: Str) -> Str? {
+  claim if result is some(opening) { text.starts_with(opening) and opening.ends_with("@") }
+
+  if text.bytes is not ['{' | '[', ..] { return none }
+  end = text.bytes.skip(1, kind_bytes)
+  if text.get(end) != '@' { return none }
+  kind = text[1..end].words().last()
+  if kind is not some("closure" | "block" | "body" | "coroutine" | "generator") { return none }
+  text[..end + 1]
+}
+
+// Leaves only the file in Rust's `{closure@src/a.rs:2:19: 2:21}`. It takes one that has been
+// rewritten whole too, or else `closure@src` could pass for a relative DIR.
+fn replacement_for_closure(rest: Str, build_dirs: [BuildDir]) -> Replacement? {
+  claim if result is some(replacement) { replacement.is_progress(rest) }
+
+  opening = try closure_opening(rest)
+  (file_end, closing) = if rest[0] == '{' {
+    (braced_file_end, "}")
+  } else {
+    (bracketed_file_end, "]")
+  }
+
+  place = rest[opening.size..]
+  file = place[..drive_size(place) + place[drive_size(place)..].bytes.find_in_or_end(file_end)]
+  end = file.size + positions_size(place[file.size..])
+  if not file.ends_with(".rs") or not place[end..].starts_with(closing) { return none }
+
+  is_rewritten = end == file.size or file.starts_with("<")
+  path = if is_rewritten { Text(file) } else { source_paths.normalize(file, build_dirs) }
+  proof weights.position_adds_weight(file, place, end)
+  prove rest[..opening.size + end + 1] == opening + place[..end] + closing
+  Replacement { size: opening.size + end + 1, text: "{opening}{path}{closing}" }
+}
+
+// Behind a margin, a label can't be told from quoted source, so only its closures are rewritten.
+fn rewrite_words(line: Str, has_margin: Bool, build_dirs: [BuildDir]) -> Text {
   claim is_same_or_lighter(result, line)
 
   var rewritten = "", rest = line
@@ -231,8 +272,10 @@ fn rewrite_message(line: Str, build_dirs: [BuildDir]) -> Text {
     invariant rewritten + rest == line or weight(rewritten) + weight(rest) < weight(line)
 
     word = first_word(rest)
-    replacement = if word.is_empty() {
-      replacement_for_quote(rest, build_dirs)
+    replacement = if has_margin {
+      replacement_for_closure(rest, build_dirs)
+    } else if word.is_empty() {
+      replacement_for_quote(rest, build_dirs) else replacement_for_closure(rest, build_dirs)
     } else {
       replacement_for_word(word, rest, build_dirs)
     }
@@ -405,7 +448,8 @@ fn rewrite_line(line: Str, build_dirs: [BuildDir]) -> Text? {
   if line.trim().trim_chars(underline_bytes).is_empty() { return none }
   if after_margin(line) is some(source) {
     proof weights.margin_is_lighter(line, source)
-    return "| {source.trim()}"
+    if not source.has('@') { return "| {source.trim()}" }
+    return "| {rewrite_words(source.trim(), has_margin: true, build_dirs)}"
   }
 
   // GCC's quotes depend on the machine's locale.
@@ -417,7 +461,8 @@ fn rewrite_line(line: Str, build_dirs: [BuildDir]) -> Text? {
   }
 
   // Paths come first, since a build directory may have a name such as `Core@2`.
-  with_paths = rewrite_message(without_spaced_build_dir(message, build_dirs), build_dirs)
+  with_paths =
+    rewrite_words(without_spaced_build_dir(message, build_dirs), has_margin: false, build_dirs)
   without_pointers(without_java_addresses(without_frame_position(with_paths)))
 }
 
