@@ -386,3 +386,7 @@ test "a test file's crash under node --test is listed as its trace" with scenari
 test "a Rust error that names a closure is the same in every build" with scenarios {
   expect_golden("rust_closures", "--build-dir 'job-*' {scheduled_check}")
 }
+
+test "an error that Docker's summary repeats is listed once" with scenarios {
+  expect_golden("docker_summaries", scheduled_check)
+}
