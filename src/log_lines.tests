@@ -26,3 +26,15 @@ expect clean("[09:00:01]") == "\n"
 test "the mark that GitHub and Azure put before an error is taken off" {
   expect clean("2027-01-04T09:00:01.2500000Z ##[error]./a.go:1:1: x") == "./a.go:1:1: x\n"
 }
+
+test "Docker's summary only skips a line that's above it with the same seconds" {
+  above = "#8 0.412 a\n#8 0.412\n#8 0.413 b"
+  summary = "0.412 a\n0.412 \n0.412 b\n0.412  a\n0.5 c\n0.5 c\nd\n0.6 ------\n0.413 b"
+  expect clean("{above}\n------\n > [4/4] RUN x:\n{summary}\n------\n0.412 a\n#8 0.412 a")
+    == "a\n\nb\n------\n > [4/4] RUN x:\nb\n a\nc\nc\nd\n------\n------\n0.412 a\na\n"
+}
+
+test "a line outside Docker's summary keeps its number" {
+  above = each("------", " > [4/4] RUN x:", "------\n> Ann wrote:", "-------\n > [4/4] RUN x:")
+  expect clean("{above}\n0.412 a") == "{above}\n0.412 a\n"
+}

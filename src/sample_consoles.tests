@@ -42,3 +42,24 @@ pub fn Screen.show(self, log: [Text]) -> List<Text> {
     line.split(' ').map(word => "{@color.start}{word}{@color.end}").join(" ")
   })
 }
+
+// How Docker starts a line of its summary, before the seconds.
+pub table Repeat | prefix: Str {
+  bare           | ""
+  numbered       | "#8 "
+  older          | "#0 "
+}
+
+// Some lines share their seconds, as a tool's do when it prints them at once.
+fn timed(log: [Text], at: Size) -> Text { "{at / 8}.{(at / 2 % 4).zero_pad(3)} {log[at]}" }
+
+// What Docker prints while a step runs.
+pub fn docker_step(log: [Text]) -> List<Text> {
+  ["#8 [4/4] RUN make"] + List.filled_by(log.size, at => "#8 {timed(log, at)}") + [""]
+}
+
+// What it prints once the step has failed, which repeats its lines from `start` on.
+pub fn docker_summary(log: [Text], start: Size, repeat: Repeat) -> List<Text> {
+  lines = List.filled_by(log.size, at => "{repeat.prefix}{timed(log, at)}")
+  ["------", " > [4/4] RUN make:"] + lines[start..] + ["------"]
+}
