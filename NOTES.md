@@ -45,6 +45,9 @@ None.
   builds. The count after a section's title has none.
 - Exit code 4 has no message of its own. Standard error still says if reports were only partly read.
 - Warnings, notes, and summaries such as `ld returned 1 exit status` aren't error blocks.
+- Docker's summary runs from a `------` and a ` > [STEP] …:` to the next `------`. A line in it is
+  skipped if the log has it above that summary with the same seconds, whatever the step's number,
+  which older versions repeat too. Any other is read without its seconds.
 - Normalizing also drops indentation, underlines, colors, terminal links, timestamps and objects'
   addresses.
 - After a capitalized class name, or an array's `[Lapp.Job;`, `@` and up to eight hex digits that end

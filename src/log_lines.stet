@@ -1,4 +1,5 @@
 // Takes off what terminals and build systems add to a tool's output.
+import ./docker { Docker }
 
 const digits = ascii_set("0123456789")
 const time_suffix_bytes = ascii_set("0123456789.,:+-Z")
@@ -48,14 +49,8 @@ fn after_timestamp(line: Str) -> Str? {
   if rest.is_empty() { rest } else { rest.strip_prefix(" ") }
 }
 
-// Returns what follows Docker's `#12 0.52 `, MSBuild's `3>` or Ant's `[javac] `.
+// Returns what follows MSBuild's `3>` or Ant's `[javac] `.
 fn after_step(line: Str) -> Str? {
-  if after_shape(line, "#0") is some(step) {
-    seconds = try after_shape(step.trim_start_chars(digits), " 0")
-    rest = try seconds.trim_start_chars(digits).strip_prefix(".")
-    return rest.trim_start_chars(digits).trim_prefix(" ")
-  }
-
   text = line.trim_start()
   if after_shape(text, "0") is some(project) {
     return project.trim_start_chars(digits).strip_prefix(">")
@@ -69,12 +64,17 @@ fn without_mark(line: Str) -> Str { line.trim_prefix("##[error]").trim_prefix("#
 
 // Returns the log as its tools printed it, with LF after each line.
 pub fn clean(log: Str) -> Text {
-  var cleaned = ""
+  var cleaned = "", docker = Docker.new()
   for raw_line in log.split('\n') {
     // A progress line that was overwritten after a CR is a line of its own here.
     for line in without_colors(raw_line).trim_end().split('\r') {
       unstamped = without_mark(after_timestamp(line) else line)
-      cleaned.add(after_step(unstamped) else unstamped)
+      match docker.read(unstamped) {
+        :printed(text) => cleaned.add(text)
+        :repeated => continue
+        :other => cleaned.add(after_step(unstamped) else unstamped)
+      }
+
       cleaned.push('\n')
     }
   }
