@@ -1527,3 +1527,14 @@ test "Docker's summary may begin at any line of any tool's error" {
   log = under_make(mistake.sample(Build { number: 1, line: 1, address: 1 }).log)
   for start in 0..log.size { expect_same_under_docker(log, start, :bare, Screen {}) }
 }
+
+test "doctests of the 2024 edition are in their own files" {
+  panic_lines =
+    "thread 'main' (7) panicked at /tmp/rustdoctest2GcTQe/doctest_bundle_2024.rs:6:1:\nx"
+  expect errors_in([
+    "---- src/a.rs - a::f (line 1) stdout ----",
+    panic_lines,
+    "---- src/b.rs - b::f (line 1) stdout ----",
+    panic_lines,
+  ]) == ["src/a.rs => thread 'main' panicked: / x", "src/b.rs => thread 'main' panicked: / x"]
+}
