@@ -76,6 +76,8 @@ None.
 - A Rust test that fails without a panic is `FAIL: NAME` and its `note: test did not panic`, in the
   file that the note names. With no note it has no file, and the last line of its output that begins
   `Error: `, unless its own thread panicked or another did later. A test that passed is no error.
+- A panic in the file into which rustdoc merges doctests, such as `doctest_bundle_2024.rs`, is in the
+  file that its doctest's `---- FILE - NAME (line 1) stdout ----` names. Any other keeps its own.
 - GoogleTest's `unknown file: Failure` has no source file. It's `FAIL: NAME` and its message, or
   `Failure` and its message if no test is running.
 - In a Python exception group, each inner traceback is a block, as if it had no margin. The group's

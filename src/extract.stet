@@ -148,7 +148,7 @@ fn Context.parse(edit self, format: Format, edit lines: [Str]) -> Found? {
     :exception_trace => traces.exception_trace(lines, edit @messages)
     :node_crash => traces.node_crash(lines, edit @messages)
     :go_panic => traces.go_panic(lines)
-    :rust_panic => traces.rust_panic(lines)
+    :rust_panic => @rust_tests.crash(lines)
     :pytest_failure => test_runners.pytest_failure(lines)
     :google_test_failure => @google_tests.failure(lines)
     :google_test_status => {

@@ -7,6 +7,7 @@ import ./traces
 
 const underscores = ascii_set("_")
 const digits = ascii_set("0123456789")
+const separators = ascii_set("/\\")
 
 // Returns the test's name in `____ test_name ____`.
 fn pytest_heading(line: Str) -> Str? {
@@ -227,9 +228,12 @@ pub fn GoTests.failure(edit self, lines: [Str]) -> Found? {
   Found { ..found(location, kept, end), goes_by_package: true }
 }
 
+// `lines_after` is the number of lines from the end of its output to the log's end.
+type Doctest { file: Text, lines_after: Size }
+
 // `cargo test` prints each failed test's output under `failures:`. With --show-output, it prints
 // the others' in the same way under `successes:`.
-pub type RustTests { is_in_successes: Bool = false }
+pub type RustTests { is_in_successes: Bool = false, doctest: Doctest? = none }
 
 pub fn RustTests.new() -> RustTests { RustTests {} }
 
@@ -241,6 +245,33 @@ pub fn RustTests.follow(edit self, line: Str) {
 // Returns the test's name in `---- name stdout ----`.
 fn rust_heading(line: Str) -> Str? {
   line.trim().strip_prefix("---- ")?.strip_suffix(" stdout ----")
+}
+
+// Returns the file in a doctest's name, such as `src/a.rs - a::f (line 1)`.
+fn doctest_file(name: Str) -> Str? {
+  (file, some(item)) = name.cut_last_text(" - ") else return none
+  if item.contains("(line ") { file } else { none }
+}
+
+// From the 2024 edition on, rustdoc merges a crate's doctests into one file, and runs that.
+fn is_doctest_bundle(path: Str) -> Bool {
+  match path.split_in(separators)[..] {
+    [.., folder, name] if folder.starts_with("rustdoctest") => name.starts_with("doctest_")
+    [.., name] => name.starts_with("doctest_bundle_")
+    [] => false
+  }
+}
+
+// A Rust panic. If it's in the doctests' bundle, only the heading above says whose it is.
+pub fn RustTests.crash(self, lines: [Str]) -> Found? {
+  var crash = try traces.rust_panic(lines)
+  if @doctest is some(doctest) and lines.size > doctest.lines_after {
+    for edit block in crash.blocks {
+      if block.file is some(file) and is_doctest_bundle(file) { block.file = doctest.file }
+    }
+  }
+
+  crash
 }
 
 // Returns the position of the `Err` that a test returned, which is printed after all its own
@@ -267,10 +298,12 @@ fn returned_error(output: [Str], name: Str) -> Size? {
 }
 
 // A test that failed without a panic. The rest of its output may have other tools' errors.
-pub fn RustTests.failure(self, lines: [Str]) -> Found? {
+pub fn RustTests.failure(edit self, lines: [Str]) -> Found? {
   name = try rust_heading(lines[0])
-  if @is_in_successes { return none }
   end = run_end(lines, 1, line => rust_heading(line) is none and line.trim() != "failures:")
+  @doctest = doctest_file(name).map(file => Doctest { file, lines_after: lines.size - end })
+  if @is_in_successes { return none }
+
   note = lines[..end].find_last_where(line => line.trim().starts_with("note: test did not panic"))
   at = try (note else returned_error(lines[..end], name))
   file = if note is none {
