@@ -390,3 +390,7 @@ test "a Rust error that names a closure is the same in every build" with scenari
 test "an error that Docker's summary repeats is listed once" with scenarios {
   expect_golden("docker_summaries", scheduled_check)
 }
+
+test "doctests are listed under their files, and Cargo's summaries aren't" with scenarios {
+  expect_golden("rust_doctests", scheduled_check, exit_code: 4)
+}
