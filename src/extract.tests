@@ -1602,3 +1602,21 @@ test "a panic after a doctest's output isn't in that doctest's file" {
     "thread 'main' panicked at {Bundle.unix.path}:6:1:\nx",
   ]) == ["doctest_bundle_2024.rs => thread 'main' panicked: / x"]
 }
+
+test "none of Cargo's summaries of failed tests is an error" (count: u16) {
+  for summary in [
+    "test failed, to rerun pass `--lib`",
+    "doctest failed, to rerun pass `-p net --doc`",
+    "bench failed, to rerun pass `--bench a`",
+    "1 target failed:\n    `--lib`",
+    "{count} targets failed:\n    `--lib`\n    `--doc`",
+  ] {
+    expect errors_in(["error: {summary}", "a.c:1:1: error: x"]) == ["a.c => error: x"]
+  }
+}
+
+test "an error that's only worded like one of Cargo's summaries is kept" {
+  message = each("doctest failed", "2 targets failed: a and b", "all targets failed:")
+  expect errors_in(["error: {message}"]) == ["- => error: {message}"]
+  expect errors_in(["a.c:1:1: error: 2 targets failed:"]) == ["a.c => error: 2 targets failed:"]
+}
