@@ -44,7 +44,8 @@ None.
 - The counts of recent and earlier builds have commas, as in `1,200 recent`, like the other counts of
   builds. The count after a section's title has none.
 - Exit code 4 has no message of its own. Standard error still says if reports were only partly read.
-- Warnings, notes, and summaries such as `ld returned 1 exit status` aren't error blocks.
+- Warnings, notes, and summaries such as `ld returned 1 exit status`, or Cargo's `doctest failed, to
+  rerun` and `2 targets failed:`, aren't error blocks.
 - Docker's summary runs from a `------` and a ` > [STEP] …:` to the next `------`. A line in it is
   skipped if the log has it above that summary with the same seconds, whatever the step's number,
   which older versions repeat too. Any other is read without its seconds.

@@ -20,6 +20,15 @@ const java_details: List<Text> = ["symbol:", "location:", "required:", "found:",
 
 fn is_summary(message: Str) -> Bool { summaries.any(summary => message.starts_with(summary)) }
 
+// Whether this is like `error: doctest failed, to rerun …` or `error: 2 targets failed:`.
+fn is_test_summary(message: Str) -> Bool {
+  match message.words_n(3)[..] {
+    ["error:", "doctest" | "bench", rest] => rest.starts_with("failed, to rerun")
+    ["error:", count, "target failed:" | "targets failed:"] => count.to_u64() is not none
+    else => false
+  }
+}
+
 fn has_margin(line: Str) -> Bool { errors.after_margin(line) is not none }
 
 // Whether this begins as `12 |` does. Some build systems put a bare `|` before all their output.
@@ -74,7 +83,7 @@ pub fn located_error(lines: [Str]) -> Found? {
 pub fn rust_error(lines: [Str]) -> Found? {
   message = lines[0].trim()
   if not (message.starts_with("error: ") or message.starts_with("error[E")) { return none }
-  if is_summary(message) { return none }
+  if is_summary(message) or is_test_summary(message) { return none }
 
   // A message's later lines are lined up with its first word.
   at = run_end(lines, 1, line => {
