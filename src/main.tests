@@ -394,3 +394,8 @@ test "an error that Docker's summary repeats is listed once" with scenarios {
 test "doctests are listed under their files, and Cargo's summaries aren't" with scenarios {
   expect_golden("rust_doctests", scheduled_check, exit_code: 4)
 }
+
+test "a message keeps the words between two paths" with scenarios {
+  expect_golden("spaced_temp")
+  expect_golden("spaced_star", "--build-dir '/srv/*'")
+}
