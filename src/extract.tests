@@ -1361,6 +1361,20 @@ test "every tool's error is the same in a checkout that has spaces" {
   expect errors_in([moved]) == errors_in([log])
 }
 
+test "a star or a made-up name may have spaces in any tool's frames and locations" {
+  checkout = each("/srv/my job/", "/tmp/My Job/")
+
+  // This one has a bare path in its message.
+  tool = each(Tool.all.filter(tool => tool is not :node_lines))
+  mistake = Mistake { tool, folder: :net, word: :alpha }
+  log = mistake.sample(Build { number: 1, line: 1, address: 0xabc }).log.join("\n")
+  moved = log
+    .replace("file:///builds/1/", "file://{checkout.replace(" ", "%20")}")
+    .replace("D:/builds/1/", checkout)
+    .replace("/builds/1/", checkout)
+  expect errors_in([moved], ["/srv/*"]) == errors_in([log])
+}
+
 test "every tool's error is the same in a relative checkout" {
   build_dirs: List<BuildDir> = ["job-*", "My Job/*"]
   mistake = Mistake { tool: each(Tool.all), folder: :net, word: :alpha }
