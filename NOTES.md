@@ -121,8 +121,12 @@ None.
 - With a relative `--build-dir`, a source file keeps a `<build>/` if what's left of it would be cut
   again, or begins with a folder that's really named `<build>`. So under `job-*`, both
   `job-812/job-runner/a.c` and `/builds/12/job-runner/a.c` are `<build>/job-runner/a.c`.
-- In a message, a `*` in a relative `--build-dir`'s first name matches no space, except in a Python
-  or Node frame. So `job-*` leaves `job-runner can't read src/a.c` alone.
+- In a message, outside quotes and a trace's frames, neither a `*` nor a made-up temporary name takes
+  in a space. Unless another `--build-dir` spells that space, the path ends at it, and no usual layout
+  further on counts. A name with a `*` can't spell it as `?`. The place before a linker's
+  `undefined reference` or `multiple definition` counts as if it were in quotes.
+- A `*` in a relative `--build-dir`'s first name matches no space in quotes either, and only does in
+  a Python or Node frame. So `job-*` leaves `'job-812 has no src/a.c'` alone.
 - Only make changes the directory. `ninja -C` and `cd` aren't followed.
 - While two different directories are open at one make level, a relative file is `?/` and its path,
   even if a deeper make was entered last. The path loses a `./` as any does, and keeps a `../`.

@@ -1,6 +1,8 @@
 // An error block, and how it's normalized.
 import unicode
-import ./source_paths { BuildDir }
+import ./linkers
+import ./log_lines
+import ./source_paths { BuildDir, Spot }
 import ./weights { discount_between, file_weight, is_same_or_lighter, line_weight, weight }
 
 // `file` is none for an error that names no source file, such as a missing library.
@@ -221,7 +223,8 @@ fn replacement_for_quote(rest: Str, build_dirs: [BuildDir]) -> Replacement? {
   (quoted, some(after)) = rest[1..].cut_text(quote) else return none
   if not source_paths.is_source_file(quoted) { return none }
   is_frame = after.starts_with(", line ")  // as in Python's `File "a.py", line 3`
-  path = try source_paths.normalize_in_message(quoted, build_dirs, is_frame)
+  spot = if is_frame { Spot.frame } else { Spot.delimited }
+  path = try source_paths.normalize_in_message(quoted, build_dirs, spot)
   Replacement { size: quoted.size + 2, text: "{quote}{path}{quote}" }
 }
 
@@ -327,9 +330,20 @@ fn has_later_relative_path(text: Str, build_dirs: [BuildDir]) -> Bool {
   })
 }
 
+// Whether a line that begins with `path` is a frame of Go's, which follows a tab, or a linker's
+// error.
+fn is_location(path: Str, after: Str, is_tabbed: Bool) -> Bool {
+  rest = after[positions_size(after)..]
+  is_go_frame = is_tabbed
+    and path.ends_with(".go")
+    and rest.size < after.size
+    and (rest.is_empty() or rest.starts_with(" +0x") or rest.starts_with(" fp=0x"))
+  is_go_frame or linkers.symbol_markers.any(marker => rest.starts_with(marker))
+}
+
 // Rewrites a path that has spaces and no quotes, if the line shows where it begins and ends. In
 // prose, nothing does.
-fn without_spaced_build_dir(line: Str, build_dirs: [BuildDir]) -> Text {
+fn without_spaced_build_dir(line: Str, is_tabbed: Bool, build_dirs: [BuildDir]) -> Text {
   claim is_same_or_lighter(result, line)
 
   start = path_start(line, build_dirs)
@@ -343,7 +357,15 @@ fn without_spaced_build_dir(line: Str, build_dirs: [BuildDir]) -> Text {
     and positions_size(after) > 0
     and (line[start - 1] == '(' or positions_size(after) == after.size)
   if not is_frame and has_later_relative_path(path, build_dirs) { return line }
-  rewritten = source_paths.normalize_in_message(path, build_dirs, is_frame) else return line
+  spot: Spot = if is_frame {
+    :frame
+  } else if is_location(path, after, is_tabbed) {
+    :delimited
+  } else {
+    :prose
+  }
+
+  rewritten = source_paths.normalize_in_message(path, build_dirs, spot) else return line
   prove line == line[..start] + path + after
   line[..start] + rewritten + after
 }
@@ -461,8 +483,9 @@ fn rewrite_line(line: Str, build_dirs: [BuildDir]) -> Text? {
   }
 
   // Paths come first, since a build directory may have a name such as `Core@2`.
-  with_paths =
-    rewrite_words(without_spaced_build_dir(message, build_dirs), has_margin: false, build_dirs)
+  is_tabbed = line[..log_lines.indent(line)].has('\t')
+  unspaced = without_spaced_build_dir(message, is_tabbed, build_dirs)
+  with_paths = rewrite_words(unspaced, has_margin: false, build_dirs)
   without_pointers(without_java_addresses(without_frame_position(with_paths)))
 }
 

@@ -321,6 +321,9 @@ const later_paths: List<Text> = ["src/a.c", "x/src/a.c", "obj/run-1/a.c", "../..
 fn expect_words_are_kept(start: Start, words: [Word]) {
   for opening in ["", "- ", "at "] {
     for later in later_paths {
+      // Here the DIR matches nothing, and the line looks just like `/ci/My Job/run-1/a.c`.
+      if start is :middle and later.contains("run-1") { continue }
+
       rest = (words.map(word => word.text) + [later[..]]).join(" ")
       for ending in ["", ": no such file"] {
         expect normalized("{opening}{start.path} {rest}{ending}", [start.dir])

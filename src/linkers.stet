@@ -2,6 +2,9 @@
 import ./parsing { Found, file_at, found, run_end }
 import ./source_paths { is_source_file }
 
+// What follows the place of a symbol's error.
+pub const symbol_markers: List<Text> = [": undefined reference to ", ": multiple definition of "]
+
 // Returns the line without `/usr/bin/ld: `, whose path differs from machine to machine.
 fn after_linker(line: Str) -> Str? {
   (program, some(rest)) = line.trim().trim_prefix("= note: ").cut_text(": ") else return none
@@ -32,7 +35,7 @@ fn file_of(place: Str) -> Text? {
 // Returns a line such as "a.c: undefined reference to `f'", and the file that it names.
 fn symbol_error(line: Str) -> (Text, Text?)? {
   message = without_offsets(after_linker(line) else line)
-  for marker in [": undefined reference to ", ": multiple definition of "] {
+  for marker in symbol_markers {
     (location, some(symbol)) = message.cut_text(marker) else continue
 
     // Normalizing wouldn't know `a.S:3` for a file and its line.

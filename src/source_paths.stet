@@ -350,10 +350,54 @@ pub proof fn only_the_build_dir_is_lost(a: Str, b: Str, build_dirs: [BuildDir]) 
 
 fn spaces_in_first_name(path: Str) -> Size { (names_of(path).first() else "").count(" ") }
 
+// How well a line shows that text with spaces is one path.
+pub type Spot =
+  | frame      // it's in a Python or Node frame, whose path may be relative
+  | delimited  // it's in quotes, or where a tool prints a location
+  | prose      // nothing does, so it may be a path, some words and another path
+
+// Whether each space in these names is the DIR's own, wherever it has a `*`.
+fn spells_spaces(dir: BuildDir, names: [Str]) -> Bool {
+  every at, pattern in names_of(dir) {
+    not pattern.has('*') or (names.get(at) is some(name) and name.count(" ") == pattern.count(" "))
+  }
+}
+
+// Whether a `*` or a made-up name would take in a space, if this were one path.
+fn takes_in_space(text: Str, build_dirs: [BuildDir]) -> Bool {
+  (names, is_rooted) = (names_of(text), is_absolute(text))
+  if named_build_dir_size(names, is_rooted, build_dirs) is not none {
+    spelled = build_dirs.filter(dir => spells_spaces(dir, names))
+    return named_build_dir_size(names, is_rooted, spelled) is none
+  }
+
+  is_rooted
+    and temp_dir_size(names) is some(size)
+    and names.get(size) is some(name)
+    and name.has(' ')
+    and is_made_up(name)
+}
+
+// Returns the DIRs that text with spaces may be in, or none if it isn't taken for one path.
+fn dirs_for_spaced(text: Str, spot: Spot, build_dirs: [BuildDir]) -> List<BuildDir>? {
+  if spot is :frame { return copy build_dirs }
+
+  // Nothing shows where a relative path begins, and `job-runner can't read src/a.c` isn't in a
+  // `job-*`. So the spaces in its first name have to be the DIR's own.
+  dirs = build_dirs.filter(dir => spaces_in_first_name(dir) == spaces_in_first_name(text))
+  if spot is :delimited { return dirs }
+
+  // A later path's `..` would cancel the name that has the words, as in
+  // `/tmp/tmp1 has no ../../a.c`.
+  (first_word, some(rest)) = text.cut(' ') else return dirs
+  before_parent = "{first_word} {rest.replace(`\`, "/").cut_text("/../").0}"
+  if takes_in_space(text, dirs) or takes_in_space(before_parent, dirs) { return none }
+  dirs.filter(dir => spells_spaces(dir, names_of(text)))
+}
+
 // Rewrites a word of a message, if it's a path in a build directory or a temporary one. It may be
 // something else that looks like one, so `<build>` shows where anything but a source file was cut.
-// Only in a stack trace's frame is it known to be a path.
-pub fn normalize_in_message(word: Str, build_dirs: [BuildDir], is_frame: Bool = false) -> Text? {
+pub fn normalize_in_message(word: Str, build_dirs: [BuildDir], spot: Spot = :prose) -> Text? {
   claim if result is some(rewritten) { weight(rewritten) < weight(word) }
 
   // This is a comment, or the rest of a URL. But the rest of `file:///a` is a path.
@@ -364,11 +408,8 @@ pub fn normalize_in_message(word: Str, build_dirs: [BuildDir], is_frame: Bool = 
   if is_stand_in(first) { return none }
   proof weights.separator_adds_weight(word, first.size)
 
-  // Nothing shows where a relative path begins, and `job-runner can't read src/a.c` isn't in a
-  // `job-*`. So the spaces in its first name have to be the DIR's own.
-  relocated = if has_relative_dir(build_dirs) and word.has(' ') and not is_frame {
-    spelled = build_dirs.filter(dir => spaces_in_first_name(dir) == spaces_in_first_name(word))
-    relocate(word, is_source_file(word), spelled)
+  relocated = if word.has(' ') {
+    relocate(word, is_source_file(word), try dirs_for_spaced(word, spot, build_dirs))
   } else {
     relocate(word, is_source_file(word), build_dirs)
   }

@@ -315,9 +315,12 @@ pub fn go_panic(lines: [Str]) -> Found? {
   while file is none and lines.get(at) is some(next) and is_between_stacks(next) {
     at = run_end(lines, at, is_between_stacks)
     while lines[at..] is [call, location, ..] and location.starts_with("\t") {
-      frame_file = file_at(location.cut_text(" +0x").0.cut_text(" fp=0x").0) else break
+      place = location.cut_text(" +0x").0.cut_text(" fp=0x").0
+      frame_file = file_at(place) else break
       if not is_go_library(frame_file, call) {
-        kept.extend([call.cut_text(" in goroutine ").0.cut_last('(').0, frame_file])
+        // A path with spaces keeps its tab and its line, by which normalizing knows it for a frame.
+        shown = if frame_file.has(' ') and frame_file.ends_with(".go") { place } else { frame_file }
+        kept.extend([call.cut_text(" in goroutine ").0.cut_last('(').0, shown])
         if file is none { file = frame_file }
       }
 

@@ -117,3 +117,4 @@ expect_errors 1 'a.c:1: error: ' '{closure@[block@' ''
 expect_errors 1 'a.c:1: error: x\n1 | ' '{closure@job-1/a.rs:1:1: 1:2}' '' --build-dir 'job-*'
 expect_errors 1 '' '#8 0.4 a.c:1: error: x\n------\n > [1/1] RUN x:\n0.4 a.c:1: error: x\n------\n' ''
 expect_errors 1 '' "---- a.rs - f (line 1) stdout ----\\nthread 't' panicked at doctest_bundle_2024.rs:1:1:\\nx\\n" ''
+expect_errors 1 'a.cc:1: Failure\n/srv/a' ' b/..' '/a.c' --build-dir '/srv/*'
