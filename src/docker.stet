@@ -12,11 +12,16 @@ const rule = "------"
 
 type Place = outside | below_rule | in_summary
 
-// Lines are kept with their seconds. Most logs have no summary, so `latest` only collects them, and
-// they go into `above` when one begins.
-pub type Docker { place: Place = :outside, latest: Text = "", above: Set<Text> = Set() }
+pub type Docker {
+  may_have_summary: Bool,  // If it has none, no lines need to be kept.
+  place: Place = :outside,
 
-pub fn Docker.new() -> Docker { Docker {} }
+  // Lines with their seconds. `latest` collects them, and they go into `above` as a summary begins.
+  latest: Text = "",
+  above: Set<Text> = Set(),
+}
+
+pub fn Docker.new(log: Str) -> Docker { Docker { may_have_summary: log.contains(rule) } }
 
 fn after_digits(text: Str) -> Str? {
   rest = text.trim_start_chars(digits)
@@ -62,7 +67,10 @@ pub fn Docker.read(edit self, line: Str) -> Line {
 
   text = after_seconds(timed) else return :other
   if @place is :in_summary and @above.has(timed) { return :repeated }
-  @latest.add(timed)
-  @latest.push('\n')
+  if @may_have_summary {
+    @latest.add(timed)
+    @latest.push('\n')
+  }
+
   :printed(text)
 }

@@ -64,7 +64,7 @@ fn without_mark(line: Str) -> Str { line.trim_prefix("##[error]").trim_prefix("#
 
 // Returns the log as its tools printed it, with LF after each line.
 pub fn clean(log: Str) -> Text {
-  var cleaned = "", docker = Docker.new()
+  var cleaned = "", docker = Docker.new(log)
   for raw_line in log.split('\n') {
     // A progress line that was overwritten after a CR is a line of its own here.
     for line in without_colors(raw_line).trim_end().split('\r') {
