@@ -1,7 +1,10 @@
 # Notes
 
 ## Open questions about the spec
-None.
+- Should a test file's crash under `node --test` be in that test file, if its trace names none of the
+  project's files? Plain `node` gives such a trace no source file, and so it has none here. So two test
+  files that crash with just the same message, such as `listen EADDRINUSE`, are one error, though each
+  `not ok` has its own `location`.
 
 ## Rules that must always hold
 1. Errors that the log places in different source files never merge, whichever tool printed them.
@@ -109,8 +112,7 @@ None.
   that fails only through its subtests, and a `not ok` with no `location` or `error` aren't errors.
 - A whole test file failed if its `not ok` has an `exitCode` and the error `test failed`. The last
   trace in the `# ` lines above it takes its place, if only the error's properties follow, or those
-  and `Node.js v…`. It's in the file that plain `node` would give, so in none if it names none of
-  the project's. Any earlier trace is no error.
+  and `Node.js v…`. Any earlier trace is no error.
 - A relative path is taken from the directory that make last said it entered, and is then absolute.
   Any other only loses a relative `--build-dir`, and only at its start. The first `--build-dir` that
   matches comes before the usual layouts.

@@ -1,5 +1,8 @@
 # Reviews
 
+Fixed since: bugs 1, 4 and 9 of the review at d85990d, and 2, 3, 5 and 6 of the one at db1725d, except
+for 5's `acme/core#12`. The rest are open.
+
 ## 2027-01-07, at d85990d
 I ran the built program on real output of GCC, GNU ld, make, rustc, Cargo, Go, javac, Python and Node,
 each from two checkouts and with the lines moved, and on logs written by hand. I also tried relative
