@@ -383,6 +383,17 @@ test "a test file's crash under node --test is listed as its trace" with scenari
   expect_golden("node_crash_kinds")
 }
 
+test "an unhandled 'error' event under node --test is listed as its trace" with scenarios {
+  expect_golden("node_events", scheduled_check, exit_code: 4)
+  expect_golden("node_events_plain", scheduled_check)
+  expect_golden("node_events_own", scheduled_check, exit_code: 4)
+  expect_golden("node_events_files")
+}
+
+test "a `not ok` with no trace stays, and a passing test's trace is no error" with scenarios {
+  expect_golden("node_events_kept")
+}
+
 test "a Rust error that names a closure is the same in every build" with scenarios {
   expect_golden("rust_closures", "--build-dir 'job-*' {scheduled_check}")
 }
