@@ -1,7 +1,9 @@
 import ./errors
 import ./sample_consoles { Color, Repeat, Screen, Stamp, docker_step, docker_summary }
 import ./sample_logs { Build, Chatter, Folder, Mistake, Step, Tool, log_of }
-import ./sample_node_runs { End, Output, TestFile, crashes }
+import ./sample_node_runs {
+  Caller, Crash, Emitter, End, Excerpt, Output, Properties, TestFile, crashes,
+}
 import ./source_paths { BuildDir }
 
 // Returns each normalized block on a line, as `file => first line / second line`.
@@ -800,6 +802,30 @@ test "each file's failure is its own, in any run of node --test" (files: List<(O
   expect_test_files(files.map(((output, pick, end)) => {
     TestFile { output, trace: traces[Int(pick) % traces.size], end }
   }))
+}
+
+test "a crash has the errors that it has under plain node, whichever parts Node prints" (
+  files: List<(Output, Crash, End)>,
+) {
+  expect_test_files(files.map(((output, crash, end)) => {
+    TestFile { output, trace: crash.trace(), end }
+  }))
+}
+
+test "a crash is listed once, where its error was made, wherever that was emitted or thrown" {
+  (emitter, caller) = (each(Emitter.plain, Emitter.server, Emitter.anonymous), each(Caller.all))
+  (excerpt, properties) = (each(Excerpt.all), each(Properties.bare, Properties.code))
+  (emitted, thrown) = (each(none, some((emitter, caller))), each(none, some(caller)))
+  log = Caller.all.map(made => {
+    crash = Crash { excerpt, made, emitted, properties, thrown }
+    TestFile { output: :caught, trace: crash.trace(), end: :crashes }.tap()
+  })
+
+  expect errors_in([log.join("\n")]) == [
+    "- => Error: no pool",
+    "net.js => Error: no pool / at open (net.js)",
+    "db.js => Error: no pool / at open (db.js)",
+  ]
 }
 
 test "another runner's `not ok` isn't taken for Node's" {

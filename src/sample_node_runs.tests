@@ -24,6 +24,51 @@ pub fn crashes() -> List<Text> {
     + tools.map(tool => Mistake { tool, folder: :net, word: :alpha }.sample(build).log.join("\n"))
 }
 
+// What Node quotes above a crash. A script that it can't name counts as none.
+pub table Excerpt | text: Str {
+  events          | "node:events:497\n      throw er; // Unhandled 'error' event\n      ^\n\n"
+  harness         | "node:internal/test_runner/harness:99\n      throw err;\n      ^\n\n"
+  unnamed         | "<anonymous_script>:1\nf()\n^\n\n"
+}
+
+// Where an error was made, emitted or thrown.
+pub table Caller | frame: Str {
+  node           | "    at listenInCluster (node:net:1998:12)"
+  net            | "    at open (/builds/1/net.js:2:24)"
+  db             | "    at open (/builds/1/db.js:2:24)"
+}
+
+pub table Emitter | heading: Str {
+  plain           | "Emitted 'error' event at:"
+  server          | "Emitted 'error' event on Server instance at:"
+  anonymous       | "Emitted 'error' event on  instance at:"
+  error_bus       | "Emitted 'error' event on ErrorBus instance at:"
+}
+
+pub table Properties | text: Str {
+  bare               | ""
+  code               | " \{\n  code: 'EADDRINUSE'\n}"
+  cause              | " \{\n  [cause]: Error: y\n      at g (/builds/1/b.js:1:1)\n}"
+  errors             | " \{\n  [errors]: [\n    Error: y\n        at g (node:net:1:1)\n  ]\n}"
+}
+
+// Every part that Node prints of a crash. It says where it was `thrown` under --trace-uncaught.
+pub data Crash {
+  excerpt: Excerpt,
+  made: Caller,
+  emitted: (Emitter, Caller)?,
+  properties: Properties,
+  thrown: Caller?,
+}
+
+pub fn Crash.trace(self) -> Text {
+  var trace = "{@excerpt.text}Error: no pool\n{@made.frame}"
+  if @emitted is some((emitter, caller)) { trace.add("\n{emitter.heading}\n{caller.frame}") }
+  trace.add(@properties.text)
+  if @thrown is some(caller) { trace.add("\nThrown at:\n{caller.frame}") }
+  trace
+}
+
 // Node drops empty lines, and escapes a tab before it escapes backslashes.
 fn as_comments(output: Str) -> Text {
   escaped = output.replace("\t", `\t`).replace(`\`, `\\`).replace("#", `\#`)
