@@ -111,8 +111,9 @@
   stack. Its text is `not ok - NAME` and the lines of its `error`. A test marked `# TODO`, a suite
   that fails only through its subtests, and a `not ok` with no `location` or `error` aren't errors.
 - A whole test file failed if its `not ok` has an `exitCode` and the error `test failed`. The last
-  trace in the `# ` lines above it takes its place, if only the error's properties follow, or those
-  and `Node.js v…`. Any earlier trace is no error.
+  trace in the `# ` lines above it takes its place, if nothing follows it, or `Node.js v…` does. A
+  trace includes the error's properties, and any frames below Node's `Emitted 'error' event … at:` or
+  `Thrown at:`. Any earlier trace is no error.
 - A relative path is taken from the directory that make last said it entered, and is then absolute.
   Any other only loses a relative `--build-dir`, and only at its start. The first `--build-dir` that
   matches comes before the usual layouts.

@@ -46,11 +46,20 @@ fn caught_trace(lines: [Str], edit messages: Messages) -> Found? {
   trace
 }
 
-// Returns the size of the trace that `lines` begin with, along with the error's properties.
+// Whether this heads the frames that Node adds to an error's own: those that emitted it as an
+// event, or with --trace-uncaught, those that threw it.
+fn heads_more_frames(line: Str) -> Bool {
+  (line.starts_with("Emitted 'error' event ") and line.ends_with(" at:")) or line == "Thrown at:"
+}
+
+// Returns the size of the trace that `lines` begin with, along with any more frames and the error's
+// properties.
 fn trace_size(lines: [Str], edit messages: Messages) -> Size? {
   if is_indented(lines[0]) { return none }
   trace = try (traces.node_crash(lines, edit messages) else caught_trace(lines, edit messages))
-  run_end(lines, trace.size + trace.shared_size, line => line is "" | "}" or is_indented(line))
+  run_end(lines, trace.size + trace.shared_size, line => {
+    line is "" | "}" or is_indented(line) or heads_more_frames(line)
+  })
 }
 
 // Returns the start and the end of the trace that a file's output ends with. Its standard output
