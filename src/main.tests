@@ -390,6 +390,10 @@ test "an unhandled 'error' event under node --test is listed as its trace" with 
   expect_golden("node_events_files")
 }
 
+test "a crash whose stack was added to is listed as its trace under node --test" with scenarios {
+  expect_golden("node_additions", scheduled_check, exit_code: 4)
+}
+
 test "a `not ok` with no trace stays, and a passing test's trace is no error" with scenarios {
   expect_golden("node_events_kept")
 }
