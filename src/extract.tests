@@ -2,7 +2,7 @@ import ./errors
 import ./sample_consoles { Color, Repeat, Screen, Stamp, docker_step, docker_summary }
 import ./sample_logs { Build, Chatter, Folder, Mistake, Step, Tool, log_of }
 import ./sample_node_runs {
-  Caller, Crash, Emitter, End, Excerpt, Output, Properties, TestFile, crashes,
+  Addition, Caller, Crash, Emitter, End, Excerpt, Output, Properties, TestFile, crashes,
 }
 import ./source_paths { BuildDir }
 
@@ -826,6 +826,30 @@ test "a crash is listed once, where its error was made, wherever that was emitte
     "net.js => Error: no pool / at open (net.js)",
     "db.js => Error: no pool / at open (db.js)",
   ]
+}
+
+test "a crash has the errors that it has under plain node, whatever was added to its stack" (
+  output: Output,
+  crash: Crash,
+  additions: List<Addition>,
+) {
+  quoted = Crash { ..crash, excerpt: each(Excerpt.events, Excerpt.harness) }
+  trace = ([quoted.trace()] + additions.map(addition => Text(addition.text))).join("\n")
+  end = each(End.crashes, End.prints_late, End.throws_string, End.passes, End.fails_a_test)
+  expect_test_files([TestFile { output, trace, end }])
+}
+
+test "a trace that a test file only logged doesn't take the place of a later failure" {
+  version = "\n\nNode.js v22.23.2"
+  logged = "/builds/1/a.js:1\nf(;\n  ^\n\nSyntaxError: x\n    at f (node:vm:1:1)\ngoing on"
+  rest = each(
+    "",
+    "\n/builds/1/b.js:1\nthrow 'x'\n\nx{version}",
+    "\nevalmachine.<anonymous>:1\nthrow 'x'\n^\nx{version}",
+  )
+  expect errors_in([
+    TestFile { output: :nothing, trace: logged + rest, end: :logs_and_quits }.tap(),
+  ]) == ["a.test.js => not ok - a.test.js / test failed"]
 }
 
 test "another runner's `not ok` isn't taken for Node's" {

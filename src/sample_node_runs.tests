@@ -69,6 +69,16 @@ pub fn Crash.trace(self) -> Text {
   trace
 }
 
+// A line that a program or a library may add below an error's frames.
+pub table Addition | text: Str {
+  words            | "See the docs"
+  heading          | "From previous event:"
+  rule             | "--------------------"
+  frame            | "    at start (/builds/1/app.js:5:3)"
+  blank            | ""
+  compiler         | "a.c:1:1: error: x"
+}
+
 // Node drops empty lines, and escapes a tab before it escapes backslashes.
 fn as_comments(output: Str) -> Text {
   escaped = output.replace("\t", `\t`).replace(`\`, `\\`).replace("#", `\#`)
