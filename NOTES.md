@@ -113,7 +113,8 @@
 - A whole test file failed if its `not ok` has an `exitCode` and the error `test failed`. The last
   trace in the `# ` lines above it takes its place, if nothing follows it, or `Node.js v…` does. A
   trace includes the error's properties, and any frames below Node's `Emitted 'error' event … at:` or
-  `Thrown at:`. Any earlier trace is no error.
+  `Thrown at:`. One that begins with the source that Node quotes includes every line down to
+  `Node.js v…`, unless more source is quoted first. Any earlier trace is no error.
 - A relative path is taken from the directory that make last said it entered, and is then absolute.
   Any other only loses a relative `--build-dir`, and only at its start. The first `--build-dir` that
   matches comes before the usual layouts.

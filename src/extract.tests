@@ -834,8 +834,11 @@ test "a crash has the errors that it has under plain node, whatever was added to
   additions: List<Addition>,
 ) {
   quoted = Crash { ..crash, excerpt: each(Excerpt.events, Excerpt.harness) }
-  trace = ([quoted.trace()] + additions.map(addition => Text(addition.text))).join("\n")
   end = each(End.crashes, End.prints_late, End.throws_string, End.passes, End.fails_a_test)
+
+  // A compiler's error is listed from any comment, even one that's no part of a crash.
+  added = additions.filter(addition => addition is not :compiler or end is :crashes | :prints_late)
+  trace = ([quoted.trace()] + added.map(addition => Text(addition.text))).join("\n")
   expect_test_files([TestFile { output, trace, end }])
 }
 

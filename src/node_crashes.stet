@@ -62,6 +62,8 @@ fn trace_size(lines: [Str], edit messages: Messages) -> Size? {
   })
 }
 
+fn is_node_version(line: Str) -> Bool { line.starts_with("Node.js v") }
+
 // Returns the start and the end of the trace that a file's output ends with. Its standard output
 // comes through another pipe, so that may still follow the line with which Node ends a crash.
 fn final_trace(output: [Str]) -> (Size, Size)? {
@@ -73,7 +75,16 @@ fn final_trace(output: [Str]) -> (Size, Size)? {
   }
 
   (start, end) = try last
-  if end == output.size or output[end].starts_with("Node.js v") { (start, end) } else { none }
+  if end == output.size or is_node_version(output[end]) { return (start, end) }
+
+  // A program may add any lines to an error's stack. So a crash runs from the source that Node
+  // quotes down to its version, unless it quotes another crash's source first.
+  if not is_node_place(output[start]) { return none }
+  crash_end = run_end(output, end, line => {
+    not (is_node_version(line) or is_node_place(line) or is_carets(line))
+  })
+
+  if is_node_version(try output.get(crash_end)) { (start, crash_end) } else { none }
 }
 
 // Returns the comments with their final trace as plain `node` prints it, or none if there's none.

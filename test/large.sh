@@ -114,6 +114,8 @@ expect_errors 1 '' '# Error: x\n#     at f (a.js:1:1)\n' "$file_failed"
 expect_errors 1 '' '# /a.js:1\n# SyntaxError: x\n' "$file_failed"
 expect_errors 1 '# Error: x\n#     at f (a.js:1:1)\n' \
   "# Emitted 'error' event at:\\n#     at g (b.js:1:1)\\n" "$file_failed"
+expect_errors 1 '' '# /a.js:1\n# f()\n# ^\n# Error: x\n#     at f (a.js:1:1)\n# y\n' \
+  "# Node.js v22\\n$file_failed"
 expect_errors 1 '# ' '\\\\t ' "x\\n$file_failed"
 expect_errors 1 'a.c:1: error: ' '{closure@[block@' ''
 expect_errors 1 'a.c:1: error: x\n1 | ' '{closure@job-1/a.rs:1:1: 1:2}' '' --build-dir 'job-*'
