@@ -1,10 +1,11 @@
 # Notes
 
 ## Open questions about the spec
-- Should a test file's crash under `node --test` be in that test file, if its trace names none of the
-  project's files? Plain `node` gives such a trace no source file, and so it has none here. So two test
-  files that crash with just the same message, such as `listen EADDRINUSE`, are one error, though each
-  `not ok` has its own `location`.
+- Should the frames below Node's `Emitted 'error' event … at:` place an error whose own frames name none
+  of the project's files? Under plain `node` they don't, and so they don't under `node --test`. Such an
+  error has no source file, and is one error whichever of the project's files emitted it.
+- Should that heading be a second block when the emitter's class is named like `ErrorBus`? It is under
+  plain `node`, whose digests have to stay as they are, and so it is under `node --test` too.
 
 ## Rules that must always hold
 1. Errors that the log places in different source files never merge, whichever tool printed them.
