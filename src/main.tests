@@ -323,6 +323,10 @@ test "an archive that can't be read outranks a new error" with scenarios {
   with_tool(() => {
     expect run_command("--since 2027-01-05 --fail-on-new week x")
       == CommandResult { exit_code: 2, stderr: "mail-digest: \"x\": no such file or folder\n" }
+
+    write_file("week.mbox", email(11, 4, "/builds/11/src/a.c:3:5: error: 'port' undeclared"))
+    ran = run_command("--since 2027-01-04 --fail-on-new week.mbox gone.mbox")
+    expect ran.exit_code == 2 and ran.stdout == "" and ran.stderr.contains("gone.mbox")
   })
 }
 
@@ -413,4 +417,31 @@ test "doctests are listed under their files, and Cargo's summaries aren't" with 
 test "a message keeps the words between two paths" with scenarios {
   expect_golden("spaced_temp")
   expect_golden("spaced_star", "--build-dir '/srv/*'")
+}
+
+test "files and standard input are read in the order that they're named" with scenarios {
+  with_tool(() => {
+    write_file("new.mbox", golden_text("archives_new.mbox"))
+    write_file("old/week.mbox", golden_text("archives_old.mbox"))
+    expect run_command("new.mbox - old/week.mbox", input: golden_text("archives.mbox"))
+      == CommandResult { stdout: golden_text("archives.txt") }
+  })
+}
+
+test "X-Build-Id settles which reports are one build, whatever their subjects" with scenarios {
+  expect_golden("build_ids")
+}
+
+test "one error is the same as plain text, quoted-printable, HTML or an attachment" with scenarios {
+  expect_golden("mail_forms")
+}
+
+test "pytest's failures are listed under their files" with scenarios { expect_golden("pytest") }
+
+test "the errors of MSVC, TypeScript and Maven are each listed once" with scenarios {
+  expect_golden("msvc_typescript_maven")
+}
+
+test "a linker's symbols are kept apart by their source or object files" with scenarios {
+  expect_golden("linker_symbols")
 }
