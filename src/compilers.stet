@@ -1,8 +1,8 @@
 // Parsers for compilers' errors.
-import ./errors
 import ./linkers
+import ./locations { after_margin, before_number, file_at }
 import ./log_lines { indent, is_indented }
-import ./parsing { Found, before_number, file_at, found, is_carets, run_end }
+import ./parsing { Found, found, is_carets, run_end }
 import ./source_paths
 
 // These only repeat that there were errors above.
@@ -29,7 +29,7 @@ fn is_test_summary(message: Str) -> Bool {
   }
 }
 
-fn has_margin(line: Str) -> Bool { errors.after_margin(line) is not none }
+fn has_margin(line: Str) -> Bool { after_margin(line) is not none }
 
 // Whether this begins as `12 |` does. Some build systems put a bare `|` before all their output.
 pub fn is_quoted_source(line: Str) -> Bool {

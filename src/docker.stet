@@ -6,8 +6,8 @@
 //      > [4/4] RUN make:
 //     0.412 a.c:1:1: error: x
 //     ------
+import ./byte_sets { digits }
 
-const digits = ascii_set("0123456789")
 const rule = "------"
 
 type Place = outside | below_rule | in_summary

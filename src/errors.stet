@@ -1,17 +1,12 @@
-// An error block, and how it's normalized.
+// Normalizes an error block.
 import unicode
-import ./linkers
-import ./log_lines
+import ./blocks { Block }
+import ./byte_sets { digits, digits_and_colons, hex_digits }
+import ./locations { after_margin, positions_size, symbol_markers }
 import ./source_paths { BuildDir, Spot }
 import ./weights { discount_between, file_weight, is_same_or_lighter, line_weight, weight }
+import ./log_lines
 
-// `file` is none for an error that names no source file, such as a missing library.
-pub data Block { file: Text?, lines: List<Text> }
-
-const digits = ascii_set("0123456789")
-const digits_and_commas = ascii_set("0123456789,")
-const digits_and_colons = ascii_set("0123456789:")
-const hex_digits = ascii_set("0123456789abcdefABCDEF")
 const lambda_bytes = ascii_set("0123456789abcdefx$/@")
 const closing_bytes = ascii_set(">!?")
 const underline_bytes = ascii_set(" \t^~|_-")
@@ -19,60 +14,6 @@ const kind_bytes = ascii_set_where(c => c is 'a'..='z' | ' ')
 const braced_file_end = ascii_set(":\{}")
 const bracketed_file_end = ascii_set(":[]")
 const word_bytes_end = ascii_set(" \t\"'`()[]\{},;:=")
-
-// Returns the text after a margin such as `12 |`, with which compilers quote the source.
-pub fn after_margin(line: Str) -> Str? {
-  claim if result is some(source) { line.ends_with("|" + source) }
-  claim if line.starts_with("| ") { result == line[1..] }
-
-  line.trim_start().trim_start_chars(digits).trim_start().strip_prefix("|")
-}
-
-// Whether the first `size` bytes begin and end as a position does.
-spec fn is_position(text: [u8], size: Int) -> Bool {
-  2 <= size <= text.size and text[0] is ':' | '(' and text[size - 1] is '0'..='9' | ']' | ')'
-}
-
-// Returns the size of a position at the start of `text`: `:12:5`, `:[12,5]`, `(12,5)` before a
-// colon, or the `: 12:9` that ends a closure's span in Rust.
-fn position_size(text: [u8]) -> Size {
-  claim result == 0 or is_position(text, result)
-
-  if text.starts_with(":[") {
-    end = text.skip(2, digits_and_commas)
-    return if end > 2 and text.get(end) == ']' { end + 1 } else { 0 }
-  }
-
-  if text.starts_with("(") {
-    end = text.skip(1, digits_and_commas)
-    return if end > 1 and text[end..].starts_with("):") { end + 1 } else { 0 }
-  }
-
-  if text is [':', ' ', '0'..='9', ..] {
-    end = text.skip(2, digits_and_colons)
-    return if text[end - 1..] is ['0'..='9', '}' | ']', ..] and text[2..end].has(':') {
-      end
-    } else {
-      0
-    }
-  }
-
-  var end = 0
-  while text[end..] is [':', '0'..='9', ..] { end = text.skip(end + 1, digits) }
-  end
-}
-
-// Takes a row of positions at once, or else a long one would need a pass for each.
-fn positions_size(text: [u8]) -> Size {
-  claim result == 0 or is_position(text, result)
-
-  var end = 0
-  loop {
-    size = position_size(text[end..])
-    if size == 0 { return end }
-    end += size
-  }
-}
 
 // Returns the size of the `C:` at the start of a Windows path, or 0 for any other text.
 fn drive_size(text: [u8]) -> Size {
@@ -338,7 +279,7 @@ fn is_location(path: Str, after: Str, is_tabbed: Bool) -> Bool {
     and path.ends_with(".go")
     and rest.size < after.size
     and (rest.is_empty() or rest.starts_with(" +0x") or rest.starts_with(" fp=0x"))
-  is_go_frame or linkers.symbol_markers.any(marker => rest.starts_with(marker))
+  is_go_frame or symbol_markers.any(marker => rest.starts_with(marker))
 }
 
 // Rewrites a path that has spaces and no quotes, if the line shows where it begins and ends. In
@@ -491,14 +432,14 @@ fn rewrite_line(line: Str, build_dirs: [BuildDir]) -> Text? {
 
 spec fn lines_weight(lines: [Text]) -> Int { lines.sum(line => line_weight(line)) }
 
-spec fn Block.weight(self) -> Int {
+spec fn block_weight(block: Block) -> Int {
   claim result >= 0
 
-  file_weight(@file else "") + lines_weight(@lines)
+  file_weight(block.file else "") + lines_weight(block.lines)
 }
 
 fn rewrite(block: Block, build_dirs: [BuildDir]) -> Block {
-  claim result == block or result.weight() < block.weight()
+  claim result == block or block_weight(result) < block_weight(block)
 
   var lines = List<Text>()
   for at, line in block.lines {
@@ -521,7 +462,7 @@ pub fn normalize(block: Block, build_dirs: [BuildDir]) -> Block {
 
   var current = copy block
   loop {
-    decreases current.weight()
+    decreases block_weight(current)
 
     next = rewrite(current, build_dirs)
     if next == current { return current }

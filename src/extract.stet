@@ -1,7 +1,7 @@
 // Finds the error blocks in a build's log.
 import extra/multi_search
+import ./blocks { Block }
 import ./compilers
-import ./errors { Block }
 import ./exception_groups
 import ./exception_messages { Messages }
 import ./go_packages { GoPackage }

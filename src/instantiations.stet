@@ -2,8 +2,8 @@
 // using the standard library is reported in the system's header, and only the `required from`,
 // `inlined from` or `in 'constexpr' expansion of` lines say who used it.
 import ./compilers { is_quoted_source }
+import ./locations { file_at }
 import ./log_lines { is_indented }
-import ./parsing { file_at }
 import ./source_paths { is_system_header }
 
 // An instantiation or a chain of calls, with its diagnostics.

@@ -1,9 +1,7 @@
 // Parses the errors of the GNU linker and LLD.
-import ./parsing { Found, file_at, found, run_end }
+import ./locations { file_at, symbol_markers }
+import ./parsing { Found, found, run_end }
 import ./source_paths { is_source_file }
-
-// What follows the place of a symbol's error.
-pub const symbol_markers: List<Text> = [": undefined reference to ", ": multiple definition of "]
 
 // Returns the line without `/usr/bin/ld: `, whose path differs from machine to machine.
 fn after_linker(line: Str) -> Str? {

@@ -1,7 +1,7 @@
 // Takes off what terminals and build systems add to a tool's output.
+import ./byte_sets { digits }
 import ./docker { Docker }
 
-const digits = ascii_set("0123456789")
 const time_suffix_bytes = ascii_set("0123456789.,:+-Z")
 const escape_parameters = ascii_set("0123456789:;?")
 const escape_byte: u8 = 27

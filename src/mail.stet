@@ -2,7 +2,7 @@
 import zone
 import extra/mbox
 import extra/mime
-import ./errors { Block }
+import ./blocks { Block }
 import ./extract { Extractor }
 import ./html_text
 import ./reports { Clues, Label, Report }

@@ -2,9 +2,8 @@
 //
 // A parser is given a log's lines, from one that has its marker to the end. It returns none if they
 // don't begin with its kind of error.
-import ./errors { Block }
+import ./blocks { Block }
 import ./log_lines { is_indented }
-import ./source_paths
 
 // Error blocks, and the number of lines that they took up. An exception's message may quote another
 // tool's error, so the rest of its trace is `shared_size` more lines, which other parsers see too.
@@ -17,8 +16,6 @@ pub data Found {
   goes_by_package: Bool = false,  // whether its files are under packages, and not in a directory
 }
 
-const digits = ascii_set("0123456789")
-const digits_and_commas = ascii_set("0123456789,")
 const caret_bytes = ascii_set(" \t^~")
 
 pub fn found(file: Str?, lines: [Str], size: Size) -> Found {
@@ -42,30 +39,3 @@ pub fn run_end(lines: [Str], start: Size, belongs: fn(Str) -> Bool) -> Size {
 }
 
 pub fn is_carets(line: Str) -> Bool { line.has('^') and line.trim_chars(caret_bytes).is_empty() }
-
-// Returns what comes before a final `:12`.
-pub fn before_number(text: Str) -> Str? {
-  rest = text.trim_end_chars(digits)
-  if rest.size < text.size { rest.strip_suffix(":") } else { none }
-}
-
-// Returns what comes before a final `:12`, `:12:5` or `(12,5)`.
-fn before_position(location: Str) -> Str? {
-  if before_number(location) is some(rest) { return before_number(rest) else rest }
-  numbers = try location.strip_suffix(")")
-  rest = numbers.trim_end_chars(digits_and_commas)
-  if rest.size < numbers.size { rest.strip_suffix("(") } else { none }
-}
-
-// Returns the file of a location that has a line number. A file's name may have spaces, so what
-// comes before it is only dropped if it plainly ends, as `vet: ` or `[3/80] ` does.
-pub fn file_at(location: Str) -> Str? {
-  var file = try before_position(location.trim())
-  for prefix_end in [": ", "] ", "> "] {
-    if not source_paths.is_absolute(file) and file.cut_text(prefix_end) is (_, some(rest)) {
-      file = rest.trim_start()
-    }
-  }
-
-  if file.is_empty() { none } else { file }
-}

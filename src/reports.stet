@@ -1,6 +1,6 @@
 // What the digest needs to know about one email.
 import time
-import ./errors { Block }
+import ./blocks { Block }
 
 // Two reports are about the same build if these are equal.
 pub type BuildId =

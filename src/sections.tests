@@ -1,5 +1,5 @@
 import random
-import ./errors { Block }
+import ./blocks { Block }
 import ./reports { Label, Report }
 
 // With so few of each, generated reports often share a build, a date or an error.

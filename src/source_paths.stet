@@ -3,6 +3,7 @@
 // Cutting too much from a path would merge two source files, and hide an error. Cutting too little
 // only lists an error twice. So a directory is dropped only if it's recognized.
 import glob
+import ./byte_sets { digits, separators }
 import ./weights { cut_is_lighter, file_weight, is_same_or_lighter, weight }
 
 // A build directory that the user names, in which `*` stands for any part of one name.
@@ -28,8 +29,6 @@ const source_extensions: List<Text> = [
   "tsx", "proto", "c++", "h++", "cppm", "ixx", "cjs", "mts", "cts", "pyi",
 ]
 
-const digits = ascii_set("0123456789")
-const separators = ascii_set("/\\")
 const word_separators = ascii_set("-_.")
 const id_bytes = ascii_set("0123456789abcdef-_.")
 

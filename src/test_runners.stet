@@ -1,13 +1,13 @@
 // Parsers for the test runners that print failures in a way of their own.
+import ./byte_sets { digits, separators }
 import ./exception_messages { is_frame }
 import ./libraries { is_python_library }
+import ./locations { before_number, file_at }
 import ./log_lines { indent, is_indented }
-import ./parsing { Found, before_number, file_at, found, run_end }
+import ./parsing { Found, found, run_end }
 import ./traces
 
 const underscores = ascii_set("_")
-const digits = ascii_set("0123456789")
-const separators = ascii_set("/\\")
 
 // Returns the test's name in `____ test_name ____`.
 fn pytest_heading(line: Str) -> Str? {

@@ -1,12 +1,12 @@
 // Parsers for stack traces. An error's file is that of the innermost frame in the project's own
 // code. Libraries' frames are left out, since they vary with what's installed on the bot.
-import ./errors
 import ./exception_messages { Messages, begins_cause, begins_exception, is_call, is_frame }
 import ./libraries {
   is_go_library, is_java_library, is_node_library, is_python_library, is_rust_library,
 }
+import ./locations { after_margin, before_number, file_at }
 import ./log_lines { indent, is_indented }
-import ./parsing { Found, before_number, file_at, found, is_carets, run_end }
+import ./parsing { Found, found, is_carets, run_end }
 import ./source_paths
 
 pub const traceback_header = "Traceback (most recent call last):"
@@ -132,7 +132,7 @@ fn own_script(location: Str) -> Text? {
 // Jest and Babel quote the source in a message, and put a `>` before one line's number.
 fn without_pointer(line: Str) -> Str {
   rest = line.trim_start().trim_prefix(">")
-  if errors.after_margin(rest) is none { line } else { rest }
+  if after_margin(rest) is none { line } else { rest }
 }
 
 // `kept` is an exception's messages and the project's own frames, and `files` has those frames'
