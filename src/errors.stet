@@ -3,9 +3,9 @@ import unicode
 import ./blocks { Block }
 import ./byte_sets { digits, digits_and_colons, hex_digits }
 import ./locations { after_margin, positions_size, symbol_markers }
-import ./source_paths { BuildDir, Spot }
-import ./weights { discount_between, file_weight, is_same_or_lighter, line_weight, weight }
 import ./log_lines
+import ./source_paths { BuildDir, Spot, path_before, starts_with_drive }
+import ./weights { discount_between, file_weight, is_same_or_lighter, line_weight, weight }
 
 const lambda_bytes = ascii_set("0123456789abcdefx$/@")
 const closing_bytes = ascii_set(">!?")
@@ -15,17 +15,11 @@ const braced_file_end = ascii_set(":\{}")
 const bracketed_file_end = ascii_set(":[]")
 const word_bytes_end = ascii_set(" \t\"'`()[]\{},;:=")
 
-// Returns the size of the `C:` at the start of a Windows path, or 0 for any other text.
-fn drive_size(text: [u8]) -> Size {
-  if text is ['A'..='Z' | 'a'..='z', ':', '/' | '\\', ..] { 2 } else { 0 }
-}
-
-// Returns the word at the start of `text`. The colon of a Windows drive doesn't end it.
 fn first_word(text: Str) -> Str {
   claim text.starts_with(result)
     and (result.size == text.size or word_bytes_end.has(text[result.size]))
 
-  text[..drive_size(text) + text[drive_size(text)..].bytes.find_in_or_end(word_bytes_end)]
+  path_before(text, word_bytes_end)
 }
 
 // Text to put in place of the next `size` bytes of a line.
@@ -195,7 +189,7 @@ fn replacement_for_closure(rest: Str, build_dirs: [BuildDir]) -> Replacement? {
   }
 
   place = rest[opening.size..]
-  file = place[..drive_size(place) + place[drive_size(place)..].bytes.find_in_or_end(file_end)]
+  file = path_before(place, file_end)
   end = file.size + positions_size(place[file.size..])
   if not file.ends_with(".rs") or not place[end..].starts_with(closing) { return none }
 
@@ -239,7 +233,9 @@ fn path_start(line: Str, build_dirs: [BuildDir]) -> Size {
 
   if line.starts_with("at ") and line.ends_with(")") {
     for at in 1..line.size {
-      if line[at - 1] == '(' and (line[at] == '/' or drive_size(line.bytes[at..]) > 0) { return at }
+      if line[at - 1] == '(' and (line[at] == '/' or starts_with_drive(line.bytes[at..])) {
+        return at
+      }
     }
 
     // A relative path follows the call's name, or that of the innermost `eval`'s caller.
@@ -289,7 +285,7 @@ fn without_spaced_build_dir(line: Str, is_tabbed: Bool, build_dirs: [BuildDir]) 
 
   start = path_start(line, build_dirs)
   rest = line[start..]
-  path = rest[..drive_size(rest) + rest[drive_size(rest)..].bytes.find_or_end(':')]
+  path = path_before(rest, ":")
   after = rest[path.size..]
   is_file = source_paths.is_source_file(path) or (start > 0 and positions_size(after) > 0)
   if not is_file or not has_spaced_folder(path) { return line }

@@ -47,7 +47,19 @@ pub fn has_relative_dir(build_dirs: [BuildDir]) -> Bool {
   build_dirs.any(dir => not is_absolute(dir))
 }
 
-fn is_drive(name: Str) -> Bool { name.size == 2 and name[0].is_letter() and name[1] == ':' }
+fn is_drive(name: [u8]) -> Bool { name.size == 2 and name[0].is_letter() and name[1] == ':' }
+
+pub fn starts_with_drive(text: [u8]) -> Bool {
+  text.size > 2 and is_drive(text[..2]) and separators.has(text[2])
+}
+
+// Returns what comes before the first of `ends`. The colon of a Windows drive doesn't end a path.
+pub inline fn path_before(text: Str, ends: AsciiSet) -> Str {
+  claim text.starts_with(result) and (result.size == text.size or ends.has(text[result.size]))
+
+  start = if starts_with_drive(text) { 2 } else { 0 }
+  text[..start + text.bytes[start..].find_in_or_end(ends)]
+}
 
 pub fn is_source_file(path: Str) -> Bool {
   (_, some(extension)) = path.cut_last('.') else return false
