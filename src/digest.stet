@@ -1,7 +1,7 @@
 // Groups the reports' errors, and counts the builds that hit each one.
 import ./blocks { Block }
 import ./cut_offs
-import ./errors
+import ./normalizing/errors
 import ./reports { BuildId, Label, Report }
 import ./source_paths { BuildDir }
 

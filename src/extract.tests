@@ -1,17 +1,9 @@
-import ./errors
-import ./sample_consoles { Color, Repeat, Screen, Stamp, docker_step, docker_summary }
-import ./sample_logs { Build, Chatter, Folder, Mistake, Step, Tool, log_of }
-import ./sample_node_runs {
-  Addition, Caller, Crash, Emitter, End, Excerpt, Output, Properties, TestFile, crashes,
-}
 import ./source_paths { BuildDir }
-
-// Returns each normalized block on a line, as `file => first line / second line`.
-fn errors_in(log: [Str], build_dirs: [BuildDir] = []) -> List<Text> {
-  Extractor.new().blocks(log.join("\n")).map(block => {
-    error = errors.normalize(block, build_dirs)
-    "{error.file else "-"} => {error.lines.join(" / ")}"
-  })
+import ./testing/helpers { errors_in }
+import ./testing/sample_consoles { Color, Repeat, Screen, Stamp, docker_step, docker_summary }
+import ./testing/sample_logs { Build, Chatter, Folder, Mistake, Step, Tool, log_of }
+import ./testing/sample_node_runs {
+  Addition, Caller, Crash, Emitter, End, Excerpt, Output, Properties, TestFile, crashes,
 }
 
 test "GCC's errors, without its notes and warnings" {

@@ -1,10 +1,10 @@
 import codec
 import time
-import ./errors
-import ./sample_bodies { Carrier, Charset, Encoding, Packing, multipart }
-import ./sample_consoles { Color, Runner, Screen, Stamp }
-import ./sample_logs { Step, log_of, steps_of_every_tool }
-import ./sample_mails { Bot, Envelope, Few, Mark, Spelling, Subject }
+import ./normalizing/errors
+import ./testing/sample_bodies { Carrier, Charset, Encoding, Packing, multipart }
+import ./testing/sample_consoles { Color, Runner, Screen, Stamp }
+import ./testing/sample_logs { Step, log_of, steps_of_every_tool }
+import ./testing/sample_mails { Bot, Envelope, Few, Mark, Spelling, Subject }
 
 fn report_of(lines: [Str], number: Int = 1) -> Report {
   bytes = copy lines.join("\r\n").bytes

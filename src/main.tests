@@ -1,6 +1,6 @@
 // These tests run the real main on a simulated machine.
 import server/scenarios { CommandResult, run_command, start_command, write_file }
-import ./sample_archives {
+import ./testing/sample_archives {
   Checkout, Mail, Since, checkout_options, expected_digest, expected_digest_since,
 }
 

@@ -1,11 +1,11 @@
 // Normalizes an error block.
 import unicode
-import ./blocks { Block }
-import ./byte_sets { digits, digits_and_colons, hex_digits }
-import ./locations { after_margin, positions_size, symbol_markers }
-import ./log_lines
-import ./source_paths { BuildDir, Spot, path_before, starts_with_drive }
-import ./weights { discount_between, file_weight, is_same_or_lighter, line_weight, weight }
+import /src/blocks { Block }
+import /src/byte_sets { digits, digits_and_colons, hex_digits }
+import /src/locations { after_margin, positions_size, symbol_markers }
+import /src/log_lines
+import /src/source_paths { BuildDir, Spot, path_before, starts_with_drive }
+import /src/weights { discount_between, file_weight, is_same_or_lighter, line_weight, weight }
 
 const lambda_bytes = ascii_set("0123456789abcdefx$/@")
 const closing_bytes = ascii_set(">!?")

@@ -1,6 +1,4 @@
-fn normalized(line: Str, build_dirs: [BuildDir] = []) -> Text {
-  normalize(Block { file: none, lines: [line] }, build_dirs).lines.join("\n")
-}
+import /src/testing/helpers { normalized }
 
 test "a block loses its build directory, line numbers and underlines" {
   block = Block {
