@@ -1,11 +1,10 @@
 // Normalizes an error block.
-import unicode
 import /src/blocks { Block }
-import /src/byte_sets { hex_digits }
 import /src/locations { after_margin, positions_size, symbol_markers }
 import /src/log_lines
 import /src/source_paths { BuildDir, Spot, path_before, starts_with_drive }
 import /src/weights { file_weight, is_same_or_lighter, line_weight }
+import ./addresses { without_inner_addresses }
 import ./words { rewrite_words, without_frame_position }
 
 const underline_bytes = ascii_set(" \t^~|_-")
@@ -90,83 +89,6 @@ fn without_spaced_build_dir(line: Str, is_tabbed: Bool, build_dirs: [BuildDir]) 
   line[..start] + rewritten + after
 }
 
-fn is_name_char(c: Char) -> Bool { unicode.is_letter(c) or c.is_digit() or c is '_' | '$' }
-
-// Whether this ends as `app.Job`, `Job$1` or an array's `[Lapp.Job;` does.
-fn ends_with_class_name(text: Str) -> Bool {
-  var rest = text.trim_suffix(";"), is_capitalized = false
-  while rest.next_back() is some(c) and is_name_char(c) {
-    if c != '$' { is_capitalized = unicode.is_upper(c) }
-  }
-
-  is_capitalized
-}
-
-// Whether a word would go on into `text`, as `decade` does into the `.example` of an email's
-// `@decade.example`, and `18` into the `.2.0` of `@18.2.0`.
-fn continues_word(text: Str) -> Bool {
-  var next = if text.bytes is ['.' | '-' | '/', ..] { text[1..] } else { text }
-  next.next_char() is some(c) and is_name_char(c)
-}
-
-// Whether what follows `text` would be part of its last word.
-fn ends_in_word(text: Str) -> Bool {
-  var rest = if text.bytes is [.., '.' | '-' | '/'] { text[..text.size - 1] } else { text }
-  rest.next_back() is some(c) and is_name_char(c)
-}
-
-// Returns what follows up to eight hex digits, if they end a word.
-fn after_address(text: Str) -> Str? {
-  rest = text.trim_start_chars(hex_digits)
-  if 1 <= text.size - rest.size <= 8 and not continues_word(rest) { rest } else { none }
-}
-
-// Rewrites each object that's printed as Java's `app.Job@251a69d7`.
-fn without_java_addresses(line: Str) -> Text {
-  claim is_same_or_lighter(result, line)
-
-  var rewritten = "", rest = line
-  while rest.cut('@') is (before, some(after)) {
-    // An address becomes longer but lighter, and the rest of the line stays.
-    invariant is_same_or_lighter(rewritten + rest, line)
-
-    spec done = rewritten + before
-    prove rewritten + rest == done + "@" + after
-    rewritten.add("{before}@")
-    rest = after
-    if ends_with_class_name(before) and after_address(after) is some(remainder) {
-      proof weights.address_is_lighter(done, after, after.size - remainder.size)
-      rewritten.add("<address>")
-      rest = remainder
-    }
-  }
-
-  rewritten + rest
-}
-
-// Rewrites each whole word such as `0xc000012345`. A log doesn't say what's a pointer, but values
-// of 32 or 64 bits are mostly shorter or longer than one.
-fn without_pointers(line: Str) -> Text {
-  claim is_same_or_lighter(result, line)
-
-  var rewritten = "", rest = line
-  while rest.cut_text("0x") is (before, some(after)) {
-    prove rewritten + rest == rewritten + before + "0x" + after
-    rewritten.add(before)
-    size = after.bytes.skip(0, hex_digits)
-    if 10 <= size <= 12 and not ends_in_word(rewritten) and not continues_word(after[size..]) {
-      proof weights.pointer_is_lighter(rewritten, after, size)
-      rewritten.add("<address>")
-      rest = after[size..]
-    } else {
-      rewritten.add("0x")
-      rest = after
-    }
-  }
-
-  rewritten + rest
-}
-
 // Returns none for a line that's blank or only underlines another, since that just gives a column.
 fn rewrite_line(line: Str, build_dirs: [BuildDir]) -> Text? {
   claim if result is some(rewritten) {
@@ -188,11 +110,10 @@ fn rewrite_line(line: Str, build_dirs: [BuildDir]) -> Text? {
     weights.replacing_is_lighter(line.trim().replace("‘", "'"), "’")
   }
 
-  // Paths come first, since a build directory may have a name such as `Core@2`.
   is_tabbed = line[..log_lines.indent(line)].has('\t')
   unspaced = without_spaced_build_dir(message, is_tabbed, build_dirs)
   with_paths = rewrite_words(unspaced, has_margin: false, build_dirs)
-  without_pointers(without_java_addresses(without_frame_position(with_paths)))
+  without_inner_addresses(without_frame_position(with_paths))
 }
 
 spec fn lines_weight(lines: [Text]) -> Int { lines.sum(line => line_weight(line)) }

@@ -1,11 +1,11 @@
 // Goes through a message word by word, and rewrites its paths and line numbers.
-import /src/byte_sets { digits, digits_and_colons, hex_digits }
+import /src/byte_sets { digits, digits_and_colons }
 import /src/locations { positions_size }
 import /src/source_paths { BuildDir, Spot, path_before }
 import /src/weights { discount_between, is_same_or_lighter, weight }
+import ./addresses { replacement_for_address }
 import ./replacements { Replacement, first_word, without_closing }
 
-const lambda_bytes = ascii_set("0123456789abcdefx$/@")
 const kind_bytes = ascii_set_where(c => c is 'a'..='z' | ' ')
 const braced_file_end = ascii_set(":\{}")
 const bracketed_file_end = ascii_set(":[]")
@@ -37,11 +37,6 @@ fn replacement_for_word(word: Str, rest: Str, build_dirs: [BuildDir]) -> Replace
     return Replacement { size: rest.bytes.skip(5, digits), text: "line N" }
   }
 
-  // An object's address, as in Python's `<Job object at 0x7fef4fda4870>`.
-  if rest.starts_with("at 0x") and rest.bytes.skip(5, hex_digits) >= 5 + 8 {
-    return Replacement { size: rest.bytes.skip(5, hex_digits), text: "at <address>" }
-  }
-
   if source_paths.is_source_file(word) and positions_size(rest[word.size..]) > 0 {
     size = word.size + positions_size(rest[word.size..])
     proof weights.position_adds_weight(word, rest, size)
@@ -50,34 +45,7 @@ fn replacement_for_word(word: Str, rest: Str, build_dirs: [BuildDir]) -> Replace
 
   replacement_for_path(word, rest, build_dirs)
     else replacement_for_other_file(word, rest)
-    else replacement_for_lambda(word, rest)
-    else replacement_for_mock(rest)
-}
-
-// Drops the numbers of a Java lambda, as in `app.Job$$Lambda$1/0x00007fd3dc000a08@7344699f`.
-fn replacement_for_lambda(word: Str, rest: Str) -> Replacement? {
-  proved require word == first_word(rest)
-  claim if result is some(replacement) { replacement.is_progress(rest) }
-
-  (class, some(after)) = word.cut_text("$$Lambda") else return none
-  name = word[..class.size + "$$Lambda".size]
-  size = name.size + after.bytes.skip(0, lambda_bytes)
-  if size < without_closing(word).size or size == name.size or not hex_digits.has(rest[size - 1]) {
-    return none
-  }
-
-  prove rest[..size] == name + rest[name.size..size]
-  Replacement { size, text: name }
-}
-
-// Rewrites the address of one of Python's mocks, as in `<Mock id='140066240164944'>`.
-fn replacement_for_mock(rest: Str) -> Replacement? {
-  claim if result is some(replacement) { replacement.is_progress(rest) }
-
-  if not rest.starts_with("id='") { return none }
-  end = rest.bytes.skip(4, digits)
-  if end < 4 + 10 or not rest[end..].starts_with("'>") { return none }
-  Replacement { size: end + 1, text: "id=<address>" }
+    else replacement_for_address(word, rest)
 }
 
 // Returns a replacement if `word` has a path in a build directory or a temporary one.
