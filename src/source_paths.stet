@@ -74,7 +74,7 @@ spec fn rejoined(names: [[u8]], rest: [u8]?) -> [u8] {
 
 // Splits a path into names, and resolves `.` and `..`. An absolute path's first name is its drive,
 // or is empty. The parent of an unknown directory is unknown too, so that `..` stays.
-fn names_of(path: Str) -> List<Str> {
+pub fn names_of(path: Str) -> List<Str> {
   claim is_same_or_lighter(result.join("/"), path.trim_prefix("./"))
   claim every at, name in result {
     not name.has('/') and name != "." and (name != "" or at == 0)
@@ -158,7 +158,7 @@ fn is_numbered_build(name: Str) -> Bool {
 }
 
 // Whether a name in a temporary directory looks as if a program made it up.
-fn is_made_up(name: Str) -> Bool {
+pub fn is_made_up(name: Str) -> Bool {
   name.bytes.any(b => b is '0'..='9' | 'A'..='Z') or has_temp_prefix(name)
 }
 
@@ -167,7 +167,7 @@ fn has_temp_prefix(name: Str) -> Bool {
 }
 
 // Returns how many of an absolute path's names are the system's temporary directory.
-fn temp_dir_size(names: [Str]) -> Size? {
+pub fn temp_dir_size(names: [Str]) -> Size? {
   match names {
     ["", "tmp", ..] | [_, "Temp", ..] => 2
     ["", "var" | "private", "tmp", ..] | [_, "Windows", "Temp", ..] => 3
@@ -216,7 +216,7 @@ fn usual_build_dir_size(folders: [Str], names: [Str]) -> Size? {
 fn is_stand_in(name: Str) -> Bool { name == ".." or name == unknown_dir or name.ends_with(">") }
 
 // `is_rooted` says whether the names are an absolute path's.
-fn named_build_dir_size(names: [Str], is_rooted: Bool, build_dirs: [BuildDir]) -> Size? {
+pub fn named_build_dir_size(names: [Str], is_rooted: Bool, build_dirs: [BuildDir]) -> Size? {
   claim if result is some(size) { 0 < size <= names.size and not is_stand_in(names[0]) }
 
   if is_stand_in(try names.first()) { return none }
@@ -359,56 +359,16 @@ pub proof fn only_the_build_dir_is_lost(a: Str, b: Str, build_dirs: [BuildDir]) 
   }
 }
 
-fn spaces_in_first_name(path: Str) -> Size { (names_of(path).first() else "").count(" ") }
-
-// How well a line shows that text with spaces is one path.
-pub type Spot =
-  | frame      // it's in a Python or Node frame, whose path may be relative
-  | delimited  // it's in quotes, or where a tool prints a location
-  | prose      // nothing does, so it may be a path, some words and another path
-
-// Whether each space in these names is the DIR's own, wherever it has a `*`.
-fn spells_spaces(dir: BuildDir, names: [Str]) -> Bool {
-  every at, pattern in names_of(dir) {
-    not pattern.has('*') or (names.get(at) is some(name) and name.count(" ") == pattern.count(" "))
-  }
-}
-
-// Whether a `*` or a made-up name would take in a space, if this were one path.
-fn takes_in_space(text: Str, build_dirs: [BuildDir]) -> Bool {
-  (names, is_rooted) = (names_of(text), is_absolute(text))
-  if named_build_dir_size(names, is_rooted, build_dirs) is not none {
-    spelled = build_dirs.filter(dir => spells_spaces(dir, names))
-    return named_build_dir_size(names, is_rooted, spelled) is none
-  }
-
-  is_rooted
-    and temp_dir_size(names) is some(size)
-    and names.get(size) is some(name)
-    and name.has(' ')
-    and is_made_up(name)
-}
-
-// Returns the DIRs that text with spaces may be in, or none if it isn't taken for one path.
-fn dirs_for_spaced(text: Str, spot: Spot, build_dirs: [BuildDir]) -> List<BuildDir>? {
-  if spot is :frame { return copy build_dirs }
-
-  // Nothing shows where a relative path begins, and `job-runner can't read src/a.c` isn't in a
-  // `job-*`. So the spaces in its first name have to be the DIR's own.
-  dirs = build_dirs.filter(dir => spaces_in_first_name(dir) == spaces_in_first_name(text))
-  if spot is :delimited { return dirs }
-
-  // A later path's `..` would cancel the name that has the words, as in
-  // `/tmp/tmp1 has no ../../a.c`.
-  (first_word, some(rest)) = text.cut(' ') else return dirs
-  before_parent = "{first_word} {rest.replace(`\`, "/").cut_text("/../").0}"
-  if takes_in_space(text, dirs) or takes_in_space(before_parent, dirs) { return none }
-  dirs.filter(dir => spells_spaces(dir, names_of(text)))
-}
-
 // Rewrites a word of a message, if it's a path in a build directory or a temporary one. It may be
 // something else that looks like one, so `<build>` shows where anything but a source file was cut.
-pub fn normalize_in_message(word: Str, build_dirs: [BuildDir], spot: Spot = :prose) -> Text? {
+pub fn normalize_in_message(word: Str, build_dirs: [BuildDir]) -> Text? {
+  claim if result is some(rewritten) { weight(rewritten) < weight(word) }
+
+  normalize_under(build_dirs, word, build_dirs)
+}
+
+// The same, for text that only the `candidates` among the user's DIRs may match.
+pub fn normalize_under(candidates: [BuildDir], word: Str, build_dirs: [BuildDir]) -> Text? {
   claim if result is some(rewritten) { weight(rewritten) < weight(word) }
 
   // This is a comment, or the rest of a URL. But the rest of `file:///a` is a path.
@@ -419,13 +379,7 @@ pub fn normalize_in_message(word: Str, build_dirs: [BuildDir], spot: Spot = :pro
   if is_stand_in(first) { return none }
   proof weights.separator_adds_weight(word, first.size)
 
-  relocated = if word.has(' ') {
-    relocate(word, is_source_file(word), try dirs_for_spaced(word, spot, build_dirs))
-  } else {
-    relocate(word, is_source_file(word), build_dirs)
-  }
-
-  match try relocated {
+  match try relocate(word, is_source_file(word), candidates) {
     :in_build(below) => match below.last() {
       none => "<build>/."
       some(name) if is_source_file(name) => source_path(below, build_dirs)

@@ -6,6 +6,7 @@ import ./libraries {
 }
 import ./locations { after_margin, before_number, file_at }
 import ./log_lines { indent, is_indented }
+import ./normalizing/spaced_paths
 import ./parsing { Found, found, is_carets, run_end }
 import ./source_paths
 
@@ -318,9 +319,8 @@ pub fn go_panic(lines: [Str]) -> Found? {
       place = location.cut_text(" +0x").0.cut_text(" fp=0x").0
       frame_file = file_at(place) else break
       if not is_go_library(frame_file, call) {
-        // A path with spaces keeps its tab and its line, by which normalizing knows it for a frame.
-        shown = if frame_file.has(' ') and frame_file.ends_with(".go") { place } else { frame_file }
-        kept.extend([call.cut_text(" in goroutine ").0.cut_last('(').0, shown])
+        kept.push(call.cut_text(" in goroutine ").0.cut_last('(').0)
+        kept.push(spaced_paths.go_frame_line(place, frame_file))
         if file is none { file = frame_file }
       }
 

@@ -1,10 +1,11 @@
 // Goes through a message word by word, and rewrites its paths and line numbers.
 import /src/byte_sets { digits, digits_and_colons }
 import /src/locations { positions_size }
-import /src/source_paths { BuildDir, Spot, path_before }
+import /src/source_paths { BuildDir, path_before }
 import /src/weights { discount_between, is_same_or_lighter, weight }
 import ./addresses { replacement_for_address }
 import ./replacements { Replacement, first_word, without_closing }
+import ./spaced_paths { replacement_for_quote }
 
 const kind_bytes = ascii_set_where(c => c is 'a'..='z' | ' ')
 const braced_file_end = ascii_set(":\{}")
@@ -78,26 +79,6 @@ fn replacement_for_other_file(word: Str, rest: Str) -> Replacement? {
   if not without_closing(first_word(rest[size..])).is_empty() { return none }
   proof weights.position_adds_weight(word, rest, size)
   Replacement { size, text: word }
-}
-
-// Returns a replacement if `rest` begins with a path in quotes, which may have spaces in it.
-fn replacement_for_quote(rest: Str, build_dirs: [BuildDir]) -> Replacement? {
-  claim if result is some(replacement) { replacement.is_progress(rest) }
-
-  quote = if rest.starts_with("\"") {
-    "\""
-  } else if rest.starts_with("'") {
-    "'"
-  } else {
-    return none
-  }
-
-  (quoted, some(after)) = rest[1..].cut_text(quote) else return none
-  if not source_paths.is_source_file(quoted) { return none }
-  is_frame = after.starts_with(", line ")  // as in Python's `File "a.py", line 3`
-  spot = if is_frame { Spot.frame } else { Spot.delimited }
-  path = try source_paths.normalize_in_message(quoted, build_dirs, spot)
-  Replacement { size: quoted.size + 2, text: "{quote}{path}{quote}" }
 }
 
 // Returns the `{closure@` or `{async block@` that `text` begins with. Before Rust 1.74, such a type
