@@ -1,18 +1,18 @@
 // Finds the error blocks in a build's log.
 import extra/multi_search
 import ./blocks { Block }
-import ./compilers
-import ./exception_groups
-import ./exception_messages { Messages }
-import ./go_packages { GoPackage }
-import ./instantiations { Origins }
-import ./linkers
 import ./log_lines
-import ./make_dirs { MakeDirs }
-import ./node_crashes
-import ./parsing { Found }
-import ./test_runners { GoTests, GoogleTests, RustTests }
-import ./traces
+import ./parsers/compilers
+import ./parsers/exception_messages { Messages }
+import ./parsers/gcc_origins { Origins }
+import ./parsers/go_packages { GoPackage }
+import ./parsers/linkers
+import ./parsers/make_dirs { MakeDirs }
+import ./parsers/node_crashes
+import ./parsers/parsing { Found }
+import ./parsers/python_groups
+import ./parsers/test_runners { GoTests, GoogleTests, RustTests }
+import ./parsers/traces
 
 // A parser is only tried on a line that has one of its markers.
 type Format =
@@ -142,7 +142,7 @@ fn Context.parse(edit self, format: Format, edit lines: [Str]) -> Found? {
     :go_error => compilers.go_error(lines)
     :maven_error => compilers.maven_error(lines)
     :linker_errors => linkers.linker_errors(lines)
-    :python_group => exception_groups.traceback(edit lines)
+    :python_group => python_groups.python_group(edit lines)
     :python_traceback => traces.python_traceback(lines)
     :python_syntax_error => traces.python_syntax_error(lines)
     :exception_trace => traces.exception_trace(lines, edit @messages)

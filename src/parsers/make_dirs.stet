@@ -1,6 +1,6 @@
 // Follows make from directory to directory. Under a recursive make, `util.c` may be net/util.c in
 // one place and db/util.c in another.
-import ./source_paths { unknown_dir }
+import /src/source_paths { unknown_dir }
 
 const quotes = ascii_set("`'\"")
 

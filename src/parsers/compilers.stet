@@ -1,9 +1,9 @@
 // Parsers for compilers' errors.
+import /src/locations { after_margin, before_number, file_at }
+import /src/log_lines { indent, is_indented }
+import /src/source_paths
 import ./linkers
-import ./locations { after_margin, before_number, file_at }
-import ./log_lines { indent, is_indented }
 import ./parsing { Found, found, is_carets, run_end }
-import ./source_paths
 
 // These only repeat that there were errors above.
 const summaries: List<Text> = [

@@ -5,8 +5,8 @@
 //     #     at f (/app/a.js:1:1)
 //     # Subtest: a.test.js
 //     not ok 1 - a.test.js
+import /src/log_lines { is_indented }
 import ./exception_messages { Messages, begins_exception, mentions_exception }
-import ./log_lines { is_indented }
 import ./parsing { Found, is_carets, run_end }
 import ./test_runners
 import ./traces { is_node_place }

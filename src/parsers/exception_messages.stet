@@ -1,8 +1,8 @@
 // Finds where an exception's message begins, in Java and Node. It ends at its frames, but nothing
 // marks its start, so that's taken to be the nearest line above them that begins with an
 // exception's name.
-import ./locations { file_at }
-import ./log_lines { indent, is_indented }
+import /src/locations { file_at }
+import /src/log_lines { indent, is_indented }
 import ./parsing { run_end }
 
 const name_bytes = ascii_set_where(c => c is 'a'..='z' | 'A'..='Z' | '0'..='9' | '_' | '$' | '.')

@@ -1,6 +1,6 @@
 // Follows the go command from package to package. In a package's own folder it prints `./a.go`, and
 // only the `# example.com/m/net` above says which a.go that is.
-import ./log_lines { is_indented }
+import /src/log_lines { is_indented }
 import ./parsing { run_end }
 
 // `lines_after` is the number of lines from the end of the package's output to the log's end.

@@ -1,14 +1,14 @@
 // Parsers for stack traces. An error's file is that of the innermost frame in the project's own
 // code. Libraries' frames are left out, since they vary with what's installed on the bot.
+import /src/locations { after_margin, before_number, file_at }
+import /src/log_lines { indent, is_indented }
+import /src/normalizing/spaced_paths
+import /src/source_paths
 import ./exception_messages { Messages, begins_cause, begins_exception, is_call, is_frame }
 import ./libraries {
   is_go_library, is_java_library, is_node_library, is_python_library, is_rust_library,
 }
-import ./locations { after_margin, before_number, file_at }
-import ./log_lines { indent, is_indented }
-import ./normalizing/spaced_paths
 import ./parsing { Found, found, is_carets, run_end }
-import ./source_paths
 
 pub const traceback_header = "Traceback (most recent call last):"
 

@@ -1,7 +1,7 @@
 // Parses the errors of the GNU linker and LLD.
-import ./locations { file_at, symbol_markers }
+import /src/locations { file_at, symbol_markers }
+import /src/source_paths { is_source_file }
 import ./parsing { Found, found, run_end }
-import ./source_paths { is_source_file }
 
 // Returns the line without `/usr/bin/ld: `, whose path differs from machine to machine.
 fn after_linker(line: Str) -> Str? {

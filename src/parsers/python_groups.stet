@@ -5,7 +5,7 @@
 //     | ExceptionGroup: failed (1 sub-exception)
 //     +-+---------------- 1 ----------------
 //       | Traceback (most recent call last):
-import ./log_lines { indent, is_indented }
+import /src/log_lines { indent, is_indented }
 import ./parsing { Found, run_end }
 import ./traces { traceback_header }
 
@@ -44,7 +44,7 @@ fn has_inner_traceback(lines: [Str], depth: Size) -> Bool {
 
 // Reads a traceback of a group's, or of one of its members'. It takes the margin off that
 // exception's lines, so that the other parsers see the rest of its message as they would anywhere.
-pub fn traceback(edit lines: [Str]) -> Found? {
+pub fn python_group(edit lines: [Str]) -> Found? {
   first_frame = try lines.get(1)
   if not is_header(lines[0]) or after_bar(first_frame) is none { return none }
   depth = indent(first_frame)

@@ -2,8 +2,8 @@
 //
 // A parser is given a log's lines, from one that has its marker to the end. It returns none if they
 // don't begin with its kind of error.
-import ./blocks { Block }
-import ./log_lines { is_indented }
+import /src/blocks { Block }
+import /src/log_lines { is_indented }
 
 // Error blocks, and the number of lines that they took up. An exception's message may quote another
 // tool's error, so the rest of its trace is `shared_size` more lines, which other parsers see too.

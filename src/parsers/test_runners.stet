@@ -1,9 +1,9 @@
 // Parsers for the test runners that print failures in a way of their own.
-import ./byte_sets { digits, separators }
+import /src/byte_sets { digits, separators }
+import /src/locations { before_number, file_at }
+import /src/log_lines { indent, is_indented }
 import ./exception_messages { is_frame }
 import ./libraries { is_python_library }
-import ./locations { before_number, file_at }
-import ./log_lines { indent, is_indented }
 import ./parsing { Found, found, run_end }
 import ./traces
 
