@@ -5,13 +5,15 @@ import ./log_lines
 import ./parsers/compilers
 import ./parsers/exception_messages { Messages }
 import ./parsers/gcc_origins { Origins }
+import ./parsers/go
 import ./parsers/go_packages { GoPackage }
+import ./parsers/go_tests { GoTests }
 import ./parsers/linkers
 import ./parsers/make_dirs { MakeDirs }
 import ./parsers/node_crashes
 import ./parsers/parsing { Found }
 import ./parsers/python_groups
-import ./parsers/test_runners { GoTests, GoogleTests, RustTests }
+import ./parsers/test_runners { GoogleTests, RustTests }
 import ./parsers/traces
 
 // A parser is only tried on a line that has one of its markers.
@@ -139,7 +141,7 @@ fn Context.parse(edit self, format: Format, edit lines: [Str]) -> Found? {
   match format {
     :located_error => @at_origin(try compilers.located_error(lines), lines)
     :rust_error => compilers.rust_error(lines)
-    :go_error => compilers.go_error(lines)
+    :go_error => go.go_error(lines)
     :maven_error => compilers.maven_error(lines)
     :linker_errors => linkers.linker_errors(lines)
     :python_group => python_groups.python_group(edit lines)
@@ -147,7 +149,7 @@ fn Context.parse(edit self, format: Format, edit lines: [Str]) -> Found? {
     :python_syntax_error => traces.python_syntax_error(lines)
     :exception_trace => traces.exception_trace(lines, edit @messages)
     :node_crash => traces.node_crash(lines, edit @messages)
-    :go_panic => traces.go_panic(lines)
+    :go_panic => go.go_panic(lines)
     :rust_panic => @rust_tests.crash(lines)
     :pytest_failure => test_runners.pytest_failure(lines)
     :google_test_failure => @google_tests.failure(lines)

@@ -1,5 +1,5 @@
 // Parsers for compilers' errors.
-import /src/locations { after_margin, before_number, file_at }
+import /src/locations { after_margin, file_at }
 import /src/log_lines { indent, is_indented }
 import /src/source_paths
 import ./linkers
@@ -99,16 +99,6 @@ pub fn rust_error(lines: [Str]) -> Found? {
   })
 
   found(file_at(location) else location, [message] + lines[1..at] + lines[at + 1..end], end)
-}
-
-// Go's compiler and vet, which don't say "error". The column tells them from a program's own log.
-pub fn go_error(lines: [Str]) -> Found? {
-  (name, some(rest)) = lines[0].cut_text(".go:") else return none
-  (position, some(message)) = rest.cut_text(": ") else return none
-  if before_number(position)?.to_u64() is none or message == "too many errors" { return none }
-
-  end = run_end(lines, 1, line => line.starts_with("\t"))
-  found(try file_at("{name}.go:{position}"), [message] + lines[1..end], end)
 }
 
 // javac's errors as Maven prints them: `[ERROR] /src/A.java:[12,5] cannot find symbol`.

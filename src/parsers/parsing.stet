@@ -3,7 +3,7 @@
 // A parser is given a log's lines, from one that has its marker to the end. It returns none if they
 // don't begin with its kind of error.
 import /src/blocks { Block }
-import /src/log_lines { is_indented }
+import /src/log_lines { indent, is_indented }
 
 // Error blocks, and the number of lines that they took up. An exception's message may quote another
 // tool's error, so the rest of its trace is `shared_size` more lines, which other parsers see too.
@@ -36,6 +36,12 @@ pub fn run_end(lines: [Str], start: Size, belongs: fn(Str) -> Bool) -> Size {
   var end = start
   while end < lines.size and belongs(lines[end]) { end += 1 }
   end
+}
+
+// Returns the end of the lines that are nested in the first one.
+pub fn nested_end(lines: [Str]) -> Size {
+  depth = indent(lines[0])
+  run_end(lines, 1, line => line.is_empty() or indent(line) > depth)
 }
 
 pub fn is_carets(line: Str) -> Bool { line.has('^') and line.trim_chars(caret_bytes).is_empty() }
