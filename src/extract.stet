@@ -8,12 +8,15 @@ import ./parsers/gcc_origins { Origins }
 import ./parsers/go
 import ./parsers/go_packages { GoPackage }
 import ./parsers/go_tests { GoTests }
+import ./parsers/google_tests { GoogleTests }
 import ./parsers/linkers
 import ./parsers/make_dirs { MakeDirs }
 import ./parsers/node_crashes
 import ./parsers/parsing { Found }
+import ./parsers/pytest
+import ./parsers/python
 import ./parsers/python_groups
-import ./parsers/test_runners { GoogleTests, RustTests }
+import ./parsers/test_runners { RustTests }
 import ./parsers/traces
 
 // A parser is only tried on a line that has one of its markers.
@@ -145,13 +148,13 @@ fn Context.parse(edit self, format: Format, edit lines: [Str]) -> Found? {
     :maven_error => compilers.maven_error(lines)
     :linker_errors => linkers.linker_errors(lines)
     :python_group => python_groups.python_group(edit lines)
-    :python_traceback => traces.python_traceback(lines)
-    :python_syntax_error => traces.python_syntax_error(lines)
+    :python_traceback => python.python_traceback(lines)
+    :python_syntax_error => python.python_syntax_error(lines)
     :exception_trace => traces.exception_trace(lines, edit @messages)
     :node_crash => traces.node_crash(lines, edit @messages)
     :go_panic => go.go_panic(lines)
     :rust_panic => @rust_tests.crash(lines)
-    :pytest_failure => test_runners.pytest_failure(lines)
+    :pytest_failure => pytest.pytest_failure(lines)
     :google_test_failure => @google_tests.failure(lines)
     :google_test_status => {
       @google_tests.follow(lines[0])

@@ -7,7 +7,7 @@
 //       | Traceback (most recent call last):
 import /src/log_lines { indent, is_indented }
 import ./parsing { Found, run_end }
-import ./traces { traceback_header }
+import ./python { traceback_header }
 
 const group_header = "Exception Group {traceback_header}"
 
@@ -56,6 +56,6 @@ pub fn python_group(edit lines: [Str]) -> Found? {
     lines[at] = after_bar(lines[at]) else break
   }
 
-  found = try traces.python_traceback(lines)
+  found = try python.python_traceback(lines)
   if is_replaced { Found { ..found, blocks: [] } } else { found }
 }

@@ -1,74 +1,10 @@
 // Parsers for the test runners that print failures in a way of their own.
 import /src/byte_sets { digits, separators }
-import /src/locations { before_number, file_at }
-import /src/log_lines { indent, is_indented }
+import /src/locations { file_at }
+import /src/log_lines { indent }
 import ./exception_messages { is_frame }
-import ./libraries { is_python_library }
 import ./parsing { Found, found, nested_end, run_end }
 import ./traces
-
-const underscores = ascii_set("_")
-
-// Returns the test's name in `____ test_name ____`.
-fn pytest_heading(line: Str) -> Str? {
-  name = try (try line.trim_chars(underscores).strip_prefix(" ")).strip_suffix(" ")
-  if line.starts_with("_") and line.ends_with("_") and not name.starts_with("_ ") {
-    name
-  } else {
-    none
-  }
-}
-
-// One failure in pytest's report. Its lines of context are left out, since nearby edits change
-// them.
-pub fn pytest_failure(lines: [Str]) -> Found? {
-  name = try pytest_heading(lines[0])
-  end = run_end(lines, 1, line => {
-    pytest_heading(line) is none and not line.starts_with("=") and not line.contains("- Captured ")
-  })
-
-  if not lines[1..end].any(line => line.starts_with("E ")) { return none }
-
-  var kept: List<Str> = [name], file: Str? = none
-  for line in lines[1..end] {
-    if line.starts_with(">") or line.starts_with("E ") {
-      kept.push(line)
-    } else if before_number(line.cut_text(": ").0.trim_suffix(":")) is some(path)
-        and path.ends_with(".py")
-        and not is_indented(line)
-        and not is_python_library(path) {
-      file = path
-    }
-  }
-
-  // Besides its own marks, pytest prints each of a function's arguments, as `name = value`.
-  found(file, kept, end).sharing(lines, line => {
-    not (line.starts_with(">") or line.starts_with("E ") or line.words().get(1) == "=")
-  })
-}
-
-// GoogleTest has no file for an exception that a test threw, so only the test's name tells it
-// apart.
-pub type GoogleTests { running: Text? = none }
-
-pub fn GoogleTests.new() -> GoogleTests { GoogleTests {} }
-
-// Reads `[ RUN      ] Suite.Name`, or a line after which no test is running.
-pub fn GoogleTests.follow(edit self, line: Str) { @running = line.cut_text("[ RUN      ] ").1 }
-
-// Reads `a_test.cc:12: Failure` or `unknown file: Failure`, and the message below it.
-pub fn GoogleTests.failure(self, lines: [Str]) -> Found? {
-  location = try lines[0].strip_suffix(": Failure")
-  file = file_at(location)
-  if file is none and not location.ends_with("unknown file") { return none }
-  end = run_end(lines, 1, line => {
-    not (line.is_empty() or line.starts_with("[") or line.ends_with(": Failure"))
-  })
-
-  heading = if file is none and @running is some(name) { "FAIL: {name}" } else { "Failure" }
-  found(file, [heading[..]] + lines[1..end], end)
-    .sharing(lines, line => not line.starts_with("C++ exception with description "))
-}
 
 fn without_quotes(value: Str) -> Str {
   for quote in ["'", "\"", "`"] {
