@@ -1,6 +1,7 @@
 // Finds the error blocks in a build's log.
 import extra/multi_search
 import ./blocks { Block }
+import ./locations { is_quoted_source }
 import ./log_lines
 import ./parsers/compilers
 import ./parsers/exception_messages { Messages }
@@ -16,7 +17,9 @@ import ./parsers/parsing { Found }
 import ./parsers/pytest
 import ./parsers/python
 import ./parsers/python_groups
-import ./parsers/test_runners { RustTests }
+import ./parsers/rust
+import ./parsers/rust_tests { RustTests }
+import ./parsers/test_runners
 import ./parsers/traces
 
 // A parser is only tried on a line that has one of its markers.
@@ -143,7 +146,7 @@ type Context {
 fn Context.parse(edit self, format: Format, edit lines: [Str]) -> Found? {
   match format {
     :located_error => @at_origin(try compilers.located_error(lines), lines)
-    :rust_error => compilers.rust_error(lines)
+    :rust_error => rust.rust_error(lines)
     :go_error => go.go_error(lines)
     :maven_error => compilers.maven_error(lines)
     :linker_errors => linkers.linker_errors(lines)
@@ -215,7 +218,7 @@ pub fn Extractor.blocks(self, raw_log: Str) -> List<Block> {
   var blocks = List<Block>(), context = Context {}, block_end = 0, trace_end = 0
   var is_taken = List.filled(lines.size, false)
   for line in @marked_lines(log, lines) {
-    if compilers.is_quoted_source(lines[line.index]) { continue }
+    if is_quoted_source(lines[line.index]) { continue }
     for format in line.formats {
       if is_taken[line.index] { break }  // It's part of a block that was found already.
       is_in_trace = line.index < trace_end

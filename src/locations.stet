@@ -16,6 +16,13 @@ pub fn after_margin(line: Str) -> Str? {
   line.trim_start().trim_start_chars(digits).trim_start().strip_prefix("|")
 }
 
+pub fn has_margin(line: Str) -> Bool { after_margin(line) is not none }
+
+// Whether this begins as `12 |` does. Some build systems put a bare `|` before all their output.
+pub fn is_quoted_source(line: Str) -> Bool {
+  has_margin(line) and not line.trim_start().starts_with("|")
+}
+
 // Whether the first `size` bytes begin and end as a position does.
 spec fn is_position(text: [u8], size: Int) -> Bool {
   2 <= size <= text.size and text[0] is ':' | '(' and text[size - 1] is '0'..='9' | ']' | ')'

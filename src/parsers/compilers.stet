@@ -1,12 +1,11 @@
 // Parsers for compilers' errors.
-import /src/locations { after_margin, file_at }
-import /src/log_lines { indent, is_indented }
+import /src/locations { file_at, has_margin }
+import /src/log_lines { is_indented }
 import /src/source_paths
 import ./linkers
 import ./parsing { Found, found, is_carets, run_end }
 
-// These only repeat that there were errors above.
-const summaries: List<Text> = [
+const summary_starts: List<Text> = [
   "error: ld returned",
   "error: linker command failed",
   "error: aborting due to",
@@ -18,22 +17,16 @@ const summaries: List<Text> = [
 
 const java_details: List<Text> = ["symbol:", "location:", "required:", "found:", "reason:"]
 
-fn is_summary(message: Str) -> Bool { summaries.any(summary => message.starts_with(summary)) }
-
-// Whether this is like `error: doctest failed, to rerun …` or `error: 2 targets failed:`.
-fn is_test_summary(message: Str) -> Bool {
+// Whether this only repeats that there were errors above. Cargo's summaries of failed tests, such
+// as `error: 2 targets failed:`, have no location, so after one those words are a real error's.
+pub fn is_summary(message: Str, has_location: Bool) -> Bool {
+  if summary_starts.any(start => message.starts_with(start)) { return true }
+  if has_location { return false }
   match message.words_n(3)[..] {
     ["error:", "doctest" | "bench", rest] => rest.starts_with("failed, to rerun")
     ["error:", count, "target failed:" | "targets failed:"] => count.to_u64() is not none
     else => false
   }
-}
-
-fn has_margin(line: Str) -> Bool { after_margin(line) is not none }
-
-// Whether this begins as `12 |` does. Some build systems put a bare `|` before all their output.
-pub fn is_quoted_source(line: Str) -> Bool {
-  has_margin(line) and not line.trim_start().starts_with("|")
 }
 
 fn is_java_detail(line: Str) -> Bool {
@@ -61,9 +54,8 @@ fn split_error_line(line: Str) -> (Str, Str)? {
 // notes after an error are left out, since they vary with the compiler and its headers.
 pub fn located_error(lines: [Str]) -> Found? {
   (location, message) = try split_error_line(lines[0])
-  if is_summary(message) or location.contains(": warning") or location.contains(": note") {
-    return none
-  }
+  if is_summary(message, has_location: true) { return none }
+  if location.contains(": warning") or location.contains(": note") { return none }
 
   file = file_at(location) else {
     // With no line number, it's a whole file or a program such as `cc1`.
@@ -77,28 +69,6 @@ pub fn located_error(lines: [Str]) -> Found? {
   if source_end == 1 and lines.size > 2 and is_carets(lines[2]) { source_end = 3 }
   end = run_end(lines, source_end, is_java_detail)
   found(file, [message] + lines[1..end], end)
-}
-
-// rustc and Cargo, whose location is below the message.
-pub fn rust_error(lines: [Str]) -> Found? {
-  message = lines[0].trim()
-  if not (message.starts_with("error: ") or message.starts_with("error[E")) { return none }
-  if is_summary(message) or is_test_summary(message) { return none }
-
-  // A message's later lines are lined up with its first word.
-  at = run_end(lines, 1, line => {
-    line.is_empty()
-      or (indent(line) >= indent(lines[0]) + "error: ".size
-        and not line.trim_start().starts_with("--> "))
-  })
-
-  location =
-    (lines.get(at) else "").trim().strip_prefix("--> ") else return found(none, [message], 1)
-  end = run_end(lines, at + 1, line => {
-    has_margin(line) or ["= ", "...", "::: "].any(start => line.trim_start().starts_with(start))
-  })
-
-  found(file_at(location) else location, [message] + lines[1..at] + lines[at + 1..end], end)
 }
 
 // javac's errors as Maven prints them: `[ERROR] /src/A.java:[12,5] cannot find symbol`.

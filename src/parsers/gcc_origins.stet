@@ -1,10 +1,9 @@
 // Follows GCC through a template's instantiation, an inlined call or a constexpr one. A mistake in
 // using the standard library is reported in the system's header, and only the `required from`,
 // `inlined from` or `in 'constexpr' expansion of` lines say who used it.
-import /src/locations { file_at }
+import /src/locations { file_at, is_quoted_source }
 import /src/log_lines { is_indented }
 import /src/source_paths { is_system_header }
-import ./compilers { is_quoted_source }
 
 // An instantiation or a chain of calls, with its diagnostics.
 type Origin {

@@ -1,10 +1,10 @@
 // Parsers for stack traces. An error's file is that of the innermost frame in the project's own
 // code. Libraries' frames are left out, since they vary with what's installed on the bot.
 import /src/locations { after_margin, before_number, file_at }
-import /src/log_lines { indent, is_indented }
+import /src/log_lines { indent }
 import /src/source_paths
 import ./exception_messages { Messages, begins_cause, begins_exception, is_call, is_frame }
-import ./libraries { is_java_library, is_node_library, is_rust_library }
+import ./libraries { is_java_library, is_node_library }
 import ./parsing { Found, found, is_carets, run_end }
 
 // Returns the file of Java's `at app.Main.run(Main.java:3)`, which is app/Main.java, or of Node's
@@ -193,60 +193,4 @@ pub fn node_crash(lines: [Str], edit messages: Messages) -> Found? {
 
   // Of two lines above the carets, either may be another job's.
   crash.sharing(lines, line => is_carets(lines[3]) and lines[1..3].has(line))
-}
-
-// Returns the file of a Rust panic at `place`. If that's a library's, a backtrace may say more.
-fn rust_panic_file(place: Str, lines: [Str]) -> Str? {
-  file = try file_at(place)
-  if not is_rust_library(file) { return file }
-
-  message_end = run_end(lines, 1, line => {
-    line != "stack backtrace:" and not line.contains(" panicked at ")
-  })
-
-  if lines.get(message_end) != "stack backtrace:" { return file }
-  frames = lines[message_end + 1..run_end(lines, message_end + 1, is_indented)]
-  files = frames.filter_map(line => file_at(try line.trim().strip_prefix("at ")))
-  files.first_where(path => not is_rust_library(path)) else file
-}
-
-// Returns the place at the end of `', src/a.rs:1:18`.
-fn quoted_place(line: Str) -> Str? {
-  place = try line.cut_last_text("', ").1
-  if (try file_at(place)).ends_with(".rs") { place } else { none }
-}
-
-// Before Rust 1.73, a panic's message came first, in quotes. `quoted` is its first line.
-fn old_rust_panic(heading: Str, quoted: Str, lines: [Str]) -> Found {
-  if quoted_place(quoted) is some(place) {
-    return found(rust_panic_file(place, lines), [heading, quoted.cut_last_text("', ").0], 1)
-  }
-
-  last =
-    run_end(lines, 1, line => quoted_place(line) is none and not line.contains(" panicked at "))
-  if lines.get(last) is some(line)
-      and not line.contains(" panicked at ")
-      and quoted_place(line) is some(place) {
-    kept = [heading, quoted] + lines[1..last + 1]
-    return found(rust_panic_file(place, lines), kept, last + 1).sharing(lines, _ => true)
-  }
-
-  found(none, [heading, quoted], 1)
-}
-
-// Returns the name and the place in `thread 'name' (2250) panicked at src/a.rs:1:18:`.
-pub fn rust_panic_heading(line: Str) -> (Str, Str)? {
-  (thread, some(rest)) = (try line.trim().strip_prefix("thread '")).cut('\'') else return none
-  (thread, try rest.cut_text(" panicked at ").1)
-}
-
-// A Rust panic, which is also how most tests fail.
-pub fn rust_panic(lines: [Str]) -> Found? {
-  (thread, details) = try rust_panic_heading(lines[0])
-  heading = "thread '{thread}' panicked:"
-  if details.strip_prefix("'") is some(quoted) { return old_rust_panic(heading, quoted, lines) }
-
-  end = run_end(lines, min(2, lines.size), is_indented)
-  found(rust_panic_file(details.trim_suffix(":"), lines), [heading[..]] + lines[1..end], end)
-    .sharing(lines, _ => true)
 }
