@@ -12,14 +12,13 @@ import ./parsers/go_tests { GoTests }
 import ./parsers/google_tests { GoogleTests }
 import ./parsers/linkers
 import ./parsers/make_dirs { MakeDirs }
-import ./parsers/node_crashes
+import ./parsers/node_tests
 import ./parsers/parsing { Found }
 import ./parsers/pytest
 import ./parsers/python
 import ./parsers/python_groups
 import ./parsers/rust
 import ./parsers/rust_tests { RustTests }
-import ./parsers/test_runners
 import ./parsers/traces
 
 // A parser is only tried on a line that has one of its markers.
@@ -163,7 +162,7 @@ fn Context.parse(edit self, format: Format, edit lines: [Str]) -> Found? {
       @google_tests.follow(lines[0])
       none
     }
-    :node_test_failure => test_runners.node_test_failure(lines)
+    :node_test_failure => node_tests.node_test_failure(lines)
     :go_test_failure => @go_tests.failure(lines)
     :go_test_running => {
       @go_tests.follow(lines)
@@ -213,7 +212,7 @@ fn Context.in_directory(self, take found: Found, lines: [Str]) -> Found {
 
 // Returns the log's error blocks, in order.
 pub fn Extractor.blocks(self, raw_log: Str) -> List<Block> {
-  log = node_crashes.uncovered(log_lines.clean(raw_log))
+  log = node_tests.with_traces_of_crashed_files(log_lines.clean(raw_log))
   var lines = log.split('\n').list()
   var blocks = List<Block>(), context = Context {}, block_end = 0, trace_end = 0
   var is_taken = List.filled(lines.size, false)

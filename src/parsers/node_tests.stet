@@ -1,15 +1,78 @@
-// Recovers the trace of a test file that crashed under `node --test`. The file's `not ok` only says
-// "test failed", and what it printed is above that, as TAP's comments:
+// Parses the failures of `node --test`, and recovers the trace of a test file that crashed. That
+// file's `not ok` only says "test failed", and what it printed is above that, as TAP's comments:
 //
 //     # TypeError: x
 //     #     at f (/app/a.js:1:1)
 //     # Subtest: a.test.js
 //     not ok 1 - a.test.js
+import /src/byte_sets { digits }
 import /src/log_lines { is_indented }
 import ./exception_messages { Messages, begins_exception, mentions_exception }
-import ./parsing { Found, is_carets, run_end }
-import ./test_runners
+import ./parsing { Found, found, is_carets, nested_end, run_end }
 import ./traces { is_node_place }
+
+fn without_quotes(value: Str) -> Str {
+  for quote in ["'", "\"", "`"] {
+    if value.strip_prefix(quote)?.strip_suffix(quote) is some(inside) { return inside }
+  }
+
+  value
+}
+
+// Returns the lines of a field's value, in YAML that begins with `---`, or none of them if it has
+// no such field.
+fn yaml_field(yaml: [Str], name: Str) -> List<Str> {
+  label = "{yaml[0].trim_suffix("---")}{name}: "
+  at = yaml.find_where(line => line.starts_with(label)) else return []
+  value = yaml[at][label.size..]
+  if value == "|-" {
+    copy yaml[at + 1..at + nested_end(yaml[at..])]
+  } else {
+    [without_quotes(value)]
+  }
+}
+
+// A `not ok 1 - name`, and its details in YAML.
+type TapFailure { name: Str, yaml: [Str] }
+
+fn tap_failure(lines: [Str]) -> TapFailure? {
+  number_and_name = try (try lines.first()).trim().strip_prefix("not ok ")
+  nested = lines[1..nested_end(lines)]
+  if (try nested.first()).trim() != "---" { return none }
+  TapFailure {
+    name: number_and_name.trim_start_chars(digits).trim_start(),
+    yaml: nested[..nested.find(nested[0].replace("---", "...")) else nested.size],
+  }
+}
+
+fn TapFailure.size(self) -> Size { 1 + @yaml.size }
+
+// Node runs each test file as a process, and only gives an exit code if that's what failed.
+fn TapFailure.is_whole_file(self) -> Bool {
+  not yaml_field(@yaml, "exitCode").is_empty() and yaml_field(@yaml, "error") == ["test failed"]
+}
+
+// A failure of `node --test`. Other runners that print `not ok` give their files in other ways, so
+// they're left alone, or their failures would merge.
+pub fn node_test_failure(lines: [Str]) -> Found? {
+  failure = try tap_failure(lines)
+  TapFailure { name, yaml } = failure
+  location = yaml_field(yaml, "location")
+  message = yaml_field(yaml, "error")
+  if location.is_empty() and message.is_empty() { return none }
+
+  // A `#` in the name itself is printed as `\#`.
+  size = failure.size()
+  if name.contains(" # TODO") or yaml_field(yaml, "failureType") == ["subtestsFailed"] {
+    return Found { blocks: [], size }
+  }
+
+  // Older versions of Node give only a stack.
+  files = location.filter_map(place => traces.script_at(place))
+    + yaml_field(yaml, "stack").filter_map(call => traces.own_call_file(call))
+  heading = "not ok {name}"
+  found(files.first(), [heading[..]] + message, size)
+}
 
 fn is_comment(line: Str) -> Bool { line.trim() == "#" or line.trim_start().starts_with("# ") }
 
@@ -102,8 +165,9 @@ fn with_plain_trace(comments: [Str]) -> Text? {
   (comments[..positions[start]] + [trace[..]] + comments[positions[end - 1] + 1..]).join("\n")
 }
 
-// Returns the log with each such trace as plain `node` prints it, and without its `not ok`.
-pub fn uncovered(take log: Text) -> Text {
+// Returns the log with each crashed file's trace as plain `node` prints it, in place of its
+// `not ok`. The parsers then read that trace as they do any other.
+pub fn with_traces_of_crashed_files(take log: Text) -> Text {
   if not log.contains(" exitCode: ") { return log }
 
   lines = log.split('\n').list()
@@ -111,7 +175,7 @@ pub fn uncovered(take log: Text) -> Text {
   while at < lines.size {
     comments = lines[at..run_end(lines, at, is_comment)]
     next = at + comments.size
-    failure = test_runners.tap_failure(lines[next..])
+    failure = tap_failure(lines[next..])
     end = next + (failure?.size() else 1)
     is_named = comments.last() is some(last) and last.trim_start().starts_with("# Subtest: ")
     if failure is some(test)
