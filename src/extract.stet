@@ -4,14 +4,16 @@ import ./blocks { Block }
 import ./locations { is_quoted_source }
 import ./log_lines
 import ./parsers/compilers
-import ./parsers/exception_messages { Messages }
+import ./parsers/exceptions { Messages }
 import ./parsers/gcc_origins { Origins }
 import ./parsers/go
 import ./parsers/go_packages { GoPackage }
 import ./parsers/go_tests { GoTests }
 import ./parsers/google_tests { GoogleTests }
+import ./parsers/java
 import ./parsers/linkers
 import ./parsers/make_dirs { MakeDirs }
+import ./parsers/node_crashes
 import ./parsers/node_tests
 import ./parsers/parsing { Found }
 import ./parsers/pytest
@@ -19,7 +21,6 @@ import ./parsers/python
 import ./parsers/python_groups
 import ./parsers/rust
 import ./parsers/rust_tests { RustTests }
-import ./parsers/traces
 
 // A parser is only tried on a line that has one of its markers.
 type Format =
@@ -147,13 +148,13 @@ fn Context.parse(edit self, format: Format, edit lines: [Str]) -> Found? {
     :located_error => @at_origin(try compilers.located_error(lines), lines)
     :rust_error => rust.rust_error(lines)
     :go_error => go.go_error(lines)
-    :maven_error => compilers.maven_error(lines)
+    :maven_error => java.maven_error(lines)
     :linker_errors => linkers.linker_errors(lines)
     :python_group => python_groups.python_group(edit lines)
     :python_traceback => python.python_traceback(lines)
     :python_syntax_error => python.python_syntax_error(lines)
-    :exception_trace => traces.exception_trace(lines, edit @messages)
-    :node_crash => traces.node_crash(lines, edit @messages)
+    :exception_trace => exceptions.exception_trace(lines, edit @messages)
+    :node_crash => node_crashes.node_crash(lines, edit @messages)
     :go_panic => go.go_panic(lines)
     :rust_panic => @rust_tests.crash(lines)
     :pytest_failure => pytest.pytest_failure(lines)

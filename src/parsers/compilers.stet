@@ -1,7 +1,7 @@
-// Parsers for compilers' errors.
+// Parses the errors that begin with `LOCATION: error`, which many compilers print.
 import /src/locations { file_at, has_margin }
-import /src/log_lines { is_indented }
 import /src/source_paths
+import ./java { is_java_detail }
 import ./linkers
 import ./parsing { Found, found, is_carets, run_end }
 
@@ -15,8 +15,6 @@ const summary_starts: List<Text> = [
   "fatal error: too many errors",
 ]
 
-const java_details: List<Text> = ["symbol:", "location:", "required:", "found:", "reason:"]
-
 // Whether this only repeats that there were errors above. Cargo's summaries of failed tests, such
 // as `error: 2 targets failed:`, have no location, so after one those words are a real error's.
 pub fn is_summary(message: Str, has_location: Bool) -> Bool {
@@ -27,10 +25,6 @@ pub fn is_summary(message: Str, has_location: Bool) -> Bool {
     ["error:", count, "target failed:" | "targets failed:"] => count.to_u64() is not none
     else => false
   }
-}
-
-fn is_java_detail(line: Str) -> Bool {
-  is_indented(line) and java_details.any(label => line.trim_start().starts_with(label))
 }
 
 // Whether this begins as `error: `, `fatal error: ` or `error C2065: ` does.
@@ -50,8 +44,8 @@ fn split_error_line(line: Str) -> (Str, Str)? {
   none
 }
 
-// GCC, Clang, javac, MSVC, C#, TypeScript, mypy and others that begin with `LOCATION: error`. The
-// notes after an error are left out, since they vary with the compiler and its headers.
+// An error of GCC, Clang, javac, MSVC, C#, TypeScript, mypy and others. The notes after it are left
+// out, since they vary with the compiler and its headers.
 pub fn located_error(lines: [Str]) -> Found? {
   (location, message) = try split_error_line(lines[0])
   if is_summary(message, has_location: true) { return none }
@@ -69,14 +63,4 @@ pub fn located_error(lines: [Str]) -> Found? {
   if source_end == 1 and lines.size > 2 and is_carets(lines[2]) { source_end = 3 }
   end = run_end(lines, source_end, is_java_detail)
   found(file, [message] + lines[1..end], end)
-}
-
-// javac's errors as Maven prints them: `[ERROR] /src/A.java:[12,5] cannot find symbol`.
-pub fn maven_error(lines: [Str]) -> Found? {
-  (file, some(rest)) = (try lines[0].strip_prefix("[ERROR] ")).cut_text(":[") else return none
-  (_, some(message)) = rest.cut_text("] ") else return none
-
-  // Maven prints each error twice, and only the second time is there a prefix on its details.
-  end = run_end(lines, 1, line => is_java_detail(line.trim_prefix("[ERROR]")))
-  found(file, [message] + lines[1..end].map(line => line.trim_prefix("[ERROR]")), end)
 }

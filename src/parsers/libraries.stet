@@ -1,6 +1,9 @@
-// Tells a library's frames from the project's own. Taking one of the project's files for a
-// library's would drop its frames, and so merge its errors with another file's. So each language's
-// folders only count in its own traces.
+// Tells a library's frames from the project's own. A trace's file is that of its innermost frame in
+// the project, and libraries' frames are left out, since they vary with what's installed on the
+// bot.
+//
+// Taking one of the project's files for a library's would drop its frames, and so merge its errors
+// with another file's. So each language's folders only count in its own traces.
 
 // One language's tools may be installed inside another's packages.
 const package_folders: List<Text> = [

@@ -7,9 +7,12 @@
 //     not ok 1 - a.test.js
 import /src/byte_sets { digits }
 import /src/log_lines { is_indented }
-import ./exception_messages { Messages, begins_exception, mentions_exception }
+import ./exceptions {
+  Messages, begins_exception, exception_trace, mentions_exception, own_call_file,
+}
+import ./node_crashes { is_node_place, node_crash }
+import ./node_frames { script_at }
 import ./parsing { Found, found, is_carets, nested_end, run_end }
-import ./traces { is_node_place }
 
 fn without_quotes(value: Str) -> Str {
   for quote in ["'", "\"", "`"] {
@@ -68,8 +71,8 @@ pub fn node_test_failure(lines: [Str]) -> Found? {
   }
 
   // Older versions of Node give only a stack.
-  files = location.filter_map(place => traces.script_at(place))
-    + yaml_field(yaml, "stack").filter_map(call => traces.own_call_file(call))
+  files = location.filter_map(place => script_at(place))
+    + yaml_field(yaml, "stack").filter_map(call => own_call_file(call))
   heading = "not ok {name}"
   found(files.first(), [heading[..]] + message, size)
 }
@@ -101,9 +104,9 @@ fn empty_lines_above(printed: [Text], at: Size) -> Size {
 // before a crash, and is no part of that.
 fn caught_trace(lines: [Str], edit messages: Messages) -> Found? {
   if not mentions_exception(lines[0]) { return none }
-  trace = try traces.exception_trace(lines, edit messages)
+  trace = try exception_trace(lines, edit messages)
   for at in 1..trace.size + trace.shared_size {
-    if traces.node_crash(lines[at..], edit messages) is not none { return none }
+    if node_crash(lines[at..], edit messages) is not none { return none }
   }
 
   trace
@@ -119,7 +122,7 @@ fn heads_more_frames(line: Str) -> Bool {
 // properties.
 fn trace_size(lines: [Str], edit messages: Messages) -> Size? {
   if is_indented(lines[0]) { return none }
-  trace = try (traces.node_crash(lines, edit messages) else caught_trace(lines, edit messages))
+  trace = try (node_crash(lines, edit messages) else caught_trace(lines, edit messages))
   run_end(lines, trace.size + trace.shared_size, line => {
     line is "" | "}" or is_indented(line) or heads_more_frames(line)
   })

@@ -2,7 +2,7 @@
 import /src/byte_sets { separators }
 import /src/locations { file_at }
 import /src/log_lines { indent }
-import ./exception_messages { is_frame }
+import ./exceptions { is_frame }
 import ./parsing { Found, found, run_end }
 import ./rust
 
