@@ -11,6 +11,7 @@ import ./parsers/go_packages { GoPackage }
 import ./parsers/go_tests { GoTests }
 import ./parsers/google_tests { GoogleTests }
 import ./parsers/java
+import ./parsers/line_owners { LineOwners }
 import ./parsers/linkers
 import ./parsers/make_dirs { MakeDirs }
 import ./parsers/node_crashes
@@ -215,30 +216,16 @@ fn Context.in_directory(self, take found: Found, lines: [Str]) -> Found {
 pub fn Extractor.blocks(self, raw_log: Str) -> List<Block> {
   log = node_tests.with_traces_of_crashed_files(log_lines.clean(raw_log))
   var lines = log.split('\n').list()
-  var blocks = List<Block>(), context = Context {}, block_end = 0, trace_end = 0
-  var is_taken = List.filled(lines.size, false)
+  var blocks = List<Block>(), context = Context {}, owners = LineOwners.new(lines.size)
   for line in @marked_lines(log, lines) {
-    if is_quoted_source(lines[line.index]) { continue }
+    at = line.index
+    if is_quoted_source(lines[at]) { continue }
     for format in line.formats {
-      if is_taken[line.index] { break }  // It's part of a block that was found already.
-      is_in_trace = line.index < trace_end
-      if is_in_trace and format is :exception_trace | :node_crash { continue }
-      parsed = context.parse(format, edit lines[line.index..]) else continue
-      found = context.in_directory(parsed, lines[line.index..])
-
-      // A message may begin `error: `, and in a trace's, an indented `error: 'x',` is a field of a
-      // value that's being compared. So there it takes a file to make an error.
-      may_be_message =
-        line.index < block_end or (is_in_trace and log_lines.is_indented(lines[line.index]))
-      if may_be_message and not found.blocks.any(block => block.file is not none) { continue }
-      blocks.append(found.blocks)
-      block_end = max(block_end, line.index + found.size)
-      for at in 0..found.size {
-        if not found.foreign.has(at) { is_taken[line.index + at] = true }
-      }
-
-      if found.later_line is some(at) { is_taken[line.index + at] = true }
-      if found.shared_size > 0 { trace_end = line.index + found.size + found.shared_size }
+      if not owners.is_open(at, is_trace: format is :exception_trace | :node_crash) { continue }
+      parsed = context.parse(format, edit lines[at..]) else continue
+      if not owners.admits(at, lines[at], parsed.blocks) { continue }
+      owners.add(at, parsed.holds)
+      blocks.append(context.in_directory(parsed, lines[at..]).blocks)
     }
   }
 

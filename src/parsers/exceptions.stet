@@ -167,8 +167,9 @@ pub fn read_trace(lines: [Str], start: Size, end: Size, edit messages: Messages)
 }
 
 pub fn Trace.found_in(self, file: Str?, excerpt: [Str]) -> Found {
-  size = @continued_at else @size
-  Found { ..found(file, excerpt + @kept, size), shared_size: @size - size }
+  var trace = found(file, excerpt + @kept, @continued_at else @size)
+  trace.holds.grow_to(@size, :quoted)
+  trace
 }
 
 // An exception in Java or Node, as JUnit and most JavaScript test runners print too.

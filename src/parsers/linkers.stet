@@ -1,7 +1,8 @@
 // Parses the errors of the GNU linker and LLD.
+import /src/blocks { Block }
 import /src/locations { file_at, symbol_markers }
 import /src/source_paths { is_source_file }
-import ./parsing { Found, found, run_end }
+import ./parsing { Found, block_of, found, run_end, taking }
 
 // Returns the line without `/usr/bin/ld: `, whose path differs from machine to machine.
 fn after_linker(line: Str) -> Str? {
@@ -70,16 +71,16 @@ pub fn linker_errors(lines: [Str]) -> Found? {
     return found(file, [message], 1)
   }
 
-  var all = Found { blocks: [], size: 1 }
+  var blocks = List<Block>(), size = 1
   for at in 1..lines.size {
     if lines[at].contains(": warning: ") and not names_function(lines[at]) { continue }
     (message, file) = symbol_error(lines[at]) else break
     if names_its_object(message) { break }
-    all.blocks.append(found(file, [first, message], 1).blocks)
-    all.size = at + 1
+    blocks.push(block_of(file, [first, message]))
+    size = at + 1
   }
 
-  if all.blocks.is_empty() { none } else { all }
+  if blocks.is_empty() { none } else { Found { blocks, holds: taking(size) } }
 }
 
 // Returns the file of `>>> referenced by a.c:2 (/src/a.c:2)`, `>>> defined at a.c` and the like.

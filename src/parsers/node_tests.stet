@@ -12,7 +12,7 @@ import ./exceptions {
 }
 import ./node_crashes { is_node_place, node_crash }
 import ./node_frames { script_at }
-import ./parsing { Found, found, is_carets, nested_end, run_end }
+import ./parsing { Found, found, is_carets, nested_end, run_end, taking }
 
 fn without_quotes(value: Str) -> Str {
   for quote in ["'", "\"", "`"] {
@@ -67,7 +67,7 @@ pub fn node_test_failure(lines: [Str]) -> Found? {
   // A `#` in the name itself is printed as `\#`.
   size = failure.size()
   if name.contains(" # TODO") or yaml_field(yaml, "failureType") == ["subtestsFailed"] {
-    return Found { blocks: [], size }
+    return Found { blocks: [], holds: taking(size) }
   }
 
   // Older versions of Node give only a stack.
@@ -105,7 +105,7 @@ fn empty_lines_above(printed: [Text], at: Size) -> Size {
 fn caught_trace(lines: [Str], edit messages: Messages) -> Found? {
   if not mentions_exception(lines[0]) { return none }
   trace = try exception_trace(lines, edit messages)
-  for at in 1..trace.size + trace.shared_size {
+  for at in 1..trace.holds.size {
     if node_crash(lines[at..], edit messages) is not none { return none }
   }
 
@@ -123,7 +123,7 @@ fn heads_more_frames(line: Str) -> Bool {
 fn trace_size(lines: [Str], edit messages: Messages) -> Size? {
   if is_indented(lines[0]) { return none }
   trace = try (node_crash(lines, edit messages) else caught_trace(lines, edit messages))
-  run_end(lines, trace.size + trace.shared_size, line => {
+  run_end(lines, trace.holds.size, line => {
     line is "" | "}" or is_indented(line) or heads_more_frames(line)
   })
 }

@@ -4,28 +4,33 @@
 // don't begin with its kind of error.
 import /src/blocks { Block }
 import /src/log_lines { indent, is_indented }
+import ./line_owners { Hold }
 
-// Error blocks, and the number of lines that they took up. An exception's message may quote another
-// tool's error, so the rest of its trace is `shared_size` more lines, which other parsers see too.
 pub data Found {
   blocks: List<Block>,
-  size: Size,
-  shared_size: Size = 0,
-  foreign: Set<Int> = Set(),      // those of its `size` lines that another job may have printed
-  later_line: Size? = none,       // one more line that it takes up, somewhere below those
+  holds: List<Hold>,              // one for each line, from the first that the parser was given
   goes_by_package: Bool = false,  // whether its files are under packages, and not in a directory
 }
 
 const caret_bytes = ascii_set(" \t^~")
 
-pub fn found(file: Str?, lines: [Str], size: Size) -> Found {
-  Found { blocks: [Block { file, lines: lines.map(line => Text(line)) }], size }
+pub fn block_of(file: Str?, lines: [Str]) -> Block {
+  Block { file, lines: lines.map(line => Text(line)) }
 }
 
-// Lets the other parsers see those of its lines, after the first, that may be another job's.
+pub fn taking(size: Size) -> List<Hold> { List.filled(size, Hold.taken) }
+
+// One block, which takes the first `size` lines.
+pub fn found(file: Str?, lines: [Str], size: Size) -> Found {
+  Found { blocks: [block_of(file, lines)], holds: taking(size) }
+}
+
+// Shares those of its taken lines, after the first, that are unindented and may be another job's.
 pub fn Found.sharing(take self, lines: [Str], may_be_foreign: fn(Str) -> Bool) -> Found {
-  for at in 1..@size {
-    if not is_indented(lines[at]) and may_be_foreign(lines[at]) { @foreign.add(at) }
+  for at in 1..@holds.size {
+    if @holds[at] is :taken and not is_indented(lines[at]) and may_be_foreign(lines[at]) {
+      @holds[at] = :shared
+    }
   }
 
   self

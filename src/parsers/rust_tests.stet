@@ -90,5 +90,8 @@ pub fn RustTests.failure(edit self, lines: [Str]) -> Found? {
   }
 
   heading = "FAIL: {name}"
-  Found { ..found(file, [heading[..], lines[at]], 1), later_line: at }
+  var failure = found(file, [heading[..], lines[at]], 1)
+  failure.holds.grow_to(at, :free)
+  failure.holds.push(:taken)
+  failure
 }
