@@ -4,6 +4,7 @@
 // above them that begins with an exception's name.
 import /src/locations { after_margin, before_number, file_at }
 import /src/log_lines { indent, is_indented }
+import ./bookmarks { Bookmark }
 import ./java { is_java_call, own_java_file }
 import ./node_frames { outside_eval, own_script }
 import ./parsing { Found, found, run_end }
@@ -73,22 +74,21 @@ fn message_start(above: [Str], frame: Str) -> Size? {
   }
 }
 
-// The next message in a log. Its lines are counted from the log's end, and kept so that the search
-// is made once for each trace.
-pub type Messages { lines_from_start: Size? = none, lines_from_frames: Size? = none }
+// The next message in a log, which is kept so that the search is made once for each trace.
+pub type Messages { start: Bookmark? = none, frames: Bookmark? = none }
 
 pub fn Messages.new() -> Messages { Messages {} }
 
 // Returns the number of lines in the message that `lines` begin with, if they begin with one.
 fn Messages.size_at(edit self, lines: [Str]) -> Size? {
-  if not (@lines_from_frames is some(count) and count < lines.size) {
+  if not (@frames is some(frames) and frames.is_ahead(lines)) {
     end = run_end(lines, 1, line => not is_frame(line))
     start = if lines.get(end) is some(frame) { message_start(lines[..end], frame) } else { none }
-    @lines_from_start = start.map(at => lines.size - at)
-    @lines_from_frames = lines.size - end
+    @start = start.map(at => Bookmark(lines, at))
+    @frames = Bookmark(lines, end)
   }
 
-  if @lines_from_start == lines.size { return lines.size - (try @lines_from_frames) }
+  if @start?.index_in(lines) == 0 { return (try @frames).index_in(lines) }
   if is_call(try lines.get(1)) { 1 } else { none }
 }
 

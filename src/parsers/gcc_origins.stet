@@ -4,18 +4,18 @@
 import /src/locations { file_at, is_quoted_source }
 import /src/log_lines { is_indented }
 import /src/source_paths { is_system_header }
+import ./bookmarks { Bookmark }
 
 // An instantiation or a chain of calls, with its diagnostics.
 type Origin {
   // The first place outside system headers that led to it.
   user: Text?,
 
-  // The number of lines from its end to the log's end.
-  lines_after: Size,
+  // The first line after it.
+  end: Bookmark,
 }
 
-// `lines_from_diagnostic` counts from its first diagnostic to the log's end.
-type Instantiation { origin: Origin, lines_from_diagnostic: Size }
+type Instantiation { origin: Origin, first_diagnostic: Bookmark }
 
 // The latest of each. An instantiation may have several chains of calls in it.
 pub type Origins { instantiation: Instantiation? = none, calls: Origin? = none }
@@ -108,8 +108,8 @@ fn read_instantiation(lines: [Str]) -> Instantiation? {
   }
 
   Instantiation {
-    origin: Origin { user, lines_after: lines.size - size },
-    lines_from_diagnostic: lines.size - (first_diagnostic else size),
+    origin: Origin { user, end: Bookmark(lines, size) },
+    first_diagnostic: Bookmark(lines, first_diagnostic else size),
   }
 }
 
@@ -133,7 +133,7 @@ fn read_calls(lines: [Str]) -> Origin {
     }
   }
 
-  Origin { user, lines_after: lines.size - size }
+  Origin { user, end: Bookmark(lines, size) }
 }
 
 pub fn Origins.follow_instantiation(edit self, lines: [Str]) {
@@ -143,12 +143,12 @@ pub fn Origins.follow_instantiation(edit self, lines: [Str]) {
 // Reads the chain of calls that `lines` begin with, unless its first line was further up.
 pub fn Origins.follow_calls(edit self, lines: [Str]) {
   if (inliner(lines[0]) else expander(lines[0])) is none { return }
-  if @calls is some(calls) and lines.size > calls.lines_after { return }
+  if @calls is some(calls) and calls.end.is_ahead(lines) { return }
 
   // If `required from` lines lead to the same diagnostic, they came first.
   if @instantiation is some(outer)
       and outer.origin.user is not none
-      and lines.size > outer.lines_from_diagnostic {
+      and outer.first_diagnostic.is_ahead(lines) {
     return
   }
 
@@ -156,7 +156,7 @@ pub fn Origins.follow_calls(edit self, lines: [Str]) {
 }
 
 fn Origin.user_at(self, lines: [Str]) -> Text? {
-  if lines.size > @lines_after { @user } else { none }
+  if @end.is_ahead(lines) { @user } else { none }
 }
 
 // Returns the source file of an error in `file`, which `lines` begin with.

@@ -1,10 +1,13 @@
 // Follows the go command from package to package. In a package's own folder it prints `./a.go`, and
 // only the `# example.com/m/net` above says which a.go that is.
 import /src/log_lines { is_indented }
+import ./bookmarks { Bookmark }
 import ./parsing { run_end }
 
-// `lines_after` is the number of lines from the end of the package's output to the log's end.
-pub type GoPackage { name: Text? = none, lines_after: Size = 0 }
+// `end` is the first line after the package's output.
+type Output { package: Text, end: Bookmark }
+
+pub type GoPackage { latest: Output? = none }
 
 pub fn GoPackage.new() -> GoPackage { GoPackage {} }
 
@@ -36,14 +39,16 @@ pub fn GoPackage.follow(edit self, lines: [Str]) {
   if name.trim_suffix("_test") == "command-line-arguments" { return }
 
   // Outside any module, a package's name is `_` and its directory.
-  @name = if name.starts_with("_/") { name[1..] } else { name }
-  @lines_after = lines.size - run_end(lines, 1, line => not ends_output(line))
+  @latest = Output {
+    package: if name.starts_with("_/") { name[1..] } else { name },
+    end: Bookmark(lines, run_end(lines, 1, line => not ends_output(line))),
+  }
 }
 
 // Returns the path of `file`, for an error that `lines` begin with.
 pub fn GoPackage.resolve(self, file: Str, lines: [Str]) -> Text {
-  package = @name else return file
+  output = @latest else return file
   name = file.trim_prefix("./").trim_prefix(`.\`)
   is_bare = name.ends_with(".go") and not name.has('/') and not name.has('\\')
-  if is_bare and lines.size > @lines_after { "{package}/{name}" } else { file }
+  if is_bare and output.end.is_ahead(lines) { "{output.package}/{name}" } else { file }
 }

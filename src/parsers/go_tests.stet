@@ -1,6 +1,7 @@
 // Parses the failures of `go test`.
 import /src/locations { before_number }
 import /src/log_lines { indent }
+import ./bookmarks { Bookmark }
 import ./parsing { Found, found, nested_end, run_end }
 
 // `go test` prints a failure in up to three places, so this keeps track of them.
@@ -8,9 +9,9 @@ pub type GoTests {
   // With -v, a test's messages come while it runs, before it's known to have failed.
   messages: Map<Text, List<Text>> = Map(),
 
-  // A package is named after all its failures. This counts the lines from there to the log's end,
-  // so that the search is made once for each package.
-  lines_from_package: Size? = none,
+  // A package is named in a summary after all its failures. This is kept so that the search is made
+  // once for each package.
+  summary: Bookmark? = none,
 }
 
 pub fn GoTests.new() -> GoTests { GoTests {} }
@@ -58,11 +59,11 @@ pub fn GoTests.follow(edit self, lines: [Str]) {
 
 // Returns the package in the next `FAIL	example.com/net	0.002s`.
 fn GoTests.package(edit self, lines: [Str]) -> Text? {
-  if not (@lines_from_package is some(count) and count < lines.size) {
-    @lines_from_package = lines.size - run_end(lines, 0, line => not line.starts_with("FAIL\t"))
+  if not (@summary is some(known) and known.is_ahead(lines)) {
+    @summary = Bookmark(lines, run_end(lines, 0, line => not line.starts_with("FAIL\t")))
   }
 
-  summary = try lines.last_items(try @lines_from_package).first()
+  summary = try lines.get((try @summary).index_in(lines))
   Text(try summary.words().get(1))
 }
 

@@ -2,12 +2,13 @@
 import /src/byte_sets { separators }
 import /src/locations { file_at }
 import /src/log_lines { indent }
+import ./bookmarks { Bookmark }
 import ./exceptions { is_frame }
 import ./parsing { Found, found, run_end }
 import ./rust
 
-// `lines_after` is the number of lines from the end of its output to the log's end.
-type Doctest { file: Text, lines_after: Size }
+// `end` is the first line after its output.
+type Doctest { file: Text, end: Bookmark }
 
 // `cargo test` prints each failed test's output under `failures:`. With --show-output, it prints
 // the others' in the same way under `successes:`.
@@ -43,7 +44,7 @@ fn is_doctest_bundle(path: Str) -> Bool {
 // A Rust panic. If it's in the doctests' bundle, only the heading above says whose it is.
 pub fn RustTests.crash(self, lines: [Str]) -> Found? {
   var crash = try rust.rust_panic(lines)
-  if @doctest is some(doctest) and lines.size > doctest.lines_after {
+  if @doctest is some(doctest) and doctest.end.is_ahead(lines) {
     for edit block in crash.blocks {
       if block.file is some(file) and is_doctest_bundle(file) { block.file = doctest.file }
     }
@@ -78,7 +79,7 @@ fn returned_error(output: [Str], name: Str) -> Size? {
 pub fn RustTests.failure(edit self, lines: [Str]) -> Found? {
   name = try rust_heading(lines[0])
   end = run_end(lines, 1, line => rust_heading(line) is none and line.trim() != "failures:")
-  @doctest = doctest_file(name).map(file => Doctest { file, lines_after: lines.size - end })
+  @doctest = doctest_file(name).map(file => Doctest { file, end: Bookmark(lines, end) })
   if @is_in_successes { return none }
 
   note = lines[..end].find_last_where(line => line.trim().starts_with("note: test did not panic"))
