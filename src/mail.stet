@@ -8,8 +8,7 @@ import ./html_text
 import ./reports { Clues, Label, Report }
 
 const limits = mime.Limits {}
-const word_separators = ascii_set(" \t[](),:")
-const word_ends = ascii_set("[](),:#")
+const word_ends = ascii_set(" \t[](),:#")
 
 // A number after one of these words names a change, which may be built many times.
 const change_words: List<Text> = [
@@ -18,19 +17,19 @@ const change_words: List<Text> = [
   "implement", "implements", "implemented", "implementing",
 ]
 
+fn words_of(text: Str) -> List<Str> { text.split_in(word_ends).filter(word => not word.is_empty()) }
+
 fn is_number(word: Str) -> Bool { word.trim_suffix(".").to_u64() is not none }
 
 // Whether this has a `#12` that isn't a change's.
 fn has_marked_number(subject: Str) -> Bool {
   // In a commit's title, `(#12)` is its pull request.
-  spaced = subject.replace("(#", " pr #").replace("#", " # ")
-  words = spaced.split_in(word_separators).filter(word => not word.is_empty())
-  for at in 1..words.size {
-    is_change = at >= 2 and change_words.has(Text(words[at - 2]))
-    if words[at - 1] == "#" and is_number(words[at]) and not is_change { return true }
+  pieces = subject.replace("(#", " pr #").split('#').map(piece => words_of(piece))
+  any at in 1..pieces.size {
+    pieces[at].first() is some(next)
+      and is_number(next)
+      and not (pieces[at - 1].last() is some(previous) and change_words.has(Text(previous)))
   }
-
-  false
 }
 
 // Whether this has a `build 12`. After punctuation, as in `build: 2 tests failed`, it's a count.

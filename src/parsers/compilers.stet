@@ -53,10 +53,10 @@ pub fn located_error(lines: [Str]) -> Found? {
 
   file = file_at(location) else {
     // With no line number, it's a whole file or a program such as `cc1`.
-    name = location.trim_prefix("= note: ")  // rustc quotes its linker.
+    name = linkers.without_rustc_note(location)
     if name.is_empty() or name.has(' ') { return none }
     if source_paths.is_source_file(name) { return found(name, [message], 1) }
-    return linkers.program_error(lines[0].trim().trim_prefix("= note: "), lines)
+    return linkers.program_error(linkers.without_rustc_note(lines[0]), lines)
   }
 
   var source_end = run_end(lines, 1, has_margin)

@@ -4,9 +4,12 @@ import /src/locations { file_at, symbol_markers }
 import /src/source_paths { is_source_file }
 import ./parsing { Found, block_of, found, run_end, taking }
 
+// rustc quotes its linker's output in a note.
+pub fn without_rustc_note(line: Str) -> Str { line.trim().trim_prefix("= note: ") }
+
 // Returns the line without `/usr/bin/ld: `, whose path differs from machine to machine.
 fn after_linker(line: Str) -> Str? {
-  (program, some(rest)) = line.trim().trim_prefix("= note: ").cut_text(": ") else return none
+  (program, some(rest)) = without_rustc_note(line).cut_text(": ") else return none
   if ["ld", "ld.exe", "ld.bfd", "ld.gold"].any(name => program.ends_with(name)) {
     rest
   } else {
