@@ -112,17 +112,15 @@ pub proof fn replacing_a_start(done: [u8], rest: [u8], size: Int, text: [u8]) {
     or weight(done + text) + weight(rest[size..]) < weight(done) + weight(rest)
 }
 
-// The `size` bytes after an `@` become `<address>`.
-pub proof fn address_is_lighter(before: [u8], after: [u8], size: Int) {
-  require 0 < size <= after.size and after[0] != '<'
-  require after[size - 1] is not '>' | '.' | '@'
-  claim weight(before + "@" + "<address>" + after[size..]) < weight(before + "@" + after)
-}
+// The `size` bytes of an address inside a line become `text`.
+pub proof fn replacing_an_address(done: [u8], rest: [u8], size: Int, text: [u8]) {
+  require 0 < size <= rest.size and discount_between(rest[..size], rest[size..]) == 0
+  require rest[0] is '@' | '0' and is_same_or_lighter(text, rest[..size])
+  claim is_same_or_lighter(done + text + rest[size..], done + rest)
 
-// A `0x` and the `size` bytes after it become `<address>`.
-pub proof fn pointer_is_lighter(before: [u8], after: [u8], size: Int) {
-  require 10 <= size <= after.size and after[size - 1] is not '>' | '.' | '@'
-  claim weight(before + "<address>" + after[size..]) < weight(before + "0x" + after)
+  replacing_a_start(done, rest, size, text)
+  weight_of_pair(done, rest)
+  weight_of_pair(done + text, rest[size..])
 }
 
 // A line such as `12 |  f();` becomes `| f();`.

@@ -77,6 +77,7 @@ inline fn without_each(line: Str, form: InnerForm) -> Text {
     // An address may become longer but is lighter, and the rest of the line stays.
     invariant is_same_or_lighter(rewritten + rest, line)
 
+    prove rewritten + rest == rewritten + rest[..at] + rest[at..]
     rewritten.add(rest[..at])
     rest = rest[at..]
     replacement = match form {
@@ -84,9 +85,15 @@ inline fn without_each(line: Str, form: InnerForm) -> Text {
       :pointer => replacement_for_pointer(rewritten, rest)
     }
 
-    size = replacement?.size else form.marker.size
-    rewritten.add(replacement?.text else form.marker)
-    rest = rest[size..]
+    if replacement is some(address) {
+      proof weights.replacing_an_address(rewritten, rest, address.size, address.text)
+      rewritten.add(address.text)
+      rest = rest[address.size..]
+    } else {
+      prove rewritten + rest == rewritten + form.marker + rest[form.marker.size..]
+      rewritten.add(form.marker)
+      rest = rest[form.marker.size..]
+    }
   }
 
   rewritten + rest
