@@ -117,10 +117,6 @@ pub proof fn replacing_an_address(done: [u8], rest: [u8], size: Int, text: [u8])
   require 0 < size <= rest.size and discount_between(rest[..size], rest[size..]) == 0
   require rest[0] is '@' | '0' and is_same_or_lighter(text, rest[..size])
   claim is_same_or_lighter(done + text + rest[size..], done + rest)
-
-  replacing_a_start(done, rest, size, text)
-  weight_of_pair(done, rest)
-  weight_of_pair(done + text, rest[size..])
 }
 
 // A line such as `12 |  f();` becomes `| f();`.

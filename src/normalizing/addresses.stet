@@ -77,7 +77,6 @@ inline fn without_each(line: Str, form: InnerForm) -> Text {
     // An address may become longer but is lighter, and the rest of the line stays.
     invariant is_same_or_lighter(rewritten + rest, line)
 
-    prove rewritten + rest == rewritten + rest[..at] + rest[at..]
     rewritten.add(rest[..at])
     rest = rest[at..]
     replacement = match form {
@@ -90,7 +89,6 @@ inline fn without_each(line: Str, form: InnerForm) -> Text {
       rewritten.add(address.text)
       rest = rest[address.size..]
     } else {
-      prove rewritten + rest == rewritten + form.marker + rest[form.marker.size..]
       rewritten.add(form.marker)
       rest = rest[form.marker.size..]
     }
