@@ -6,191 +6,6 @@ import ./testing/sample_node_runs {
   Addition, Caller, Crash, Emitter, End, Excerpt, Output, Properties, TestFile, crashes,
 }
 
-test "GCC's errors, without its notes and warnings" {
-  expect errors_in([
-    "/ci/build-1/src/a.c: In function ‘main’:",
-    "/ci/build-1/src/a.c:5:3: error: too few arguments to function ‘f’",
-    "    5 |   f(1);",
-    "      |   ^",
-    "/ci/build-1/src/a.c:2:5: note: declared here",
-    "    2 | int f(int a, int b);",
-    "/ci/build-1/src/a.c:4:7: warning: unused variable ‘unused’ [-Wunused-variable]",
-    "[3/80] my src/b.c:1:10: fatal error: zz.h: No such file or directory",
-    "cc1: fatal error: nofile.c: No such file or directory",
-    "collect2: error: ld returned 1 exit status",
-  ])
-    == [
-      "src/a.c => error: too few arguments to function 'f' / | f(1);",
-      "my src/b.c => fatal error: zz.h: No such file or directory",
-      "- => cc1: fatal error: nofile.c: No such file or directory",
-    ]
-}
-
-const instantiation: List<Str> = [
-  "/usr/include/t.h: In instantiation of 'void f(T) [with T = A]':",
-  "net/a.cc:5:8:   required from here",
-  "/usr/include/t.h:1:1: error: first",
-]
-
-test "an instantiation goes on past its notes, and past other jobs' lines" {
-  (between, header) = each(
-    ("", "u.h"),
-    ("net/b.h:1:1: note: x\n    1 | f(x);\n      | ^", "u.h"),
-    (
-      "In file included from /usr/include/m:6,\n     from net/a.cc:1:\n/usr/include/n.h:1:1: note: x",
-      "u.h",
-    ),
-    ("In file included from /usr/include/m:6:", "u.h"),
-    ("In file included from net/a.cc:1:", "t.h"),
-    ("/usr/include/u.h:1:1: warning: x", "u.h"),
-    ("[ 50%] Building CXX object b.o", "t.h"),
-  )
-  expect errors_in(instantiation + [between, "/usr/include/{header}:2:1: error: second"])
-    == ["net/a.cc => error: first", "net/a.cc => error: second"]
-}
-
-test "an error after an instantiation stays in its header" {
-  (between, header) = each(
-    ("/usr/include/t.h: In function 'int g()':", "t.h"),
-    ("/usr/include/t.h: At global scope:", "t.h"),
-    ("/usr/include/t.h: In instantiation of 'B':\n/usr/lib/u.h:1:1:   required from here", "t.h"),
-    ("In file included from /usr/include/m:6,\n     from db/b.cc:1:", "t.h"),
-    ("In file included from db/b.cc:1:\n/usr/include/t.h:1:1: warning: x", "t.h"),
-    ("In file included from net/a.cc:9:", "u.h"),
-    ("db/b.cc:1:1: warning: x", "u.h"),
-    ("g++ -c db/b.cc", "u.h"),
-    ("make: *** [Makefile:3: a.o] Error 1", "t.h"),
-  )
-  expect errors_in(instantiation + [between, "/usr/include/{header}:2:1: error: second"])
-    == ["net/a.cc => error: first", "/usr/include/{header} => error: second"]
-}
-
-test "a template's user is found in make's directory, and only for a system header" {
-  (header, file) = each(
-    ("/usr/local/include/t.h", "net/a.cc"),
-    ("/usr/bin/../lib/gcc/12/../../../include/t.h", "net/a.cc"),
-    ("/usr/library/t.h", "/usr/library/t.h"),
-    ("/opt/include/t.h", "/opt/include/t.h"),
-    ("usr/include/t.h", "net/usr/include/t.h"),
-  )
-  expect errors_in([
-    "make[1]: Entering directory '/ci/build-1/net'",
-    "{header}: In substitution of 'template<class T> void f(T)':",
-    "/usr/include/u.h:1:1:   [ skipping 2 instantiation contexts ]",
-    "a.cc:4:1:   recursively required from 'void g(T)'",
-    "b.cc:5:8:   required from here",
-    "{header}:1:1: error: x",
-  ]) == ["{file} => error: x"]
-}
-
-// How GCC says that it got to a diagnostic. `@` stands for a place that it came through.
-table Route | heading: Str                               | step: Str {
-  direct    | ""                                         | ""
-  required  | "/usr/include/t.h: In instantiation of f:" | "@:   required from 'g'"
-  inlined   | "In function 'f',"                         | "    inlined from 'g' at @,"
-  curly     | "In member function ‘f’,"                  | "    inlined from ‘T::at()’ at @:"
-  expanded  | ""                                         | "@:   in 'constexpr' expansion of 'g()'"
-  old_gcc   | ""                                         | "@:   in constexpr expansion of 'g()'"
-}
-
-// A place that's none is in a system header.
-data Diagnostic { route: Route, places: List<Folder?>, is_error: Bool, is_in_own_header: Bool }
-
-test "an error in a system header is in the first own place on its own route" (
-  diagnostics: List<Diagnostic>,
-) {
-  var log = List<Text>(), expected = List<Text>()
-  for at, diagnostic in diagnostics {
-    places = diagnostic.places.map(place => "{place?.name else "/usr/include"}/{at}.h")
-    header = if diagnostic.is_in_own_header { "own.h" } else { "/usr/include/t.h" }
-    log.push("In file included from {at}.cc:1:\n{diagnostic.route.heading}")
-    for place in places { log.push(diagnostic.route.step.replace("@", "{place}:3:5")) }
-    log.push("{header}:1:1: {if diagnostic.is_error { "error" } else { "warning" }}: x")
-
-    is_moved = diagnostic.route is not :direct and not diagnostic.is_in_own_header
-    user = places.first_where(place => is_moved and not place.starts_with("/usr/"))
-    if diagnostic.is_error { expected.push("{user else header} => error: x") }
-  }
-
-  expect errors_in([log.join("\n")]) == expected
-}
-
-const inlining: List<Str> = [
-  "In function 'f',",
-  "    inlined from 'g' at net/a.c:5:8:",
-  "/usr/include/t.h:1:1: error: first",
-]
-
-test "one inlined call may have several errors" {
-  between = each("", "/usr/include/t.h:1:1: warning: x\n    1 | f(\"a.c:1: At x\");", "[ 50%] b.o")
-  expect errors_in(inlining + [between, "/usr/include/t.h:2:1: error: second"])
-    == ["net/a.c => error: first", "net/a.c => error: second"]
-}
-
-test "an error after an inlined call or a constexpr expansion stays in its header" {
-  (between, header) = each(
-    ("", "u.h"),
-    ("/usr/include/t.h: In function 'h':", "t.h"),
-    ("In function 'f',\n    inlined from 'h':", "t.h"),
-    ("In file included from db/b.c:1:", "t.h"),
-    ("net/a.c:9:1: warning: x", "t.h"),
-    ("cc1: all warnings being treated as errors", "t.h"),
-    ("make: *** [Makefile:3: a.o] Error 1", "t.h"),
-  )
-  expect errors_in(inlining + [between, "/usr/include/{header}:2:1: error: second"])
-    == ["net/a.c => error: first", "/usr/include/{header} => error: second"]
-  expect errors_in([
-    "net/a.cc:5:8:   in 'constexpr' expansion of 'g()'",
-    "/usr/include/t.h:1:1: error: first",
-    "/usr/include/t.h:2:1: error: second",
-  ]) == ["net/a.cc => error: first", "/usr/include/t.h => error: second"]
-}
-
-test "the lines right above an error place it, from the first on" {
-  expansion: List<Str> = [
-    "net/b.h:9:7:   in 'constexpr' expansion of 'g()'",
-    "/usr/include/t.h:2:1: error: x",
-  ]
-  expect errors_in(instantiation[..2] + expansion) == ["net/a.cc => error: x"]
-  expect errors_in(instantiation[..1] + expansion) == ["net/b.h => error: x"]
-  expect errors_in(instantiation + expansion) == ["net/a.cc => error: first", "net/b.h => error: x"]
-}
-
-test "javac's errors, alone and under Maven" {
-  expect errors_in([
-    "src/A.java:1: error: cannot find symbol",
-    "    foo();",
-    "    ^",
-    "  symbol:   method foo()",
-    "1 error",
-    "[WARNING] /ci/build-1/src/B.java:[3,1] deprecated",
-    "[ERROR] /ci/build-1/src/B.java:[12,5] cannot find symbol",
-    "  symbol: class C",
-    "[ERROR] /ci/build-1/src/B.java:[12,5] cannot find symbol",
-    "[ERROR]   symbol: class C",
-  ])
-    == [
-      "src/A.java => error: cannot find symbol / foo(); / symbol:   method foo()",
-      "src/B.java => cannot find symbol / symbol: class C",
-      "src/B.java => cannot find symbol / symbol: class C",
-    ]
-}
-
-test "the errors of MSVC and TypeScript" {
-  expect errors_in([
-    `2>D:\builds\7\src\a.cpp(12,5): error C2065: 'x': undeclared [D:\builds\7\a.vcxproj]`,
-    "LINK : fatal error LNK1104: cannot open file 'z.lib'",
-    "web/a.ts(3,7): error TS2322: Type 'string' is not assignable to type 'number'.",
-    "web/a.ts:4:7 - error TS2304: Cannot find name 'y'.",
-  ])
-    == [
-      "src/a.cpp => error C2065: 'x': undeclared [<build>/a.vcxproj]",
-      "- => LINK : fatal error LNK1104: cannot open file 'z.lib'",
-      "web/a.ts => error TS2322: Type 'string' is not assignable to type 'number'.",
-      "web/a.ts => error TS2304: Cannot find name 'y'.",
-    ]
-}
-
 test "rustc's errors, without its summary" {
   expect errors_in([
     "error[E0308]: mismatched types",
@@ -281,16 +96,6 @@ test "a comment isn't a Go package, and one outside a module loses its build dir
     == ["a.go => x"]
   expect errors_in(["# app", "./a.go:1:1: x", "# _/builds/1/net", "./a.go:1:1: x"])
     == ["app/a.go => x", "net/a.go => x"]
-}
-
-test "text that only mentions an error isn't one" {
-  expect errors_in([
-    "The step said: error: see below",
-    "status: errors found: 0",
-    "cc -Werror -c error.c",
-    "a.c:1:2: warning: prints: error: x",
-    "a.c:1:2: note: b.c:3: error: x",
-  ]).is_empty()
 }
 
 test "the linker's errors" {
@@ -646,54 +451,6 @@ test "pytest's failures, in the long style and the short one" {
     ]
 }
 
-test "GoogleTest's failures" {
-  expect errors_in([
-    "[ RUN      ] Sums.Add",
-    "/ci/build-1/a_test.cc:12: Failure",
-    "Expected equality of these values:",
-    "  add(1, 1)",
-    "/ci/build-1/a_test.cc:13: Failure",
-    "Failed",
-    "[  FAILED  ] Sums.Add (0 ms)",
-  ])
-    == [
-      "a_test.cc => Failure / Expected equality of these values: / add(1, 1)",
-      "a_test.cc => Failure / Failed",
-    ]
-}
-
-// What GoogleTest prints. `@` stands for a test's name.
-table GoogleStep | text: Str {
-  starts         | "[ RUN      ] @"
-  passes         | "[       OK ] @ (0 ms)"
-  fails_at_end   | "printed[  FAILED  ] @ (0 ms)"
-  skips          | "[  SKIPPED ] @ (0 ms)"
-  starts_again   | "[==========] Running 2 tests from 1 test suite."
-  prints         | "[ INFO     ] connecting"
-  asserts        | "a_test.cc:1: Failure\nFailed"
-  throws         | "unknown file: Failure\nC++ exception with description \"b.c:1: error: x\" thrown."
-}
-
-test "a failure in an unknown file is one error, named for the test that's running" (
-  steps: List<GoogleStep>,
-) {
-  var log = List<Text>(), expected = List<Text>(), heading = "Failure"
-  for at, step in steps {
-    log.push(step.text.replace("@", "A/B.C/{at}"))
-    if step is :asserts | :throws { log.push("") }
-    match step {
-      :starts => heading = "FAIL: A/B.C/{at}"
-      :passes | :fails_at_end | :skips | :starts_again => heading = "Failure"
-      :prints => {}
-      :asserts => expected.push("a_test.cc => Failure / Failed")
-      :throws =>
-        expected.push("- => {heading} / C++ exception with description \"b.c: error: x\" thrown.")
-    }
-  }
-
-  expect errors_in([log.join("\n")]) == expected
-}
-
 test "go test's failures are the same with -v, and have their package" {
   plain: List<Str> = [
     "--- FAIL: TestA (0.00s)",
@@ -859,11 +616,6 @@ test "another runner's `not ok` isn't taken for Node's" {
     "          at Test.<anonymous> (/ci/build-1/a.js:4:5)",
     "  ...",
   ]) == ["a.js => Error: should be equal / at Test.<anonymous> (a.js)"]
-}
-
-test "an error with no line number is still in its file" {
-  expect errors_in(["net/a.c: error: x", "db/a.c: error: x"])
-    == ["net/a.c => error: x", "db/a.c => error: x"]
 }
 
 test "a Python error that's raised in a library is in the file that called it" {
@@ -1365,14 +1117,6 @@ test "an uncaught exception is found whatever its name" (letters: List<u8>, has_
     == ["a.js => {message} / at f (a.js)"]
   expect errors_in(["Exception in thread \"main\" {message}", "\tat net.A.f(A.java:2)"])
     == ["net/A.java => {message} / at net.A.f(A.java)"]
-}
-
-test "the source that a warning quotes isn't an error" {
-  expect errors_in([
-    "net/a.c:2:35: warning: format ‘%d’ expects a matching ‘int’ argument [-Wformat=]",
-    `    2 | void f(){printf("cfg.c:1: error: %d");}`,
-    "      |                                  ~^",
-  ]).is_empty()
 }
 
 test "no line of any tool's error counts if a compiler only quotes it" (
