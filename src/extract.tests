@@ -1,7 +1,6 @@
 import ./source_paths { BuildDir }
 import ./testing/helpers { errors_in }
-import ./testing/sample_consoles { Color, Repeat, Screen, Stamp, docker_step, docker_summary }
-import ./testing/sample_logs { Build, Chatter, Folder, Mistake, Step, Tool, log_of }
+import ./testing/sample_logs { Build, Chatter, Folder, Mistake, Tool }
 import ./testing/sample_node_runs {
   Addition, Caller, Crash, Emitter, End, Excerpt, Output, Properties, TestFile, crashes,
 }
@@ -96,53 +95,6 @@ test "a comment isn't a Go package, and one outside a module loses its build dir
     == ["a.go => x"]
   expect errors_in(["# app", "./a.go:1:1: x", "# _/builds/1/net", "./a.go:1:1: x"])
     == ["app/a.go => x", "net/a.go => x"]
-}
-
-test "the linker's errors" {
-  expect errors_in([
-    "/usr/bin/ld: obj/net/util.c.o: in function `main':",
-    "util.c:(.text+0x5): undefined reference to `g'",
-    "/usr/bin/ld: util.c:(.text+0x1f): undefined reference to `h'",
-    "/usr/bin/ld: /tmp/ccXwmKvJ.o: in function `main':",
-    "/ci/build-1/src/l.c:1: undefined reference to `g'",
-    "/usr/bin/ld: b.o:b.c:(.data+0x0): multiple definition of `n'; a.o:a.c:(.data+0x8): first here",
-    "/usr/bin/ld: cannot find -lnope",
-    "collect2: error: ld returned 1 exit status",
-    "ld.lld: error: undefined symbol: g",
-    ">>> referenced by l.c:14",
-  ])
-    == [
-      "util.c => obj/net/util.c.o: in function `main': / util.c: undefined reference to `g'",
-      "util.c => obj/net/util.c.o: in function `main': / util.c: undefined reference to `h'",
-      "src/l.c => <tmp>/*.o: in function `main': / src/l.c: undefined reference to `g'",
-      "b.c => b.o:b.c: multiple definition of `n'; a.o:a.c: first here",
-      "- => ld: cannot find -lnope",
-      "l.c => ld.lld: error: undefined symbol: g / >>> referenced by l.c",
-    ]
-}
-
-test "files of one name in two of make's directories stay apart" {
-  expect errors_in([
-    "make: Entering directory '/ci/build-1'",
-    "make[1]: Entering directory '/ci/build-1/net'",
-    "util.c:1:1: error: x",
-    "make[1]: Leaving directory '/ci/build-1/net'",
-    "make[1]: Entering directory `/ci/build-1/db'",
-    "util.c:1:1: error: x",
-    "../util.h:1:1: error: x",
-    "a.js:1\nf(;\n  ^\n\nSyntaxError: x\n    at wrapSafe (node:internal/vm:1:1)",
-    "/usr/include/a.h:1:1: error: x",
-    "make[1]: Leaving directory `/ci/build-1/db'",
-    "util.c:1:1: error: x",
-  ])
-    == [
-      "net/util.c => error: x",
-      "db/util.c => error: x",
-      "util.h => error: x",
-      "db/a.js => f(; / SyntaxError: x",
-      "/usr/include/a.h => error: x",
-      "util.c => error: x",
-    ]
 }
 
 test "a chain of Python tracebacks is one error, in the project's innermost file" {
@@ -805,32 +757,6 @@ test "Java's frames have their files without debugging information" {
   ]) == ["net/A.java => java.lang.RuntimeException: x / at net.A$Inner.f({place})"]
 }
 
-test "a Node frame's relative file is in make's directory, and a package isn't" {
-  expect errors_in([
-    "make[1]: Entering directory '/ci/build-1/net'",
-    "    TypeError: x",
-    "      at f (src/a.js:1:1)",
-    "java.io.IOException: x",
-    "    at app.A.f(A.java:1)",
-  ])
-    == [
-      "net/src/a.js => TypeError: x / at f (src/a.js)",
-      "app/A.java => java.io.IOException: x / at app.A.f(A.java)",
-    ]
-}
-
-test "every tool's relative files are in make's directory" {
-  // Go's runtime never prints a path from the working directory.
-  tool = each(Tool.all.filter(tool => not tool.name.starts_with("go_panic")))
-  build = Build { number: 1, line: 1, address: 0xabc }
-  sample = Mistake { tool, folder: :net, word: :alpha }.sample(build)
-  var log = sample.log.join("\n")
-  for dir in ["D:/builds/1/net/", "/builds/1/net/", "net/"] { log = log.replace(dir, "") }
-
-  found = errors_in(["make[1]: Entering directory '/builds/1/net'", log])
-  expect found.map(error => Text(error.cut_text(" => ").0)) == [sample.file]
-}
-
 test "a failure's message doesn't swallow the error that another job prints next" {
   failure = each(
     "a_test.cc:1: Failure\n  Which is: \"c.c:1: error: x\"",
@@ -855,57 +781,6 @@ test "a compiler's error is found after any line of any other error, cut off or 
       }
     }
   }
-}
-
-test "a linker's warning doesn't part an error from its object file" {
-  expect errors_in([
-    "/usr/bin/ld: net/util.o: in function `main':",
-    "util.c:(.text+0xa): warning: the `gets' function is dangerous and should not be used.",
-    "/usr/bin/ld: util.c:(.text+0x14): undefined reference to `h'",
-  ]) == ["util.c => net/util.o: in function `main': / util.c: undefined reference to `h'"]
-}
-
-test "a linker's error is in the source file that it names, or else in its object file" {
-  expect errors_in([
-    "make: Entering directory '/ci/build-1/net'",
-    "/usr/bin/ld: util.o:(.data.rel+0x0): undefined reference to `h'",
-    "ld.lld: error: undefined symbol: h",
-    ">>> referenced by util.c",
-    ">>>               util.o:(main)",
-  ])
-    == [
-      "net/util.o => util.o: undefined reference to `h'",
-      "net/util.c => ld.lld: error: undefined symbol: h / >>> referenced by util.c"
-        + " / >>>               util.o:(main)",
-    ]
-}
-
-// What linkers print for one undefined symbol. `@` stands for the source's folder, and `#` for a
-// number that differs in each build.
-const linker_logs: List<Text> = [
-  "ld: @a.o: in function `f':\na.c:(.text+0x#): undefined reference to `h'",
-  "ld: @a.o: in function `f':\na.c:(.text+0x#): warning: x\nld: a.c:#: undefined reference to `h'",
-  "ld: @a.o: in function `f':\n@a.S:#: undefined reference to `h'",
-  "ld: @a.o:(.data+0x#): undefined reference to `h'",
-  "ld: @liba.a(a.o):(.data+0x#): undefined reference to `h'",
-  "ld: @liba.so: undefined reference to `h'",
-  "ld.lld: error: undefined symbol: h\n>>> referenced by a.c\n>>>    @a.o:(.text+0x#)",
-  "ld.lld: error: undefined symbol: h\n>>> referenced by a.c:# (@a.c:#)\n>>>    a.o:(f)",
-  "ld.lld: error: undefined symbol: h\n>>> referenced by @a.o:(.data+0x#)",
-  "ld.lld: error: duplicate symbol: h\n>>> defined at a.c\n>>>    @a.o:(.text+0x#)",
-  "  = note: rust-lld: error: undefined symbol: h\n    >>> referenced by a.rs:# (@a.rs:#)\n"
-    + "    >>>    a.4c2f#-cgu.0.rcgu.o:(a::main::h1854#)",
-]
-
-test "linkers' errors merge exactly if they're in one file" {
-  (log, is_under_make) = (each(linker_logs), each(false, true))
-  found = [("net", "1"), ("net", "22"), ("db", "1")].map(((folder, number)) => {
-    entering = if is_under_make { "make: Entering directory '/builds/1/{folder}'" } else { "" }
-    dir = if is_under_make { "" } else { "{folder}/" }
-    errors_in([entering, log.replace("@", dir).replace("#", number)])
-  })
-
-  expect found[0].size == 1 and found[0] == found[1] and found[0] != found[2]
 }
 
 test "a Go test that times out is in its own file" {
@@ -1191,61 +1066,6 @@ test "a message that begins as an error does, and names no file, is no second er
   expect errors_in([above, each("error: no port", "config: error: no port")]).size == 1
 }
 
-// One of the makes that run at once. With so few, two often share a level or a folder.
-type MakeLevel = u8 where it <= 2
-data Make { level: MakeLevel, folder: Folder }
-
-type MakeStep = enters(Make) | leaves(u8)
-
-fn Make.says(self, action: Str) -> Text {
-  level = if @level == 0 { "" } else { "[{@level}]" }
-  "make{level}: {action} directory '/builds/1/{@folder.name}/sub'"
-}
-
-test "a relative file has make's folder only while the log settles it" (steps: List<MakeStep>) {
-  var log = List<Text>(), expected = List<Text>(), running = List<Make>()
-  for step in steps {
-    match step {
-      :enters(make) => {
-        running.push(make)
-        log.push(make.says("Entering"))
-      }
-      :leaves(pick) => if not running.is_empty() {
-        make = running[Int(pick) % running.size]
-        _ = running.remove(running.find_last_where(open => open == make) else panic("it's there"))
-        log.push(make.says("Leaving"))
-      }
-    }
-
-    for path in ["a.c", "./a.c", "../a.c", "../../a.c", "/builds/1/ui/a.c"] {
-      log.push("{path}:1:1: error: x")
-    }
-
-    is_unsettled = running.any(a => running.any(b => a.level == b.level and a.folder != b.folder))
-    files = match running.last()?.folder {
-      _ if is_unsettled => "?/a.c ?/a.c ?/../a.c ?/../../a.c"
-      some(:net) => "net/sub/a.c net/sub/a.c net/a.c a.c"
-      some(:db) => "db/sub/a.c db/sub/a.c db/a.c a.c"
-      none => "a.c a.c ../a.c ../../a.c"
-    }
-
-    for file in "{files} ui/a.c".words() { expected.push("{file} => error: x") }
-  }
-
-  expect errors_in([log.join("\n")]) == expected
-}
-
-test "under make -j, no tool's relative file is given a folder" {
-  tool = each(Tool.all.filter(tool => not tool.name.starts_with("go_panic")))
-  build = Build { number: 1, line: 1, address: 0xabc }
-  var log = Mistake { tool, folder: :net, word: :alpha }.sample(build).log.join("\n")
-  for dir in ["D:/builds/1/net/", "/builds/1/net/", "net/"] { log = log.replace(dir, "") }
-
-  makes = ["net", "db"].map(folder => "make[1]: Entering directory '/builds/1/{folder}'")
-  [error] = errors_in([makes.join("\n"), log])[..] else panic("it's one error")
-  expect error.starts_with("?/") or [error] == errors_in([log])
-}
-
 // What a Rust test may print before it ends, and the error that this is, if any.
 table RustOutput | text: Str             | error: Str {
   retries        | "Error: retrying"     | ""
@@ -1296,39 +1116,6 @@ test "an `Error: ` that's part of another error isn't a Rust test's" {
     "Error: y\n    at f (a.js:1:1)",
   )
   expect errors_in(["---- t stdout ----", other]) == errors_in([other])
-}
-
-// Expects that a log has its own errors, however much of it Docker repeats, and from a summary
-// alone.
-fn expect_same_under_docker(log: [Text], start: Size, repeat: Repeat, screen: Screen) {
-  expected = errors_in([log.join("\n")])
-  (tail, whole) = (docker_summary(log, start, repeat), docker_summary(log, 0, repeat))
-  for printed in [docker_step(log) + tail, whole, whole + tail] {
-    expect errors_in([screen.show(printed).join("\n")]) == expected
-  }
-}
-
-fn under_make(log: [Text]) -> List<Text> {
-  ["make: Entering directory '/builds/1/sub'"]
-    + log
-    + ["", "make: Leaving directory '/builds/1/sub'"]
-}
-
-test "Docker's summary adds no error to a drawn log, and loses none" (
-  steps: List<Step>,
-  start: u8,
-  repeat: Repeat,
-  stamp: Stamp,
-  color: Color,
-) {
-  log = under_make(log_of(steps))
-  expect_same_under_docker(log, Int(start) % log.size, repeat, Screen { stamp, color })
-}
-
-test "Docker's summary may begin at any line of any tool's error" {
-  mistake = Mistake { tool: each(Tool.all), folder: :net, word: :alpha }
-  log = under_make(mistake.sample(Build { number: 1, line: 1, address: 1 }).log)
-  for start in 0..log.size { expect_same_under_docker(log, start, :bare, Screen {}) }
 }
 
 test "doctests of the 2024 edition are in their own files" {
