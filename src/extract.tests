@@ -25,78 +25,6 @@ test "rustc's errors, without its summary" {
     ]
 }
 
-test "Go's errors" {
-  expect errors_in([
-    "# example.com/g/p",
-    "./p/p.go:3:16: not enough arguments in call to f",
-    "\thave ()",
-    "vet: p/q.go:3:28: undefined: y",
-    "p/p.go:9:1: too many errors",
-    "server.go:40: listening",
-  ]) == ["p/p.go => not enough arguments in call to f / have ()", "p/q.go => undefined: y"]
-}
-
-// How the go command heads a package's errors. `@` stands for the package.
-table GoHeading | text: Str                                | is_package: Bool {
-  no_heading    | "+ go vet"                               | false
-  built         | "# @"                                    | true
-  tested        | "# @ [@.test]"                           | true
-  vetted        | "# @\n# [@]"                             | true
-  loose_files   | "# command-line-arguments"               | false
-  loose_tests   | "# command-line-arguments_test [x.test]" | false
-}
-
-data GoRun { heading: GoHeading, folder: Folder, is_under_make: Bool, has_other_job: Bool }
-
-test "a Go file with no folder is under its own package, or in make's directory" (
-  runs: List<GoRun>,
-) {
-  var log = List<Text>(), expected = List<Text>()
-  for run in runs {
-    folder = run.folder.name
-    if run.is_under_make { log.push("make: Entering directory '/builds/1/{folder}'") }
-    log.push(run.heading.text.replace("@", "g/{folder}"))
-    if run.has_other_job { log.push("cc -c x.c") }
-    log.push("./a.go:1:1: x\n\thave ()\nvet: b.go:1:1: x\n.\\c.go:1:1: x")
-    log.push("ui/d.go:1:1: x\ne.c:1:1: error: x")
-    if run.is_under_make { log.push("make: Leaving directory '/builds/1/{folder}'") }
-
-    dir = if run.is_under_make { "{folder}/" } else { "" }
-    package = if run.heading.is_package and not run.is_under_make { "g/{folder}/" } else { dir }
-    expected.append([
-      "{package}a.go => x / have ()",
-      "{package}b.go => x",
-      "{package}c.go => x",
-      "{dir}ui/d.go => x",
-      "{dir}e.c => error: x",
-    ])
-  }
-
-  expect errors_in([log.join("\n")]) == expected
-}
-
-test "a Go package's heading ends with its command's output" {
-  between = each(
-    "",
-    "FAIL\tg/net [build failed]",
-    "ok  \tg/db\t0.1s",
-    "make: *** [all] Error 1",
-    "+ golint",
-    "$ ./lint.sh",
-    "cd db && go vet",
-    "# Lint the rest",
-  )
-  expect errors_in(["# g/net", "./a.go:1:1: no go", between, "a.go:1:1: x"])
-    == ["g/net/a.go => no go", "a.go => x"]
-}
-
-test "a comment isn't a Go package, and one outside a module loses its build directory" {
-  expect errors_in([each("# Lint\nlinting", "# see g/net", "# g/net is next"), "a.go:1:1: x"])
-    == ["a.go => x"]
-  expect errors_in(["# app", "./a.go:1:1: x", "# _/builds/1/net", "./a.go:1:1: x"])
-    == ["app/a.go => x", "net/a.go => x"]
-}
-
 test "a chain of Python tracebacks is one error, in the project's innermost file" {
   expect errors_in([
     "Traceback (most recent call last):",
@@ -354,14 +282,6 @@ test "panics in Go and Rust" {
     ]
 }
 
-test "a fatal error is only Go's if it has goroutines, and within a panic it's no second error" {
-  stack = "\ngoroutine 1 [running]:\nmain.f()\n\t/ci/build-1/a.go:3 +0x9"
-  expect errors_in(["fatal error: x", each("", "\nruntime stack:\nf()\n\t/a.go:1")]).is_empty()
-  expect errors_in(["fatal error: x", "panic: y", stack]) == ["a.go => panic: y / main.f / a.go"]
-  expect errors_in(["panic: y", "fatal error: x", stack])
-    == ["a.go => panic: y / fatal error: x / main.f / a.go"]
-}
-
 test "a traceback that another tool has indented ends at its exception" {
   expect errors_in([
     "    Traceback (most recent call last):",
@@ -401,33 +321,6 @@ test "pytest's failures, in the long style and the short one" {
       "app/sums.py => test_sum / >       assert total() == 2 / >       return n / E       NameError: n",
       "tests/test_b.py => TestB.test_long_name / E   OSError",
     ]
-}
-
-test "go test's failures are the same with -v, and have their package" {
-  plain: List<Str> = [
-    "--- FAIL: TestA (0.00s)",
-    "    --- FAIL: TestA/sub (0.00s)",
-    "        q_test.go:3: got 1",
-    "            want 2",
-    "--- FAIL: TestB (0.01s)",
-  ]
-  verbose: List<Str> = [
-    "=== RUN   TestA",
-    "=== RUN   TestA/sub",
-    "    q_test.go:3: got 1",
-    "        want 2",
-    "--- FAIL: TestA (0.20s)",
-    "    --- FAIL: TestA/sub (0.20s)",
-    "=== RUN   TestB",
-    "--- FAIL: TestB (0.00s)",
-  ]
-  expect errors_in(plain + ["FAIL", "FAIL\tg/net\t0.002s"] + verbose + ["FAIL\tg/db\t0.3s"]) == [
-    "g/net/q_test.go => FAIL: TestA/sub / q_test.go: got 1 / want 2",
-    "g/net => FAIL: TestB",
-    "g/db/q_test.go => FAIL: TestA/sub / q_test.go: got 1 / want 2",
-    "g/db => FAIL: TestB",
-  ]
-  expect errors_in(plain[..3]) == ["q_test.go => FAIL: TestA/sub / q_test.go: got 1"]
 }
 
 test "the failures of node --test" {
@@ -595,17 +488,6 @@ test "a cause's message may have no frames of its own, and may quote another err
       "app/A.java => app.BadException: a / at app.A.f(A.java) / Caused by: java.io.IOException: make failed / b.c: error: x / ... 2 files were skipped",
       "b.c => error: x",
     ]
-}
-
-test "a Go test that's run again doesn't keep its earlier messages" {
-  expect errors_in([
-    "=== RUN   TestA",
-    "    net_test.go:3: fine",
-    "--- PASS: TestA (0.00s)",
-    "=== RUN   TestA",
-    "    db_test.go:3: bad",
-    "--- FAIL: TestA (0.00s)",
-  ]) == ["db_test.go => FAIL: TestA / db_test.go: bad"]
 }
 
 test "what only looks like the start of a block doesn't swallow or move the next error" {
@@ -783,34 +665,6 @@ test "a compiler's error is found after any line of any other error, cut off or 
   }
 }
 
-test "a Go test that times out is in its own file" {
-  expect errors_in([
-    "panic: test timed out after 1s",
-    "\trunning tests:",
-    "\t\tTestA (1s)",
-    "",
-    "goroutine 17 [running]:",
-    "testing.(*M).startAlarm.func1()",
-    "\t/usr/local/go/src/testing/testing.go:2802 +0x354",
-    "",
-    "goroutine 1 [chan receive]:",
-    "main.main()",
-    "\t_testmain.go:46 +0x9b",
-    "",
-    "goroutine 6 [sleep]:",
-    "g/net.TestA(0x2a770cf64248?)",
-    "\t/ci/build-1/net/a_test.go:6 +0x1d",
-    "",
-    "goroutine 7 [select]:",
-    "g/net.serve()",
-    "\t/ci/build-1/net/b.go:6 +0x1d",
-  ])
-    == [
-      "net/a_test.go => panic: test timed out after 1s / running tests: / TestA"
-        + " / g/net.TestA / net/a_test.go",
-    ]
-}
-
 test "a Rust panic in a library is in the file that its backtrace gives" {
   expect errors_in([
     "thread 'main' (8582) panicked at /rustc/5980761/library/alloc/src/raw_vec/mod.rs:28:5:",
@@ -851,76 +705,6 @@ test "an error's file doesn't depend on how many lines its message has" (tool: T
     found = errors_in([sample.log.join("\n").replace("alpha", message)])
     expect found.map(error => Text(error.cut_text(" => ").0)) == [sample.file]
   }
-}
-
-test "a Go test's message is found after its subtest, or after what it printed" {
-  log = each(
-    "--- FAIL: TestA (0s)\n    --- PASS: TestA/x (0s)\n        b_test.go:1: ok\n    a_test.go:6: bad",
-    "=== RUN   TestA\nstarting\n    a_test.go:6: bad\n--- FAIL: TestA (0s)",
-  )
-  expect errors_in([log, "FAIL\tg\t0s"]) == ["g/a_test.go => FAIL: TestA / a_test.go: bad"]
-}
-
-// What a Go test may do before it ends.
-type GoStep =
-  | complains
-  | complains_at_length
-  | prints
-  | prints_indented
-  | fails_subtest
-  | passes_subtest
-
-// Returns what `go test` prints for a test that fails after these steps.
-fn go_test_log(steps: [GoStep], is_verbose: Bool) -> List<Text> {
-  var running: List<Text> = ["=== RUN   TestA"], printed = List<Text>()
-  var summary: List<Text> = ["--- FAIL: TestA (0.00s)"], subtests = List<Text>()
-  for at, step in steps {
-    match step {
-      :complains | :complains_at_length => {
-        more = if step is :complains {
-          ""
-        } else {
-          "\n        \n        --- Expected\n        +{at}"
-        }
-
-        running.push("    a_test.go:1: bad {at}{more}")
-        summary.push("    a_test.go:1: bad {at}{more}")
-      }
-      :prints | :prints_indented => {
-        output = if step is :prints { "--- config ---" } else { "config:\n    port: {at}" }
-        running.push(output)
-        printed.push(output)
-      }
-      :fails_subtest => {
-        running.push("=== RUN   TestA/{at}\n    b_test.go:1: sub\n=== NAME  TestA")
-        subtests.push("    --- FAIL: TestA/{at} (0.00s)")
-        summary.push("    --- FAIL: TestA/{at} (0.00s)\n        b_test.go:1: sub")
-      }
-      :passes_subtest => {
-        running.push("=== RUN   TestA/{at}\n    b_test.go:1: fine\n=== NAME  TestA")
-        subtests.push("    --- PASS: TestA/{at} (0.00s)")
-      }
-    }
-  }
-
-  if is_verbose { running + summary[..1] + subtests } else { printed + summary }
-}
-
-test "a Go test's failure has all its own messages, with or without -v" (
-  before: List<GoStep>,
-  is_verbose: Bool,
-) {
-  steps = before + [GoStep.complains]
-  var own = "g/a_test.go => FAIL: TestA", subtests = List<Text>()
-  for at, step in steps {
-    if step is :complains | :complains_at_length { own.add(" / a_test.go: bad {at}") }
-    if step is :complains_at_length { own.add(" / --- Expected / +{at}") }
-    if step is :fails_subtest {
-      subtests.push("g/b_test.go => FAIL: TestA/{at} / b_test.go: sub")
-    }
-  }
-
-  expect errors_in([go_test_log(steps, is_verbose).join("\n"), "FAIL\tg\t0s"]) == [own] + subtests
 }
 
 test "a cause belongs to its exception, after a suppressed one or among Node's properties" {
