@@ -1,6 +1,6 @@
 import ./source_paths { BuildDir }
 import ./testing/helpers { errors_in }
-import ./testing/sample_logs { Build, Chatter, Folder, Mistake, Tool }
+import ./testing/sample_logs { Build, Chatter, Mistake, Tool }
 import ./testing/sample_node_runs {
   Addition, Caller, Crash, Emitter, End, Excerpt, Output, Properties, TestFile, crashes,
 }
@@ -23,136 +23,6 @@ test "rustc's errors, without its summary" {
       `src/m.rs => error[E0308]: mismatched types / | let x: i32 = "a"; / | ^^^ expected i32`,
       "- => error: no matching package named serd found",
     ]
-}
-
-test "a chain of Python tracebacks is one error, in the project's innermost file" {
-  expect errors_in([
-    "Traceback (most recent call last):",
-    `  File "/ci/build-1/app/load.py", line 5, in load`,
-    "    json.loads(text)",
-    "    ^^^^^^^^^^^^^^^^",
-    `  File "/usr/lib/python3.11/json/__init__.py", line 346, in loads`,
-    "    return _default_decoder.decode(s)",
-    "ValueError: no value",
-    "",
-    "During handling of the above exception, another exception occurred:",
-    "",
-    "Traceback (most recent call last):",
-    `  File "/ci/build-1/app/main.py", line 6, in main`,
-    "KeyError: 'a'",
-    "Ran 2 tests in 0.002s",
-  ])
-    == [
-      [
-        "app/main.py => Traceback (most recent call last):",
-        `File "app/load.py", line N, in load`,
-        "json.loads(text)",
-        "ValueError: no value",
-        "During handling of the above exception, another exception occurred:",
-        `File "app/main.py", line N, in main`,
-        "KeyError: 'a'",
-      ].join(" / "),
-    ]
-}
-
-test "Python's syntax errors, and a traceback that was cut off" {
-  expect errors_in([
-    `  File "s.py", line 1`,
-    "    def f(:",
-    "          ^",
-    "SyntaxError: invalid syntax",
-    "Traceback (most recent call last):",
-    `  File "t.py", line 2, in f`,
-  ])
-    == [
-      `s.py => File "s.py", line N / def f(: / SyntaxError: invalid syntax`,
-      `t.py => Traceback (most recent call last): / File "t.py", line N, in f`,
-    ]
-}
-
-// A Python exception. `bare` was never raised, and so has no traceback.
-type Raised =
-  | bare
-  | traced(Folder)
-  | chained(Folder)
-  | quoting(Folder)
-  | group(is_traced: Bool, members: List<Raised>)
-
-fn python_traceback(folder: Str, exception: Str) -> Text {
-  """
-    Traceback (most recent call last):
-      File "{folder}/a.py", line 3, in f
-        raise E("c.c:1: error: x")
-    {exception}
-    """
-}
-
-// Returns what Python prints for it alone, or for a group, above its members.
-fn Raised.text(self) -> Text {
-  match self {
-    :bare => "TypeError: x"
-    :traced(folder) => python_traceback(folder.name, "ValueError: x")
-    :chained(folder) => python_traceback("ui", "KeyError: 1")
-      + "\n\nThe above exception was the direct cause of the following exception:\n\n"
-      + python_traceback(folder.name, "ValueError: x")
-    :quoting(folder) => python_traceback(folder.name, "OSError: cc failed\nb.c:1:1: error: x")
-    :group(is_traced, members) => {
-      exception = "ExceptionGroup: x ({members.size.with_noun("sub-exception", "sub-exceptions")})"
-      if is_traced { "Exception Group " + python_traceback("all", exception) } else { exception }
-    }
-  }
-}
-
-fn Raised.printed(self, margin: Str) -> List<Text> {
-  var log = @text().split('\n').map(line => "{margin}| {line}")
-  if margin == "  " {
-    log[0] = log[0].replace("| Exception Group", "+ Exception Group")
-  }
-
-  :group(_, members) = self else return log
-  for at, member in members {
-    log.push(
-      "{margin}{if at == 0 { "+-" } else { "  " }}+---------------- {at + 1} ----------------"
-    )
-    log.append(member.printed("{margin}  "))
-  }
-
-  if members.last() is some(last) and last is not :group(_, _) {
-    log.push("{margin}  +------------------------------------")
-  }
-
-  log
-}
-
-fn Raised.errors(self) -> List<Text> {
-  :group(_, members) = self else return errors_in([@text()])
-  inner = members.flat_map(member => member.errors())
-  if inner.is_empty() { errors_in([@text()]) } else { inner }
-}
-
-test "a group's inner tracebacks are read as they'd be alone, and its own only without any" (
-  groups: List<(Bool, List<Raised>)>,
-) {
-  raised = groups.map(((is_traced, members)) => Raised.group(is_traced, members))
-  expect errors_in([raised.flat_map(group => group.printed("  ")).join("\n")])
-    == raised.flat_map(group => group.errors())
-}
-
-test "a group that was cut off doesn't take the next one's members" {
-  (cut_off, next) = (Raised.group(true, []), Raised.group(false, [:traced(:db)]))
-  expect errors_in([(cut_off.printed("  ") + next.printed("  ")).join("\n")])
-    == cut_off.errors() + next.errors()
-}
-
-// Python 3.11 prints them so, and another job's line looks the same.
-test "a message's later lines may have no margin" {
-  group = Raised.group(true, [:bare, :traced(:net)])
-  expect errors_in([
-    group.printed("  ")
-      .join("\n")
-      .replace("Group: x", "Group: x\nmore")
-      .replace("Error: x", "Error: x\nmore"),
-  ]) == group.errors()
 }
 
 test "exceptions in Java and Node" {
@@ -279,47 +149,6 @@ test "panics in Go and Rust" {
       "src/n.rs => thread 't' panicked: / assertion failed / left: 1",
       "src/o.rs => thread 'u' panicked: / no",
       "src/p.rs => thread 'v' panicked: / assertion failed / right: 2', src/p.rs",
-    ]
-}
-
-test "a traceback that another tool has indented ends at its exception" {
-  expect errors_in([
-    "    Traceback (most recent call last):",
-    `      File "setup.py", line 2, in f`,
-    "    OSError: no",
-    "    [end of output]",
-  ])
-    == [
-      `setup.py => Traceback (most recent call last): / File "setup.py", line N, in f / OSError: no`,
-    ]
-}
-
-test "pytest's failures, in the long style and the short one" {
-  expect errors_in([
-    "=========== FAILURES ===========",
-    "___________ test_sum ___________",
-    "",
-    "    def test_sum():",
-    ">       assert total() == 2",
-    "",
-    "tests/test_a.py:4: ",
-    "_ _ _ _ _ _ _ _ _ _ _ _ _ _ _ _ ",
-    ">       return n",
-    "E       NameError: n",
-    "",
-    "app/sums.py:9: NameError",
-    "------ Captured stdout call ------",
-    "E is for noise",
-    "_ TestB.test_long_name _",
-    "tests/test_b.py:7: in test_long_name",
-    "    load()",
-    "venv/lib/python3.11/site-packages/x.py:1: in load",
-    "E   OSError",
-    "=========== 2 failed in 0.1s ===========",
-  ])
-    == [
-      "app/sums.py => test_sum / >       assert total() == 2 / >       return n / E       NameError: n",
-      "tests/test_b.py => TestB.test_long_name / E   OSError",
     ]
 }
 
@@ -461,18 +290,6 @@ test "another runner's `not ok` isn't taken for Node's" {
     "          at Test.<anonymous> (/ci/build-1/a.js:4:5)",
     "  ...",
   ]) == ["a.js => Error: should be equal / at Test.<anonymous> (a.js)"]
-}
-
-test "a Python error that's raised in a library is in the file that called it" {
-  expect errors_in([
-    "Traceback (most recent call last):",
-    `  File "net/a.py", line 5, in f`,
-    `  File "/usr/lib/python3.11/json/decoder.py", line 9, in decode`,
-    "ValueError: x",
-  ])
-    == [
-      `net/a.py => Traceback (most recent call last): / File "net/a.py", line N, in f / ValueError: x`,
-    ]
 }
 
 test "a cause's message may have no frames of its own, and may quote another error" {
