@@ -1,6 +1,6 @@
 import ./testing/helpers { errors_in }
 import ./testing/sample_consoles { Color, Repeat, Screen, Stamp, docker_step, docker_summary }
-import ./testing/sample_logs { Build, Mistake, Step, Tool, log_of }
+import ./testing/sample_logs { Build, Mistake, Step, Tool, first_build, log_of }
 
 // Expects that a log has its own errors, however much of it Docker repeats, and from a summary
 // alone.
@@ -31,6 +31,6 @@ test "Docker's summary adds no error to a drawn log, and loses none" (
 
 test "Docker's summary may begin at any line of any tool's error" {
   mistake = Mistake { tool: each(Tool.all), folder: :net, word: :alpha }
-  log = under_make(mistake.sample(Build { number: 1, line: 1, address: 1 }).log)
+  log = under_make(mistake.sample(Build { ..first_build, address: 1 }).log)
   for start in 0..log.size { expect_same_under_docker(log, start, :bare, Screen {}) }
 }

@@ -1,7 +1,7 @@
 // These tests are about several tools at once. Each tool's own are beside its parser.
 import ./source_paths { BuildDir }
 import ./testing/helpers { errors_in }
-import ./testing/sample_logs { Build, Chatter, Mistake, Tool }
+import ./testing/sample_logs { Build, Chatter, Mistake, Tool, first_build }
 
 // One error after another
 
@@ -31,12 +31,11 @@ test "each mistake in a log is one error, in its own file" (
 
 test "any tool's error can follow any other's" {
   first = Mistake { tool: each(Tool.all), folder: :net, word: :alpha }
-  build = Build { number: 1, line: 1, address: 0xabc }
   var steps = List<(Chatter, Mistake, Build)>()
   for tool in Tool.all {
     for chatter in Chatter.all {
-      steps.push((:retry, first, build))
-      steps.push((chatter, Mistake { tool, folder: :db, word: :beta }, build))
+      steps.push((:retry, first, first_build))
+      steps.push((chatter, Mistake { tool, folder: :db, word: :beta }, first_build))
     }
   }
 
@@ -99,10 +98,9 @@ test "a message that begins as an error does, and names no file, is no second er
 }
 
 test "a compiler's error is found after any line of any other error, cut off or not" {
-  build = Build { number: 1, line: 1, address: 0xabc }
-  log = Mistake { tool: each(Tool.all), folder: :net, word: :alpha }.sample(build).log
+  log = Mistake { tool: each(Tool.all), folder: :net, word: :alpha }.sample(first_build).log
   for tool in [Tool.gcc, :msvc, :javac, :rustc, :go_build, :gnu_ld] {
-    intruder = Mistake { tool, folder: :db, word: :beta }.sample(build)
+    intruder = Mistake { tool, folder: :db, word: :beta }.sample(first_build)
     for at in 1..=log.size {
       for rest in [log[at..], log[..0]] {
         found = errors_in([(log[..at] + intruder.log + rest).join("\n")])
@@ -145,8 +143,7 @@ table message_breaks(tool: Tool) -> List<Text> {
 }
 
 test "an error's file doesn't depend on how many lines its message has" (tool: Tool, count: u8) {
-  sample =
-    Mistake { tool, folder: :net, word: :alpha }.sample(Build { number: 1, line: 1, address: 1 })
+  sample = Mistake { tool, folder: :net, word: :alpha }.sample(Build { ..first_build, address: 1 })
   for line_break in message_breaks(tool) {
     message = "alpha" + "{line_break}more".repeat(Int(count) % 8)
     found = errors_in([sample.log.join("\n").replace("alpha", message)])
@@ -166,7 +163,7 @@ test "a folder's name doesn't hide which file an error is in" {
   tool = each(Tool.all.filter(tool => not tool.goes_by_package()))
   mistake = Mistake { tool, folder: :net, word: :alpha }
   for folder in odd_folders {
-    sample = mistake.sample_in(folder, Build { number: 1, line: 1, address: 0xabc })
+    sample = mistake.sample_in(folder, first_build)
     found = errors_in([sample.log.join("\n")])
     expect found.map(error => Text(error.cut_text(" => ").0)) == [sample.file]
 
@@ -178,7 +175,7 @@ test "a folder's name doesn't hide which file an error is in" {
 test "every tool's error is the same in a checkout that has spaces" {
   checkout = each("/ci/My Job/build-1/", "/var/lib/jenkins/workspace/My Big Job@2/")
   mistake = Mistake { tool: each(Tool.all), folder: :net, word: :alpha }
-  log = mistake.sample(Build { number: 1, line: 1, address: 0xabc }).log.join("\n")
+  log = mistake.sample(first_build).log.join("\n")
   moved = log
     .replace("file:///builds/1/", "file://{checkout.replace(" ", "%20")}")
     .replace("/builds/1/", checkout)
@@ -191,7 +188,7 @@ test "a star or a made-up name may have spaces in any tool's frames and location
   // This one has a bare path in its message.
   tool = each(Tool.all.filter(tool => tool is not :node_lines))
   mistake = Mistake { tool, folder: :net, word: :alpha }
-  log = mistake.sample(Build { number: 1, line: 1, address: 0xabc }).log.join("\n")
+  log = mistake.sample(first_build).log.join("\n")
   moved = log
     .replace("file:///builds/1/", "file://{checkout.replace(" ", "%20")}")
     .replace("D:/builds/1/", checkout)
@@ -203,7 +200,7 @@ test "every tool's error is the same in a relative checkout" {
   build_dirs: List<BuildDir> = ["job-*", "My Job/*"]
   mistake = Mistake { tool: each(Tool.all), folder: :net, word: :alpha }
   for folder in ["net", "my net", "job-runner"] {
-    log = mistake.sample_in(folder, Build { number: 1, line: 1, address: 0xabc }).log
+    log = mistake.sample_in(folder, first_build).log
     for checkout in ["job-812/", "./job-812/", "My Job/b2/"] {
       // A file:// address is always absolute, and so is the file that Node names above an error.
       moved = log.map(line => {

@@ -1,5 +1,5 @@
 import /src/testing/helpers { errors_in }
-import /src/testing/sample_logs { Build, Folder, Mistake, Tool }
+import /src/testing/sample_logs { Folder, Mistake, Tool, first_build }
 
 test "files of one name in two of make's directories stay apart" {
   expect errors_in([
@@ -42,8 +42,7 @@ test "a Node frame's relative file is in make's directory, and a package isn't" 
 test "every tool's relative files are in make's directory" {
   // Go's runtime never prints a path from the working directory.
   tool = each(Tool.all.filter(tool => not tool.name.starts_with("go_panic")))
-  build = Build { number: 1, line: 1, address: 0xabc }
-  sample = Mistake { tool, folder: :net, word: :alpha }.sample(build)
+  sample = Mistake { tool, folder: :net, word: :alpha }.sample(first_build)
   var log = sample.log.join("\n")
   for dir in ["D:/builds/1/net/", "/builds/1/net/", "net/"] { log = log.replace(dir, "") }
 
@@ -98,8 +97,7 @@ test "a relative file has make's folder only while the log settles it" (steps: L
 
 test "under make -j, no tool's relative file is given a folder" {
   tool = each(Tool.all.filter(tool => not tool.name.starts_with("go_panic")))
-  build = Build { number: 1, line: 1, address: 0xabc }
-  var log = Mistake { tool, folder: :net, word: :alpha }.sample(build).log.join("\n")
+  var log = Mistake { tool, folder: :net, word: :alpha }.sample(first_build).log.join("\n")
   for dir in ["D:/builds/1/net/", "/builds/1/net/", "net/"] { log = log.replace(dir, "") }
 
   makes = ["net", "db"].map(folder => "make[1]: Entering directory '/builds/1/{folder}'")

@@ -64,6 +64,8 @@ pub data Mistake { tool: Tool, folder: Folder, word: Word }
 // What differs between two builds that hit the same mistake.
 pub data Build { number: u8, line: u8, address: u32 }
 
+pub const first_build = Build { number: 1, line: 1, address: 0xabc }
+
 // `file` is the source file that the digest should show, or `-` for none.
 pub data Sample { file: Text, log: List<Text> }
 
@@ -498,6 +500,6 @@ pub fn steps_of_every_tool() -> List<Step> {
   Tool.all.map(tool => Step {
     chatter: Chatter.all[Int(tool) % Chatter.all.size],
     mistake: Mistake { tool, folder: :net, word: :alpha },
-    build: Build { number: 1, line: 1, address: 0xabc },
+    build: first_build,
   })
 }

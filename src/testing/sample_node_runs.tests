@@ -1,5 +1,5 @@
 // Prints what `node --test` does for a file, given what plain `node` would print for it.
-import ./sample_logs { Build, Mistake, Tool }
+import ./sample_logs { Build, Mistake, Tool, first_build }
 
 // Crashes whose blank lines, tabs, `#` and backslashes matter, since TAP changes those.
 const fragile_crashes: List<Text> = [
@@ -19,7 +19,7 @@ const fragile_crashes: List<Text> = [
 
 pub fn crashes() -> List<Text> {
   tools = Tool.all.filter(tool => tool.name.starts_with("node") and not tool.name.ends_with("test"))
-  build = Build { number: 1, line: 1, address: 1 }
+  build = Build { ..first_build, address: 1 }
   fragile_crashes
     + tools.map(tool => Mistake { tool, folder: :net, word: :alpha }.sample(build).log.join("\n"))
 }
