@@ -1,9 +1,10 @@
-// With so few of each, generated reports often share a build, a date or an error.
-type Few = Int where 0 <= it <= 2
-data Mistake { file: Few, message: Few, line: u8 }
-data Mail { build: Few, day: Few?, mistakes: List<Mistake> }
+import ./testing/helpers { DrawnReport, digest_of }
+import ./testing/small_numbers { Few }
 
-fn label_of(number: Int, mail: Mail) -> Label {
+data DrawnError { file: Few, message: Few, line: u8 }
+data MailByDay { build: Few, day: Few?, mistakes: List<DrawnError> }
+
+fn label_of(number: Int, mail: MailByDay) -> Label {
   Label {
     number,
     subject: "#{mail.build}",
@@ -11,22 +12,18 @@ fn label_of(number: Int, mail: Mail) -> Label {
   }
 }
 
-fn digest_of(mails: [Mail]) -> Digest {
-  var digest = Digest.new()
-  for index, mail in mails {
-    blocks = mail.mistakes.map(mistake => Block {
-      file: "/ci/build-{index}/dir{mistake.file}/a.c",
+MailByDay is DrawnReport {
+  fn report(self, number: Int) -> Report {
+    blocks = @mistakes.map(mistake => Block {
+      file: "/ci/build-{number}/dir{mistake.file}/a.c",
       lines: ["error {mistake.message}", "{mistake.line} | source"],
     })
 
-    build = BuildId.declared("{mail.build}")
-    digest.add(Report { build, label: label_of(index + 1, mail), blocks }, [])
+    Report { build: :declared("{@build}"), label: label_of(number, self), blocks }
   }
-
-  digest
 }
 
-fn indexes_by_date(mails: [Mail]) -> List<Int> {
+fn indexes_by_date(mails: [MailByDay]) -> List<Int> {
   var indexes = List<Int>()
   days: List<Few?> = [0, 1, 2, none]
   for day in days {
@@ -39,7 +36,7 @@ fn indexes_by_date(mails: [Mail]) -> List<Int> {
 }
 
 // Works out one group slowly, from the spec's words.
-fn expected_group(mails: [Mail], file: Few, message: Few) -> Group? {
+fn expected_group(mails: [MailByDay], file: Few, message: Few) -> Group? {
   var builds = List<Int>(), labels = List<Label>()
   for index in indexes_by_date(mails) {
     build = mails[index].build
@@ -58,7 +55,7 @@ fn expected_group(mails: [Mail], file: Few, message: Few) -> Group? {
   Group { error, build_count: builds.size, first: try labels.first(), last: try labels.last() }
 }
 
-test "the groups match a slow model" (mails: List<Mail>) {
+test "the groups match a slow model" (mails: List<MailByDay>) {
   groups = digest_of(mails).groups()
   var expected_count = 0
   for file in 0..=2 {
@@ -73,7 +70,7 @@ test "the groups match a slow model" (mails: List<Mail>) {
   expect groups.map(group => -group.build_count).is_sorted()
 }
 
-test "every report without an error is listed" (mails: List<Mail>) {
+test "every report without an error is listed" (mails: List<MailByDay>) {
   var expected = List<(Label, BuildId)>()
   for index, mail in mails {
     if mail.mistakes.is_empty() {

@@ -4,7 +4,8 @@ import ./normalizing/errors
 import ./testing/sample_bodies { Carrier, Charset, Encoding, Packing, multipart }
 import ./testing/sample_consoles { Color, Runner, Screen, Stamp }
 import ./testing/sample_logs { Step, log_of, steps_of_every_tool }
-import ./testing/sample_mails { Bot, Envelope, Few, Mark, Spelling, Subject }
+import ./testing/sample_mails { Bot, Envelope, Mark, Spelling, Subject }
+import ./testing/small_numbers { Few }
 
 fn report_of(lines: [Str], number: Int = 1) -> Report {
   bytes = copy lines.join("\r\n").bytes

@@ -1,25 +1,24 @@
 import random
 import ./blocks { Block }
 import ./reports { Label, Report }
+import ./testing/helpers { DrawnReport, digest_of }
+import ./testing/small_numbers { Several }
 
-// With so few of each, generated reports often share a build, a date or an error.
-type Few = Int where 0 <= it <= 4
-data Mail { build: Few, hour: Few?, files: List<Few> }
+data MailByHour { build: Several, hour: Several?, files: List<Several> }
 
 fn moment(hour: Int) -> Moment { Moment.epoch() + 1h * hour }
 
-fn digest_of(mails: [Mail]) -> Digest {
-  var summary = Digest.new()
-  for index, mail in mails {
-    label = Label { number: index + 1, subject: "", sent_at: mail.hour.map(hour => moment(hour)) }
-    blocks = mail.files.map(file => Block { file: "{file}.c", lines: ["error"] })
-    summary.add(Report { build: :declared("{mail.build}"), label, blocks }, [])
+MailByHour is DrawnReport {
+  fn report(self, number: Int) -> Report {
+    Report {
+      build: :declared("{@build}"),
+      label: Label { number, subject: "", sent_at: @hour.map(hour => moment(hour)) },
+      blocks: @files.map(file => Block { file: "{file}.c", lines: ["error"] }),
+    }
   }
-
-  summary
 }
 
-fn since(hour: Few, is_span: Bool) -> When {
+fn since(hour: Several, is_span: Bool) -> When {
   if is_span { :hours(hour + 1) } else { :at(moment(hour)) }
 }
 
@@ -27,7 +26,11 @@ fn counts(entries: [Entry]) -> List<(Text, Int)> {
   entries.map(entry => (entry.group.error.file else "", Int(entry.recent_count)))
 }
 
-test "nothing is lost, repeated or changed" (mails: List<Mail>, hour: Few, is_span: Bool) {
+test "nothing is lost, repeated or changed" (
+  mails: List<MailByHour>,
+  hour: Several,
+  is_span: Bool,
+) {
   summary = digest_of(mails)
   sorted = Sections.of(summary, since(hour, is_span))
   entries = sorted.new + sorted.continuing + sorted.not_seen
@@ -38,8 +41,8 @@ test "nothing is lost, repeated or changed" (mails: List<Mail>, hour: Few, is_sp
 }
 
 test "an error is new exactly when none of its builds has a report before the cut-off" (
-  mails: List<Mail>,
-  cut_off: Few,
+  mails: List<MailByHour>,
+  cut_off: Several,
 ) {
   earlier = mails.filter(mail => mail.hour is some(hour) and hour < cut_off).map(mail => mail.build)
   new = Sections.of(digest_of(mails), :at(moment(cut_off))).new
@@ -51,8 +54,8 @@ test "an error is new exactly when none of its builds has a report before the cu
 }
 
 test "the reports' order never changes an error's section or its recent builds" (
-  mails: List<Mail>,
-  hour: Few,
+  mails: List<MailByHour>,
+  hour: Several,
   is_span: Bool,
   seed: u64,
 ) {
@@ -67,20 +70,25 @@ test "the reports' order never changes an error's section or its recent builds" 
 }
 
 test "a late or undated resend doesn't make an old error look alive, or move a span" {
-  resend = Mail { build: 0, hour: each<Few?>(4, none), files: [1] }
-  others = [Mail { build: 0, hour: 0, files: [] }, Mail { build: 1, hour: 2, files: [] }]
-  sorted = Sections.of(digest_of([resend] + others), :hours(1))
+  resend = MailByHour { build: 0, hour: each<Several?>(4, none), files: [1] }
+  mails = [
+    resend,
+    MailByHour { build: 0, hour: 0, files: [] },
+    MailByHour { build: 1, hour: 2, files: [] },
+  ]
+
+  sorted = Sections.of(digest_of(mails), :hours(1))
   expect sorted.cut_off == moment(1) and sorted.recent_build_count == 1
   expect counts(sorted.not_seen) == [("1.c", 0)]
 }
 
 test "errors last seen at one time keep their order, whichever report was read last" {
   mails = [
-    Mail { build: 0, hour: 1, files: [0] },
-    Mail { build: 1, hour: 1, files: [1] },
-    Mail { build: 2, hour: 1, files: [2] },
-    Mail { build: 3, hour: 0, files: [1] },
-    Mail { build: 4, hour: 2, files: [3] },
+    MailByHour { build: 0, hour: 1, files: [0] },
+    MailByHour { build: 1, hour: 1, files: [1] },
+    MailByHour { build: 2, hour: 1, files: [2] },
+    MailByHour { build: 3, hour: 0, files: [1] },
+    MailByHour { build: 4, hour: 2, files: [3] },
   ]
 
   not_seen = Sections.of(digest_of(mails), :at(moment(3))).not_seen

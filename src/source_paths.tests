@@ -66,18 +66,18 @@ test "a build directory that the user names comes before the usual ones" {
   expect normalize("/srv/bot7/core2/a/b.c", build_dirs) == "/srv/bot7/core2/a/b.c"
 }
 
-table Folder | text: Str {
-  src        | "src"
-  net        | "net"
-  build      | "build"
-  numbered   | "build-1"
-  one        | "1"
-  tmp        | "tmp"
-  space      | "workspace"
-  jenkins    | "jenkins"
+table OddFolder | text: Str {
+  src           | "src"
+  net           | "net"
+  build         | "build"
+  numbered      | "build-1"
+  one           | "1"
+  tmp           | "tmp"
+  space         | "workspace"
+  jenkins       | "jenkins"
 }
 
-test "nothing below the build directory is lost" (folders: List<Folder>, number: u32) {
+test "nothing below the build directory is lost" (folders: List<OddFolder>, number: u32) {
   below = folders.map(folder => "{folder.text}/").join("") + "a.c"
   expect plain("/ci/builds/{number}/{below}") == below
 }

@@ -40,16 +40,16 @@ table Start | path: Str                              | dir: Str               | 
   relative  | "out/linux"                            | "out/*"                | "<build>/."
 }
 
-table Word | text: Str {
-  lower    | "is"
-  capital  | "Missing"
-  count    | "2"
-  folder   | "net/x"
+table MessageWord | text: Str {
+  lower           | "is"
+  capital         | "Missing"
+  count           | "2"
+  folder          | "net/x"
 }
 
 const later_paths: List<Text> = ["src/a.c", "x/src/a.c", "obj/run-1/a.c", "../../a.c", `..\..\a.c`]
 
-fn expect_words_are_kept(start: Start, words: [Word]) {
+fn expect_words_are_kept(start: Start, words: [MessageWord]) {
   for opening in ["", "- ", "at "] {
     for later in later_paths {
       // Here the DIR matches nothing, and the line looks just like `/ci/My Job/run-1/a.c`.
@@ -66,13 +66,13 @@ fn expect_words_are_kept(start: Start, words: [Word]) {
 
 test "a message keeps any words after a star's match or a made-up name" (
   start: Start,
-  words: List<Word>,
+  words: List<MessageWord>,
 ) {
   expect_words_are_kept(start, words)
 }
 
 test "a message keeps one word after a star's match or a made-up name" {
-  expect_words_are_kept(each(Start.all), [each(Word.all)])
+  expect_words_are_kept(each(Start.all), [each(MessageWord.all)])
 }
 
 expect normalized("/tmp/tmpab12 is missing src/a.go:3") == "<tmp>/* is missing src/a.go"

@@ -95,15 +95,15 @@ table Unnamed   | text: Str                         | shown: Str {
   old_generator | "[static generator@#:%:1: %:2]"   | "[static generator@#]"
 }
 
-table Checkout | dir: Str {
-  inside       | ""
-  dotted       | "./"
-  usual        | "/builds/%/"
-  windows      | `D:\builds\%\`
-  jenkins      | "/var/lib/jenkins/workspace/My Job@%/"
-  temporary    | "/tmp/tmp.Xk%/"
-  named        | "/srv/my job %/"
-  relative     | "job-%/"
+table RustCheckout | dir: Str {
+  inside           | ""
+  dotted           | "./"
+  usual            | "/builds/%/"
+  windows          | `D:\builds\%\`
+  jenkins          | "/var/lib/jenkins/workspace/My Job@%/"
+  temporary        | "/tmp/tmp.Xk%/"
+  named            | "/srv/my job %/"
+  relative         | "job-%/"
 }
 
 table RustFile | path: Str {
@@ -112,7 +112,7 @@ table RustFile | path: Str {
   spaced       | "my job-x (2)/a.rs"
 }
 
-data Mention { unnamed: Unnamed, checkout: Checkout, file: RustFile, line: u8 }
+data Mention { unnamed: Unnamed, checkout: RustCheckout, file: RustFile, line: u8 }
 
 fn expect_only_files_are_left(mentions: [Mention]) {
   printed = mentions.map(mention => {
@@ -135,7 +135,7 @@ test "each closure in a message or a label keeps only its file" (mentions: List<
 }
 
 test "every kind of closure keeps only its file, in every checkout" {
-  (unnamed, checkout, file) = (each(Unnamed.all), each(Checkout.all), each(RustFile.all))
+  (unnamed, checkout, file) = (each(Unnamed.all), each(RustCheckout.all), each(RustFile.all))
   expect_only_files_are_left([Mention { unnamed, checkout, file, line: 2 }])
 }
 

@@ -5,9 +5,9 @@ import ./bookmarks { Bookmark }
 import ./parsing { run_end }
 
 // `end` is the first line after the package's output.
-type Output { package: Text, end: Bookmark }
+type PackageOutput { package: Text, end: Bookmark }
 
-pub type GoPackage { latest: Output? = none }
+pub type GoPackage { latest: PackageOutput? = none }
 
 pub fn GoPackage.new() -> GoPackage { GoPackage {} }
 
@@ -39,7 +39,7 @@ pub fn GoPackage.follow(edit self, lines: [Str]) {
   if name.trim_suffix("_test") == "command-line-arguments" { return }
 
   // Outside any module, a package's name is `_` and its directory.
-  @latest = Output {
+  @latest = PackageOutput {
     package: if name.starts_with("_/") { name[1..] } else { name },
     end: Bookmark(lines, run_end(lines, 1, line => not ends_output(line))),
   }

@@ -1,14 +1,15 @@
 // Writes drawn reports as an archive, and works out their digest slowly from the spec's words. It
 // shares no code with the program.
-import ./sample_mails { Envelope, Few }
+import ./sample_mails { Envelope }
+import ./small_numbers { Few }
 
 // `file` is none for an error that names no source file.
-pub data Mistake { file: Few?, message: Few }
+pub data MailedError { file: Few?, message: Few }
 
 // Each is a day. The separator line has the date of delivery.
 pub data Dates { sent: Few?, delivered: Few? }
 
-pub data Mail { envelope: Envelope, dates: Dates, mistakes: List<Mistake>, zip_count: Few }
+pub data Mail { envelope: Envelope, dates: Dates, mistakes: List<MailedError>, zip_count: Few }
 
 // What a bot prints before a file. `#` stands for the report's number. Under `checkout_options`,
 // they all give the same digest.
@@ -24,7 +25,7 @@ pub table Checkout | prefix: Str {
 pub const checkout_options = "--build-dir 'job-*' --build-dir '/srv/*' --build-dir './out/*/'"
 
 // The build directory and the line number are different in each report.
-fn Mistake.log(self, number: Int, checkout: Checkout) -> Text {
+fn MailedError.log(self, number: Int, checkout: Checkout) -> Text {
   file = @file else return "/usr/bin/ld: cannot find -l{@message}\n"
   prefix = checkout.prefix.replace("#", "{number}")
   "{prefix}dir{file}/a.c:{number}:1: error: no {@message}\n  {number} | f();\n"
@@ -71,7 +72,7 @@ fn builds_by_date(mails: [Mail]) -> List<Size> {
   builds
 }
 
-fn builds_with(mails: [Mail], mistake: Mistake) -> List<Size> {
+fn builds_with(mails: [Mail], mistake: MailedError) -> List<Size> {
   builds_by_date(mails).filter(build => {
     any at, mail in mails {
       is_one_build(mails, build, at) and mail.mistakes.has(mistake)
@@ -81,7 +82,7 @@ fn builds_with(mails: [Mail], mistake: Mistake) -> List<Size> {
 
 fn counted(count: Int, noun: Str) -> Text { "{count} {noun}{if count == 1 { "" } else { "s" }}" }
 
-fn entry(mails: [Mail], mistake: Mistake, note: Str) -> Text {
+fn entry(mails: [Mail], mistake: MailedError, note: Str) -> Text {
   builds = builds_with(mails, mistake)
   (file, lines) = match mistake.file {
     some(dir) => ("dir{dir}/a.c", "error: no {mistake.message}\n    | f();")
@@ -103,8 +104,8 @@ fn section(heading: Str, items: [Text]) -> Text {
 }
 
 // The most frequent come first, and otherwise the first to be read.
-fn mistakes_by_count(mails: [Mail]) -> List<Mistake> {
-  var mistakes = List<Mistake>()
+fn mistakes_by_count(mails: [Mail]) -> List<MailedError> {
+  var mistakes = List<MailedError>()
   for mail in mails {
     for mistake in mail.mistakes { _ = mistakes.push_unique(mistake) }
   }
@@ -176,7 +177,7 @@ fn Since.is_recent(self, mails: [Mail], report: Size) -> Bool {
   }
 }
 
-fn Since.is_new(self, mails: [Mail], mistake: Mistake) -> Bool {
+fn Since.is_new(self, mails: [Mail], mistake: MailedError) -> Bool {
   builds_with(mails, mistake).all(build => @is_recent(mails, build))
 }
 

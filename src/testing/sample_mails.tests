@@ -1,8 +1,7 @@
 // Writes a report's headers in the ways that bots and mail programs do, and says from NOTES.md's
 // words which reports are one build.
+import ./small_numbers { Few }
 
-// There are few of each, so that two reports often differ in only one thing.
-pub type Few = Int where 0 <= it <= 2
 pub type Bot = linux | windows
 
 pub table Subject | text: Str            | has_build_number: Bool {
