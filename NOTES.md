@@ -108,6 +108,8 @@ README.md's limits name the logs on which the program is known to fall short of 
 - Such a trace includes the error's properties, and any frames below `Emitted 'error' event … at:` or
   `Thrown at:`. One that begins with the source that Node quotes includes every line down to
   `Node.js v…`, unless more source is quoted first.
+- The frames below `Emitted 'error' event … at:` don't count toward an error's file or lines, unless it
+  has no frames of its own.
 
 ### Python
 - A chain of tracebacks is one block, but is split at a message that has more than one line.
@@ -153,7 +155,8 @@ README.md's limits name the logs on which the program is known to fall short of 
   a linker's `undefined reference` or `multiple definition`. Even there, a `*` in a relative
   `--build-dir`'s first name matches a space only in a Python or Node frame. So `job-*` leaves
   `'job-812 has no src/a.c'` alone.
-- Any other path may have spaces only if it begins its line, and neither a `*` nor a made-up temporary
+- Any other path may have spaces only at the start of a line, or after its `- ` or `at `. There the
+  usual layouts may have them, as `/ci/My Job/build-1` does, but neither a `*` nor a made-up temporary
   name takes one in. Unless a `--build-dir` spells that space, the path ends at it, and no usual
   layout further on counts. A name with a `*` can't spell it as `?`. So `/tmp/tmpab12 is missing
   src/a.c` reads `<tmp>/* is missing src/a.c`.
