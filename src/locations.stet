@@ -20,7 +20,7 @@ pub fn has_margin(line: Str) -> Bool { after_margin(line) is not none }
 
 // Whether this begins as `12 |` does. Some build systems put a bare `|` before all their output.
 pub fn is_quoted_source(line: Str) -> Bool {
-  has_margin(line) and not line.trim_start().starts_with("|")
+  line.trim_start().bytes is ['0'..='9', ..] and has_margin(line)
 }
 
 // Whether the first `size` bytes begin and end as a position does.

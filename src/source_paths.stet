@@ -359,6 +359,20 @@ pub proof fn only_the_build_dir_is_lost(a: Str, b: Str, build_dirs: [BuildDir]) 
   }
 }
 
+// Whether a word of a message may be a path that's still to be rewritten.
+pub fn may_be_path(word: Str) -> Bool {
+  claim if result { weight(word) >= 10 }
+
+  // This is a comment, or the rest of a URL. But the rest of `file:///a` is a path.
+  if word.starts_with("//") and not word.starts_with("///") { return false }
+
+  // A bare `job-812` isn't a path, and one such as `<build>/a.o` has been rewritten already.
+  (first, some(_)) = word.cut_in(separators) else return false
+  if is_stand_in(first) { return false }
+  proof weights.separator_adds_weight(word, first.size)
+  true
+}
+
 // Rewrites a word of a message, if it's a path in a build directory or a temporary one. It may be
 // something else that looks like one, so `<build>` shows where anything but a source file was cut.
 pub fn normalize_in_message(word: Str, build_dirs: [BuildDir]) -> Text? {
@@ -371,14 +385,7 @@ pub fn normalize_in_message(word: Str, build_dirs: [BuildDir]) -> Text? {
 pub fn normalize_under(candidates: [BuildDir], word: Str, build_dirs: [BuildDir]) -> Text? {
   claim if result is some(rewritten) { weight(rewritten) < weight(word) }
 
-  // This is a comment, or the rest of a URL. But the rest of `file:///a` is a path.
-  if word.starts_with("//") and not word.starts_with("///") { return none }
-
-  // A bare `job-812` isn't a path, and one such as `<build>/a.o` has been rewritten already.
-  (first, some(_)) = word.cut_in(separators) else return none
-  if is_stand_in(first) { return none }
-  proof weights.separator_adds_weight(word, first.size)
-
+  if not may_be_path(word) { return none }
   match try relocate(word, is_source_file(word), candidates) {
     :in_build(below) => match below.last() {
       none => "<build>/."

@@ -63,17 +63,25 @@ table InnerForm | marker: Str {
   pointer       | "0x"
 }
 
-pub fn without_inner_addresses(line: Str) -> Text {
+pub fn without_inner_addresses(take line: Text) -> Text {
   claim is_same_or_lighter(result, line)
 
   without_each(without_each(line, :java_object), :pointer)
 }
 
-inline fn without_each(line: Str, form: InnerForm) -> Text {
+// A search for one byte is quicker than one for text.
+inline fn InnerForm.find_in(self, text: [u8]) -> Size? {
+  claim if result is some(at) { at <= text.size and text[at..].starts_with(@marker) }
+
+  if @marker.bytes is [byte] { text.find(byte) } else { text.find_bytes(@marker) }
+}
+
+inline fn without_each(take line: Text, form: InnerForm) -> Text {
   claim is_same_or_lighter(result, line)
 
-  var rewritten = "", rest = line
-  while rest.bytes.find_bytes(form.marker) is some(at) {
+  if form.find_in(line) is none { return line }  // Most lines have none, and aren't copied.
+  var rewritten = "", rest = line[..]
+  while form.find_in(rest) is some(at) {
     // An address may become longer but is lighter, and the rest of the line stays.
     invariant is_same_or_lighter(rewritten + rest, line)
 

@@ -120,6 +120,7 @@ fn normalize_at(spot: Spot, text: Str, build_dirs: [BuildDir]) -> Text? {
   claim if result is some(rewritten) { weight(rewritten) < weight(text) }
 
   if not text.has(' ') { return source_paths.normalize_in_message(text, build_dirs) }
+  if not source_paths.may_be_path(text) { return none }
   source_paths.normalize_under(try dirs_for_spaced(text, spot, build_dirs), text, build_dirs)
 }
 
