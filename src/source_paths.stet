@@ -369,6 +369,8 @@ pub fn may_be_path(word: Str) -> Bool {
   // A bare `job-812` isn't a path, and one such as `<build>/a.o` has been rewritten already.
   (first, some(_)) = word.cut_in(separators) else return false
   if is_stand_in(first) { return false }
+
+  // Its separator alone outweighs the `<build>/.` that it may become.
   proof weights.separator_adds_weight(word, first.size)
   true
 }
